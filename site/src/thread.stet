@@ -1,0 +1,109 @@
+// One thread, and how it lies in the cloth.
+//
+// A thread is a string of beads, one thread's width apart. Its path through the cloth is a row of
+// slots, one for each thread that runs the other way. A bead that sits in a slot is woven in, and
+// the rest are loose: they're the fringe, or a loop that has been drawn out. Gap `g` is the space
+// just before slot `g`.
+import ./plaid { Axis, Dye }
+
+// One of the two ways along a thread. The head has the low numbers.
+pub type Side = head | tail
+
+pub type Thread {
+  pub readonly axis: Axis,
+  // Its column if it's a warp, or its row if it's a weft.
+  pub readonly place: Size,
+  pub readonly dye: Dye,
+  pub readonly length: Size,
+  // It still passes through the slots `first..end`.
+  pub readonly first: Size,
+  pub readonly end: Size,
+  // The bead in each of those slots.
+  pub readonly seats: List<Int>,
+}
+  claim @first <= @end <= @seats.size
+  // The yarn goes through its slots in order, and never stretches to fill two with one bead.
+  claim every slot in @first..@end { 0 <= @seats[slot] < @length }
+  claim every slot in @first + 1..@end { @seats[slot - 1] < @seats[slot] }
+
+pub fn Thread.new(axis: Axis, place: Size, dye: Dye, slots: u8, fringe: u8) -> Thread {
+  claim result.axis == axis and result.place == place and result.dye == dye
+  claim result.first == 0 and result.end == slots and result.seats.size == slots
+
+  seats = List.filled_by(slots, slot => slot + fringe)
+  Thread { axis, place, dye, length: Int(slots) + 2 * Int(fringe), first: 0, end: slots, seats }
+}
+
+pub fn Thread.covers(self, slot: Int) -> Bool { @first <= slot < @end }
+
+pub fn Thread.is_free(self) -> Bool { @first == @end }
+
+// Whether some of the thread is woven in on this side of a gap.
+pub fn Thread.has_leg(self, gap: Int, side: Side) -> Bool {
+  @covers(if side == :head { gap - 1 } else { gap })
+}
+
+// It's the same piece of yarn as `earlier`, and it isn't in any slot that it had left.
+pub spec fn Thread.is_left_of(self, earlier: Thread) -> Bool {
+  @axis == earlier.axis
+    and @place == earlier.place
+    and @dye == earlier.dye
+    and @length == earlier.length
+    and @seats.size == earlier.seats.size
+    and earlier.first <= @first
+    and @end <= earlier.end
+}
+
+// Draws one bead out at a gap. The yarn comes from the nearest slack on that side, and when there's
+// none left, the thread's end slips out of its last slot.
+pub fn Thread.slide(edit self, gap: Size, side: Side) {
+  require @has_leg(gap, side)
+  claim @is_left_of(old self)
+  claim @end - @first >= old @end - old @first - 1
+  claim if side == :head { @first == gap or @seats[gap - 1] == old @seats[gap - 1] - 1 }
+  claim if side == :tail { @end == gap or @seats[gap] == old @seats[gap] + 1 }
+
+  match side {
+    :head => @slide_from_head(gap)
+    :tail => @slide_from_tail(gap)
+  }
+}
+
+fn Thread.slide_from_head(edit self, gap: Size) {
+  require @first < gap <= @end
+
+  var from = gap - 1
+  while from > @first and @seats[from - 1] == @seats[from] - 1 { from -= 1 }
+  if @seats[from] == 0 {
+    from += 1
+    @first = from
+  }
+
+  for slot in from..gap { @seats[slot] -= 1 }
+}
+
+fn Thread.slide_from_tail(edit self, gap: Size) {
+  require @first <= gap < @end
+
+  var to = gap + 1
+  while to < @end and @seats[to] == @seats[to - 1] + 1 { to += 1 }
+  if @seats[to - 1] == @length - 1 {
+    to -= 1
+    @end = to
+  }
+
+  for slot in gap..to { @seats[slot] += 1 }
+}
+
+// Leaves only the slots `first..end` woven in. No yarn moves.
+pub fn Thread.keep_only(edit self, first: Size, end: Size) {
+  require @first <= first <= end <= @end
+
+  @first = first
+  @end = end
+}
+
+// The gap that the yarn just after this bead is in.
+pub fn Thread.gap_after(self, bead: Int) -> Size {
+  @first + @seats[@first..@end].partition_point(seat => seat <= bead)
+}

@@ -1,0 +1,37 @@
+fn short_thread() -> Thread { Thread(:weft, 0, :gold, 4, 2) }
+
+fn woven(thread: Thread) -> List<Int> { thread.seats[thread.first..thread.end] }
+
+test "the far fringe is drawn in before the end leaves any slot" {
+  var thread = short_thread()
+  expect woven(thread) == [2, 3, 4, 5]
+  thread.slide(4, :head)
+  thread.slide(4, :head)
+  expect woven(thread) == [0, 1, 2, 3] and thread.first == 0
+  thread.slide(4, :head)
+  expect woven(thread) == [0, 1, 2] and thread.first == 1
+}
+
+test "a loop in the middle takes yarn from each side" {
+  var thread = short_thread()
+  thread.slide(2, :head)
+  thread.slide(2, :tail)
+  expect woven(thread) == [1, 2, 5, 6]
+  expect [0, 1, 2, 4, 5, 7].map(bead => thread.gap_after(bead)) == [0, 1, 2, 2, 3, 4]
+}
+
+test "an old loop is taken up before the fringe moves" {
+  var thread = short_thread()
+  thread.slide(3, :head)
+  expect woven(thread) == [1, 2, 3, 5]
+  thread.slide(0, :tail)
+  expect woven(thread) == [2, 3, 4, 5]
+}
+
+test "a thread comes free once its length has been drawn through" {
+  var thread = short_thread()
+  for _ in 0..5 { thread.slide(0, :tail) }
+  expect woven(thread) == [7]
+  thread.slide(0, :tail)
+  expect thread.is_free()
+}
