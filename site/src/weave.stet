@@ -1,0 +1,126 @@
+// The rules of the blanket: which threads cross where, how hard they grip, and when one slides.
+// Nothing outside this file can change a Weave's threads, and `pull` is the only way to move one.
+import ./plaid { Axis, Binding, Plaid }
+import ./thread { Side, Thread }
+
+// Forces are in grams.
+pub const grip_per_crossing = 3
+
+// The number of beads that hang out at each end of a new thread.
+pub const fringe = 5
+
+// A thread's id is its position in `threads`, which has the warps and then the wefts.
+pub type Weave {
+  pub readonly binding: Binding,
+  pub readonly columns: Size,
+  pub readonly rows: Size,
+  pub readonly threads: List<Thread>,
+}
+  claim @threads.size == @columns + @rows
+
+pub fn Weave.new(plaid: Plaid, columns: u8, rows: u8) -> Weave {
+  warps = List.filled_by(columns, x => Thread(:warp, x, plaid.dye_at(x, columns), rows, fringe))
+  wefts = List.filled_by(rows, y => Thread(:weft, y, plaid.dye_at(y, rows), columns, fringe))
+  Weave { binding: plaid.binding, columns, rows, threads: warps + wefts }
+}
+
+pub fn Weave.id_at(self, axis: Axis, column: Int, row: Int) -> Int {
+  if axis == :warp { column } else { @columns + row }
+}
+
+pub fn Weave.has_warp(self, column: Int, row: Int) -> Bool {
+  0 <= column < @columns and 0 <= row < @rows and @threads[column].covers(row)
+}
+
+pub fn Weave.has_weft(self, column: Int, row: Int) -> Bool {
+  0 <= column < @columns and 0 <= row < @rows and @threads[@columns + row].covers(column)
+}
+
+pub fn Weave.crosses(self, column: Int, row: Int) -> Bool {
+  @has_warp(column, row) and @has_weft(column, row)
+}
+
+// Which thread is seen from above at this spot. The plaid is drawn from this and nothing else.
+pub fn Weave.showing(self, column: Int, row: Int) -> Axis? {
+  // Only a thread that's there is shown, and the grass shows only where neither is.
+  claim if result == :warp { @has_warp(column, row) }
+  claim if result == :weft { @has_weft(column, row) }
+  claim (result is none) == not (@has_warp(column, row) or @has_weft(column, row))
+  claim if @crosses(column, row) { result == @binding.top(column, row) }
+
+  match (@has_warp(column, row), @has_weft(column, row)) {
+    (true, true) => @binding.top(column, row)
+    (true, false) => :warp
+    (false, true) => :weft
+    (false, false) => none
+  }
+}
+
+// Whether another thread crosses this one, and so grips it, at one of its slots.
+pub fn Weave.holds(self, id: Size, slot: Int) -> Bool {
+  if id < @columns { @crosses(id, slot) } else { @crosses(slot, id - @columns) }
+}
+
+// The combined grip of the crossings that still hold a thread.
+pub fn Weave.grip(self, id: Size) -> Int {
+  claim result == grip_per_crossing * range_list(0, @slot_count(id)).count(slot => @holds(id, slot))
+
+  var crossings = 0
+  for slot in 0..@slot_count(id) {
+    if @holds(id, slot) { crossings += 1 }
+  }
+
+  crossings * grip_per_crossing
+}
+
+fn Weave.slot_count(self, id: Size) -> Size {
+  if id < @columns { @rows } else { @columns }
+}
+
+// Every crossing here was also in `earlier`, with the same thread on top.
+spec fn Weave.keeps_order_of(self, earlier: Weave) -> Bool {
+  every column in 0..@columns {
+    every row in 0..@rows {
+      if @crosses(column, row) {
+        earlier.crosses(column, row) and @showing(column, row) == earlier.showing(column, row)
+      }
+    }
+  }
+}
+
+// Pulls on one side of a thread, at a gap. If that beats the grip, one bead comes out there and the
+// result is true.
+pub fn Weave.pull(edit self, id: Size, gap: Size, side: Side, force: Int) -> Bool {
+  require id < @threads.size
+  claim result == (force > old @grip(id) and old @threads[id].has_leg(gap, side))
+  claim if not result { identical(self, old self) }
+  claim @keeps_order_of(old self)
+
+  // The thread keeps its dye and its length, and no other thread is dragged along with it.
+  claim @threads.size == old @threads.size and @threads[id].is_left_of(old @threads[id])
+  claim every other in 0..@threads.size {
+    other == id or identical(@threads[other], old @threads[other])
+  }
+
+  if force <= @grip(id) or not @threads[id].has_leg(gap, side) { return false }
+  @threads[id].slide(gap, side)
+  true
+}
+
+// Past its outermost crossing, nothing holds a thread in place, so that part becomes fringe. A
+// thread with no crossings at all comes free.
+pub fn Weave.loosen_ends(edit self, id: Size) {
+  require id < @threads.size
+  claim @keeps_order_of(old self) and (old self).keeps_order_of(self)
+  claim @threads.size == old @threads.size and @threads[id].is_left_of(old @threads[id])
+  claim every other in 0..@threads.size {
+    identical(@threads[other].seats, old @threads[other].seats)
+  }
+
+  var first = @threads[id].first, end = @threads[id].end
+  while first < end and not @holds(id, first) { first += 1 }
+  while first < end and not @holds(id, end - 1) { end -= 1 }
+  @threads[id].keep_only(first, end)
+}
+
+pub fn Weave.free_count(self) -> Size { @threads.count(thread => thread.is_free()) }
