@@ -5,6 +5,7 @@
 // the rest are loose: they're the fringe, or a loop that has been drawn out. Gap `g` is the space
 // just before slot `g`.
 import ./plaid { Axis, Dye }
+import ./vector { Vector }
 
 // One of the two ways along a thread. The head has the low numbers.
 pub type Side = head | tail
@@ -106,4 +107,14 @@ pub fn Thread.keep_only(edit self, first: Size, end: Size) {
 // The gap that the yarn just after this bead is in.
 pub fn Thread.gap_after(self, bead: Int) -> Size {
   @first + @seats[@first..@end].partition_point(seat => seat <= bead)
+}
+
+// The column and the row of one of its slots.
+pub fn Thread.crossing(self, slot: Int) -> (Int, Int) {
+  if @axis == :warp { (@place, slot) } else { (slot, @place) }
+}
+
+// The way from its head to its tail, when the cloth is flat.
+pub fn Thread.direction(self) -> Vector {
+  if @axis == :warp { Vector { y: 1.0 } } else { Vector { x: 1.0 } }
 }

@@ -1,0 +1,53 @@
+// How the blanket is fitted to the window. On the ground, distances are in threads' widths, and the
+// first warp crosses the first weft at the origin.
+import ./vector { Vector }
+import ./weave { fringe }
+
+// A blanket is never thrown down quite straight.
+const tilt = -0.028
+
+// The room that's left for the fringe and a little grass, in threads' widths, on both sides
+// together.
+const border = 2.0 * F64(fringe) + 3.0
+
+pub data Screen { width: F64, height: F64, pixel_ratio: F64 = 1.0 }
+
+// The pixels that the title and the controls take, above and below the blanket.
+fn Screen.bars(self) -> (F64, F64) {
+  if @height < 500.0 { return (36.0, 56.0) }
+  if @width < 760.0 { (100.0, 116.0) } else { (56.0, 104.0) }
+}
+
+fn Screen.clear_height(self) -> F64 {
+  (top, bottom) = @bars()
+  max(@height - top - bottom, 60.0)
+}
+
+// How many warps and wefts fill this screen while each is still wide enough to pinch.
+pub fn Screen.thread_counts(self) -> (u8, u8) {
+  pitch = max((@width * @clear_height()).sqrt() / 78.0, 8.5)
+  columns = min(@width / pitch - border, 72.0)
+  rows = min(@clear_height() / pitch - border, 56.0)
+  (even_count(columns), even_count(rows))
+}
+
+// The stripes are symmetrical only if the count is even.
+fn even_count(count: F64) -> u8 { u8((count / 2.0).to_int_clamped(8, 100) * 2) }
+
+// `scale` is the number of pixels across a thread, and `origin` is in pixels too.
+pub data Camera { screen: Screen, origin: Vector, scale: F64, heading: Vector }
+
+pub fn Camera.new(screen: Screen, columns: Int, rows: Int) -> Camera {
+  across = max(screen.width, 60.0) / (F64(columns) + border)
+  scale = min(across, screen.clear_height() / (F64(rows) + border))
+  heading = Vector.from_angle(tilt)
+  center = Vector { x: screen.width / 2.0, y: screen.bars().0 + screen.clear_height() / 2.0 }
+  middle = Vector { x: F64(columns - 1), y: F64(rows - 1) } / 2.0
+  Camera { screen, origin: center - middle.turned(heading) * scale, scale, heading }
+}
+
+pub fn Camera.to_screen(self, point: Vector) -> Vector { @origin + point.turned(@heading) * @scale }
+
+pub fn Camera.to_ground(self, pixel: Vector) -> Vector {
+  (pixel - @origin).turned(Vector { x: @heading.x, y: -@heading.y }) / @scale
+}

@@ -1,0 +1,39 @@
+// What the page tests share. Their window is small, so that its blanket is quick to paint.
+import test_tabs { BrowserTab, css, open_blank_tab, wait }
+import ./camera { Camera, Screen }
+import ./plaid { Dye }
+import ./vector { Vector }
+
+const screen = Screen { width: 800.0, height: 520.0 }
+
+// This opens a blanket of 72 warps and 28 wefts.
+pub fn open_blanket() -> BrowserTab {
+  tab = open_blank_tab()
+  tab.resize(800, 520)
+  tab.set_frame_rate(10)
+  tab.visit("/")
+  wait(200ms)
+  tab
+}
+
+// The pixel at which a point of the flat cloth is drawn.
+pub fn pixel_at(x: F64, y: F64) -> Vector {
+  (columns, rows) = screen.thread_counts()
+  Camera(screen, columns, rows).to_screen(Vector { x, y })
+}
+
+// Names the dye that's painted at a crossing, going by its hue and not by how it's lit.
+pub fn dye_seen(tab: BrowserTab, column: Int, row: Int) -> Text {
+  pixel = pixel_at(F64(column), F64(row))
+  color = tab.color_at(css("#cloth"), pixel.x, pixel.y)
+  if color.a < 100 { return "grass" }
+  total = F64(color.r + color.g + color.b)
+  nearest = Dye.all.min_by(dye => {
+    dye_total = F64(dye.red + dye.green + dye.blue)
+    (F64(color.r) / total - F64(dye.red) / dye_total).abs()
+      + (F64(color.g) / total - F64(dye.green) / dye_total).abs()
+      + (total / dye_total).ln().abs() * 0.1
+  })
+
+  nearest?.name else panic("there are dyes")
+}
