@@ -1,6 +1,9 @@
 // A plaid blanket on the grass, whose threads can be pulled out one at a time.
+import site
 import ./blanket { Blanket }
 import ./stage { Stage }
+
+const config = site.Config { base: "./", wasm: ["site/src/raster"] }
 
 fn show() {
   screen = stage.measure_screen()

@@ -1,13 +1,17 @@
 // The canvases, which are stacked so that each is painted only when its own part has changed.
 import browser
 import ./blanket { Blanket }
-import ./brush { Brush, Stamps }
+import ./brush { Brush }
 import ./camera { Camera, Screen }
-import ./paint_cloth { paint_cloth }
+import ./stitches { stitches }
 import ./paint_meadow { paint_meadow }
-import ./yarn { Sheet }
+import ./raster { Raster, render }
 
-pub type Stage { pub readonly camera: Camera, cloth: Brush }
+// Every pixel of the cloth is worked out in each frame, so a dense screen gets no more than this
+// many across a thread.
+const finest_pitch = 17.0
+
+pub type Stage { pub readonly camera: Camera, cloth: Brush, raster: Raster, image: ImageData }
 
 pub fn measure_screen() -> Screen {
   (width, height) = Window.size()
@@ -20,9 +24,16 @@ pub fn measure_screen() -> Screen {
 
 pub fn Stage.new(screen: Screen, blanket: Blanket) -> Stage {
   camera = Camera(screen, blanket.weave.columns, blanket.weave.rows)
-  stamps = Stamps(Sheet(camera.scale * screen.pixel_ratio))
-  paint_meadow(Brush(document.element("canvas#meadow"), camera, stamps), camera)
-  Stage { camera, cloth: Brush(document.element("canvas#cloth"), camera, stamps) }
+  paint_meadow(Brush(document.element("canvas#meadow"), camera, screen.pixel_ratio), camera)
+  cloth_ratio = min(screen.pixel_ratio, finest_pitch / camera.scale)
+  cloth = Brush(document.element("canvas#cloth"), camera, cloth_ratio)
+  (width, height) = (u16(cloth.pen.canvas.width), u16(cloth.pen.canvas.height))
+  raster = Raster { width, height, origin: cloth.origin, step: cloth.step }
+  Stage { camera, cloth, raster, image: ImageData(width, height) }
 }
 
-pub fn Stage.paint(self, blanket: Blanket) { paint_cloth(@cloth, blanket) }
+pub fn Stage.paint(self, blanket: Blanket) {
+  pixels = render(@raster, stitches(blanket))
+  @image.data.update((edit bytes) => bytes.copy_from(pixels))
+  @cloth.pen.put_image_data(@image, 0, 0)
+}

@@ -1,8 +1,8 @@
-// Pictures of short pieces of yarn, in every dye and shade, laid out on one sheet. The whole
-// blanket is stamped from these.
+// What a short piece of yarn looks like. The whole blanket is stamped from these.
 import math { tau }
 import ./noise { drift, ease }
 import ./plaid { Dye }
+import ./vector { Vector }
 
 // How a piece begins and ends. Where it dives under another thread, it's rounded off and shadowed.
 pub table Shape | dives_before: Bool | dives_after: Bool {
@@ -12,97 +12,46 @@ pub table Shape | dives_before: Bool | dives_after: Bool {
   arched        | true               | true
 }
 
-// A picture is this many beads long, so that it overlaps the next.
-pub const piece_length = 1.5
+pub data Color { red: u8, green: u8, blue: u8, opacity: u8 = 255 }
 
-// The yarn fills this share of a picture's height, and the rest is left for stray hairs.
-pub const body_share = 0.8
+// A straight piece of yarn, measured on the ground.
+pub data Piece { from: Vector, to: Vector, width: F64, color: Color, shape: Shape = :level }
 
-const shade_count = 20
-const darkest = 0.35
-const brightest = 1.4
-
-// The size of each picture, in pixels.
-pub data Sheet { piece_width: Int, piece_height: Int }
-
-pub fn Sheet.new(pixels_per_thread: F64) -> Sheet {
-  piece_height = (pixels_per_thread / 3.0).to_int_clamped(4, 8) * 4
-  Sheet { piece_width: piece_height * 5 / 4, piece_height }
-}
-
-pub fn Sheet.width(self) -> Int { @piece_width * shade_count * Shape.all.size }
-pub fn Sheet.height(self) -> Int { @piece_height * Dye.all.size * 2 }
-
-// Where a picture is on the sheet. A `light` of 1 gives the dye's own color.
-pub fn Sheet.left_of(self, shape: Shape, light: F64) -> Int {
-  steps = (light - darkest) / (brightest - darkest) * F64(shade_count - 1)
-  ((steps + 0.5).to_int_clamped(0, shade_count - 1) * Shape.all.size + Int(shape)) * @piece_width
-}
-
-pub fn Sheet.top_of(self, dye: Dye, is_pale: Bool) -> Int {
-  (Int(dye) * 2 + (if is_pale { 1 } else { 0 })) * @piece_height
-}
-
-// Red, green, blue and opacity for each pixel of the sheet.
-pub fn Sheet.pixels(self) -> List<u8> {
-  var pixels = List.filled(@width() * @height() * 4, u8(0))
-  for shape in Shape.all {
-    texture = @texture(shape)
-    for shade in 0..shade_count {
-      light = darkest + (brightest - darkest) * F64(shade) / F64(shade_count - 1)
-      for dye in Dye.all {
-        for is_pale in [false, true] {
-          corner = @top_of(dye, is_pale) * @width() + @left_of(shape, light)
-          @tint(edit pixels, corner, texture, color_of(dye, is_pale), light)
-        }
-      }
-    }
-  }
-
-  pixels
-}
-
-data Color { red: F64, green: F64, blue: F64 }
-
-// The yarn in a run is thin and has the sun through it, so it looks washed out.
-fn color_of(dye: Dye, is_pale: Bool) -> Color {
-  wash = if is_pale { 0.58 } else { 0.0 }
+// A `light` of 1 gives the dye's own color, and `wash` bleaches it toward the color of sunlight.
+pub fn color_of(dye: Dye, light: F64, wash: F64 = 0.0) -> Color {
+  // Wool has a pale sheen, which keeps the dark dyes from looking flat.
+  pale = wash + max(light - 1.0, 0.0) * 0.3
   Color {
-    red: F64(dye.red) + F64(255 - dye.red) * wash,
-    green: F64(dye.green) + F64(248 - dye.green) * wash,
-    blue: F64(dye.blue) + F64(230 - dye.blue) * wash,
+    red: lit_level(dye.red, 255.0, pale, light),
+    green: lit_level(dye.green, 248.0, pale, light),
+    blue: lit_level(dye.blue, 230.0, pale, light),
   }
 }
 
-fn Sheet.tint(self, edit pixels: [u8], corner: Int, texture: [Texel], color: Color, light: F64) {
-  width = @width()
-  for y in 0..@piece_height {
-    for x in 0..@piece_width {
-      texel = texture[y * @piece_width + x]
-      lit = texel.light * light
-
-      // Wool has a pale sheen, which keeps the dark dyes from looking flat.
-      sheen = max(lit - 0.9, 0.0) * 60.0
-      at = (corner + y * width + x) * 4
-      pixels[at] = to_byte(color.red * lit + sheen)
-      pixels[at + 1] = to_byte(color.green * lit + sheen)
-      pixels[at + 2] = to_byte(color.blue * lit + sheen)
-      pixels[at + 3] = to_byte(texel.opacity * 255.0)
-    }
-  }
+fn lit_level(dyed: Int, sunlit: F64, pale: F64, light: F64) -> u8 {
+  u8(((F64(dyed) + (sunlit - F64(dyed)) * pale) * light).to_int_clamped(0, 255))
 }
 
-fn to_byte(level: F64) -> u8 { u8(level.to_int_clamped(0, 255)) }
+// A picture is longer than its piece, so that it overlaps the next, and wider, for stray hairs.
+pub const picture_length = 1.36
+pub const picture_width = 1.2
 
-data Texel { light: F64, opacity: F64 }
+// Each picture is a square of this many texels on a side.
+pub const texels_across = 64
 
-fn Sheet.texture(self, shape: Shape) -> List<Texel> {
-  List.filled_by(@piece_width * @piece_height, i => {
-    along = ((F64(i % @piece_width) + 0.5) / F64(@piece_width) - 0.5) * piece_length
-    across = ((F64(i / @piece_width) + 0.5) / F64(@piece_height) - 0.5) * 2.0 / body_share
-    texel_at(shape, along, across)
-  })
+// Both are in 128ths. `depth` is how far inside the yarn's outline this is, as a share of its
+// width.
+pub data Texel { brightness: u8, depth: i8 }
+
+// The texels of every shape's picture, a row at a time.
+pub fn pictures() -> List<Texel> {
+  Shape.all.flat_map(shape => List.filled_by(texels_across * texels_across, i => {
+    along = from_middle(i % texels_across) * picture_length
+    texel_at(shape, along, from_middle(i / texels_across) * picture_width * 2.0)
+  }))
 }
+
+fn from_middle(texel: Int) -> F64 { (F64(texel) + 0.5) / F64(texels_across) - 0.5 }
 
 // `along` is in beads from the middle of the piece, and `across` is -1 and 1 at the yarn's edges.
 fn texel_at(shape: Shape, along: F64, across: F64) -> Texel {
@@ -110,11 +59,13 @@ fn texel_at(shape: Shape, along: F64, across: F64) -> Texel {
   dip = if dives { ease((along.abs() - 0.05) / 0.75) } else { 0.0 }
   twist = along + across * 0.3
   plies = (twist * 2.0 * tau).cos()
-  hairs = drift(twist * 11.0 + 20.0, across * 1.5 + 20.0)
-  radius = (1.0 - dip * dip * 0.8).sqrt() + plies * 0.04 + hairs * 0.08
+  hairs = drift(twist * 8.0 + 20.0, across * 1.5 + 20.0)
+  radius = (1.0 - dip * dip * 0.7).sqrt() + plies * 0.04 + hairs * 0.06
   roundness = max(1.0 - (across / radius).powi(2), 0.0).sqrt()
+  brightness = (0.64 + 0.42 * roundness) * (1.0 - 0.34 * dip) * (1.0 + 0.06 * plies + 0.08 * hairs)
+  depth = min((radius - across.abs()) / 2.0, 0.62 - along.abs())
   Texel {
-    light: (0.66 + 0.42 * roundness) * (1.0 - 0.36 * dip) * (1.0 + 0.06 * plies + 0.08 * hairs),
-    opacity: ease((radius + 0.1 - across.abs()) / 0.22) * ease((0.7 - along.abs()) / 0.14),
+    brightness: u8((brightness * 128.0).to_int_clamped(0, 255)),
+    depth: i8((depth * 128.0).to_int_clamped(-128, 127)),
   }
 }

@@ -1,0 +1,76 @@
+// Cuts the woven part of the blanket into pieces to draw, from the threads that are there.
+import ./blanket { Blanket }
+import ./noise { speckle }
+import ./thread { Thread }
+import ./vector { Vector }
+import ./yarn { Piece, Shape, color_of }
+
+// The pieces that pass underneath come first, so that the others are stamped over them.
+pub fn stitches(blanket: Blanket) -> List<Piece> {
+  var under = List<Piece>(), over = List<Piece>()
+  for id, thread in blanket.weave.threads {
+    for slot in thread.first..thread.end {
+      if not is_under(blanket, thread, slot) {
+        over.push(stitch(blanket, id, slot, shape_on_top(blanket, thread, slot), 1.0))
+      } else if is_exposed(blanket, id, slot, slot - 1) or is_exposed(blanket, id, slot, slot + 1) {
+        under.push(stitch(blanket, id, slot, :level, 0.85))
+      }
+    }
+  }
+
+  under + over
+}
+
+fn is_under(blanket: Blanket, thread: Thread, slot: Int) -> Bool {
+  (column, row) = thread.crossing(slot)
+  thread.covers(slot) and blanket.weave.showing(column, row) != thread.axis
+}
+
+// Tight cloth hides the yarn between two crossings, and leaving that out halves the work.
+fn is_exposed(blanket: Blanket, id: Size, slot: Int, neighbor: Int) -> Bool {
+  (thread, surface) = (blanket.weave.threads[id], blanket.surface)
+  not blanket.weave.holds(id, neighbor)
+    or surface.point(thread, slot).distance_to(surface.point(thread, neighbor)) > 1.12
+}
+
+fn shape_on_top(blanket: Blanket, thread: Thread, slot: Int) -> Shape {
+  match (is_under(blanket, thread, slot - 1), is_under(blanket, thread, slot + 1)) {
+    (false, false) => :level
+    (true, false) => :rising
+    (false, true) => :sinking
+    (true, true) => :arched
+  }
+}
+
+// The piece of a thread that's in one slot, from halfway to the slot before to halfway to the next.
+fn stitch(blanket: Blanket, id: Size, slot: Int, shape: Shape, shade: F64) -> Piece {
+  thread = blanket.weave.threads[id]
+  (column, row) = thread.crossing(slot)
+  spot = blanket.surface.spots[row * blanket.weave.columns + column]
+
+  // In a run nothing presses the yarn flat, so it's thin, and the sun gets through it.
+  is_in_run = not blanket.weave.crosses(column, row)
+
+  // Each bead has its own shade, so the yarn can be seen to move when it slides.
+  heather = 1.0 + 0.04 * speckle(id, thread.seats[slot]) + 0.03 * speckle(id, -1)
+  Piece {
+    from: halfway(blanket, thread, slot, slot - 1),
+    to: halfway(blanket, thread, slot, slot + 1),
+    width: if is_in_run { 0.62 } else { 0.98 },
+    color: color_of(
+      thread.dye,
+      spot.light * heather * shade,
+      wash: if is_in_run { 0.58 } else { 0.0 },
+    ),
+    shape,
+  }
+}
+
+fn halfway(blanket: Blanket, thread: Thread, slot: Int, neighbor: Int) -> Vector {
+  here = blanket.surface.point(thread, slot)
+  if not thread.covers(neighbor) {
+    return here + thread.direction() * (F64(neighbor - slot) / 2.0)
+  }
+
+  here.toward(blanket.surface.point(thread, neighbor), 0.5)
+}
