@@ -9,5 +9,11 @@ test "each crossing is painted in the dye of the thread that's on top" {
   seen = List.filled_by(8, i => dye_seen(tab, 43 + i, 16))
   expect seen.join(" ") == "scarlet navy navy scarlet scarlet pine pine scarlet"
   expect dye_seen(tab, 46, 18) == "gold"
-  expect dye_seen(tab, 74, 16) == "grass"
+  expect dye_seen(tab, 78, 16) == "grass"
+}
+
+test "each thread has a fringe in its own dye" {
+  tab = open_blanket()
+  expect [dye_seen(tab, -1, 16), dye_seen(tab, 72, 16), dye_seen(tab, 46, -1)]
+    == ["scarlet", "scarlet", "gold"]
 }

@@ -3,6 +3,7 @@ import browser
 import ./blanket { Blanket }
 import ./brush { Brush }
 import ./camera { Camera, Screen }
+import ./loose_yarn { loose_yarn }
 import ./stitches { stitches }
 import ./paint_meadow { paint_meadow }
 import ./raster { Raster, render }
@@ -33,7 +34,7 @@ pub fn Stage.new(screen: Screen, blanket: Blanket) -> Stage {
 }
 
 pub fn Stage.paint(self, blanket: Blanket) {
-  pixels = render(@raster, stitches(blanket))
+  pixels = render(@raster, stitches(blanket) + loose_yarn(blanket))
   @image.data.update((edit bytes) => bytes.copy_from(pixels))
   @cloth.pen.put_image_data(@image, 0, 0)
 }

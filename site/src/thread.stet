@@ -10,6 +10,9 @@ import ./vector { Vector }
 // One of the two ways along a thread. The head has the low numbers.
 pub type Side = head | tail
 
+// The beads `from..=to`. An end is fixed if its bead is held, and the beads between are all loose.
+pub data Stretch { from: Int, to: Int, is_from_fixed: Bool, is_to_fixed: Bool }
+
 pub type Thread {
   pub readonly axis: Axis,
   // Its column if it's a warp, or its row if it's a weft.
@@ -117,4 +120,24 @@ pub fn Thread.crossing(self, slot: Int) -> (Int, Int) {
 // The way from its head to its tail, when the cloth is flat.
 pub fn Thread.direction(self) -> Vector {
   if @axis == :warp { Vector { y: 1.0 } } else { Vector { x: 1.0 } }
+}
+
+// The stretches of loose yarn, from head to tail.
+pub fn Thread.loose_stretches(self) -> List<Stretch> {
+  var stretches = List<Stretch>()
+  var from = 0, is_from_fixed = false
+  for seat in @seats[@first..@end] {
+    if seat - from > (if is_from_fixed { 1 } else { 0 }) {
+      stretches.push(Stretch { from, to: seat, is_from_fixed, is_to_fixed: true })
+    }
+
+    from = seat
+    is_from_fixed = true
+  }
+
+  if from < @length - 1 {
+    stretches.push(Stretch { from, to: @length - 1, is_from_fixed, is_to_fixed: false })
+  }
+
+  stretches
 }

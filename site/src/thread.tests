@@ -35,3 +35,11 @@ test "a thread comes free once its length has been drawn through" {
   thread.slide(0, :tail)
   expect thread.is_free()
 }
+
+test "the loose stretches are the two fringes and any loops" {
+  var thread = short_thread()
+  thread.slide(2, :head)
+  expect thread.loose_stretches().map(loose => (loose.from, loose.to)) == [(0, 1), (2, 4), (5, 7)]
+  thread.slide(2, :head)
+  expect thread.loose_stretches().map(loose => (loose.from, loose.to)) == [(1, 4), (5, 7)]
+}

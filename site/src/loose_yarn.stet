@@ -1,0 +1,75 @@
+// Cuts the yarn that isn't woven in, which is the fringe and whatever has been pulled out, into
+// pieces to draw.
+import ./blanket { Blanket }
+import ./noise { speckle }
+import ./strand { Strand }
+import ./thread { Stretch, Thread }
+import ./vector { Vector }
+import ./weave { fringe }
+import ./yarn { Color, Piece, color_of }
+
+const shadow = Color { red: 8, green: 10, blue: 14, opacity: 84 }
+const shadow_offset = Vector { x: 0.18, y: 0.38 }
+
+// Yarn that has been pulled out comes last, with its shadow, so that it lies over the fringe.
+pub fn loose_yarn(blanket: Blanket) -> List<Piece> {
+  var fringes = List<Piece>(), pulled = List<Piece>()
+  for id, thread in blanket.weave.threads {
+    for stretch in thread.loose_stretches() {
+      pieces = cut(path_of(thread, blanket.strands[id], stretch), thread, stretch, id)
+      if is_fringe(stretch) {
+        fringes.append(pieces)
+      } else {
+        pulled.append(pieces.map(shadow_of) + pieces)
+      }
+    }
+  }
+
+  fringes + pulled
+}
+
+fn is_fringe(stretch: Stretch) -> Bool {
+  stretch.is_from_fixed != stretch.is_to_fixed and stretch.to - stretch.from <= fringe
+}
+
+fn shadow_of(piece: Piece) -> Piece {
+  from = piece.from.toward(piece.to, 0.1) + shadow_offset
+  to = piece.to.toward(piece.from, 0.1) + shadow_offset
+  Piece { from, to, width: piece.width * 1.15, color: shadow }
+}
+
+// A point for each bead. A woven end starts at the edge of its crossing, so as not to cover that.
+fn path_of(thread: Thread, strand: Strand, stretch: Stretch) -> List<Vector> {
+  var path: List<Vector> = strand.beads[stretch.from..stretch.to + 1]
+  for i in 1..path.size - 1 { path[i] += crimp(strand, stretch.from + i) }
+  if stretch.is_from_fixed { path[0] += thread.direction() * 0.55 }
+  if stretch.is_to_fixed { path[path.size - 1] -= thread.direction() * 0.55 }
+  path
+}
+
+// Yarn that was once woven stays wavy, unless it's pulled tight.
+fn crimp(strand: Strand, bead: Int) -> Vector {
+  if bead < fringe or bead >= strand.beads.size - fringe { return Vector {} }
+  chord = strand.beads[bead + 1] - strand.beads[bead - 1]
+  slackness = ((2.06 - chord.length()) / 0.06).clamp(0.0, 1.0)
+  chord.unit().sideways() * (0.2 * slackness * (F64(bead) * 1.25).sin())
+}
+
+fn cut(path: [Vector], thread: Thread, stretch: Stretch, id: Int) -> List<Piece> {
+  List.filled_by(path.size - 1, i => {
+    bead = stretch.from + i
+    Piece {
+      from: path[i],
+      to: path[i + 1],
+      width: 0.72,
+      color: color_of(thread.dye, 1.06 + 0.03 * speckle(id, bead) + 0.04 * speckle(id, -1)),
+      shape: if bead == 0 {
+        :rising
+      } else if bead == thread.length - 2 {
+        :sinking
+      } else {
+        :level
+      },
+    }
+  })
+}

@@ -1,0 +1,96 @@
+// Where each bead of a thread is. The woven ones go with the cloth, and the loose ones are dragged
+// along after them, like a chain on a rough floor.
+import ./noise { drift, speckle }
+import ./surface { Surface }
+import ./thread { Stretch, Thread }
+import ./vector { Vector }
+
+// A strand is left alone once nothing has disturbed it for this many ticks.
+const settling_ticks = 12
+
+pub type Strand { pub readonly beads: List<Vector>, seed: Int, unsettled_ticks: Int = 0 }
+
+// Lays a new thread's fringe out on the grass, a little untidily.
+pub fn Strand.new(thread: Thread, surface: Surface, seed: Int) -> Strand {
+  var beads = List.filled(thread.length, Vector {})
+  for (slot, step) in [(thread.first, -1), (thread.end - 1, 1)] {
+    sway = 0.1 * drift(F64(seed) / 3.5, F64(slot)) + 0.06 * speckle(seed, slot)
+    var at = copy surface.point(thread, slot), heading = thread.direction() * F64(step)
+    var bead = thread.seats[slot]
+    while 0 <= bead < thread.length {
+      beads[bead] = at
+      heading = heading.turned(Vector.from_angle(sway))
+      at += heading
+      bead += step
+    }
+  }
+
+  var strand = Strand { beads, seed }
+  strand.seat(thread, surface)
+  strand
+}
+
+pub fn Strand.is_settled(self) -> Bool { @unsettled_ticks == 0 }
+
+// Puts the woven beads in their slots.
+pub fn Strand.seat(edit self, thread: Thread, surface: Surface) {
+  for slot in thread.first..thread.end { @move(thread.seats[slot], surface.point(thread, slot)) }
+}
+
+pub fn Strand.move(edit self, bead: Int, to: Vector) {
+  if @beads[bead].distance_to(to) < 0.002 { return }
+  @beads[bead] = to
+  @unsettled_ticks = settling_ticks
+}
+
+// Lets the loose yarn follow whatever holds it.
+pub fn Strand.follow(edit self, stretches: [Stretch]) {
+  if @is_settled() { return }
+  @unsettled_ticks -= 1
+  for stretch in stretches {
+    match (stretch.is_from_fixed, stretch.is_to_fixed) {
+      (true, true) => @hang(stretch.from, stretch.to)
+      (true, false) => @trail(stretch.from, stretch.to)
+      (false, true) => @trail(stretch.to, stretch.from)
+      (false, false) => continue
+    }
+  }
+}
+
+// Yarn that's held at both ends is straight if it's taut. Otherwise each end drags it in turn.
+fn Strand.hang(edit self, from: Int, to: Int) {
+  (start, finish) = (@beads[from], @beads[to])
+  if start.distance_to(finish) >= F64(to - from) {
+    for bead in from + 1..to {
+      @beads[bead] = start.toward(finish, F64(bead - from) / F64(to - from))
+    }
+
+    return
+  }
+
+  for _ in 0..3 {
+    @trail(from, to - 1)
+    @trail(to, from + 1)
+  }
+}
+
+// Brings each bead from `lead` to `last` back to one bead's length from the one before it.
+fn Strand.trail(edit self, lead: Int, last: Int) {
+  step = if last < lead { -1 } else { 1 }
+  var heading: Vector? = none
+  for count in 1..=(last - lead).abs() {
+    bead = lead + count * step
+    link = @beads[bead] - @beads[bead - step]
+    var direction = link.unit()
+
+    // The grass holds still yarn as it is, but yarn that moves takes up its own curl.
+    if heading is some(before) {
+      curl = Vector.from_angle(0.75 * drift(F64(bead) / 6.0, F64(@seed)) * F64(step))
+      freedom = min((link.length() - 1.0).abs(), 0.4)
+      direction = direction.toward(before.turned(curl), freedom).unit()
+    }
+
+    @beads[bead] = @beads[bead - step] + direction
+    heading = direction
+  }
+}
