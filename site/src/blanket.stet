@@ -1,8 +1,13 @@
 // The whole blanket as it lies on the grass.
+import ./pinch { Pinch, force_of }
 import ./plaid { Plaid }
 import ./strand { Strand }
 import ./surface { Surface }
+import ./vector { Vector }
 import ./weave { Weave }
+
+// A yank can draw a thread no faster than this.
+const most_beads_per_tick = 2
 
 // There's a strand for each of the weave's threads, with the same id.
 pub type Blanket {
@@ -16,4 +21,45 @@ pub fn Blanket.new(plaid: Plaid, columns: u8, rows: u8) -> Blanket {
   surface = Surface(columns, rows)
   strands = List.filled_by(weave.threads.size, id => Strand(weave.threads[id], surface, id))
   Blanket { weave, surface, strands }
+}
+
+// Pulls on a thread for one tick, and returns how many beads slid out.
+pub fn Blanket.tug(edit self, edit pinch: Pinch) -> Int {
+  id = pinch.id
+  var slid = 0
+  while slid < most_beads_per_tick and @slide(edit pinch) { slid += 1 }
+  if slid == 0 {
+    pinch.wind_in(@weave.threads[id], pinch.legs(@weave.threads[id], @strands[id]))
+  }
+
+  pinch.drag(@weave.threads[id], edit @strands[id])
+  slid
+}
+
+// Offers the weave the pull that the fingers now have, on the tighter of the legs.
+fn Blanket.slide(edit self, edit pinch: Pinch) -> Bool {
+  id = pinch.id
+  legs = pinch.legs(@weave.threads[id], @strands[id])
+  pinch.force = force_of(legs)
+  tighter = legs.max_by(leg => leg.stretch.ordered_bits()) else return false
+  if not @weave.pull(id, pinch.gap(@weave.threads[id]), tighter.side, pinch.force) { return false }
+
+  // The crossing that was given up may have been the outermost of the other thread there too.
+  @strands[id].seat(@weave.threads[id], @surface)
+  for any_id in 0..@strands.size { @weave.loosen_ends(any_id) }
+  pinch.drop_free_side(@weave.threads[id])
+  true
+}
+
+// Lets a tick pass, and returns whether anything moved. A held thread is left to `tug`.
+pub fn Blanket.settle(edit self, held: Size? = none) -> Bool {
+  var has_moved = false
+  for id, thread in @weave.threads {
+    edit strand = @strands[id]
+    if strand.is_settled() { continue }
+    has_moved = true
+    if held != id { strand.follow(thread.loose_stretches()) }
+  }
+
+  has_moved
 }

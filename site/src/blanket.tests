@@ -1,0 +1,68 @@
+import ./picking { pinch_at }
+
+// Row 3 is thread 23. Its 20 crossings grip with 60 g, which is three threads' widths of stretch.
+fn sample() -> Blanket { Blanket(:hamper, 20, 8) }
+
+const weft = 23
+
+fn take_hold(blanket: Blanket, at: Vector) -> Pinch {
+  pinch_at(blanket, at) else panic("there's a thread there")
+}
+
+// Holds the fingers at one place, and returns how many beads slid.
+fn hold(edit blanket: Blanket, edit pinch: Pinch, at: Vector, ticks: Int) -> Int {
+  pinch.at = at
+  var slid = 0
+  for _ in 0..ticks {
+    slid += blanket.tug(edit pinch)
+    _ = blanket.settle(held: pinch.id)
+  }
+
+  slid
+}
+
+test "a pinch takes the thread that's on top, and nothing from bare grass" {
+  expect take_hold(sample(), Vector { x: 7.2, y: 3.1 }).id == weft
+  expect take_hold(sample(), Vector { x: 9.2, y: 3.1 }).id == 9
+  expect pinch_at(sample(), Vector { x: -9.0, y: 3.0 }) is none
+}
+
+test "a gentle pull never slides a thread, however long it lasts" {
+  var blanket = sample()
+  var pinch = take_hold(blanket, blanket.strands[weft].beads[1])
+  expect hold(edit blanket, edit pinch, Vector { x: -6.5, y: 3.0 }, 200) == 0
+  expect 20 < pinch.force <= 60
+  expect blanket.weave == sample().weave
+}
+
+test "a firmer pull slides it only until the pull no longer beats the grip" {
+  var blanket = sample()
+  var pinch = take_hold(blanket, blanket.strands[weft].beads[1])
+  expect 3 <= hold(edit blanket, edit pinch, Vector { x: -11.0, y: 3.0 }, 200) <= 4
+  expect 40 < pinch.force <= 60
+}
+
+test "a loop is drawn from both edges, and a long pull winds the whole thread out" {
+  var blanket = sample()
+  var pinch = take_hold(blanket, Vector { x: 8.0, y: 3.0 })
+  _ = hold(edit blanket, edit pinch, Vector { x: 8.5, y: 14.0 }, 60)
+  expect blanket.weave.threads[weft].first > 0 and blanket.weave.threads[weft].end < 20
+  expect not blanket.weave.threads[weft].is_free()
+  _ = hold(edit blanket, edit pinch, Vector { x: 8.5, y: 20.0 }, 120)
+  expect blanket.weave.threads[weft].is_free() and blanket.weave.free_count() == 1
+}
+
+test "wherever the fingers go, a thread slides only under a pull that beats its grip" (
+  start: (u8, u8),
+  path: List<(i8, i8)>,
+) {
+  var blanket = Blanket(:hamper, 6, 5)
+  var pinch = take_hold(blanket, Vector { x: F64(start.0 % 12) - 3.0, y: F64(start.1 % 5) })
+  for (x, y) in path {
+    pinch.at = Vector { x: F64(x), y: F64(y) } / 8.0
+    before = copy blanket.weave
+    force = force_of(pinch.legs(before.threads[pinch.id], blanket.strands[pinch.id]))
+    _ = hold(edit blanket, edit pinch, copy pinch.at, 1)
+    expect (blanket.weave != before) == (force > before.grip(pinch.id))
+  }
+}

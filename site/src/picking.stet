@@ -1,0 +1,37 @@
+// Finds the thread that's under the fingers.
+import ./blanket { Blanket }
+import ./pinch { Pinch }
+import ./vector { Vector }
+
+// A pinch that misses by more than this gets nothing.
+const reach = 2.0
+
+// Loose yarn lies on top of the cloth, so it counts as this much nearer than it is.
+const loose_advantage = 0.45
+
+pub fn pinch_at(blanket: Blanket, at: Vector) -> Pinch? {
+  var best: Pinch? = none, best_distance = reach
+  for id, strand in blanket.strands {
+    for bead, position in strand.beads {
+      distance = position.distance_to(at)
+      if distance > reach or distance - loose_advantage >= best_distance { continue }
+      advantage = advantage_of(blanket, id, bead) else continue
+      if distance - advantage < best_distance {
+        best_distance = distance - advantage
+        head_bead = min(bead, strand.beads.size - 2)
+        best = Pinch { id, head_bead, tail_bead: head_bead + 1, at }
+      }
+    }
+  }
+
+  best
+}
+
+// This is none for a bead that's hidden under another thread.
+fn advantage_of(blanket: Blanket, id: Size, bead: Int) -> F64? {
+  thread = blanket.weave.threads[id]
+  slot = thread.gap_after(bead) - 1
+  if not thread.covers(slot) or thread.seats[slot] != bead { return loose_advantage }
+  (column, row) = thread.crossing(slot)
+  if blanket.weave.showing(column, row) == thread.axis { 0.0 } else { none }
+}

@@ -1,0 +1,89 @@
+// Two fingers on a thread, and how hard they pull on it.
+import ./strand { Strand }
+import ./thread { Side, Stretch, Thread }
+import ./vector { Vector }
+
+// Each thread's width by which the yarn is stretched adds this many grams to the pull.
+const stiffness = 20.0
+
+// Farther from the cloth than this, the fingers wind the yarn in. Without that, a long thread
+// would need more room than the window has.
+const arms_length = 15.0
+const beads_wound_per_tick = 0.3
+
+// The fingers hold two beads. Those start as neighbors, and any yarn that's wound in hangs between
+// them, so none of it is woven.
+pub data Pinch {
+  id: Size,
+  head_bead: Int,
+  tail_bead: Int,
+  at: Vector,
+  force: Int = 0,
+  // How far the fingers are through winding in the next bead.
+  winding: F64 = 0.0,
+}
+
+// The yarn from the fingers to the `slot` at which it enters the cloth. `stretch` is how much
+// farther that is than the yarn is long, so it's negative if the yarn is slack.
+pub data Leg { side: Side, slot: Int, distance: F64, stretch: F64 }
+
+pub fn Pinch.gap(self, thread: Thread) -> Size { thread.gap_after(@head_bead) }
+
+// A loop has two legs, an end has one, and a thread that's free has none.
+pub fn Pinch.legs(self, thread: Thread, strand: Strand) -> List<Leg> {
+  gap = @gap(thread)
+  Side.all.filter(side => thread.has_leg(gap, side)).map(side => {
+    (slot, bead) = if side == :head { (gap - 1, @head_bead) } else { (gap, @tail_bead) }
+    distance = strand.beads[thread.seats[slot]].distance_to(@at)
+    Leg { side, slot, distance, stretch: distance - F64((bead - thread.seats[slot]).abs()) - 1.0 }
+  })
+}
+
+pub fn force_of(legs: [Leg]) -> Int {
+  legs.sum(leg => (leg.stretch * stiffness).to_int_clamped(0, 1_000_000))
+}
+
+// Moves the fingers' hold along the yarn, toward the cloth.
+pub fn Pinch.wind_in(edit self, thread: Thread, legs: [Leg]) {
+  @winding += beads_wound_per_tick
+  if @winding < 1.0 { return }
+  @winding -= 1.0
+  for leg in legs {
+    if leg.distance < arms_length { continue }
+    seat = thread.seats[leg.slot]
+    match leg.side {
+      :head => @head_bead = max(@head_bead - 1, seat)
+      :tail => @tail_bead = min(@tail_bead + 1, seat)
+    }
+  }
+}
+
+// Once a side is out of the cloth, the fingers drop it and keep hold of the other.
+pub fn Pinch.drop_free_side(edit self, thread: Thread) {
+  gap = @gap(thread)
+  if not thread.has_leg(gap, :head) {
+    @head_bead = @tail_bead - 1
+  } else if not thread.has_leg(gap, :tail) {
+    @tail_bead = @head_bead + 1
+  }
+}
+
+// Brings the held beads to the fingers, unless they're still woven in, and lets the rest follow.
+pub fn Pinch.drag(self, thread: Thread, edit strand: Strand) {
+  var stretches = thread.loose_stretches()
+  for bead in [@head_bead, @tail_bead] {
+    if thread.seats[thread.first..thread.end].has(bead) { continue }
+    strand.move(bead, @at)
+    stretches = stretches.flat_map(stretch => split(stretch, bead))
+  }
+
+  strand.follow(stretches)
+}
+
+fn split(stretch: Stretch, bead: Int) -> List<Stretch> {
+  if not (stretch.from <= bead <= stretch.to) { return [stretch] }
+  [
+    Stretch { ..stretch, to: bead, is_to_fixed: true },
+    Stretch { ..stretch, from: bead, is_from_fixed: true },
+  ]
+}
