@@ -1,20 +1,51 @@
 // A plaid blanket on the grass, whose threads can be pulled out one at a time.
 import site
-import ./blanket { Blanket }
-import ./stage { Stage }
+import ./gauge { Gauge }
+import ./pointer
+import ./session
 
 const config = site.Config { base: "./", wasm: ["site/src/raster"] }
 
-fn show() {
-  screen = stage.measure_screen()
-  (columns, rows) = screen.thread_counts()
-  blanket = Blanket(:hamper, columns, rows)
-  Stage(screen, blanket).paint(blanket)
+task follow_window {
+  loop {
+    await Window.wait_for(["resize"])
+    session.send(:resize)
+  }
+}
+
+// A button that's released in another window is never reported.
+task let_go_on_leaving {
+  loop {
+    await Window.wait_for(["blur"])
+    pointer.let_go()
+  }
 }
 
 view Page() {
-  <main on.mount={show()}>
+  <main class="light" on.mount={await session.run()}>
     <canvas id="meadow" aria-hidden="true"></canvas>
-    <canvas id="cloth" role="img" aria-label="A plaid blanket"></canvas>
+    <canvas id="cloth" role="img" aria-label="A plaid blanket on the grass"></canvas>
+    <canvas
+      id="hand"
+      aria-hidden="true"
+      on.pointerdown={pointer.down(event)}
+      on.pointermove={pointer.move(event)}
+      on.pointerup={pointer.up(event)}
+      on.pointercancel={pointer.leave(event)}
+      on.pointerleave={pointer.leave(event)}
+    ></canvas>
+    <header class="label">
+      <h1>"Pull a Blanket Thread"</h1>
+      <p role="status">"{session.free_count} of {session.thread_count} threads pulled out"</p>
+    </header>
+    <footer class="label dock">
+      <div class="panel">
+        if session.readout is some(readout) {
+          <Gauge readout={readout}/>
+        } else {
+          <p id="hint">"Pinch any thread and pull. It slides once you beat its grip."</p>
+        }
+      </div>
+    </footer>
   </main>
 }

@@ -1,5 +1,7 @@
-import test_tabs
-import ./helpers { dye_seen, open_blanket }
+import test_tabs { css, wait }
+import ./helpers {
+  grams, dye_seen, move_to, open_blanket, pixel_at, press_at, pull_out_weft, text_of,
+}
 
 with test_tabs
 
@@ -16,4 +18,47 @@ test "each thread has a fringe in its own dye" {
   tab = open_blanket()
   expect [dye_seen(tab, -1, 16), dye_seen(tab, 72, 16), dye_seen(tab, 46, -1)]
     == ["scarlet", "scarlet", "gold"]
+}
+
+test "pointing at a thread names it and gives its grip" {
+  tab = open_blanket()
+  move_to(tab, 46.0, 18.0)
+  expect text_of(tab, "#thread, #grip") == "Gold warp|Grip 84 g, from 28 crossings"
+  move_to(tab, 46.0, 16.0)
+  expect text_of(tab, "#thread, #grip") == "Scarlet weft|Grip 216 g, from 72 crossings"
+  move_to(tab, 36.0, -9.0)
+  expect tab.count(css("#thread")) == 0 and tab.is_visible(css("#hint"))
+}
+
+test "a light pull only gathers, and a harder one slides the thread out of its crossings" {
+  tab = open_blanket()
+  press_at(tab, 39.0, 16.0)
+  move_to(tab, 39.5, 12.0, time: 1s)
+  expect text_of(tab, "#strain, #grip") == "Gathering|Grip 216 g, from 72 crossings"
+  move_to(tab, 39.5, 2.0)
+  expect text_of(tab, "#strain") == "Sliding" and grams(tab, "#pull") > grams(tab, "#grip")
+  expect text_of(tab, "#grip") != "Grip 216 g, from 72 crossings"
+  expect text_of(tab, "header p") == "0 of 100 threads pulled out"
+}
+
+test "a thread that's pulled out is counted, and no longer grips the others" {
+  tab = open_blanket()
+  pull_out_weft(tab)
+  expect text_of(tab, "header p") == "1 of 100 threads pulled out"
+  move_to(tab, 46.0, 26.0)
+  expect text_of(tab, "#thread, #grip") == "Gold warp|Grip 81 g, from 27 crossings"
+}
+
+test "a second finger doesn't take the thread, and an interrupted touch lets go of it" {
+  tab = open_blanket()
+  (first, second) = (pixel_at(39.0, 16.0), pixel_at(46.0, 2.0))
+  tab.finger_down(css("#hand"), first.x, first.y)
+  tab.finger_down(css("#hand"), second.x, second.y, finger: 2)
+  tab.finger_move(css("#hand"), second.x + 200.0, second.y, finger: 2)
+  tab.finger_up(finger: 2)
+  wait(500ms)
+  expect text_of(tab, "#thread, #pull") == "Scarlet weft|Pull 0 g"
+  tab.cancel_touch()
+  wait(200ms)
+  expect tab.is_visible(css("#hint"))
 }

@@ -44,12 +44,16 @@ fn Blanket.slide(edit self, edit pinch: Pinch) -> Bool {
   tighter = legs.max_by(leg => leg.stretch.ordered_bits()) else return false
   if not @weave.pull(id, pinch.gap(@weave.threads[id]), tighter.side, pinch.force) { return false }
 
+  pinch.slip_force = pinch.force
+
   // The crossing that was given up may have been the outermost of the other thread there too.
   @strands[id].seat(@weave.threads[id], @surface)
   for any_id in 0..@strands.size { @weave.loosen_ends(any_id) }
   pinch.drop_free_side(@weave.threads[id])
   true
 }
+
+pub fn Blanket.let_go(edit self, pinch: Pinch) { @strands[pinch.id].disturb() }
 
 // Lets a tick pass, and returns whether anything moved. A held thread is left to `tug`.
 pub fn Blanket.settle(edit self, held: Size? = none) -> Bool {

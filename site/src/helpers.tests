@@ -37,3 +37,31 @@ pub fn dye_seen(tab: BrowserTab, column: Int, row: Int) -> Text {
 
   nearest?.name else panic("there are dyes")
 }
+
+// Moves the pointer to a point of the flat cloth, and lets the page catch up.
+pub fn move_to(tab: BrowserTab, x: F64, y: F64, time: Duration = 200ms) {
+  pixel = pixel_at(x, y)
+  tab.point_at(css("#hand"), pixel.x, pixel.y)
+  wait(time)
+}
+
+pub fn press_at(tab: BrowserTab, x: F64, y: F64) {
+  move_to(tab, x, y)
+  tab.pointer_down()
+  wait(200ms)
+}
+
+pub fn text_of(tab: BrowserTab, selector: Str) -> Text { tab.texts(css(selector)).join("|") }
+
+// Reads the 84 from "Grip 84 g".
+pub fn grams(tab: BrowserTab, selector: Str) -> Int {
+  text_of(tab, selector).words().list()[1].to_int() else panic("the second word is a number")
+}
+
+// Pulls out the scarlet weft in row 16, by a loop from its middle.
+pub fn pull_out_weft(tab: BrowserTab) {
+  press_at(tab, 39.0, 16.0)
+  move_to(tab, 39.0, -4.0, time: 3s)
+  tab.pointer_up()
+  wait(200ms)
+}

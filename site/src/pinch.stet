@@ -19,6 +19,8 @@ pub data Pinch {
   tail_bead: Int,
   at: Vector,
   force: Int = 0,
+  // The force at the moment when the thread last slipped.
+  slip_force: Int = 0,
   // How far the fingers are through winding in the next bead.
   winding: F64 = 0.0,
 }

@@ -5,6 +5,8 @@ import ./brush { Brush }
 import ./camera { Camera, Screen }
 import ./loose_yarn { loose_yarn }
 import ./stitches { stitches }
+import ./paint_hand { paint_hand }
+import ./picnic { Picnic }
 import ./paint_meadow { paint_meadow }
 import ./raster { Raster, render }
 
@@ -12,7 +14,13 @@ import ./raster { Raster, render }
 // many across a thread.
 const finest_pitch = 17.0
 
-pub type Stage { pub readonly camera: Camera, cloth: Brush, raster: Raster, image: ImageData }
+pub type Stage {
+  pub readonly camera: Camera,
+  cloth: Brush,
+  raster: Raster,
+  image: ImageData,
+  overlay: Brush,
+}
 
 pub fn measure_screen() -> Screen {
   (width, height) = Window.size()
@@ -30,11 +38,16 @@ pub fn Stage.new(screen: Screen, blanket: Blanket) -> Stage {
   cloth = Brush(document.element("canvas#cloth"), camera, cloth_ratio)
   (width, height) = (u16(cloth.pen.canvas.width), u16(cloth.pen.canvas.height))
   raster = Raster { width, height, origin: cloth.origin, step: cloth.step }
-  Stage { camera, cloth, raster, image: ImageData(width, height) }
+  overlay = Brush(document.element("canvas#hand"), camera, screen.pixel_ratio)
+  Stage { camera, cloth, raster, image: ImageData(width, height), overlay }
 }
 
-pub fn Stage.paint(self, blanket: Blanket) {
+pub fn Stage.paint_cloth(self, blanket: Blanket) {
   pixels = render(@raster, stitches(blanket) + loose_yarn(blanket))
   @image.data.update((edit bytes) => bytes.copy_from(pixels))
   @cloth.pen.put_image_data(@image, 0, 0)
+}
+
+pub fn Stage.paint_hand(self, picnic: Picnic, chosen: Size?) {
+  paint_hand(@overlay, picnic, chosen)
 }

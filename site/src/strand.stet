@@ -40,8 +40,10 @@ pub fn Strand.seat(edit self, thread: Thread, surface: Surface) {
 pub fn Strand.move(edit self, bead: Int, to: Vector) {
   if @beads[bead].distance_to(to) < 0.002 { return }
   @beads[bead] = to
-  @unsettled_ticks = settling_ticks
+  @disturb()
 }
+
+pub fn Strand.disturb(edit self) { @unsettled_ticks = settling_ticks }
 
 // Lets the loose yarn follow whatever holds it.
 pub fn Strand.follow(edit self, stretches: [Stretch]) {

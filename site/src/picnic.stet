@@ -1,0 +1,77 @@
+// A blanket and the hand that plays with it. This is all of the simulation, and it knows nothing of
+// the browser.
+import ./blanket { Blanket }
+import ./picking { pinch_at }
+import ./pinch { Pinch }
+import ./plaid { Plaid }
+import ./readout { Readout }
+import ./vector { Vector }
+
+pub const ticks_per_second = 60.0
+
+// A thread slips and sticks by turns, so it's called sliding for this long after each slip.
+const slip_ticks = 12
+
+pub type Gesture = resting | pinching(Pinch)
+
+pub type Picnic {
+  pub readonly blanket: Blanket,
+  // This is none while the hand is away from the page.
+  pub readonly hand: Vector? = none,
+  pub readonly gesture: Gesture = :resting,
+  slip_ticks_left: Int = 0,
+}
+
+pub fn Picnic.new(plaid: Plaid, columns: u8, rows: u8) -> Picnic {
+  Picnic { blanket: Blanket(plaid, columns, rows) }
+}
+
+pub fn Picnic.move_hand(edit self, to: Vector) {
+  @hand = to
+  if edit @gesture is :pinching(pinch) { pinch.at = to }
+}
+
+pub fn Picnic.press(edit self) {
+  at = @hand else return
+  @lift()
+  if pinch_at(@blanket, at) is some(pinch) { @gesture = :pinching(pinch) }
+}
+
+pub fn Picnic.lift(edit self) {
+  if @gesture is :pinching(pinch) { @blanket.let_go(pinch) }
+  @gesture = :resting
+  @slip_ticks_left = 0
+}
+
+pub fn Picnic.withdraw_hand(edit self) {
+  @lift()
+  @hand = none
+}
+
+// Lets a tick pass, and returns whether anything moved.
+pub fn Picnic.tick(edit self) -> Bool {
+  if edit @gesture is :pinching(pinch) {
+    slid = @blanket.tug(edit pinch)
+    @slip_ticks_left = if slid > 0 { slip_ticks } else { max(@slip_ticks_left - 1, 0) }
+  }
+
+  @blanket.settle(held: @pinch()?.id)
+}
+
+pub fn Picnic.pinch(self) -> Pinch? {
+  if @gesture is :pinching(pinch) { pinch } else { none }
+}
+
+// The thread that's held, or else the one that a press would take.
+pub fn Picnic.chosen_thread(self) -> Size? {
+  match @gesture {
+    :pinching(pinch) => pinch.id
+    :resting => pinch_at(@blanket, try @hand)?.id
+  }
+}
+
+pub fn Picnic.readout(self, id: Size) -> Readout {
+  is_sliding = @slip_ticks_left > 0
+  pull = @pinch().map(pinch => if is_sliding { pinch.slip_force } else { pinch.force })
+  Readout(@blanket.weave, id, pull, is_sliding)
+}

@@ -1,0 +1,87 @@
+// The page's state, and the loop that runs the simulation. The loop owns the picnic, which is too
+// large to be a var, so handlers send it their input and it publishes what the views need.
+import ./picnic { Picnic, ticks_per_second }
+import ./readout { Readout }
+import ./stage { Stage, measure_screen }
+import ./vector { Vector }
+
+// Positions are in pixels from the top left corner of the window.
+pub type Input = move(Vector) | press | lift | withdraw | resize
+
+// After a longer wait for a frame than this, the simulation doesn't try to catch up.
+const most_ticks_per_frame = 6
+
+var inputs: List<Input> = []
+
+pub var readout: Readout? = none
+pub var thread_count = 0
+pub var free_count = 0
+
+pub fn send(input: Input) { @inputs.push(input) }
+
+type Session { picnic: Picnic, stage: Stage, needs_paint: Bool = true }
+
+fn Session.new() -> Session {
+  screen = measure_screen()
+  (columns, rows) = screen.thread_counts()
+  picnic = Picnic(:hamper, columns, rows)
+  Session { stage: Stage(screen, picnic.blanket), picnic }
+}
+
+fn Session.take_input(edit self, input: Input) {
+  match input {
+    :move(pixel) => @picnic.move_hand(@stage.camera.to_ground(pixel))
+    :press => @picnic.press()
+    :lift => @picnic.lift()
+    :withdraw => @picnic.withdraw_hand()
+    :resize => {
+      @picnic.withdraw_hand()
+      @stage = Stage(measure_screen(), @picnic.blanket)
+      @needs_paint = true
+    }
+  }
+}
+
+// Returns whether the cloth has to be painted again.
+fn Session.advance(edit self, ticks: Int) -> Bool {
+  for _ in 0..ticks {
+    if @picnic.tick() { @needs_paint = true }
+  }
+
+  replace(edit @needs_paint, false)
+}
+
+fn show(session: Session, has_moved: Bool) {
+  picnic = session.picnic
+  chosen = picnic.chosen_thread()
+  if has_moved { session.stage.paint_cloth(picnic.blanket) }
+  session.stage.paint_hand(picnic, chosen)
+  @readout = chosen.map(id => picnic.readout(id))
+  @thread_count = picnic.blanket.weave.threads.size
+  @free_count = picnic.blanket.weave.free_count()
+}
+
+pub fn run() {
+  var session = Session()
+  loop {
+    await run_until_still(edit session)
+    await until not @inputs.is_empty()
+  }
+}
+
+fn run_until_still(edit session: Session) {
+  var last_frame: F64? = none, ticks_owed = 1.0
+  loop {
+    now = await Window.next_frame()
+    ticks_owed += (now - (last_frame else now)) / 1000.0 * ticks_per_second
+    last_frame = now
+    ticks = ticks_owed.round().to_int_clamped(0, most_ticks_per_frame)
+    ticks_owed = min(ticks_owed - F64(ticks), 0.5)
+    if ticks == 0 { continue }
+
+    for input in replace(edit @inputs, []) { session.take_input(input) }
+    has_moved = session.advance(ticks)
+    show(session, has_moved)
+    if not has_moved and session.picnic.gesture == :resting { return }
+  }
+}
