@@ -1,4 +1,6 @@
 // The whole blanket as it lies on the grass.
+import ./drape { Drape }
+import ./gather { gather, slacken }
 import ./pinch { Pinch, force_of }
 import ./plaid { Plaid }
 import ./strand { Strand }
@@ -12,6 +14,7 @@ const most_beads_per_tick = 2
 // There's a strand for each of the weave's threads, with the same id.
 pub type Blanket {
   pub readonly weave: Weave,
+  drape: Drape,
   pub readonly surface: Surface,
   pub readonly strands: List<Strand>,
 }
@@ -20,7 +23,7 @@ pub fn Blanket.new(plaid: Plaid, columns: u8, rows: u8) -> Blanket {
   weave = Weave(plaid, columns, rows)
   surface = Surface(columns, rows)
   strands = List.filled_by(weave.threads.size, id => Strand(weave.threads[id], surface, id))
-  Blanket { weave, surface, strands }
+  Blanket { drape: Drape(weave), weave, surface, strands }
 }
 
 // Pulls on a thread for one tick, and returns how many beads slid out.
@@ -28,10 +31,9 @@ pub fn Blanket.tug(edit self, edit pinch: Pinch) -> Int {
   id = pinch.id
   var slid = 0
   while slid < most_beads_per_tick and @slide(edit pinch) { slid += 1 }
-  if slid == 0 {
-    pinch.wind_in(@weave.threads[id], pinch.legs(@weave.threads[id], @strands[id]))
-  }
-
+  legs = pinch.legs(@weave.threads[id], @strands[id])
+  gather(edit @drape, @surface, @weave.threads[id], legs, pinch.at)
+  if slid == 0 { pinch.wind_in(@weave.threads[id], legs) } else { @drape.retie(@weave) }
   pinch.drag(@weave.threads[id], edit @strands[id])
   slid
 }
@@ -53,11 +55,20 @@ fn Blanket.slide(edit self, edit pinch: Pinch) -> Bool {
   true
 }
 
-pub fn Blanket.let_go(edit self, pinch: Pinch) { @strands[pinch.id].disturb() }
+pub fn Blanket.let_go(edit self, pinch: Pinch) {
+  slacken(edit @drape, @surface, @weave.threads[pinch.id])
+  @strands[pinch.id].disturb()
+}
 
 // Lets a tick pass, and returns whether anything moved. A held thread is left to `tug`.
 pub fn Blanket.settle(edit self, held: Size? = none) -> Bool {
-  var has_moved = false
+  var has_moved = not @drape.is_still
+  if has_moved {
+    @drape.tick()
+    @surface.follow(@drape)
+    for id, thread in @weave.threads { @strands[id].ride(thread, @surface) }
+  }
+
   for id, thread in @weave.threads {
     edit strand = @strands[id]
     if strand.is_settled() { continue }

@@ -38,7 +38,14 @@ test "a gentle pull never slides a thread, however long it lasts" {
 test "a firmer pull slides it only until the pull no longer beats the grip" {
   var blanket = sample()
   var pinch = take_hold(blanket, blanket.strands[weft].beads[1])
-  expect 3 <= hold(edit blanket, edit pinch, Vector { x: -11.0, y: 3.0 }, 200) <= 4
+
+  // The fingers move slowly, so that the cloth has time to give before the thread does.
+  var slid = 0
+  for step in 0..=75 {
+    slid += hold(edit blanket, edit pinch, Vector { x: -4.0 - F64(step) / 10.0, y: 3.0 }, 5)
+  }
+
+  expect 3 <= slid <= 4
   expect 40 < pinch.force <= 60
 }
 
@@ -65,4 +72,46 @@ test "wherever the fingers go, a thread slides only under a pull that beats its 
     _ = hold(edit blanket, edit pinch, copy pinch.at, 1)
     expect (blanket.weave != before) == (force > before.grip(pinch.id))
   }
+}
+
+fn span_of_row(blanket: Blanket, row: Int) -> F64 {
+  thread = blanket.weave.threads[20 + row]
+  blanket.surface.point(thread, 19).x - blanket.surface.point(thread, 0).x
+}
+
+fn darkest(blanket: Blanket) -> F64 {
+  blanket.surface.spots.map(spot => spot.light).min() else panic("there are spots")
+}
+
+fn rest(edit blanket: Blanket) {
+  for _ in 0..300 {
+    if not blanket.settle() { return }
+  }
+
+  panic("the blanket never came to rest")
+}
+
+test "a held thread gathers the cloth along itself into folds, and some of that stays" {
+  var blanket = sample()
+  var pinch = take_hold(blanket, blanket.strands[weft].beads[1])
+  expect span_of_row(blanket, 3) == 19.0 and darkest(blanket) > 0.9
+  for step in 0..=35 {
+    expect hold(edit blanket, edit pinch, Vector { x: -4.0 - F64(step) / 10.0, y: 3.0 }, 5) == 0
+  }
+
+  // The yarn is stretched by a little over 2, and about half of that goes to tug the near edge out.
+  gathered = span_of_row(blanket, 3)
+  expect gathered < 18.2 and gathered < span_of_row(blanket, 7) and darkest(blanket) < 0.75
+  blanket.let_go(pinch)
+  rest(edit blanket)
+  expect gathered < span_of_row(blanket, 3) < 18.8
+}
+
+test "the cloth spreads out again once the thread is out" {
+  var blanket = sample()
+  var pinch = take_hold(blanket, Vector { x: 8.0, y: 3.0 })
+  _ = hold(edit blanket, edit pinch, Vector { x: 8.5, y: 40.0 }, 60)
+  blanket.let_go(pinch)
+  rest(edit blanket)
+  expect span_of_row(blanket, 2).is_near(19.0, 0.5)
 }

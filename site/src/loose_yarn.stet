@@ -2,6 +2,7 @@
 // pieces to draw.
 import ./blanket { Blanket }
 import ./noise { speckle }
+import ./pinch { Pinch }
 import ./strand { Strand }
 import ./thread { Stretch, Thread }
 import ./vector { Vector }
@@ -12,20 +13,46 @@ const shadow = Color { red: 8, green: 10, blue: 14, opacity: 84 }
 const shadow_offset = Vector { x: 0.18, y: 0.38 }
 
 // Yarn that has been pulled out comes last, with its shadow, so that it lies over the fringe.
-pub fn loose_yarn(blanket: Blanket) -> List<Piece> {
+pub fn loose_yarn(blanket: Blanket, pinch: Pinch?) -> List<Piece> {
   var fringes = List<Piece>(), pulled = List<Piece>()
   for id, thread in blanket.weave.threads {
     for stretch in thread.loose_stretches() {
       pieces = cut(path_of(thread, blanket.strands[id], stretch), thread, stretch, id)
-      if is_fringe(stretch) {
+      if is_fringe(stretch) and pinch?.id != id {
         fringes.append(pieces)
       } else {
-        pulled.append(pieces.map(shadow_of) + pieces)
+        pulled.append(with_shadows(pieces))
       }
     }
   }
 
+  if pinch is some(held) { pulled.append(lifted_stitch(blanket, held)) }
   fringes + pulled
+}
+
+// Before a pinched stitch has slid it has no loose beads, and is only stretched up to the fingers.
+fn lifted_stitch(blanket: Blanket, pinch: Pinch) -> List<Piece> {
+  (thread, beads) = (blanket.weave.threads[pinch.id], blanket.strands[pinch.id].beads)
+  if not (thread.is_woven(pinch.head_bead) and thread.is_woven(pinch.tail_bead)) { return [] }
+  edge = thread.direction() * 0.2
+  with_shadows([beads[pinch.head_bead] + edge, beads[pinch.tail_bead] - edge].map(from => {
+    Piece { from, to: pinch.at, width: 0.6, color: color_of(thread.dye, 1.1) }
+  }))
+}
+
+fn with_shadows(pieces: [Piece]) -> List<Piece> {
+  short_pieces = pieces.flat_map(subdivided)
+  short_pieces.map(shadow_of) + short_pieces
+}
+
+// A piece's picture is made for one bead's length, so a long one is cut up.
+fn subdivided(piece: Piece) -> List<Piece> {
+  count = piece.from.distance_to(piece.to).round().to_int_clamped(1, 200)
+  List.filled_by(count, i => Piece {
+    ..piece,
+    from: piece.from.toward(piece.to, F64(i) / F64(count)),
+    to: piece.from.toward(piece.to, F64(i + 1) / F64(count)),
+  })
 }
 
 fn is_fringe(stretch: Stretch) -> Bool {

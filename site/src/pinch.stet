@@ -74,7 +74,7 @@ pub fn Pinch.drop_free_side(edit self, thread: Thread) {
 pub fn Pinch.drag(self, thread: Thread, edit strand: Strand) {
   var stretches = thread.loose_stretches()
   for bead in [@head_bead, @tail_bead] {
-    if thread.seats[thread.first..thread.end].has(bead) { continue }
+    if thread.is_woven(bead) { continue }
     strand.move(bead, @at)
     stretches = stretches.flat_map(stretch => split(stretch, bead))
   }

@@ -54,7 +54,7 @@ fn Session.advance(edit self, ticks: Int) -> Bool {
 fn show(session: Session, has_moved: Bool) {
   picnic = session.picnic
   chosen = picnic.chosen_thread()
-  if has_moved { session.stage.paint_cloth(picnic.blanket) }
+  if has_moved { session.stage.paint_cloth(picnic) }
   session.stage.paint_hand(picnic, chosen)
   @readout = chosen.map(id => picnic.readout(id))
   @thread_count = picnic.blanket.weave.threads.size

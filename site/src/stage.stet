@@ -42,8 +42,8 @@ pub fn Stage.new(screen: Screen, blanket: Blanket) -> Stage {
   Stage { camera, cloth, raster, image: ImageData(width, height), overlay }
 }
 
-pub fn Stage.paint_cloth(self, blanket: Blanket) {
-  pixels = render(@raster, stitches(blanket) + loose_yarn(blanket))
+pub fn Stage.paint_cloth(self, picnic: Picnic) {
+  pixels = render(@raster, stitches(picnic.blanket) + loose_yarn(picnic.blanket, picnic.pinch()))
   @image.data.update((edit bytes) => bytes.copy_from(pixels))
   @cloth.pen.put_image_data(@image, 0, 0)
 }

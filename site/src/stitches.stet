@@ -46,22 +46,23 @@ fn shape_on_top(blanket: Blanket, thread: Thread, slot: Int) -> Shape {
 fn stitch(blanket: Blanket, id: Size, slot: Int, shape: Shape, shade: F64) -> Piece {
   thread = blanket.weave.threads[id]
   (column, row) = thread.crossing(slot)
-  spot = blanket.surface.spots[row * blanket.weave.columns + column]
+  spot = blanket.surface.spots[blanket.surface.index(thread, slot)]
 
   // In a run nothing presses the yarn flat, so it's thin, and the sun gets through it.
   is_in_run = not blanket.weave.crosses(column, row)
 
   // Each bead has its own shade, so the yarn can be seen to move when it slides.
   heather = 1.0 + 0.04 * speckle(id, thread.seats[slot]) + 0.03 * speckle(id, -1)
+  light = spot.light * heather * shade
   Piece {
     from: halfway(blanket, thread, slot, slot - 1),
     to: halfway(blanket, thread, slot, slot + 1),
-    width: if is_in_run { 0.62 } else { 0.98 },
-    color: color_of(
-      thread.dye,
-      spot.light * heather * shade,
-      wash: if is_in_run { 0.58 } else { 0.0 },
-    ),
+    width: if is_in_run { 0.66 } else { blanket.surface.room(thread, slot).clamp(0.6, 0.98) },
+    color: if is_in_run {
+      color_of(thread.dye, 0.5 + light * 0.6, wash: 0.6)
+    } else {
+      color_of(thread.dye, light)
+    },
     shape,
   }
 }

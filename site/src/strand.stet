@@ -7,6 +7,9 @@ import ./vector { Vector }
 
 // A strand is left alone once nothing has disturbed it for this many ticks.
 const settling_ticks = 12
+const least_move = 0.004
+
+const carried_beads = 30
 
 pub type Strand { pub readonly beads: List<Vector>, seed: Int, unsettled_ticks: Int = 0 }
 
@@ -37,8 +40,26 @@ pub fn Strand.seat(edit self, thread: Thread, surface: Surface) {
   for slot in thread.first..thread.end { @move(thread.seats[slot], surface.point(thread, slot)) }
 }
 
+// Moves with the cloth. The fringe is stiff enough to be carried along, where a long end is not.
+pub fn Strand.ride(edit self, thread: Thread, surface: Surface) {
+  if thread.is_free() { return }
+  for (slot, step) in [(thread.first, -1), (thread.end - 1, 1)] {
+    root = thread.seats[slot]
+    shift = surface.point(thread, slot) - @beads[root]
+    if shift.length() < least_move { continue }
+    for count in 1..carried_beads {
+      bead = root + count * step
+      if 0 <= bead < @beads.size {
+        @beads[bead] += shift * (1.0 - F64(count) / F64(carried_beads))
+      }
+    }
+  }
+
+  @seat(thread, surface)
+}
+
 pub fn Strand.move(edit self, bead: Int, to: Vector) {
-  if @beads[bead].distance_to(to) < 0.002 { return }
+  if @beads[bead].distance_to(to) < least_move { return }
   @beads[bead] = to
   @disturb()
 }

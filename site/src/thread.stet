@@ -40,6 +40,8 @@ pub fn Thread.new(axis: Axis, place: Size, dye: Dye, slots: u8, fringe: u8) -> T
 
 pub fn Thread.covers(self, slot: Int) -> Bool { @first <= slot < @end }
 
+pub fn Thread.is_woven(self, bead: Int) -> Bool { @seats[@first..@end].has(bead) }
+
 pub fn Thread.is_free(self) -> Bool { @first == @end }
 
 // Whether some of the thread is woven in on this side of a gap.
