@@ -1,6 +1,6 @@
 import test_tabs { css, wait }
 import ./helpers {
-  grams, dye_seen, move_to, open_blanket, pixel_at, press_at, pull_out_weft, text_of,
+  grams, dye_seen, move_to, open_blanket, palest_near, pixel_at, press_at, pull_out_weft, text_of,
 }
 
 with test_tabs
@@ -61,4 +61,13 @@ test "a second finger doesn't take the thread, and an interrupted touch lets go 
   tab.cancel_touch()
   wait(200ms)
   expect tab.is_visible(css("#hint"))
+}
+
+test "a pulled thread leaves a pale run, and ends up on the ball" {
+  tab = open_blanket()
+  expect dye_seen(tab, 74, 30) == "grass" and palest_near(tab, 47.0, 16.0) < 60
+  pull_out_weft(tab)
+  wait(4s)
+  expect dye_seen(tab, 74, 30) == "scarlet" and palest_near(tab, 47.0, 16.0) > 110
+  expect dye_seen(tab, 39, -7) == "grass"
 }

@@ -1,4 +1,5 @@
 // The whole blanket as it lies on the grass.
+import ./ball { Ball }
 import ./drape { Drape }
 import ./gather { gather, slacken }
 import ./pinch { Pinch, force_of }
@@ -17,13 +18,14 @@ pub type Blanket {
   drape: Drape,
   pub readonly surface: Surface,
   pub readonly strands: List<Strand>,
+  pub readonly ball: Ball,
 }
 
 pub fn Blanket.new(plaid: Plaid, columns: u8, rows: u8) -> Blanket {
   weave = Weave(plaid, columns, rows)
   surface = Surface(columns, rows)
   strands = List.filled_by(weave.threads.size, id => Strand(weave.threads[id], surface, id))
-  Blanket { drape: Drape(weave), weave, surface, strands }
+  Blanket { drape: Drape(weave), ball: Ball(weave), weave, surface, strands }
 }
 
 // Pulls on a thread for one tick, and returns how many beads slid out.
@@ -58,6 +60,7 @@ fn Blanket.slide(edit self, edit pinch: Pinch) -> Bool {
 pub fn Blanket.let_go(edit self, pinch: Pinch) {
   slacken(edit @drape, @surface, @weave.threads[pinch.id])
   @strands[pinch.id].disturb()
+  @ball.wait_again(pinch.id)
 }
 
 // Lets a tick pass, and returns whether anything moved. A held thread is left to `tug`.
@@ -71,9 +74,12 @@ pub fn Blanket.settle(edit self, held: Size? = none) -> Bool {
 
   for id, thread in @weave.threads {
     edit strand = @strands[id]
-    if strand.is_settled() { continue }
-    has_moved = true
-    if held != id { strand.follow(thread.loose_stretches()) }
+    if thread.is_free() and held != id {
+      if @ball.reel_in(id, thread, edit strand) { has_moved = true }
+    } else if not strand.is_settled() {
+      if held != id { strand.follow(thread.loose_stretches()) }
+      has_moved = true
+    }
   }
 
   has_moved

@@ -115,3 +115,14 @@ test "the cloth spreads out again once the thread is out" {
   rest(edit blanket)
   expect span_of_row(blanket, 2).is_near(19.0, 0.5)
 }
+
+test "a free thread stays in the hand, and is wound onto the ball once it's put down" {
+  var blanket = sample()
+  var pinch = take_hold(blanket, Vector { x: 8.0, y: 3.0 })
+  _ = hold(edit blanket, edit pinch, Vector { x: 8.5, y: 40.0 }, 200)
+  expect blanket.weave.threads[weft].is_free() and blanket.ball.layers.is_empty()
+  blanket.let_go(pinch)
+  rest(edit blanket)
+  expect blanket.ball.wound(weft) == 30 and blanket.ball.layers == [:cream]
+  expect pinch_at(blanket, blanket.ball.center) is none
+}

@@ -65,3 +65,17 @@ pub fn pull_out_weft(tab: BrowserTab) {
   tab.pointer_up()
   wait(200ms)
 }
+
+// How washed out the palest yarn is within half a thread of a point, from 0 to 255.
+pub fn palest_near(tab: BrowserTab, x: F64, y: F64) -> Int {
+  var palest = 0
+  for dx in [-0.5, 0.0, 0.5] {
+    for dy in [-0.5, 0.0, 0.5] {
+      pixel = pixel_at(x + dx, y + dy)
+      color = tab.color_at(css("#cloth"), pixel.x, pixel.y)
+      if color.a > 200 { palest = max(palest, min(color.r, min(color.g, color.b))) }
+    }
+  }
+
+  palest
+}

@@ -16,7 +16,9 @@ const shadow_offset = Vector { x: 0.18, y: 0.38 }
 pub fn loose_yarn(blanket: Blanket, pinch: Pinch?) -> List<Piece> {
   var fringes = List<Piece>(), pulled = List<Piece>()
   for id, thread in blanket.weave.threads {
-    for stretch in thread.loose_stretches() {
+    for whole in thread.loose_stretches() {
+      stretch = Stretch { ..whole, from: max(whole.from, blanket.ball.wound(id)) }
+      if stretch.from >= stretch.to { continue }
       pieces = cut(path_of(thread, blanket.strands[id], stretch), thread, stretch, id)
       if is_fringe(stretch) and pinch?.id != id {
         fringes.append(pieces)
@@ -89,7 +91,7 @@ fn cut(path: [Vector], thread: Thread, stretch: Stretch, id: Int) -> List<Piece>
       from: path[i],
       to: path[i + 1],
       width: 0.72,
-      color: color_of(thread.dye, 1.06 + 0.03 * speckle(id, bead) + 0.04 * speckle(id, -1)),
+      color: color_of(thread.dye, 1.1 + 0.03 * speckle(id, bead) + 0.04 * speckle(id, -1)),
       shape: if bead == 0 {
         :rising
       } else if bead == thread.length - 2 {

@@ -12,6 +12,7 @@ const loose_advantage = 0.45
 pub fn pinch_at(blanket: Blanket, at: Vector) -> Pinch? {
   var best: Pinch? = none, best_distance = reach
   for id, strand in blanket.strands {
+    if blanket.ball.wound(id) > 0 { continue }
     for bead, position in strand.beads {
       distance = position.distance_to(at)
       if distance > reach or distance - loose_advantage >= best_distance { continue }

@@ -1,5 +1,6 @@
 // The canvases, which are stacked so that each is painted only when its own part has changed.
 import browser
+import ./ball_yarn { ball_yarn }
 import ./blanket { Blanket }
 import ./brush { Brush }
 import ./camera { Camera, Screen }
@@ -43,7 +44,9 @@ pub fn Stage.new(screen: Screen, blanket: Blanket) -> Stage {
 }
 
 pub fn Stage.paint_cloth(self, picnic: Picnic) {
-  pixels = render(@raster, stitches(picnic.blanket) + loose_yarn(picnic.blanket, picnic.pinch()))
+  blanket = picnic.blanket
+  pieces = stitches(blanket) + loose_yarn(blanket, picnic.pinch()) + ball_yarn(blanket.ball)
+  pixels = render(@raster, pieces)
   @image.data.update((edit bytes) => bytes.copy_from(pixels))
   @cloth.pen.put_image_data(@image, 0, 0)
 }
