@@ -41,6 +41,24 @@ header h1 { font: italic 700 20px/26px var(--font-heading); color: var(--scarlet
 header p { font-size: 13px; color: var(--faded-ink); font-variant-numeric: tabular-nums; white-space: nowrap }
 
 .dock { bottom: 12px; left: 50%; translate: -50%; display: flex; align-items: center; gap: 16px; padding: 11px 18px 11px 12px }
+
+.tools { display: flex; gap: 4px }
+.tools button {
+  display: grid;
+  place-content: center;
+  place-items: center;
+  gap: 3px;
+  width: 66px;
+  height: 58px;
+  border-radius: 8px;
+  font-size: 13px;
+  font-weight: 600;
+  color: var(--ink);
+}
+.tools button:hover { background: #ebe0c8 }
+.tools button[aria-pressed="true"] { background: var(--scarlet); color: var(--linen) }
+.tools svg { width: 22px; height: 22px }
+
 .panel { display: grid; align-items: center; width: 300px; height: 58px; font-size: 14px; line-height: 1.35 }
 
 .gauge { display: grid; gap: 4px; font-variant-numeric: tabular-nums }

@@ -3,6 +3,7 @@ import site
 import ./gauge { Gauge }
 import ./pointer
 import ./session
+import ./toolbar { Toolbar }
 
 const config = site.Config { base: "./", wasm: ["site/src/raster"] }
 
@@ -39,11 +40,12 @@ view Page() {
       <p role="status">"{session.free_count} of {session.thread_count} threads pulled out"</p>
     </header>
     <footer class="label dock">
+      <Toolbar/>
       <div class="panel">
         if session.readout is some(readout) {
           <Gauge readout={readout}/>
         } else {
-          <p id="hint">"Pinch any thread and pull. It slides once you beat its grip."</p>
+          <p id="hint">{session.tool.hint}</p>
         }
       </div>
     </footer>

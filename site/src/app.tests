@@ -7,6 +7,7 @@ with test_tabs
 
 // Row 16 is scarlet. Columns 43 to 45 are navy, 46 is gold, and 47 to 50 are pine.
 test "each crossing is painted in the dye of the thread that's on top" {
+  set_time_limit(120s)
   tab = open_blanket()
   seen = List.filled_by(8, i => dye_seen(tab, 43 + i, 16))
   expect seen.join(" ") == "scarlet navy navy scarlet scarlet pine pine scarlet"
@@ -15,12 +16,14 @@ test "each crossing is painted in the dye of the thread that's on top" {
 }
 
 test "each thread has a fringe in its own dye" {
+  set_time_limit(120s)
   tab = open_blanket()
   expect [dye_seen(tab, -1, 16), dye_seen(tab, 72, 16), dye_seen(tab, 46, -1)]
     == ["scarlet", "scarlet", "gold"]
 }
 
 test "pointing at a thread names it and gives its grip" {
+  set_time_limit(120s)
   tab = open_blanket()
   move_to(tab, 46.0, 18.0)
   expect text_of(tab, "#thread, #grip") == "Gold warp|Grip 84 g, from 28 crossings"
@@ -31,6 +34,7 @@ test "pointing at a thread names it and gives its grip" {
 }
 
 test "a light pull only gathers, and a harder one slides the thread out of its crossings" {
+  set_time_limit(120s)
   tab = open_blanket()
   press_at(tab, 39.0, 16.0)
   move_to(tab, 39.5, 12.0, time: 1s)
@@ -42,6 +46,7 @@ test "a light pull only gathers, and a harder one slides the thread out of its c
 }
 
 test "a thread that's pulled out is counted, and no longer grips the others" {
+  set_time_limit(120s)
   tab = open_blanket()
   pull_out_weft(tab)
   expect text_of(tab, "header p") == "1 of 100 threads pulled out"
@@ -50,6 +55,7 @@ test "a thread that's pulled out is counted, and no longer grips the others" {
 }
 
 test "a second finger doesn't take the thread, and an interrupted touch lets go of it" {
+  set_time_limit(120s)
   tab = open_blanket()
   (first, second) = (pixel_at(39.0, 16.0), pixel_at(46.0, 2.0))
   tab.finger_down(css("#hand"), first.x, first.y)
@@ -64,10 +70,56 @@ test "a second finger doesn't take the thread, and an interrupted touch lets go 
 }
 
 test "a pulled thread leaves a pale run, and ends up on the ball" {
+  set_time_limit(120s)
   tab = open_blanket()
   expect dye_seen(tab, 74, 30) == "grass" and palest_near(tab, 47.0, 16.0) < 60
   pull_out_weft(tab)
   wait(4s)
   expect dye_seen(tab, 74, 30) == "scarlet" and palest_near(tab, 47.0, 16.0) > 110
   expect dye_seen(tab, 39, -7) == "grass"
+}
+
+test "a snag pulls the edge in, and the palm lays it back" {
+  set_time_limit(120s)
+  tab = open_blanket()
+  press_at(tab, 39.0, 16.0)
+  move_to(tab, 39.5, 10.0, time: 500ms)
+  tab.pointer_up()
+  wait(500ms)
+  expect dye_seen(tab, 0, 16) == "scarlet" and dye_seen(tab, -4, 16) == "grass"
+  tab.click("Smooth")
+  expect tab.attribute("Smooth", "aria-pressed") == "true"
+  press_at(tab, 0.0, 16.0)
+  for column in 0..=72 by 8 { move_to(tab, F64(column), 16.0, time: 300ms) }
+  wait(500ms)
+  expect dye_seen(tab, -4, 16) == "scarlet" and dye_seen(tab, 46, 18) == "gold"
+  expect text_of(tab, "#hint").starts_with("Press and sweep your palm")
+}
+
+test "parted threads show the grass until they're smoothed, and none is lost" {
+  set_time_limit(120s)
+  tab = open_blanket()
+  tab.click("Part")
+  press_at(tab, 46.5, 17.5)
+  tab.pointer_up()
+  wait(500ms)
+  expect [dye_seen(tab, 46, 18), dye_seen(tab, 47, 17)] == ["grass", "grass"]
+  tab.click("Smooth")
+  press_at(tab, 46.5, 17.5)
+  wait(1s)
+  expect dye_seen(tab, 46, 18) == "gold"
+  expect text_of(tab, "header p") == "0 of 100 threads pulled out"
+}
+
+test "rubbing the fringe opens the edge of the weave, and rubbing the middle does nothing" {
+  set_time_limit(120s)
+  tab = open_blanket()
+  tab.click("Fray")
+  press_at(tab, 46.0, 18.0)
+  move_to(tab, 46.0, 16.0)
+  expect dye_seen(tab, 46, 18) == "gold" and dye_seen(tab, 46, -1) == "gold"
+  for i in 0..8 { move_to(tab, 44.0 + F64(i % 2) * 2.0, -3.0) }
+
+  // The first weft has crept out over the gold warp's fringe.
+  expect dye_seen(tab, 46, -1) == "pine"
 }

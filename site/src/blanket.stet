@@ -1,9 +1,13 @@
 // The whole blanket as it lies on the grass.
 import ./ball { Ball }
 import ./drape { Drape }
+import ./fraying { Nail, fray }
 import ./gather { gather, slacken }
+import ./noise { ease }
+import ./parting { part }
 import ./pinch { Pinch, force_of }
 import ./plaid { Plaid }
+import ./spacing { Spacing }
 import ./strand { Strand }
 import ./surface { Surface }
 import ./vector { Vector }
@@ -12,12 +16,13 @@ import ./weave { Weave }
 // A yank can draw a thread no faster than this.
 const most_beads_per_tick = 2
 
-// There's a strand for each of the weave's threads, with the same id.
+// There's a strand and a spacing for each of the weave's threads, with the same id.
 pub type Blanket {
   pub readonly weave: Weave,
   drape: Drape,
   pub readonly surface: Surface,
   pub readonly strands: List<Strand>,
+  spacings: List<Spacing>,
   pub readonly ball: Ball,
 }
 
@@ -25,7 +30,8 @@ pub fn Blanket.new(plaid: Plaid, columns: u8, rows: u8) -> Blanket {
   weave = Weave(plaid, columns, rows)
   surface = Surface(columns, rows)
   strands = List.filled_by(weave.threads.size, id => Strand(weave.threads[id], surface, id))
-  Blanket { drape: Drape(weave), ball: Ball(weave), weave, surface, strands }
+  spacings = weave.threads.map(thread => Spacing(thread.seats.size))
+  Blanket { spacings, drape: Drape(weave), ball: Ball(weave), weave, surface, strands }
 }
 
 // Pulls on a thread for one tick, and returns how many beads slid out.
@@ -63,12 +69,52 @@ pub fn Blanket.let_go(edit self, pinch: Pinch) {
   @ball.wait_again(pinch.id)
 }
 
+// Rubs the fringe for one tick.
+pub fn Blanket.fray(edit self, nail: Nail) {
+  for id, thread in @weave.threads {
+    if fray(thread, edit @strands[id], edit @spacings[id], nail) { @drape.disturb() }
+  }
+}
+
+// Pushes a finger between the threads for one tick.
+pub fn Blanket.part(edit self, finger: Vector) {
+  center = finger - @drape.offset_near(finger)
+  if not (0.0 <= center.x < F64(@weave.columns - 1) and 0.0 <= center.y < F64(@weave.rows - 1)) {
+    return
+  }
+
+  for id, thread in @weave.threads { part(edit @spacings[id], thread, center) }
+  @drape.disturb()
+}
+
+// Presses a palm on the blanket for one tick.
+pub fn Blanket.smooth(edit self, center: Vector, radius: F64) {
+  for at in 0..@surface.spots.size {
+    share = 0.3 * pressure(@surface.spots[at].at, center, radius)
+    if share == 0.0 { continue }
+    @drape.release(at, share)
+    @surface.flatten(at, share)
+    (column, row) = (at % @weave.columns, at / @weave.columns)
+    step = u8((share * 60.0).to_int_clamped(0, 255))
+    @spacings[column].ease_back(row, step)
+    @spacings[@weave.columns + row].ease_back(column, step)
+    @drape.disturb()
+  }
+
+  for id, thread in @weave.threads { @strands[id].straighten(thread, center, radius) }
+}
+
+// A hand presses evenly, except near its edge.
+fn pressure(point: Vector, center: Vector, radius: F64) -> F64 {
+  ease((radius + 1.0 - point.distance_to(center)) / 3.0)
+}
+
 // Lets a tick pass, and returns whether anything moved. A held thread is left to `tug`.
 pub fn Blanket.settle(edit self, held: Size? = none) -> Bool {
   var has_moved = not @drape.is_still
   if has_moved {
     @drape.tick()
-    @surface.follow(@drape)
+    @surface.follow(@drape, @spacings, is_creasing: held is not none)
     for id, thread in @weave.threads { @strands[id].ride(thread, @surface) }
   }
 

@@ -126,3 +126,36 @@ test "a free thread stays in the hand, and is wound onto the ball once it's put 
   expect blanket.ball.wound(weft) == 30 and blanket.ball.layers == [:cream]
   expect pinch_at(blanket, blanket.ball.center) is none
 }
+
+test "a palm flattens the puckers and straightens the fringe, but moves no thread in the weave" {
+  var blanket = sample()
+  var pinch = take_hold(blanket, blanket.strands[weft].beads[1])
+  _ = hold(edit blanket, edit pinch, Vector { x: -16.0, y: 9.0 }, 30)
+  blanket.let_go(pinch)
+  rest(edit blanket)
+  expect darkest(blanket) < 0.8
+  pulled = copy blanket.weave
+
+  // The pulled end is 21 beads long, so the palm has to go that far past the edge to reach its tip.
+  for step in 0..200 {
+    blanket.smooth(Vector { x: 25.0 - F64(step) / 4.0, y: 4.0 }, 7.0)
+    _ = blanket.settle()
+  }
+
+  rest(edit blanket)
+  expect darkest(blanket) > 0.9 and span_of_row(blanket, 3).is_near(19.0, 0.05)
+  expect blanket.strands[weft].beads[0].y.is_near(3.0, 1.0) and blanket.weave == pulled
+}
+
+test "rubbing frays the ends that it touches and loosens the edge there, but slides nothing" {
+  var blanket = sample()
+  for step in 0..60 {
+    at = Vector { x: -3.0, y: 2.0 + F64(step % 2) }
+    blanket.fray(Nail { at, stroke: Vector { y: 1.0 - 2.0 * F64(step % 2) }, radius: 3.0 })
+    _ = blanket.settle()
+  }
+
+  expect blanket.strands[weft].fray_of(:head) == 1.0 and blanket.strands[weft].fray_of(:tail) == 0.0
+  expect blanket.strands[27].fray_of(:head) == 0.0
+  expect span_of_row(blanket, 3).is_near(20.3, 0.01) and blanket.weave == sample().weave
+}

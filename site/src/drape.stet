@@ -72,6 +72,14 @@ pub fn Drape.retie(edit self, weave: Weave) { @ties = Ties(weave) }
 pub fn Drape.offsets_x(self) -> [F64] { @x.offset }
 pub fn Drape.offsets_y(self) -> [F64] { @y.offset }
 
+// How far the cloth that was woven at this point has moved.
+pub fn Drape.offset_near(self, point: Vector) -> Vector {
+  columns = Int(@ties.columns)
+  row = point.y.round().to_int_clamped(0, @hold.size / columns - 1)
+  at = row * columns + point.x.round().to_int_clamped(0, columns - 1)
+  Vector { x: @x.offset[at], y: @y.offset[at] }
+}
+
 // Has a thread haul a crossing toward `offset`. It tightens quickly, and eases off slowly.
 pub fn Drape.snag(edit self, at: Int, offset: Vector) {
   present = Vector { x: @x.offset[at], y: @y.offset[at] }
@@ -89,6 +97,8 @@ pub fn Drape.release(edit self, at: Int, share: F64) {
   @hold[at] = if @hold[at] < 0.01 { 0.0 } else { @hold[at] * (1.0 - share) }
   @is_still = false
 }
+
+pub fn Drape.disturb(edit self) { @is_still = false }
 
 pub fn Drape.tick(edit self) {
   fastest_x = @x.tick(@ties, @hold, rightward: along_thread, downward: across_thread)

@@ -6,7 +6,7 @@ import ./noise { drift }
 const wavelength = 6.5
 
 // This share of a fold stays as a crease after the squeeze has gone.
-const crease_share = 0.5
+const crease_share = 0.42
 
 // The folds that one direction of squeezing makes. `wave` is their shape, from -1 to 1, and
 // `crease` is how deep they are when nothing squeezes them. The lists go a row at a time.
@@ -25,8 +25,10 @@ pub fn Folds.new(size: Size, place: fn(Int) -> (Int, Int)) -> Folds {
 
 // The height of the cloth at a crossing, where `squeeze` is the share of its length that it has
 // lost.
-pub fn Folds.rise(edit self, at: Int, squeeze: F64) -> F64 {
+pub fn Folds.rise(edit self, at: Int, squeeze: F64, is_creasing: Bool) -> F64 {
   depth = 1.8 * squeeze / (squeeze + 0.18)
-  @crease[at] = max(@crease[at], depth * crease_share)
+  if is_creasing { @crease[at] = max(@crease[at], depth * crease_share) }
   max(depth, @crease[at]) * @wave[at]
 }
+
+pub fn Folds.flatten(edit self, at: Int, share: F64) { @crease[at] *= 1.0 - share }

@@ -1,13 +1,15 @@
 // Cuts the yarn that isn't woven in, which is the fringe and whatever has been pulled out, into
 // pieces to draw.
 import ./blanket { Blanket }
+import ./fibers { fibers }
+import ./fraying { frayed_beads }
 import ./noise { speckle }
 import ./pinch { Pinch }
 import ./strand { Strand }
-import ./thread { Stretch, Thread }
+import ./thread { Side, Stretch, Thread }
 import ./vector { Vector }
 import ./weave { fringe }
-import ./yarn { Color, Piece, color_of }
+import ./yarn { Color, Piece, Shape, color_of }
 
 const shadow = Color { red: 8, green: 10, blue: 14, opacity: 84 }
 const shadow_offset = Vector { x: 0.18, y: 0.38 }
@@ -19,7 +21,7 @@ pub fn loose_yarn(blanket: Blanket, pinch: Pinch?) -> List<Piece> {
     for whole in thread.loose_stretches() {
       stretch = Stretch { ..whole, from: max(whole.from, blanket.ball.wound(id)) }
       if stretch.from >= stretch.to { continue }
-      pieces = cut(path_of(thread, blanket.strands[id], stretch), thread, stretch, id)
+      pieces = cut(thread, blanket.strands[id], stretch, id)
       if is_fringe(stretch) and pinch?.id != id {
         fringes.append(pieces)
       } else {
@@ -43,18 +45,8 @@ fn lifted_stitch(blanket: Blanket, pinch: Pinch) -> List<Piece> {
 }
 
 fn with_shadows(pieces: [Piece]) -> List<Piece> {
-  short_pieces = pieces.flat_map(subdivided)
+  short_pieces = pieces.flat_map(piece => piece.subdivided())
   short_pieces.map(shadow_of) + short_pieces
-}
-
-// A piece's picture is made for one bead's length, so a long one is cut up.
-fn subdivided(piece: Piece) -> List<Piece> {
-  count = piece.from.distance_to(piece.to).round().to_int_clamped(1, 200)
-  List.filled_by(count, i => Piece {
-    ..piece,
-    from: piece.from.toward(piece.to, F64(i) / F64(count)),
-    to: piece.from.toward(piece.to, F64(i + 1) / F64(count)),
-  })
 }
 
 fn is_fringe(stretch: Stretch) -> Bool {
@@ -84,21 +76,41 @@ fn crimp(strand: Strand, bead: Int) -> Vector {
   chord.unit().sideways() * (0.2 * slackness * (F64(bead) * 1.25).sin())
 }
 
-fn cut(path: [Vector], thread: Thread, stretch: Stretch, id: Int) -> List<Piece> {
-  List.filled_by(path.size - 1, i => {
-    bead = stretch.from + i
-    Piece {
-      from: path[i],
-      to: path[i + 1],
-      width: 0.72,
-      color: color_of(thread.dye, 1.1 + 0.03 * speckle(id, bead) + 0.04 * speckle(id, -1)),
-      shape: if bead == 0 {
-        :rising
-      } else if bead == thread.length - 2 {
-        :sinking
-      } else {
-        :level
-      },
-    }
-  })
+// An end that's frayed is drawn as fibers, and the rest as whole yarn.
+fn cut(thread: Thread, strand: Strand, stretch: Stretch, id: Int) -> List<Piece> {
+  path = path_of(thread, strand, stretch)
+  links = path.size - 1
+  head_links = frayed_links(strand, :head, stretch.from == 0 and not stretch.is_from_fixed, links)
+  tail_links = frayed_links(strand, :tail, not stretch.is_to_fixed, links - head_links)
+  var pieces = List<Piece>()
+  for i in head_links..links - tail_links {
+    pieces.push(whole_link(thread, id, stretch.from + i, path[i], path[i + 1]))
+  }
+
+  if head_links > 0 {
+    pieces.append(fibers(path[..head_links + 1].reversed(), strand.fray_of(:head), thread.dye, id))
+  }
+
+  if tail_links > 0 {
+    pieces.append(fibers(path[links - tail_links..], strand.fray_of(:tail), thread.dye, -id))
+  }
+
+  pieces
+}
+
+fn frayed_links(strand: Strand, side: Side, has_tip: Bool, links: Int) -> Int {
+  if has_tip and strand.fray_of(side) > 0.06 { min(frayed_beads, links) } else { 0 }
+}
+
+fn whole_link(thread: Thread, id: Int, bead: Int, from: Vector, to: Vector) -> Piece {
+  color = color_of(thread.dye, 1.1 + 0.03 * speckle(id, bead) + 0.04 * speckle(id, -1))
+  shape: Shape = if bead == 0 {
+    :rising
+  } else if bead == thread.length - 2 {
+    :sinking
+  } else {
+    :level
+  }
+
+  Piece { from, to, width: 0.72, color, shape }
 }

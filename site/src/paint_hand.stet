@@ -13,7 +13,7 @@ pub fn paint_hand(brush: Brush, picnic: Picnic, chosen: Size?) {
     paint_glow(brush.pen, picnic.blanket.strands[id].beads)
   }
 
-  paint_ring(brush.pen, at, if picnic.gesture == :resting { 0.95 } else { 0.55 })
+  paint_ring(brush.pen, at, picnic.tool.radius, is_pressed: picnic.gesture != :resting)
 }
 
 fn paint_glow(pen: CanvasRenderingContext2D, beads: [Vector]) {
@@ -23,9 +23,11 @@ fn paint_glow(pen: CanvasRenderingContext2D, beads: [Vector]) {
   stroke(pen, "rgb(255 252 240 / 0.7)", 0.12)
 }
 
-fn paint_ring(pen: CanvasRenderingContext2D, at: Vector, radius: F64) {
+fn paint_ring(pen: CanvasRenderingContext2D, at: Vector, radius: F64, is_pressed: Bool) {
   pen.begin_path()
-  pen.arc(at.x, at.y, radius, 0, tau)
+  pen.arc(at.x, at.y, if is_pressed { radius - 0.35 } else { radius }, 0, tau)
+  pen.fill_style = "rgb(255 250 240 / {if is_pressed { 0.16 } else { 0.06 }})"
+  pen.fill()
   stroke(pen, "rgb(20 16 10 / 0.45)", 0.34)
   stroke(pen, "#fffaf0", 0.16)
 }

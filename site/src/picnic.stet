@@ -1,10 +1,12 @@
 // A blanket and the hand that plays with it. This is all of the simulation, and it knows nothing of
 // the browser.
 import ./blanket { Blanket }
+import ./fraying { Nail }
 import ./picking { pinch_at }
 import ./pinch { Pinch }
 import ./plaid { Plaid }
 import ./readout { Readout }
+import ./tool { Tool }
 import ./vector { Vector }
 
 pub const ticks_per_second = 60.0
@@ -12,18 +14,24 @@ pub const ticks_per_second = 60.0
 // A thread slips and sticks by turns, so it's called sliding for this long after each slip.
 const slip_ticks = 12
 
-pub type Gesture = resting | pinching(Pinch)
+pub type Gesture = resting | pinching(Pinch) | fraying(last_at: Vector) | parting | smoothing
 
 pub type Picnic {
   pub readonly blanket: Blanket,
   // This is none while the hand is away from the page.
   pub readonly hand: Vector? = none,
+  pub readonly tool: Tool = :pinch,
   pub readonly gesture: Gesture = :resting,
   slip_ticks_left: Int = 0,
 }
 
 pub fn Picnic.new(plaid: Plaid, columns: u8, rows: u8) -> Picnic {
   Picnic { blanket: Blanket(plaid, columns, rows) }
+}
+
+pub fn Picnic.choose_tool(edit self, tool: Tool) {
+  @lift()
+  @tool = tool
 }
 
 pub fn Picnic.move_hand(edit self, to: Vector) {
@@ -34,7 +42,12 @@ pub fn Picnic.move_hand(edit self, to: Vector) {
 pub fn Picnic.press(edit self) {
   at = @hand else return
   @lift()
-  if pinch_at(@blanket, at) is some(pinch) { @gesture = :pinching(pinch) }
+  @gesture = match @tool {
+    :pinch => if pinch_at(@blanket, at) is some(pinch) { :pinching(pinch) } else { :resting }
+    :fray => :fraying(at)
+    :part => :parting
+    :smooth => :smoothing
+  }
 }
 
 pub fn Picnic.lift(edit self) {
@@ -50,12 +63,24 @@ pub fn Picnic.withdraw_hand(edit self) {
 
 // Lets a tick pass, and returns whether anything moved.
 pub fn Picnic.tick(edit self) -> Bool {
-  if edit @gesture is :pinching(pinch) {
-    slid = @blanket.tug(edit pinch)
-    @slip_ticks_left = if slid > 0 { slip_ticks } else { max(@slip_ticks_left - 1, 0) }
-  }
-
+  if @hand is some(at) { @work(at) }
   @blanket.settle(held: @pinch()?.id)
+}
+
+fn Picnic.work(edit self, at: Vector) {
+  match edit @gesture {
+    :resting => return
+    :pinching(pinch) => {
+      slid = @blanket.tug(edit pinch)
+      @slip_ticks_left = if slid > 0 { slip_ticks } else { max(@slip_ticks_left - 1, 0) }
+    }
+    :fraying(last_at) => {
+      @blanket.fray(Nail { at, stroke: at - last_at, radius: @tool.radius })
+      last_at = at
+    }
+    :parting => @blanket.part(at)
+    :smoothing => @blanket.smooth(at, @tool.radius)
+  }
 }
 
 pub fn Picnic.pinch(self) -> Pinch? {
@@ -64,10 +89,8 @@ pub fn Picnic.pinch(self) -> Pinch? {
 
 // The thread that's held, or else the one that a press would take.
 pub fn Picnic.chosen_thread(self) -> Size? {
-  match @gesture {
-    :pinching(pinch) => pinch.id
-    :resting => pinch_at(@blanket, try @hand)?.id
-  }
+  if @tool != :pinch { return none }
+  (@pinch() else try pinch_at(@blanket, try @hand)).id
 }
 
 pub fn Picnic.readout(self, id: Size) -> Readout {

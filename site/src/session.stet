@@ -3,21 +3,28 @@
 import ./picnic { Picnic, ticks_per_second }
 import ./readout { Readout }
 import ./stage { Stage, measure_screen }
+import ./tool { Tool }
 import ./vector { Vector }
 
 // Positions are in pixels from the top left corner of the window.
-pub type Input = move(Vector) | press | lift | withdraw | resize
+pub type Input = move(Vector) | press | lift | withdraw | choose(Tool) | resize
 
 // After a longer wait for a frame than this, the simulation doesn't try to catch up.
 const most_ticks_per_frame = 6
 
 var inputs: List<Input> = []
 
+pub var tool = Tool.pinch
 pub var readout: Readout? = none
 pub var thread_count = 0
 pub var free_count = 0
 
 pub fn send(input: Input) { @inputs.push(input) }
+
+pub fn choose_tool(chosen: Tool) {
+  @tool = chosen
+  send(:choose(chosen))
+}
 
 type Session { picnic: Picnic, stage: Stage, needs_paint: Bool = true }
 
@@ -34,6 +41,7 @@ fn Session.take_input(edit self, input: Input) {
     :press => @picnic.press()
     :lift => @picnic.lift()
     :withdraw => @picnic.withdraw_hand()
+    :choose(chosen) => @picnic.choose_tool(chosen)
     :resize => {
       @picnic.withdraw_hand()
       @stage = Stage(measure_screen(), @picnic.blanket)

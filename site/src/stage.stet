@@ -6,6 +6,7 @@ import ./brush { Brush }
 import ./camera { Camera, Screen }
 import ./loose_yarn { loose_yarn }
 import ./stitches { stitches }
+import ./paint_finds { paint_finds }
 import ./paint_hand { paint_hand }
 import ./picnic { Picnic }
 import ./paint_meadow { paint_meadow }
@@ -34,7 +35,9 @@ pub fn measure_screen() -> Screen {
 
 pub fn Stage.new(screen: Screen, blanket: Blanket) -> Stage {
   camera = Camera(screen, blanket.weave.columns, blanket.weave.rows)
-  paint_meadow(Brush(document.element("canvas#meadow"), camera, screen.pixel_ratio), camera)
+  ground = Brush(document.element("canvas#meadow"), camera, screen.pixel_ratio)
+  paint_meadow(ground, camera)
+  paint_finds(ground, blanket.weave.columns, blanket.weave.rows)
   cloth_ratio = min(screen.pixel_ratio, finest_pitch / camera.scale)
   cloth = Brush(document.element("canvas#cloth"), camera, cloth_ratio)
   (width, height) = (u16(cloth.pen.canvas.width), u16(cloth.pen.canvas.height))

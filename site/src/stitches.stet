@@ -5,11 +5,18 @@ import ./thread { Thread }
 import ./vector { Vector }
 import ./yarn { Piece, Shape, color_of }
 
+// A stitch reaches no farther than this from its crossing. Any more yarn than that is a bridge.
+const longest_reach = 0.7
+
 // The pieces that pass underneath come first, so that the others are stamped over them.
 pub fn stitches(blanket: Blanket) -> List<Piece> {
   var under = List<Piece>(), over = List<Piece>()
   for id, thread in blanket.weave.threads {
     for slot in thread.first..thread.end {
+      if thread.covers(slot + 1) and bridge(blanket, thread, slot) is some(piece) {
+        under.append(piece.subdivided())
+      }
+
       if not is_under(blanket, thread, slot) {
         over.push(stitch(blanket, id, slot, shape_on_top(blanket, thread, slot), 1.0))
       } else if is_exposed(blanket, id, slot, slot - 1) or is_exposed(blanket, id, slot, slot + 1) {
@@ -57,7 +64,7 @@ fn stitch(blanket: Blanket, id: Size, slot: Int, shape: Shape, shade: F64) -> Pi
   Piece {
     from: halfway(blanket, thread, slot, slot - 1),
     to: halfway(blanket, thread, slot, slot + 1),
-    width: if is_in_run { 0.66 } else { blanket.surface.room(thread, slot).clamp(0.6, 0.98) },
+    width: if is_in_run { 0.66 } else { blanket.surface.room(thread, slot).clamp(0.5, 0.9) + 0.08 },
     color: if is_in_run {
       color_of(thread.dye, 0.5 + light * 0.6, wash: 0.6)
     } else {
@@ -73,5 +80,19 @@ fn halfway(blanket: Blanket, thread: Thread, slot: Int, neighbor: Int) -> Vector
     return here + thread.direction() * (F64(neighbor - slot) / 2.0)
   }
 
-  here.toward(blanket.surface.point(thread, neighbor), 0.5)
+  there = blanket.surface.point(thread, neighbor)
+  here.toward(there, min(0.5, longest_reach / here.distance_to(there)))
+}
+
+// The bare yarn between a slot and the next, where their crossings have been pushed apart.
+fn bridge(blanket: Blanket, thread: Thread, slot: Int) -> Piece? {
+  (here, there) = (blanket.surface.point(thread, slot), blanket.surface.point(thread, slot + 1))
+  length = here.distance_to(there)
+  if length <= 2.0 * longest_reach { return none }
+  Piece {
+    from: here.toward(there, 0.5 / length),
+    to: there.toward(here, 0.5 / length),
+    width: blanket.surface.room(thread, slot).clamp(0.55, 0.7),
+    color: color_of(thread.dye, blanket.surface.spots[blanket.surface.index(thread, slot)].light),
+  }
 }

@@ -2,7 +2,7 @@
 // along after them, like a chain on a rough floor.
 import ./noise { drift, speckle }
 import ./surface { Surface }
-import ./thread { Stretch, Thread }
+import ./thread { Side, Stretch, Thread }
 import ./vector { Vector }
 
 // A strand is left alone once nothing has disturbed it for this many ticks.
@@ -11,20 +11,24 @@ const least_move = 0.004
 
 const carried_beads = 30
 
-pub type Strand { pub readonly beads: List<Vector>, seed: Int, unsettled_ticks: Int = 0 }
+pub type Strand {
+  pub readonly beads: List<Vector>,
+  seed: Int,
+  // How far each end has come untwisted, from 0 to 1.
+  fray: [F64; 2] = [0.0, 0.0],
+  unsettled_ticks: Int = 0,
+}
 
 // Lays a new thread's fringe out on the grass, a little untidily.
 pub fn Strand.new(thread: Thread, surface: Surface, seed: Int) -> Strand {
   var beads = List.filled(thread.length, Vector {})
-  for (slot, step) in [(thread.first, -1), (thread.end - 1, 1)] {
-    sway = 0.1 * drift(F64(seed) / 3.5, F64(slot)) + 0.06 * speckle(seed, slot)
-    var at = copy surface.point(thread, slot), heading = thread.direction() * F64(step)
-    var bead = thread.seats[slot]
-    while 0 <= bead < thread.length {
-      beads[bead] = at
+  for end in thread.ends() {
+    sway = 0.1 * drift(F64(seed) / 3.5, F64(end.slot)) + 0.06 * speckle(seed, end.slot)
+    var at = copy surface.point(thread, end.slot), heading = end.outward
+    for count in 1..=end.length {
       heading = heading.turned(Vector.from_angle(sway))
       at += heading
-      bead += step
+      beads[end.root + count * end.step] = at
     }
   }
 
@@ -35,6 +39,12 @@ pub fn Strand.new(thread: Thread, surface: Surface, seed: Int) -> Strand {
 
 pub fn Strand.is_settled(self) -> Bool { @unsettled_ticks == 0 }
 
+pub fn Strand.fray_of(self, side: Side) -> F64 { @fray[Int(side)] }
+
+pub fn Strand.untwist(edit self, side: Side, amount: F64) {
+  @fray[Int(side)] = min(@fray_of(side) + amount, 1.0)
+}
+
 // Puts the woven beads in their slots.
 pub fn Strand.seat(edit self, thread: Thread, surface: Surface) {
   for slot in thread.first..thread.end { @move(thread.seats[slot], surface.point(thread, slot)) }
@@ -42,20 +52,34 @@ pub fn Strand.seat(edit self, thread: Thread, surface: Surface) {
 
 // Moves with the cloth. The fringe is stiff enough to be carried along, where a long end is not.
 pub fn Strand.ride(edit self, thread: Thread, surface: Surface) {
-  if thread.is_free() { return }
-  for (slot, step) in [(thread.first, -1), (thread.end - 1, 1)] {
-    root = thread.seats[slot]
-    shift = surface.point(thread, slot) - @beads[root]
+  for end in thread.ends() {
+    shift = surface.point(thread, end.slot) - @beads[end.root]
     if shift.length() < least_move { continue }
-    for count in 1..carried_beads {
-      bead = root + count * step
-      if 0 <= bead < @beads.size {
-        @beads[bead] += shift * (1.0 - F64(count) / F64(carried_beads))
-      }
+    for count in 1..=min(end.length, carried_beads) {
+      @beads[end.root + count * end.step] += shift * (1.0 - F64(count) / F64(carried_beads))
     }
   }
 
   @seat(thread, surface)
+}
+
+// Lines each loose end up with its thread, where a palm is on it.
+pub fn Strand.straighten(edit self, thread: Thread, center: Vector, radius: F64) {
+  for end in thread.ends() {
+    var heading = end.outward, before = @beads[end.root]
+    for count in 1..=end.length {
+      bead = end.root + count * end.step
+      (was, leader) = (@beads[bead], @beads[bead - end.step])
+      heading = if was.distance_to(center) < radius {
+        (was - before).unit().toward(heading, 0.6).unit()
+      } else {
+        (was - leader).unit()
+      }
+
+      @move(bead, leader + heading)
+      before = was
+    }
+  }
 }
 
 pub fn Strand.move(edit self, bead: Int, to: Vector) {

@@ -2,6 +2,7 @@
 import ./drape { Drape }
 import ./folds { Folds }
 import ./noise { drift }
+import ./spacing { Spacing, pitch }
 import ./thread { Thread }
 import ./vector { Vector }
 
@@ -49,7 +50,7 @@ pub fn Surface.point(self, thread: Thread, slot: Int) -> read Vector {
   @spots[@index(thread, slot)].at
 }
 
-// How much room a thread has between its neighbors, at one of its slots.
+// How much room a thread has before it touches a neighbor, at one of its slots.
 pub fn Surface.room(self, thread: Thread, slot: Int) -> F64 {
   (stride, count) = if thread.axis == :warp {
     (1, Int(@columns))
@@ -59,17 +60,25 @@ pub fn Surface.room(self, thread: Thread, slot: Int) -> F64 {
 
   if not (0 < thread.place < count - 1) { return 1.0 }
   at = @index(thread, slot)
-  @spots[at - stride].at.distance_to(@spots[at + stride].at) / 2.0
+  here = @spots[at].at
+  min(here.distance_to(@spots[at - stride].at), here.distance_to(@spots[at + stride].at))
 }
 
-pub fn Surface.follow(edit self, drape: Drape) {
+pub fn Surface.flatten(edit self, at: Int, share: F64) {
+  @folds_x.flatten(at, share)
+  @folds_y.flatten(at, share)
+}
+
+// Only a pull leaves creases, so that smoothing one place doesn't crease the next.
+pub fn Surface.follow(edit self, drape: Drape, spacings: [Spacing], is_creasing: Bool) {
   (xs, ys) = (drape.offsets_x(), drape.offsets_y())
   for row in 0..@rows {
     for column in 0..@columns {
       at = Int(row) * @columns + column
       squeeze_x = squeeze(@slope_x(xs, at, column), skew: @slope_y(xs, at, row))
       squeeze_y = squeeze(@slope_y(ys, at, row), skew: @slope_x(ys, at, column))
-      @heights[at] = @folds_x.rise(at, squeeze_x) + @folds_y.rise(at, squeeze_y)
+      @heights[at] =
+        @folds_x.rise(at, squeeze_x, is_creasing) + @folds_y.rise(at, squeeze_y, is_creasing)
     }
   }
 
@@ -78,9 +87,11 @@ pub fn Surface.follow(edit self, drape: Drape) {
       at = Int(row) * @columns + column
       height = @heights[at]
       facing = sun.x * @slope_x(@heights, at, column) + sun.y * @slope_y(@heights, at, row)
+      shift_x = F64(spacings[Int(@columns) + row].shifts[column]) / F64(pitch)
+      shift_y = F64(spacings[column].shifts[row]) / F64(pitch)
       edit spot = @spots[at]
-      spot.at.x = F64(column) + xs[at] + parallax.x * height
-      spot.at.y = F64(row) + ys[at] + parallax.y * height
+      spot.at.x = F64(column) + shift_x + xs[at] + parallax.x * height
+      spot.at.y = F64(row) + shift_y + ys[at] + parallax.y * height
       spot.light =
         (1.0 + @lumps[at] + facing + 0.2 * height - 0.14 * height.abs()).clamp(0.34, 1.24)
     }

@@ -143,3 +143,24 @@ pub fn Thread.loose_stretches(self) -> List<Stretch> {
 
   stretches
 }
+
+// The `length` loose beads that hang out past the outermost `slot` on one side. They start next to
+// the bead `root`, which is in that slot, and their numbers go up or down by `step`.
+pub data End { side: Side, slot: Int, root: Int, step: Int, length: Int, outward: Vector }
+
+// A thread that's free has none.
+pub fn Thread.ends(self) -> List<End> {
+  if @is_free() { return [] }
+  (head, tail) = (@seats[@first], @seats[@end - 1])
+  [
+    End { side: :head, slot: @first, root: head, step: -1, length: head, outward: -@direction() },
+    End {
+      side: :tail,
+      slot: @end - 1,
+      root: tail,
+      step: 1,
+      length: @length - 1 - tail,
+      outward: @direction(),
+    },
+  ]
+}

@@ -17,6 +17,16 @@ pub data Color { red: u8, green: u8, blue: u8, opacity: u8 = 255 }
 // A straight piece of yarn, measured on the ground.
 pub data Piece { from: Vector, to: Vector, width: F64, color: Color, shape: Shape = :level }
 
+// A picture is made for one bead's length, so a piece that may be longer is cut up.
+pub fn Piece.subdivided(self) -> List<Piece> {
+  count = @from.distance_to(@to).round().to_int_clamped(1, 200)
+  List.filled_by(count, i => Piece {
+    ..self,
+    from: @from.toward(@to, F64(i) / F64(count)),
+    to: @from.toward(@to, F64(i + 1) / F64(count)),
+  })
+}
+
 // A `light` of 1 gives the dye's own color, and `wash` bleaches it toward the color of sunlight.
 pub fn color_of(dye: Dye, light: F64, wash: F64 = 0.0) -> Color {
   // Wool has a pale sheen, which keeps the dark dyes from looking flat.

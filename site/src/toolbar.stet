@@ -1,0 +1,24 @@
+// The buttons that choose what the hand does.
+import icons { Icon }
+import ./session
+import ./tool { Tool }
+
+pub view Toolbar() {
+  <div class="tools" role="group" aria-label="Tool">
+    for tool in Tool.all {
+      <button
+        class="plain"
+        aria-pressed={session.tool == tool}
+        on.click={session.choose_tool(tool)}
+      >
+        match tool {
+          :pinch => <Icon name={icons.line_squiggle}/>
+          :fray => <Icon name={icons.brush_cleaning}/>
+          :part => <Icon name={icons.unfold_horizontal}/>
+          :smooth => <Icon name={icons.hand}/>
+        }
+        {tool.label}
+      </button>
+    }
+  </div>
+}
