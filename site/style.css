@@ -15,7 +15,7 @@ body { background: #3d6b2c }
 
 main { position: fixed; inset: 0; overflow: hidden; color: var(--ink); user-select: none; -webkit-user-select: none }
 
-h1, p { margin: 0 }
+h1, h2, p { margin: 0 }
 
 canvas { position: absolute; inset: 0; width: 100%; height: 100%; max-width: none }
 
@@ -27,7 +27,6 @@ canvas { position: absolute; inset: 0; width: 100%; height: 100%; max-width: non
 
 /* The title and the controls look like labels that were sewn on. */
 .label {
-  position: absolute;
   padding: 10px 16px;
   border-radius: 10px;
   background: var(--linen);
@@ -36,11 +35,35 @@ canvas { position: absolute; inset: 0; width: 100%; height: 100%; max-width: non
   box-shadow: 1px 4px 10px rgb(10 26 4 / 0.45);
 }
 
-header.label { top: 10px; left: 12px; display: flex; align-items: baseline; gap: 14px; pointer-events: none }
-header h1 { font: italic 700 20px/26px var(--font-heading); color: var(--scarlet); white-space: nowrap }
-header p { font-size: 13px; color: var(--faded-ink); font-variant-numeric: tabular-nums; white-space: nowrap }
+header { position: absolute; inset: 10px 12px auto; display: flex; justify-content: space-between; pointer-events: none }
 
-.dock { bottom: 12px; left: 50%; translate: -50%; display: flex; align-items: center; gap: 16px; padding: 11px 18px 11px 12px }
+.title { display: flex; align-items: baseline; gap: 14px; white-space: nowrap }
+.title h1 { font: italic 700 20px/26px var(--font-heading); color: var(--scarlet) }
+.title p { font-size: 13px; color: var(--faded-ink); font-variant-numeric: tabular-nums }
+
+.options { display: flex; align-items: center; gap: 10px; padding-block: 8px; pointer-events: auto }
+.shelf { display: flex; align-items: center; gap: 7px; font-size: 13px; font-weight: 600; white-space: nowrap }
+.shelf span { margin-right: 3px }
+.shelf svg { display: block; width: 30px; height: 30px; border-radius: 5px; box-shadow: 0 0 0 1px rgb(0 0 0 / 0.25); transition: rotate 120ms, scale 120ms }
+.shelf button:hover svg { rotate: -5deg; scale: 1.12 }
+
+.invitation {
+  position: absolute;
+  translate: -50% calc(-100% - 18px);
+  padding: 5px 12px;
+  border-radius: 6px;
+  background: var(--linen);
+  box-shadow: 1px 3px 8px rgb(0 0 0 / 0.5);
+  font: italic 700 16px/20px var(--font-heading);
+  white-space: nowrap;
+  pointer-events: none;
+}
+.invitation::after { content: ""; position: absolute; top: 100%; left: calc(50% - 7px); border: 7px solid transparent; border-top-color: var(--linen) }
+
+.ending { position: absolute; top: 20%; left: 50%; translate: -50%; width: max-content; padding: 22px 28px; text-align: center; pointer-events: none }
+.ending h2 { font: italic 700 28px/1.4 var(--font-heading); color: var(--scarlet) }
+
+.dock { position: absolute; bottom: 12px; left: 50%; translate: -50%; display: flex; align-items: center; gap: 16px; padding: 11px 18px 11px 12px }
 
 .tools { display: flex; gap: 4px }
 .tools button {
@@ -78,3 +101,25 @@ header p { font-size: 13px; color: var(--faded-ink); font-variant-numeric: tabul
 .gauge-pull { inset-block: 2px; border-radius: 3px; background: var(--scarlet) }
 .gauge-sliding .gauge-pull { background: #1f7a4d }
 .gauge-sliding #strain, .gauge-free #strain { color: #17633d; font-weight: 700 }
+
+/* These sizes are the same as in camera.stet, which leaves room for the labels. */
+@media (width < 780px) {
+  header { inset: 6px 8px auto; flex-direction: column; gap: 4px }
+  .title, .options { justify-content: space-between; gap: 8px; padding: 7px 13px }
+  .title h1 { font-size: 17px }
+  .title p { font-size: 12px }
+  .dock { bottom: 6px; width: calc(100% - 16px); flex-direction: column-reverse; align-items: stretch; gap: 6px; padding: 10px 12px }
+  .panel { width: auto; padding-inline: 3px; font-size: 13px }
+  .tools button { flex: 1; height: 46px; gap: 1px; font-size: 12px }
+}
+
+@media (height < 500px) and (width >= 600px) {
+  .label { outline: none }
+  header { inset: 4px 8px auto; flex-direction: row }
+  .title, .options { padding: 4px 12px }
+  .shelf svg { width: 24px; height: 24px }
+  .dock { bottom: 4px; width: auto; flex-direction: row; align-items: center; padding: 2px 12px 2px 4px }
+  .panel { width: 300px; height: 52px; font-size: 12px }
+  .gauge { gap: 1px }
+  .tools button { flex: none; width: 60px; height: 48px }
+}

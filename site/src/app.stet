@@ -1,8 +1,10 @@
 // A plaid blanket on the grass, whose threads can be pulled out one at a time.
 import site
+import widgets/tooltips
 import ./gauge { Gauge }
 import ./pointer
 import ./session
+import ./shelf { Shelf }
 import ./toolbar { Toolbar }
 
 const config = site.Config { base: "./", wasm: ["site/src/raster"] }
@@ -35,10 +37,22 @@ view Page() {
       on.pointercancel={pointer.leave(event)}
       on.pointerleave={pointer.leave(event)}
     ></canvas>
-    <header class="label">
-      <h1>"Pull a Blanket Thread"</h1>
-      <p role="status">"{session.free_count} of {session.thread_count} threads pulled out"</p>
+    if session.tool == :pinch and session.invitation is some(tip) {
+      <p class="invitation" style.left="{tip.x}px" style.top="{tip.y}px">"Go on, pull it"</p>
+    }
+    <header>
+      <div class="label title">
+        <h1>"Pull a Blanket Thread"</h1>
+        <p role="status">"{session.free_count} of {session.thread_count} threads pulled out"</p>
+      </div>
+      <div class="label options"><Shelf/></div>
     </header>
+    if session.is_unraveled {
+      <section class="label ending">
+        <h2>"That was a blanket."</h2>
+        <p>"Now it's a ball of yarn, and nobody minds."</p>
+      </section>
+    }
     <footer class="label dock">
       <Toolbar/>
       <div class="panel">
@@ -49,5 +63,6 @@ view Page() {
         }
       </div>
     </footer>
+    <tooltips.Tooltips/>
   </main>
 }

@@ -123,3 +123,46 @@ test "rubbing the fringe opens the edge of the weave, and rubbing the middle doe
   // The first weft has crept out over the gold warp's fringe.
   expect dye_seen(tab, 46, -1) == "pine"
 }
+
+test "a fresh blanket has a loop to pull, and the invitation goes once it's taken" {
+  set_time_limit(120s)
+  tab = open_blanket()
+  expect tab.is_visible("Go on, pull it")
+  press_at(tab, 36.0, -9.0)
+  tab.pointer_up()
+  expect tab.is_visible("Go on, pull it")
+  press_at(tab, 27.5, 8.5)
+  expect text_of(tab, "#thread, #grip") == "Cream weft|Grip 216 g, from 72 crossings"
+  expect not tab.is_visible("Go on, pull it")
+}
+
+test "a fresh blanket is whole, in the chosen plaid, and keeps the tool" {
+  set_time_limit(120s)
+  tab = open_blanket()
+  pull_out_weft(tab)
+  tab.click("Smooth")
+  tab.click("Fresh Gingham blanket")
+  wait(200ms)
+  expect text_of(tab, "header p") == "0 of 100 threads pulled out"
+
+  // Row 16 is sky and column 43 is cream, and in a plain weave they take turns on top.
+  expect [dye_seen(tab, 43, 16), dye_seen(tab, 43, 17), dye_seen(tab, 46, 16)]
+    == ["sky", "cream", "navy"]
+  move_to(tab, 43.0, 16.0)
+  expect text_of(tab, "#hint").starts_with("Press and sweep your palm")
+}
+
+test "the controls fit a phone either way up, and turning it keeps the blanket" {
+  set_time_limit(120s)
+  tab = open_blanket()
+  pull_out_weft(tab)
+  for (width, height) in [(360, 700), (700, 360)] {
+    tab.resize(width, height)
+    wait(200ms)
+    expect text_of(tab, "header p") == "1 of 100 threads pulled out"
+    expect not tab.overflows_horizontally(css(".label"))
+    for box in tab.bounding_boxes(css(".label")) {
+      expect box.x >= 0.0 and box.x + box.width <= F64(width) and box.y + box.height <= F64(height)
+    }
+  }
+}

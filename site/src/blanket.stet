@@ -10,8 +10,9 @@ import ./plaid { Plaid }
 import ./spacing { Spacing }
 import ./strand { Strand }
 import ./surface { Surface }
+import ./thread { Side }
 import ./vector { Vector }
-import ./weave { Weave }
+import ./weave { Weave, fringe }
 
 // A yank can draw a thread no faster than this.
 const most_beads_per_tick = 2
@@ -32,6 +33,19 @@ pub fn Blanket.new(plaid: Plaid, columns: u8, rows: u8) -> Blanket {
   strands = List.filled_by(weave.threads.size, id => Strand(weave.threads[id], surface, id))
   spacings = weave.threads.map(thread => Spacing(thread.seats.size))
   Blanket { spacings, drape: Drape(weave), ball: Ball(weave), weave, surface, strands }
+}
+
+// Draws a small loop out of the middle stripe, and returns where its tip is. That takes only the
+// thread's own fringe, so the plaid is still whole.
+pub fn Blanket.tease_out_loop(edit self) -> Vector {
+  id = @weave.columns + @weave.rows / 2 - 1
+  gap = @weave.columns * 3 / 8
+  for side in Side.all {
+    for _ in 0..fringe { _ = @weave.pull(id, gap, side, @weave.grip(id) + 1) }
+  }
+
+  @strands[id].seat(@weave.threads[id], @surface)
+  @strands[id].lay_loop(@weave.threads[id].seats[gap - 1], @weave.threads[id].seats[gap])
 }
 
 // Pulls on a thread for one tick, and returns how many beads slid out.

@@ -12,10 +12,11 @@ const border = 2.0 * F64(fringe) + 3.0
 
 pub data Screen { width: F64, height: F64, pixel_ratio: F64 = 1.0 }
 
-// The pixels that the title and the controls take, above and below the blanket.
+// The pixels that the title and the controls take, above and below the blanket. The sizes at
+// which they change are the same in style.css.
 fn Screen.bars(self) -> (F64, F64) {
-  if @height < 500.0 { return (36.0, 56.0) }
-  if @width < 760.0 { (100.0, 116.0) } else { (56.0, 104.0) }
+  if @height < 500.0 and @width >= 600.0 { return (40.0, 62.0) }
+  if @width < 780.0 { (100.0, 140.0) } else { (56.0, 104.0) }
 }
 
 fn Screen.clear_height(self) -> F64 {

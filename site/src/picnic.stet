@@ -20,13 +20,17 @@ pub type Picnic {
   pub readonly blanket: Blanket,
   // This is none while the hand is away from the page.
   pub readonly hand: Vector? = none,
-  pub readonly tool: Tool = :pinch,
+  pub readonly tool: Tool,
   pub readonly gesture: Gesture = :resting,
+  // The tip of the loop that a fresh blanket has, until the blanket is first touched.
+  pub readonly invitation: Vector?,
   slip_ticks_left: Int = 0,
 }
 
-pub fn Picnic.new(plaid: Plaid, columns: u8, rows: u8) -> Picnic {
-  Picnic { blanket: Blanket(plaid, columns, rows) }
+pub fn Picnic.new(plaid: Plaid, columns: u8, rows: u8, tool: Tool) -> Picnic {
+  var blanket = Blanket(plaid, columns, rows)
+  invitation = blanket.tease_out_loop()
+  Picnic { blanket, tool, invitation }
 }
 
 pub fn Picnic.choose_tool(edit self, tool: Tool) {
@@ -48,6 +52,8 @@ pub fn Picnic.press(edit self) {
     :part => :parting
     :smooth => :smoothing
   }
+
+  if @gesture != :resting { @invitation = none }
 }
 
 pub fn Picnic.lift(edit self) {

@@ -1,13 +1,14 @@
 // The page's state, and the loop that runs the simulation. The loop owns the picnic, which is too
 // large to be a var, so handlers send it their input and it publishes what the views need.
 import ./picnic { Picnic, ticks_per_second }
+import ./plaid { Plaid }
 import ./readout { Readout }
 import ./stage { Stage, measure_screen }
 import ./tool { Tool }
 import ./vector { Vector }
 
 // Positions are in pixels from the top left corner of the window.
-pub type Input = move(Vector) | press | lift | withdraw | choose(Tool) | resize
+pub type Input = move(Vector) | press | lift | withdraw | choose(Tool) | spread(Plaid) | resize
 
 // After a longer wait for a frame than this, the simulation doesn't try to catch up.
 const most_ticks_per_frame = 6
@@ -16,8 +17,12 @@ var inputs: List<Input> = []
 
 pub var tool = Tool.pinch
 pub var readout: Readout? = none
+
+// Where on the screen to invite a first pull.
+pub var invitation: Vector? = none
 pub var thread_count = 0
 pub var free_count = 0
+pub live is_unraveled = @thread_count > 0 and @free_count == @thread_count
 
 pub fn send(input: Input) { @inputs.push(input) }
 
@@ -28,10 +33,10 @@ pub fn choose_tool(chosen: Tool) {
 
 type Session { picnic: Picnic, stage: Stage, needs_paint: Bool = true }
 
-fn Session.new() -> Session {
+fn Session.new(plaid: Plaid, tool: Tool) -> Session {
   screen = measure_screen()
   (columns, rows) = screen.thread_counts()
-  picnic = Picnic(:hamper, columns, rows)
+  picnic = Picnic(plaid, columns, rows, tool)
   Session { stage: Stage(screen, picnic.blanket), picnic }
 }
 
@@ -42,6 +47,7 @@ fn Session.take_input(edit self, input: Input) {
     :lift => @picnic.lift()
     :withdraw => @picnic.withdraw_hand()
     :choose(chosen) => @picnic.choose_tool(chosen)
+    :spread(plaid) => self = Session(plaid, @picnic.tool)
     :resize => {
       @picnic.withdraw_hand()
       @stage = Stage(measure_screen(), @picnic.blanket)
@@ -65,12 +71,13 @@ fn show(session: Session, has_moved: Bool) {
   if has_moved { session.stage.paint_cloth(picnic) }
   session.stage.paint_hand(picnic, chosen)
   @readout = chosen.map(id => picnic.readout(id))
+  @invitation = picnic.invitation.map(tip => session.stage.camera.to_screen(tip))
   @thread_count = picnic.blanket.weave.threads.size
   @free_count = picnic.blanket.weave.free_count()
 }
 
 pub fn run() {
-  var session = Session()
+  var session = Session(:hamper, @tool)
   loop {
     await run_until_still(edit session)
     await until not @inputs.is_empty()

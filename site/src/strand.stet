@@ -1,5 +1,6 @@
 // Where each bead of a thread is. The woven ones go with the cloth, and the loose ones are dragged
 // along after them, like a chain on a rough floor.
+import math { pi, tau }
 import ./noise { drift, speckle }
 import ./surface { Surface }
 import ./thread { Side, Stretch, Thread }
@@ -35,6 +36,20 @@ pub fn Strand.new(thread: Thread, surface: Surface, seed: Int) -> Strand {
   var strand = Strand { beads, seed }
   strand.seat(thread, surface)
   strand
+}
+
+// Lays the beads between two woven ones in a teardrop, and returns where its tip is.
+pub fn Strand.lay_loop(edit self, from: Int, to: Int) -> Vector {
+  (start, finish, size) = (@beads[from], @beads[to], F64(to - from))
+  for bead in from + 1..to {
+    share = F64(bead - from) / size
+    rise = (share * pi).sin()
+    outline = Vector { x: -0.16 * rise * (share * tau).sin() + 0.1 * rise, y: -0.42 * rise }
+    @beads[bead] = start.toward(finish, share) + outline * size
+  }
+
+  @unsettled_ticks = 0
+  @beads[(from + to) / 2]
 }
 
 pub fn Strand.is_settled(self) -> Bool { @unsettled_ticks == 0 }

@@ -31,10 +31,13 @@ pub fn Piece.subdivided(self) -> List<Piece> {
 pub fn color_of(dye: Dye, light: F64, wash: F64 = 0.0) -> Color {
   // Wool has a pale sheen, which keeps the dark dyes from looking flat.
   pale = wash + max(light - 1.0, 0.0) * 0.3
+
+  // A pale dye in full light would lose its color and its twist.
+  exposure = min(light, 246.0 / F64(max(dye.red, dye.blue)))
   Color {
-    red: lit_level(dye.red, 255.0, pale, light),
-    green: lit_level(dye.green, 248.0, pale, light),
-    blue: lit_level(dye.blue, 230.0, pale, light),
+    red: lit_level(dye.red, 255.0, pale, exposure),
+    green: lit_level(dye.green, 248.0, pale, exposure),
+    blue: lit_level(dye.blue, 230.0, pale, exposure),
   }
 }
 
