@@ -25,6 +25,11 @@ canvas { position: absolute; inset: 0; width: 100%; height: 100%; max-width: non
 #hand { touch-action: none; cursor: grab }
 #hand:active { cursor: grabbing }
 
+#hand:focus-visible { outline: 3px solid var(--linen); outline-offset: -5px }
+
+#keys { display: none; position: absolute; top: 62px; left: 12px; max-width: calc(100% - 24px); font-size: 13px; pointer-events: none }
+#hand:focus-visible + #keys { display: block }
+
 /* The title and the controls look like labels that were sewn on. */
 .label {
   padding: 10px 16px;
@@ -106,6 +111,7 @@ header { position: absolute; inset: 10px 12px auto; display: flex; justify-conte
 @media (width < 780px) {
   header { inset: 6px 8px auto; flex-direction: column; gap: 4px }
   .title, .options { justify-content: space-between; gap: 8px; padding: 7px 13px }
+  #keys { top: 100px }
   .title h1 { font-size: 17px }
   .title p { font-size: 12px }
   .dock { bottom: 6px; width: calc(100% - 16px); flex-direction: column-reverse; align-items: stretch; gap: 6px; padding: 10px 12px }

@@ -2,6 +2,7 @@
 import site
 import widgets/tooltips
 import ./gauge { Gauge }
+import ./keyboard
 import ./pointer
 import ./session
 import ./shelf { Shelf }
@@ -25,18 +26,24 @@ task let_go_on_leaving {
 }
 
 view Page() {
-  <main class="light" on.mount={await session.run()}>
+  <main class="light" on.mount={await session.run()} on.keydown={keyboard.choose_tool(event)}>
     <canvas id="meadow" aria-hidden="true"></canvas>
     <canvas id="cloth" role="img" aria-label="A plaid blanket on the grass"></canvas>
     <canvas
       id="hand"
-      aria-hidden="true"
+      tabindex="0"
+      role="application"
+      aria-label="Your hand"
+      aria-describedby="keys"
+      on.keydown={keyboard.steer(event)}
+      on.blur={pointer.let_go()}
       on.pointerdown={pointer.down(event)}
       on.pointermove={pointer.move(event)}
       on.pointerup={pointer.up(event)}
       on.pointercancel={pointer.leave(event)}
       on.pointerleave={pointer.leave(event)}
     ></canvas>
+    <p id="keys" class="label">{keyboard.instructions}</p>
     if session.tool == :pinch and session.invitation is some(tip) {
       <p class="invitation" style.left="{tip.x}px" style.top="{tip.y}px">"Go on, pull it"</p>
     }

@@ -166,3 +166,33 @@ test "the controls fit a phone either way up, and turning it keeps the blanket" 
     }
   }
 }
+
+test "the keyboard can pull the loop out, and choose a tool" {
+  set_time_limit(120s)
+  tab = open_blanket()
+  tab.press("tab")
+  expect tab.is_focused("Your hand") and tab.is_visible(css("#keys"))
+  tab.press("space")
+  wait(200ms)
+  expect text_of(tab, "#thread") == "Cream weft"
+  for _ in 0..30 { tab.press("shift+up") }
+  wait(3s)
+  expect text_of(tab, "#strain, #grip") == "Free|Grip 0 g, from 0 crossings"
+  tab.press("space")
+  tab.press("3")
+  wait(200ms)
+  expect text_of(tab, "[aria-pressed=true]") == "Part"
+  expect text_of(tab, "header p") == "1 of 100 threads pulled out"
+}
+
+test "changing tools or tabbing away in the middle of a pull lets go of the thread" {
+  set_time_limit(120s)
+  tab = open_blanket()
+  press_at(tab, 39.0, 16.0)
+  tab.press(each("2", "tab"))
+  move_to(tab, 39.0, -4.0, time: 500ms)
+  tab.pointer_up()
+  tab.press("1")
+  move_to(tab, 46.0, 16.0)
+  expect text_of(tab, "#thread, #grip") == "Scarlet weft|Grip 216 g, from 72 crossings"
+}

@@ -52,3 +52,8 @@ pub fn Camera.to_screen(self, point: Vector) -> Vector { @origin + point.turned(
 pub fn Camera.to_ground(self, pixel: Vector) -> Vector {
   (pixel - @origin).turned(Vector { x: @heading.x, y: -@heading.y }) / @scale
 }
+
+pub fn Camera.shows(self, point: Vector) -> Bool {
+  pixel = @to_screen(point)
+  0.0 <= pixel.x <= @screen.width and 0.0 <= pixel.y <= @screen.height
+}

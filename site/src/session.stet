@@ -7,8 +7,18 @@ import ./stage { Stage, measure_screen }
 import ./tool { Tool }
 import ./vector { Vector }
 
-// Positions are in pixels from the top left corner of the window.
-pub type Input = move(Vector) | press | lift | withdraw | choose(Tool) | spread(Plaid) | resize
+pub type Input =
+  // To a pixel, measured from the top left corner of the window.
+  | move(Vector)
+  // By some threads' widths.
+  | nudge(Vector)
+  | press
+  | lift
+  | press_or_lift
+  | withdraw
+  | choose(Tool)
+  | spread(Plaid)
+  | resize
 
 // After a longer wait for a frame than this, the simulation doesn't try to catch up.
 const most_ticks_per_frame = 6
@@ -43,6 +53,11 @@ fn Session.new(plaid: Plaid, tool: Tool) -> Session {
 fn Session.take_input(edit self, input: Input) {
   match input {
     :move(pixel) => @picnic.move_hand(@stage.camera.to_ground(pixel))
+    :nudge(step) => @nudge(step)
+    :press_or_lift => {
+      @nudge(Vector {})
+      if @picnic.gesture == :resting { @picnic.press() } else { @picnic.lift() }
+    }
     :press => @picnic.press()
     :lift => @picnic.lift()
     :withdraw => @picnic.withdraw_hand()
@@ -54,6 +69,15 @@ fn Session.take_input(edit self, input: Input) {
       @needs_paint = true
     }
   }
+}
+
+// A hand that's away comes back at the loop, or else at the middle. It can't be steered off the
+// screen.
+fn Session.nudge(edit self, step: Vector) {
+  weave = @picnic.blanket.weave
+  middle = Vector { x: F64(weave.columns / 2), y: F64(weave.rows / 2) }
+  from = @picnic.hand else (@picnic.invitation else middle)
+  @picnic.move_hand(if @stage.camera.shows(from + step) { from + step } else { from })
 }
 
 // Returns whether the cloth has to be painted again.

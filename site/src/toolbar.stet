@@ -1,5 +1,6 @@
 // The buttons that choose what the hand does.
 import icons { Icon }
+import ./keyboard
 import ./session
 import ./tool { Tool }
 
@@ -8,6 +9,8 @@ pub view Toolbar() {
     for tool in Tool.all {
       <button
         class="plain"
+        data-tip={tool.label}
+        data-tip-keys={keyboard.key_of(tool)}
         aria-pressed={session.tool == tool}
         on.click={session.choose_tool(tool)}
       >

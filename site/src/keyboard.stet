@@ -1,0 +1,35 @@
+// Lets the keyboard do all that the pointer can.
+import widgets/shortcuts
+import ./session { send }
+import ./tool { Tool }
+import ./vector { Vector }
+
+pub const instructions = "Arrows move the hand, and Shift goes faster. Space presses and lets go."
+
+var listener = shortcuts.Listener()
+
+pub fn key_of(tool: Tool) -> shortcuts.Keys { "{Int(tool) + 1}" }
+
+// These work wherever the focus is.
+pub fn choose_tool(event: KeyEvent) {
+  commands =
+    Tool.all.map(tool => shortcuts.Command { id: tool, label: tool.label, keys: key_of(tool) })
+  if @listener.press(event, commands) is some(tool) { session.choose_tool(tool) }
+}
+
+// These work while the blanket has the focus.
+pub fn steer(event: KeyEvent) {
+  if event.ctrl or event.alt or event.meta { return }
+  step = if event.shift { 4.0 } else { 1.0 }
+  match event.key {
+    "ArrowLeft" => send(:nudge(Vector { x: -step }))
+    "ArrowRight" => send(:nudge(Vector { x: step }))
+    "ArrowUp" => send(:nudge(Vector { y: -step }))
+    "ArrowDown" => send(:nudge(Vector { y: step }))
+    " " | "Enter" => if not event.repeat { send(:press_or_lift) }
+    "Escape" => send(:lift)
+    else => return
+  }
+
+  event.prevent_default()
+}
