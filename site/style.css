@@ -52,6 +52,10 @@ header { position: absolute; inset: 10px 12px auto; display: flex; justify-conte
 .shelf svg { display: block; width: 30px; height: 30px; border-radius: 5px; box-shadow: 0 0 0 1px rgb(0 0 0 / 0.25); transition: rotate 120ms, scale 120ms }
 .shelf button:hover svg { rotate: -5deg; scale: 1.12 }
 
+.sound { display: grid; place-content: center; width: 30px; height: 30px; border-radius: 6px; color: var(--faded-ink) }
+.sound[aria-pressed="true"] { color: var(--scarlet) }
+.sound svg { width: 20px; height: 20px }
+
 .invitation {
   position: absolute;
   translate: -50% calc(-100% - 18px);

@@ -1,4 +1,5 @@
 // A plaid blanket on the grass, whose threads can be pulled out one at a time.
+import icons { Icon }
 import site
 import widgets/tooltips
 import ./gauge { Gauge }
@@ -6,6 +7,7 @@ import ./keyboard
 import ./pointer
 import ./session
 import ./shelf { Shelf }
+import ./sound
 import ./toolbar { Toolbar }
 
 const config = site.Config { base: "./", wasm: ["site/src/raster"] }
@@ -52,7 +54,10 @@ view Page() {
         <h1>"Pull a Blanket Thread"</h1>
         <p role="status">"{session.free_count} of {session.thread_count} threads pulled out"</p>
       </div>
-      <div class="label options"><Shelf/></div>
+      <div class="label options">
+        <Shelf/>
+        <SoundSwitch/>
+      </div>
     </header>
     if session.is_unraveled {
       <section class="label ending">
@@ -72,4 +77,16 @@ view Page() {
     </footer>
     <tooltips.Tooltips/>
   </main>
+}
+
+view SoundSwitch() {
+  <button
+    class="plain sound"
+    aria-label="Sound"
+    data-tip="Sound"
+    aria-pressed={sound.is_on}
+    on.click={sound.toggle()}
+  >
+    <Icon name={if sound.is_on { icons.volume_2 } else { icons.volume_x }}/>
+  </button>
 }

@@ -196,3 +196,13 @@ test "changing tools or tabbing away in the middle of a pull lets go of the thre
   move_to(tab, 46.0, 16.0)
   expect text_of(tab, "#thread, #grip") == "Scarlet weft|Grip 216 g, from 72 crossings"
 }
+
+test "sound is off at first, and a thread can be pulled with it on" {
+  set_time_limit(120s)
+  tab = open_blanket()
+  expect tab.attribute("Sound", "aria-pressed") == "false"
+  tab.click("Sound")
+  expect tab.attribute("Sound", "aria-pressed") == "true"
+  pull_out_weft(tab)
+  expect text_of(tab, "header p") == "1 of 100 threads pulled out"
+}

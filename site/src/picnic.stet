@@ -89,6 +89,8 @@ fn Picnic.work(edit self, at: Vector) {
   }
 }
 
+pub fn Picnic.has_just_slipped(self) -> Bool { @slip_ticks_left == slip_ticks }
+
 pub fn Picnic.pinch(self) -> Pinch? {
   if @gesture is :pinching(pinch) { pinch } else { none }
 }

@@ -3,6 +3,7 @@
 import ./picnic { Picnic, ticks_per_second }
 import ./plaid { Plaid }
 import ./readout { Readout }
+import ./sound
 import ./stage { Stage, measure_screen }
 import ./tool { Tool }
 import ./vector { Vector }
@@ -84,9 +85,16 @@ fn Session.nudge(edit self, step: Vector) {
 fn Session.advance(edit self, ticks: Int) -> Bool {
   for _ in 0..ticks {
     if @picnic.tick() { @needs_paint = true }
+    if @picnic.has_just_slipped() { sound_slip(@picnic) }
   }
 
   replace(edit @needs_paint, false)
+}
+
+fn sound_slip(picnic: Picnic) {
+  pinch = picnic.pinch() else return
+  crossings = picnic.readout(pinch.id).crossings()
+  if crossings == 0 { sound.come_free() } else { sound.slip(crossings) }
 }
 
 fn show(session: Session, has_moved: Bool) {
