@@ -1,6 +1,9 @@
-import test_tabs { css, wait }
+import test_tabs { BrowserTab, becomes_true, css, wait }
+import ./camera { Camera, Screen }
+import ./vector { Vector }
 import ./helpers {
-  grams, dye_seen, move_to, open_blanket, palest_near, pixel_at, press_at, pull_out_weft, text_of,
+  grams, bar_percent, dye_seen, move_to, open_blanket, palest_near, pixel_at, press_at,
+  pull_out_weft, text_of,
 }
 
 with test_tabs
@@ -29,6 +32,7 @@ test "pointing at a thread names it and gives its grip" {
   expect text_of(tab, "#thread, #grip") == "Gold warp|Grip 84 g, from 28 crossings"
   move_to(tab, 46.0, 16.0)
   expect text_of(tab, "#thread, #grip") == "Scarlet weft|Grip 216 g, from 72 crossings"
+  expect bar_percent(tab, ".gauge-grip") == 83 and bar_percent(tab, ".gauge-pull") == 0
   move_to(tab, 36.0, -9.0)
   expect tab.count(css("#thread")) == 0 and tab.is_visible(css("#hint"))
 }
@@ -39,6 +43,7 @@ test "a light pull only gathers, and a harder one slides the thread out of its c
   press_at(tab, 39.0, 16.0)
   move_to(tab, 39.5, 12.0, time: 1s)
   expect text_of(tab, "#strain, #grip") == "Gathering|Grip 216 g, from 72 crossings"
+  expect 0 < bar_percent(tab, ".gauge-pull") < 83
   move_to(tab, 39.5, 2.0)
   expect text_of(tab, "#strain") == "Sliding" and grams(tab, "#pull") > grams(tab, "#grip")
   expect text_of(tab, "#grip") != "Grip 216 g, from 72 crossings"
@@ -205,4 +210,48 @@ test "sound is off at first, and a thread can be pulled with it on" {
   expect tab.attribute("Sound", "aria-pressed") == "true"
   pull_out_weft(tab)
   expect text_of(tab, "header p") == "1 of 100 threads pulled out"
+}
+
+// Creases shift the crossings, and the last thread may still be lying about, so this feels along a
+// row as a person would.
+fn point_at_weft(tab: BrowserTab, camera: Camera, row: Int) -> Vector {
+  for column in 1..15 {
+    pixel = camera.to_screen(Vector { x: F64(column), y: F64(row) })
+    tab.point_at(css("#hand"), pixel.x, pixel.y)
+    wait(100ms)
+    if text_of(tab, "#thread, #strain").ends_with("weft|Pinch and pull") { return pixel }
+  }
+
+  panic("there's no weft in row {row}")
+}
+
+test "the page says so when the whole blanket has been unraveled" {
+  set_time_limit(240s)
+  screen = Screen { width: 260.0, height: 490.0 }
+  tab = test_tabs.open_blank_tab()
+  tab.resize(260, 490)
+  tab.set_frame_rate(10)
+  tab.visit("/")
+  camera = Camera(screen, 16, 16)
+  for row in 0..16 {
+    expect not tab.is_visible("That was a blanket.")
+    pixel = point_at_weft(tab, camera, row)
+    tab.pointer_down()
+    wait(100ms)
+    tab.point_at(css("#hand"), pixel.x, if row < 8 { 485.0 } else { 5.0 })
+    expect becomes_true(5s, () => text_of(tab, "#strain") == "Free")
+    tab.pointer_up()
+    wait(400ms)
+  }
+
+  expect text_of(tab, "header p") == "32 of 32 threads pulled out"
+  expect tab.is_visible("That was a blanket.")
+  tab.click("Fresh Heather blanket")
+  wait(200ms)
+  expect not tab.is_visible("That was a blanket.")
+}
+
+test "random clicks and keys don't break the page" {
+  set_time_limit(120s)
+  open_blanket().run_random_steps(40)
 }

@@ -69,9 +69,9 @@ fn Blanket.slide(edit self, edit pinch: Pinch) -> Bool {
   if not @weave.pull(id, pinch.gap(@weave.threads[id]), tighter.side, pinch.force) { return false }
 
   pinch.slip_force = pinch.force
+  @strands[id].seat(@weave.threads[id], @surface)
 
   // The crossing that was given up may have been the outermost of the other thread there too.
-  @strands[id].seat(@weave.threads[id], @surface)
   for any_id in 0..@strands.size { @weave.loosen_ends(any_id) }
   pinch.drop_free_side(@weave.threads[id])
   true

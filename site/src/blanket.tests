@@ -159,3 +159,12 @@ test "rubbing frays the ends that it touches and loosens the edge there, but sli
   expect blanket.strands[27].fray_of(:head) == 0.0
   expect span_of_row(blanket, 3).is_near(20.3, 0.01) and blanket.weave == sample().weave
 }
+
+test "the next weft can still be pinched when taking out the first has lengthened the fringe" {
+  var blanket = sample()
+  var pinch = take_hold(blanket, Vector { x: 10.0 })
+  _ = hold(edit blanket, edit pinch, Vector { x: 10.0, y: -40.0 }, 60)
+  blanket.let_go(pinch)
+  rest(edit blanket)
+  expect take_hold(blanket, blanket.surface.point(blanket.weave.threads[21], 9)).id == 21
+}

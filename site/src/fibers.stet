@@ -1,9 +1,9 @@
 // Draws a frayed end as the fibers that it has come apart into.
 import ./fraying { frayed_beads }
 import ./noise { speckle }
+import ./plaid { Dye }
 import ./vector { Vector }
 import ./yarn { Piece, color_of }
-import ./plaid { Dye }
 
 const fiber_count = 5
 

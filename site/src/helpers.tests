@@ -58,6 +58,12 @@ pub fn grams(tab: BrowserTab, selector: Str) -> Int {
   text_of(tab, selector).words().list()[1].to_int() else panic("the second word is a number")
 }
 
+// How much of the gauge one of its bars fills.
+pub fn bar_percent(tab: BrowserTab, selector: Str) -> Int {
+  style = tab.attribute(css(selector), "style") else panic("a bar has a width")
+  style.replace("width: ", "").replace("%;", "").to_int() else panic("the width is a percentage")
+}
+
 // Pulls out the scarlet weft in row 16, by a loop from its middle.
 pub fn pull_out_weft(tab: BrowserTab) {
   press_at(tab, 39.0, 16.0)

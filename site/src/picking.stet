@@ -2,14 +2,15 @@
 import ./blanket { Blanket }
 import ./pinch { Pinch }
 import ./vector { Vector }
-import ./weave { fringe }
 
 // A pinch that misses by more than this gets nothing.
 const reach = 2.0
 
-// Yarn that has been pulled out lies on top of the cloth, and is what people aim for, so it counts
-// as this much nearer than it is. The fringe doesn't, or it would hide the threads at the edge.
-const pulled_advantage = 1.2
+// Loose yarn lies on top of the cloth, so it counts as this much nearer than it is. A loop is what
+// people aim for, but an end can't be favored as much, or a fringe would hide the edge of the
+// weave.
+const loop_advantage = 1.2
+const end_advantage = 0.45
 
 pub fn pinch_at(blanket: Blanket, at: Vector) -> Pinch? {
   var best: Pinch? = none, best_distance = reach
@@ -17,7 +18,7 @@ pub fn pinch_at(blanket: Blanket, at: Vector) -> Pinch? {
     if blanket.ball.wound(id) > 0 { continue }
     for bead, position in strand.beads {
       distance = position.distance_to(at)
-      if distance > reach or distance - pulled_advantage >= best_distance { continue }
+      if distance > reach or distance - loop_advantage >= best_distance { continue }
       advantage = advantage_of(blanket, id, bead) else continue
       if distance - advantage < best_distance {
         best_distance = distance - advantage
@@ -35,7 +36,11 @@ fn advantage_of(blanket: Blanket, id: Size, bead: Int) -> F64? {
   thread = blanket.weave.threads[id]
   slot = thread.gap_after(bead) - 1
   if not thread.covers(slot) or thread.seats[slot] != bead {
-    return if fringe <= bead < thread.length - fringe { pulled_advantage } else { 0.0 }
+    return if thread.covers(slot) and thread.covers(slot + 1) {
+      loop_advantage
+    } else {
+      end_advantage
+    }
   }
 
   (column, row) = thread.crossing(slot)

@@ -5,12 +5,12 @@ import ./blanket { Blanket }
 import ./brush { Brush }
 import ./camera { Camera, Screen }
 import ./loose_yarn { loose_yarn }
-import ./stitches { stitches }
 import ./paint_finds { paint_finds }
 import ./paint_hand { paint_hand }
-import ./picnic { Picnic }
 import ./paint_meadow { paint_meadow }
+import ./picnic { Picnic }
 import ./raster { Raster, render }
+import ./stitches { stitches }
 
 // Every pixel of the cloth is worked out in each frame, so a dense screen gets no more than this
 // many across a thread.

@@ -11,6 +11,7 @@ const settling_ticks = 12
 const least_move = 0.004
 
 const carried_beads = 30
+const short_end = 10
 
 pub type Strand {
   pub readonly beads: List<Vector>,
@@ -81,11 +82,14 @@ pub fn Strand.ride(edit self, thread: Thread, surface: Surface) {
 // Lines each loose end up with its thread, where a palm is on it.
 pub fn Strand.straighten(edit self, thread: Thread, center: Vector, radius: F64) {
   for end in thread.ends() {
-    var heading = end.outward, before = @beads[end.root]
+    var heading = end.outward, before = @beads[end.root], is_pressed = false
     for count in 1..=end.length {
       bead = end.root + count * end.step
       (was, leader) = (@beads[bead], @beads[bead - end.step])
-      heading = if was.distance_to(center) < radius {
+
+      // A short end turns all the way to its tip, or it would be left with a kink.
+      is_pressed = was.distance_to(center) < radius or (is_pressed and end.length <= short_end)
+      heading = if is_pressed {
         (was - before).unit().toward(heading, 0.6).unit()
       } else {
         (was - leader).unit()

@@ -19,13 +19,14 @@ pub type Weave {
   claim @threads.size == @columns + @rows
 
 pub fn Weave.new(plaid: Plaid, columns: u8, rows: u8) -> Weave {
+  claim result.binding == plaid.binding and result.columns == columns and result.rows == rows
+  claim every column in 0..Int(columns) {
+    every row in 0..Int(rows) { result.crosses(column, row) }
+  }
+
   warps = List.filled_by(columns, x => Thread(:warp, x, plaid.dye_at(x, columns), rows, fringe))
   wefts = List.filled_by(rows, y => Thread(:weft, y, plaid.dye_at(y, rows), columns, fringe))
   Weave { binding: plaid.binding, columns, rows, threads: warps + wefts }
-}
-
-pub fn Weave.id_at(self, axis: Axis, column: Int, row: Int) -> Int {
-  if axis == :warp { column } else { @columns + row }
 }
 
 pub fn Weave.has_warp(self, column: Int, row: Int) -> Bool {
@@ -79,13 +80,16 @@ fn Weave.slot_count(self, id: Size) -> Size {
 
 // Every crossing here was also in `earlier`, with the same thread on top.
 spec fn Weave.keeps_order_of(self, earlier: Weave) -> Bool {
-  every column in 0..@columns {
-    every row in 0..@rows {
-      if @crosses(column, row) {
-        earlier.crosses(column, row) and @showing(column, row) == earlier.showing(column, row)
+  @binding == earlier.binding
+    and @columns == earlier.columns
+    and @rows == earlier.rows
+    and every column in 0..@columns {
+      every row in 0..@rows {
+        if @crosses(column, row) {
+          earlier.crosses(column, row) and @showing(column, row) == earlier.showing(column, row)
+        }
       }
     }
-  }
 }
 
 // Pulls on one side of a thread, at a gap. If that beats the grip, one bead comes out there and the
@@ -94,6 +98,14 @@ pub fn Weave.pull(edit self, id: Size, gap: Size, side: Side, force: Int) -> Boo
   require id < @threads.size
   claim result == (force > old @grip(id) and old @threads[id].has_leg(gap, side))
   claim if not result { identical(self, old self) }
+  claim if result and side == :head and @threads[id].covers(gap - 1) {
+    @threads[id].seats[gap - 1] == old @threads[id].seats[gap - 1] - 1
+  }
+
+  claim if result and side == :tail and @threads[id].covers(gap) {
+    @threads[id].seats[gap] == old @threads[id].seats[gap] + 1
+  }
+
   claim @keeps_order_of(old self)
 
   // The thread keeps its dye and its length, and no other thread is dragged along with it.
