@@ -13,7 +13,14 @@
 
 body { background: #3d6b2c }
 
-main { position: fixed; inset: 0; overflow: hidden; color: var(--ink); user-select: none; -webkit-user-select: none }
+main {
+  position: fixed;
+  inset: 0;
+  overflow: hidden;
+  color: var(--ink);
+  user-select: none;
+  -webkit-user-select: none;
+}
 
 h1, h2, p { margin: 0 }
 
@@ -27,7 +34,15 @@ canvas { position: absolute; inset: 0; width: 100%; height: 100%; max-width: non
 
 #hand:focus-visible { outline: 3px solid var(--linen); outline-offset: -5px }
 
-#keys { display: none; position: absolute; top: 62px; left: 12px; max-width: calc(100% - 24px); font-size: 13px; pointer-events: none }
+#keys {
+  display: none;
+  position: absolute;
+  top: 62px;
+  left: 12px;
+  max-width: calc(100% - 24px);
+  font-size: 13px;
+  pointer-events: none;
+}
 #hand:focus-visible + #keys { display: block }
 
 /* The title and the controls look like labels that were sewn on. */
@@ -40,19 +55,46 @@ canvas { position: absolute; inset: 0; width: 100%; height: 100%; max-width: non
   box-shadow: 1px 4px 10px rgb(10 26 4 / 0.45);
 }
 
-header { position: absolute; inset: 10px 12px auto; display: flex; justify-content: space-between; pointer-events: none }
+header {
+  position: absolute;
+  inset: 10px 12px auto;
+  display: flex;
+  justify-content: space-between;
+  pointer-events: none;
+}
 
 .title { display: flex; align-items: baseline; gap: 14px; white-space: nowrap }
 .title h1 { font: italic 700 20px/26px var(--font-heading); color: var(--scarlet) }
 .title p { font-size: 13px; color: var(--faded-ink); font-variant-numeric: tabular-nums }
 
 .options { display: flex; align-items: center; gap: 10px; padding-block: 8px; pointer-events: auto }
-.shelf { display: flex; align-items: center; gap: 7px; font-size: 13px; font-weight: 600; white-space: nowrap }
+.shelf {
+  display: flex;
+  align-items: center;
+  gap: 7px;
+  font-size: 13px;
+  font-weight: 600;
+  white-space: nowrap;
+}
 .shelf span { margin-right: 3px }
-.shelf svg { display: block; width: 30px; height: 30px; border-radius: 5px; box-shadow: 0 0 0 1px rgb(0 0 0 / 0.25); transition: rotate 120ms, scale 120ms }
+.shelf svg {
+  display: block;
+  width: 30px;
+  height: 30px;
+  border-radius: 5px;
+  box-shadow: 0 0 0 1px rgb(0 0 0 / 0.25);
+  transition: rotate 120ms, scale 120ms;
+}
 .shelf button:hover svg { rotate: -5deg; scale: 1.12 }
 
-.sound { display: grid; place-content: center; width: 30px; height: 30px; border-radius: 6px; color: var(--faded-ink) }
+.sound {
+  display: grid;
+  place-content: center;
+  width: 30px;
+  height: 30px;
+  border-radius: 6px;
+  color: var(--faded-ink);
+}
 .sound[aria-pressed="true"] { color: var(--scarlet) }
 .sound svg { width: 20px; height: 20px }
 
@@ -67,12 +109,37 @@ header { position: absolute; inset: 10px 12px auto; display: flex; justify-conte
   white-space: nowrap;
   pointer-events: none;
 }
-.invitation::after { content: ""; position: absolute; top: 100%; left: calc(50% - 7px); border: 7px solid transparent; border-top-color: var(--linen) }
+.invitation::after {
+  content: "";
+  position: absolute;
+  top: 100%;
+  left: calc(50% - 7px);
+  border: 7px solid transparent;
+  border-top-color: var(--linen);
+}
 
-.ending { position: absolute; top: 20%; left: 50%; translate: -50%; width: max-content; padding: 22px 28px; text-align: center; pointer-events: none }
+.ending {
+  position: absolute;
+  top: 20%;
+  left: 50%;
+  translate: -50%;
+  width: max-content;
+  padding: 22px 28px;
+  text-align: center;
+  pointer-events: none;
+}
 .ending h2 { font: italic 700 28px/1.4 var(--font-heading); color: var(--scarlet) }
 
-.dock { position: absolute; bottom: 12px; left: 50%; translate: -50%; display: flex; align-items: center; gap: 16px; padding: 11px 18px 11px 12px }
+.dock {
+  position: absolute;
+  bottom: 12px;
+  left: 50%;
+  translate: -50%;
+  display: flex;
+  align-items: center;
+  gap: 16px;
+  padding: 11px 18px 11px 12px;
+}
 
 .tools { display: flex; gap: 4px }
 .tools button {
@@ -91,7 +158,14 @@ header { position: absolute; inset: 10px 12px auto; display: flex; justify-conte
 .tools button[aria-pressed="true"] { background: var(--scarlet); color: var(--linen) }
 .tools svg { width: 22px; height: 22px }
 
-.panel { display: grid; align-items: center; width: 300px; height: 58px; font-size: 14px; line-height: 1.35 }
+.panel {
+  display: grid;
+  align-items: center;
+  width: 300px;
+  height: 58px;
+  font-size: 14px;
+  line-height: 1.35;
+}
 
 .gauge { display: grid; gap: 4px; font-variant-numeric: tabular-nums }
 .gauge p { display: flex; align-items: center; gap: 7px; white-space: nowrap }
@@ -118,7 +192,14 @@ header { position: absolute; inset: 10px 12px auto; display: flex; justify-conte
   #keys { top: 100px }
   .title h1 { font-size: 17px }
   .title p { font-size: 12px }
-  .dock { bottom: 6px; width: calc(100% - 16px); flex-direction: column-reverse; align-items: stretch; gap: 6px; padding: 10px 12px }
+  .dock {
+    bottom: 6px;
+    width: calc(100% - 16px);
+    flex-direction: column-reverse;
+    align-items: stretch;
+    gap: 6px;
+    padding: 10px 12px;
+  }
   .panel { width: auto; padding-inline: 3px; font-size: 13px }
   .tools button { flex: 1; height: 46px; gap: 1px; font-size: 12px }
 }
@@ -128,7 +209,13 @@ header { position: absolute; inset: 10px 12px auto; display: flex; justify-conte
   header { inset: 4px 8px auto; flex-direction: row }
   .title, .options { padding: 4px 12px }
   .shelf svg { width: 24px; height: 24px }
-  .dock { bottom: 4px; width: auto; flex-direction: row; align-items: center; padding: 2px 12px 2px 4px }
+  .dock {
+    bottom: 4px;
+    width: auto;
+    flex-direction: row;
+    align-items: center;
+    padding: 2px 12px 2px 4px;
+  }
   .panel { width: 300px; height: 52px; font-size: 12px }
   .gauge { gap: 1px }
   .tools button { flex: none; width: 60px; height: 48px }
