@@ -1,0 +1,43 @@
+import ./fraying { Nail }
+import ./picking { pinch_at }
+
+fn sample() -> Blanket { Blanket(:hamper, 20, 8) }
+
+fn yarn_near(pieces: [Piece], at: Vector) -> List<Piece> {
+  pieces.filter(
+    piece => piece.color != shadow and piece.from.toward(piece.to, 0.5).distance_to(at) < 1.0
+  )
+}
+
+test "a fresh fringe has a piece for each of its beads" {
+  expect loose_yarn(sample(), none).size == (20 + 8) * 2 * 5
+}
+
+test "a pinched thread is drawn from the cloth to the fingers, whether or not it has slid" {
+  (reach, has_slid) = each((2.0, false), (8.0, true))
+  var blanket = Blanket(:hamper, 40, 16)
+  var pinch = pinch_at(blanket, Vector { x: 19.0, y: 3.0 }) else panic("there's a thread there")
+  on_the_way = Vector { x: 19.5, y: 3.0 + reach * 0.6 }
+  expect yarn_near(loose_yarn(blanket, none), on_the_way).is_empty()
+  pinch.at = Vector { x: 19.5, y: 3.0 + reach }
+  expect (blanket.tug(edit pinch) > 0) == has_slid
+  pieces = yarn_near(loose_yarn(blanket, pinch), on_the_way)
+
+  // Row 3 is scarlet.
+  expect pieces.size >= 2 and pieces.all(piece => piece.color.red > 190 and piece.color.green < 70)
+}
+
+test "a rubbed end is drawn as thin fibers, and the far end stays whole" {
+  var blanket = sample()
+  for _ in 0..30 {
+    blanket.fray(Nail { at: Vector { x: -3.0, y: 3.0 }, stroke: Vector { x: -1.0 }, radius: 3.0 })
+    _ = blanket.settle()
+  }
+
+  widths = [-4.0, 23.0].map(x => {
+    yarn_near(loose_yarn(blanket, none), Vector { x, y: 3.0 }).map(piece => piece.width)
+  })
+
+  expect widths[0].size > 5 and widths[0].all(width => width < 0.35)
+  expect widths[1].size > 0 and widths[1].all(width => width == 0.72)
+}
