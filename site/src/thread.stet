@@ -60,14 +60,33 @@ pub spec fn Thread.is_left_of(self, earlier: Thread) -> Bool {
     and @end <= earlier.end
 }
 
+// One bead has come out at the gap from that side, and the other side hasn't moved. The thread has
+// left a slot only if there was no slack to take, and then just the one at its end.
+pub spec fn Thread.has_slid_from(self, earlier: Thread, gap: Int, side: Side) -> Bool {
+  if not (@is_left_of(earlier) and earlier.has_leg(gap, side)) { return false }
+  match side {
+    :head => {
+      is_taut = earlier.seats[gap - 1] == gap - 1 - earlier.first
+      @first == earlier.first + (if is_taut { 1 } else { 0 })
+        and @end == earlier.end
+        and (@first == gap or @seats[gap - 1] == earlier.seats[gap - 1] - 1)
+        and every slot in gap..@end { @seats[slot] == earlier.seats[slot] }
+    }
+    :tail => {
+      is_taut = @length - earlier.seats[gap] == earlier.end - gap
+      @end == earlier.end - (if is_taut { 1 } else { 0 })
+        and @first == earlier.first
+        and (@end == gap or @seats[gap] == earlier.seats[gap] + 1)
+        and every slot in @first..gap { @seats[slot] == earlier.seats[slot] }
+    }
+  }
+}
+
 // Draws one bead out at a gap. The yarn comes from the nearest slack on that side, and when there's
 // none left, the thread's end slips out of its last slot.
 pub fn Thread.slide(edit self, gap: Size, side: Side) {
   require @has_leg(gap, side)
-  claim @is_left_of(old self)
-  claim @end - @first >= old @end - old @first - 1
-  claim if side == :head { @first == gap or @seats[gap - 1] == old @seats[gap - 1] - 1 }
-  claim if side == :tail { @end == gap or @seats[gap] == old @seats[gap] + 1 }
+  claim @has_slid_from(old self, gap, side)
 
   match side {
     :head => @slide_from_head(gap)
@@ -77,9 +96,16 @@ pub fn Thread.slide(edit self, gap: Size, side: Side) {
 
 fn Thread.slide_from_head(edit self, gap: Size) {
   require @first < gap <= @end
+  claim @has_slid_from(old self, gap, :head)
 
   var from = gap - 1
-  while from > @first and @seats[from - 1] == @seats[from] - 1 { from -= 1 }
+  while from > @first and @seats[from - 1] == @seats[from] - 1 {
+    invariant @seats[from] - from == @seats[gap - 1] - (gap - 1)
+
+    from -= 1
+  }
+
+  proof seats_spread(self, @first, max(from - 1, @first))
   if @seats[from] == 0 {
     from += 1
     @first = from
@@ -90,15 +116,30 @@ fn Thread.slide_from_head(edit self, gap: Size) {
 
 fn Thread.slide_from_tail(edit self, gap: Size) {
   require @first <= gap < @end
+  claim @has_slid_from(old self, gap, :tail)
 
   var to = gap + 1
-  while to < @end and @seats[to] == @seats[to - 1] + 1 { to += 1 }
+  while to < @end and @seats[to] == @seats[to - 1] + 1 {
+    invariant @seats[to - 1] - (to - 1) == @seats[gap] - gap
+
+    to += 1
+  }
+
+  proof seats_spread(self, min(to, @end - 1), @end - 1)
   if @seats[to - 1] == @length - 1 {
     to -= 1
     @end = to
   }
 
   for slot in gap..to { @seats[slot] += 1 }
+}
+
+// Between two slots there's at least a bead for each step.
+proof fn seats_spread(thread: Thread, from: Int, to: Int) {
+  require thread.first <= from <= to < thread.end
+  claim thread.seats[to] - thread.seats[from] >= to - from
+
+  if from < to { seats_spread(thread, from, to - 1) }
 }
 
 // Leaves only the slots `first..end` woven in. No yarn moves.

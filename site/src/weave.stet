@@ -1,6 +1,6 @@
 // The rules of the blanket: which threads cross where, how hard they grip, and when one slides.
 // Nothing outside this file can change a Weave's threads, and `pull` is the only way to move one.
-import ./plaid { Axis, Binding, Plaid }
+import ./plaid { Axis, Plaid }
 import ./thread { Side, Thread }
 
 // Forces are in grams.
@@ -11,22 +11,47 @@ pub const fringe = 5
 
 // A thread's id is its position in `threads`, which has the warps and then the wefts.
 pub type Weave {
-  pub readonly binding: Binding,
+  pub readonly plaid: Plaid,
   pub readonly columns: Size,
   pub readonly rows: Size,
   pub readonly threads: List<Thread>,
 }
   claim @threads.size == @columns + @rows
+  // A thread lies where its id says, in the dye that the plaid has there. The drawing goes by the
+  // thread's axis and place, and the grip by its id, so this is what keeps the two in step.
+  claim every id in 0..@columns {
+    is_strung(@threads[id], @plaid, :warp, id, among: @columns, slots: @rows)
+  }
+  claim every id in @columns..@threads.size {
+    is_strung(@threads[id], @plaid, :weft, id - @columns, among: @rows, slots: @columns)
+  }
+  // These cover any method that's added later too.
+  claim every method { @keeps_order_of(old self) and @is_left_of(old self) }
+
+spec fn is_strung(
+  thread: Thread,
+  plaid: Plaid,
+  axis: Axis,
+  place: Int,
+  among: Int,
+  slots: Int,
+) -> Bool {
+  thread.axis == axis
+    and thread.place == place
+    and thread.dye == plaid.dye_at(place, among)
+    and thread.seats.size == slots
+    and thread.length == slots + 2 * fringe
+}
 
 pub fn Weave.new(plaid: Plaid, columns: u8, rows: u8) -> Weave {
-  claim result.binding == plaid.binding and result.columns == columns and result.rows == rows
+  claim result.plaid == plaid and result.columns == columns and result.rows == rows
   claim every column in 0..Int(columns) {
     every row in 0..Int(rows) { result.crosses(column, row) }
   }
 
   warps = List.filled_by(columns, x => Thread(:warp, x, plaid.dye_at(x, columns), rows, fringe))
   wefts = List.filled_by(rows, y => Thread(:weft, y, plaid.dye_at(y, rows), columns, fringe))
-  Weave { binding: plaid.binding, columns, rows, threads: warps + wefts }
+  Weave { plaid, columns, rows, threads: warps + wefts }
 }
 
 pub fn Weave.has_warp(self, column: Int, row: Int) -> Bool {
@@ -47,10 +72,10 @@ pub fn Weave.showing(self, column: Int, row: Int) -> Axis? {
   claim if result == :warp { @has_warp(column, row) }
   claim if result == :weft { @has_weft(column, row) }
   claim (result is none) == not (@has_warp(column, row) or @has_weft(column, row))
-  claim if @crosses(column, row) { result == @binding.top(column, row) }
+  claim if @crosses(column, row) { result == @plaid.binding.top(column, row) }
 
   match (@has_warp(column, row), @has_weft(column, row)) {
-    (true, true) => @binding.top(column, row)
+    (true, true) => @plaid.binding.top(column, row)
     (true, false) => :warp
     (false, true) => :weft
     (false, false) => none
@@ -79,8 +104,8 @@ fn Weave.slot_count(self, id: Size) -> Size {
 }
 
 // Every crossing here was also in `earlier`, with the same thread on top.
-spec fn Weave.keeps_order_of(self, earlier: Weave) -> Bool {
-  @binding == earlier.binding
+pub spec fn Weave.keeps_order_of(self, earlier: Weave) -> Bool {
+  @plaid == earlier.plaid
     and @columns == earlier.columns
     and @rows == earlier.rows
     and every column in 0..@columns {
@@ -92,24 +117,22 @@ spec fn Weave.keeps_order_of(self, earlier: Weave) -> Bool {
     }
 }
 
+// It has the same threads as `earlier`, and none is back in a slot that it had left.
+pub spec fn Weave.is_left_of(self, earlier: Weave) -> Bool {
+  @threads.size == earlier.threads.size
+    and every id in 0..@threads.size { @threads[id].is_left_of(earlier.threads[id]) }
+}
+
 // Pulls on one side of a thread, at a gap. If that beats the grip, one bead comes out there and the
 // result is true.
 pub fn Weave.pull(edit self, id: Size, gap: Size, side: Side, force: Int) -> Bool {
   require id < @threads.size
   claim result == (force > old @grip(id) and old @threads[id].has_leg(gap, side))
   claim if not result { identical(self, old self) }
-  claim if result and side == :head and @threads[id].covers(gap - 1) {
-    @threads[id].seats[gap - 1] == old @threads[id].seats[gap - 1] - 1
-  }
+  claim if result { @threads[id].has_slid_from(old @threads[id], gap, side) }
 
-  claim if result and side == :tail and @threads[id].covers(gap) {
-    @threads[id].seats[gap] == old @threads[id].seats[gap] + 1
-  }
-
-  claim @keeps_order_of(old self)
-
-  // The thread keeps its dye and its length, and no other thread is dragged along with it.
-  claim @threads.size == old @threads.size and @threads[id].is_left_of(old @threads[id])
+  // No other thread is dragged along with it.
+  claim @threads.size == old @threads.size
   claim every other in 0..@threads.size {
     other == id or identical(@threads[other], old @threads[other])
   }
@@ -119,15 +142,28 @@ pub fn Weave.pull(edit self, id: Size, gap: Size, side: Side, force: Int) -> Boo
   true
 }
 
+// Either the thread is free, or the woven part of it begins and ends at a crossing.
+pub spec fn Weave.has_held_ends(self, id: Size) -> Bool {
+  require id < @threads.size
+
+  thread = @threads[id]
+  thread.is_free() or (@holds(id, thread.first) and @holds(id, thread.end - 1))
+}
+
 // Past its outermost crossing, nothing holds a thread in place, so that part becomes fringe. A
 // thread with no crossings at all comes free.
 pub fn Weave.loosen_ends(edit self, id: Size) {
   require id < @threads.size
-  claim @keeps_order_of(old self) and (old self).keeps_order_of(self)
-  claim @threads.size == old @threads.size and @threads[id].is_left_of(old @threads[id])
+
+  // No crossing is lost, no yarn moves, and every other thread is left exactly as it was.
+  claim (old self).keeps_order_of(self)
+  claim @threads.size == old @threads.size
+  claim identical(@threads[id].seats, old @threads[id].seats)
   claim every other in 0..@threads.size {
-    identical(@threads[other].seats, old @threads[other].seats)
+    other == id or identical(@threads[other], old @threads[other])
   }
+
+  claim @has_held_ends(id)
 
   var first = @threads[id].first, end = @threads[id].end
   while first < end and not @holds(id, first) { first += 1 }
