@@ -17,7 +17,6 @@ import ./weave { Weave, fringe }
 // A yank can draw a thread no faster than this.
 const most_beads_per_tick = 2
 
-// There's a strand and a spacing for each of the weave's threads, with the same id.
 pub type Blanket {
   pub readonly weave: Weave,
   drape: Drape,
@@ -26,8 +25,21 @@ pub type Blanket {
   spacings: List<Spacing>,
   pub readonly ball: Ball,
 }
+  // There's a strand and a spacing for each of the weave's threads, with the same id.
+  claim @strands.size == @weave.threads.size and @spacings.size == @weave.threads.size
+  // A thread that nothing crosses any more is free, and so is any part past its last crossing.
+  claim every id in 0..@weave.threads.size { @weave.has_held_ends(id) }
+  claim every method {
+    @weave.keeps_order_of(old @weave) and @weave.is_left_of(old @weave)
+  }
+  // Fraying, parting, smoothing, settling, letting go and whatever is added later.
+  claim every method except [tease_out_loop, tug, slide] { identical(@weave, old @weave) }
 
 pub fn Blanket.new(plaid: Plaid, columns: u8, rows: u8) -> Blanket {
+  require columns > 0, rows > 0
+  claim result.weave.is_new() and result.weave.plaid == plaid
+  claim result.weave.columns == columns and result.weave.rows == rows
+
   weave = Weave(plaid, columns, rows)
   surface = Surface(columns, rows)
   strands = List.filled_by(weave.threads.size, id => Strand(weave.threads[id], surface, id))
@@ -38,18 +50,58 @@ pub fn Blanket.new(plaid: Plaid, columns: u8, rows: u8) -> Blanket {
 // Draws a small loop out of the middle stripe, and returns where its tip is. That takes only the
 // thread's own fringe, so the plaid is still whole.
 pub fn Blanket.tease_out_loop(edit self) -> Vector {
+  // No hand is pulling here, so this can't be used on a blanket that has been touched.
+  proved require @weave.is_new() and @weave.columns >= 3 and @weave.rows >= 2
+  claim @weave.is_whole()
+
   id = @weave.columns + @weave.rows / 2 - 1
   gap = @weave.columns * 3 / 8
-  for side in Side.all {
-    for _ in 0..fringe { _ = @weave.pull(id, gap, side, @weave.grip(id) + 1) }
-  }
+  draw_in_fringe(edit @weave, id, gap, :head)
+  draw_in_fringe(edit @weave, id, gap, :tail)
 
   @strands[id].seat(@weave.threads[id], @surface)
   @strands[id].lay_loop(@weave.threads[id].seats[gap - 1], @weave.threads[id].seats[gap])
 }
 
+fn draw_in_fringe(edit weave: Weave, id: Size, gap: Size, side: Side) {
+  proved require id < weave.threads.size and weave.is_whole()
+  proved require weave.threads[id].has_leg(gap, side)
+  proved require weave.threads[id].slack(gap, side) == fringe
+  claim weave.is_whole() and weave.keeps_order_of(old weave) and weave.is_left_of(old weave)
+  claim every other: Side {
+    if other != side and weave.threads[id].has_leg(gap, other) {
+      weave.threads[id].slack(gap, other) == (old weave).threads[id].slack(gap, other)
+    }
+  }
+
+  for drawn in 0..fringe {
+    invariant weave.is_whole() and weave.is_left_of(old weave) and weave.keeps_order_of(old weave)
+    invariant weave.threads[id].slack(gap, side) == fringe - drawn
+    invariant every other: Side {
+      if other != side and weave.threads[id].has_leg(gap, other) {
+        weave.threads[id].slack(gap, other) == (old weave).threads[id].slack(gap, other)
+      }
+    }
+
+    _ = weave.pull(id, gap, side, weave.grip(id) + 1)
+  }
+}
+
+// Whether the stretch between these fingers and the cloth is more than their thread's grip holds.
+pub spec fn Blanket.is_beaten_by(self, pinch: Pinch) -> Bool {
+  require pinch.id < @weave.threads.size
+
+  force_of(pinch.legs(@weave.threads[pinch.id], @strands[pinch.id])) > @weave.grip(pinch.id)
+}
+
 // Pulls on a thread for one tick, and returns how many beads slid out.
 pub fn Blanket.tug(edit self, edit pinch: Pinch) -> Int {
+  require pinch.id < @weave.threads.size
+  claim (result > 0) == (old self).is_beaten_by(old pinch)
+  claim if result == 0 { identical(@weave, old @weave) }
+  claim 0 <= result <= most_beads_per_tick and pinch.id == old pinch.id
+  claim @weave.has_moved_only(pinch.id, old @weave)
+
   id = pinch.id
   var slid = 0
   while slid < most_beads_per_tick and @slide(edit pinch) { slid += 1 }
@@ -62,6 +114,11 @@ pub fn Blanket.tug(edit self, edit pinch: Pinch) -> Int {
 
 // Offers the weave the pull that the fingers now have, on the tighter of the legs.
 fn Blanket.slide(edit self, edit pinch: Pinch) -> Bool {
+  require pinch.id < @weave.threads.size
+  claim result == (old self).is_beaten_by(old pinch)
+  claim if not result { identical(self, old self) }
+  claim pinch.id == old pinch.id and @weave.has_moved_only(pinch.id, old @weave)
+
   id = pinch.id
   legs = pinch.legs(@weave.threads[id], @strands[id])
   pinch.force = force_of(legs)

@@ -60,21 +60,30 @@ pub spec fn Thread.is_left_of(self, earlier: Thread) -> Bool {
     and @end <= earlier.end
 }
 
+// How many beads on one side of a gap are loose, in the fringe or in loops.
+pub spec fn Thread.slack(self, gap: Int, side: Side) -> Int {
+  require @has_leg(gap, side)
+
+  match side {
+    :head => @seats[gap - 1] - (gap - 1 - @first)
+    :tail => @length - @seats[gap] - (@end - gap)
+  }
+}
+
 // One bead has come out at the gap from that side, and the other side hasn't moved. The thread has
 // left a slot only if there was no slack to take, and then just the one at its end.
 pub spec fn Thread.has_slid_from(self, earlier: Thread, gap: Int, side: Side) -> Bool {
   if not (@is_left_of(earlier) and earlier.has_leg(gap, side)) { return false }
+  slots_left = if earlier.slack(gap, side) == 0 { 1 } else { 0 }
   match side {
     :head => {
-      is_taut = earlier.seats[gap - 1] == gap - 1 - earlier.first
-      @first == earlier.first + (if is_taut { 1 } else { 0 })
+      @first == earlier.first + slots_left
         and @end == earlier.end
         and (@first == gap or @seats[gap - 1] == earlier.seats[gap - 1] - 1)
         and every slot in gap..@end { @seats[slot] == earlier.seats[slot] }
     }
     :tail => {
-      is_taut = @length - earlier.seats[gap] == earlier.end - gap
-      @end == earlier.end - (if is_taut { 1 } else { 0 })
+      @end == earlier.end - slots_left
         and @first == earlier.first
         and (@end == gap or @seats[gap] == earlier.seats[gap] + 1)
         and every slot in @first..gap { @seats[slot] == earlier.seats[slot] }

@@ -45,9 +45,7 @@ spec fn is_strung(
 
 pub fn Weave.new(plaid: Plaid, columns: u8, rows: u8) -> Weave {
   claim result.plaid == plaid and result.columns == columns and result.rows == rows
-  claim every column in 0..Int(columns) {
-    every row in 0..Int(rows) { result.crosses(column, row) }
-  }
+  claim result.is_new()
 
   warps = List.filled_by(columns, x => Thread(:warp, x, plaid.dye_at(x, columns), rows, fringe))
   wefts = List.filled_by(rows, y => Thread(:weft, y, plaid.dye_at(y, rows), columns, fringe))
@@ -103,6 +101,24 @@ fn Weave.slot_count(self, id: Size) -> Size {
   if id < @columns { @rows } else { @columns }
 }
 
+// It has all of its crossings.
+pub spec fn Weave.is_whole(self) -> Bool {
+  claim if result {
+    every column in 0..@columns {
+      every row in 0..@rows { @crosses(column, row) }
+    }
+  }
+
+  every thread in @threads { thread.first == 0 and thread.end == thread.seats.size }
+}
+
+// It's whole, with the full fringe at both ends of every thread.
+pub spec fn Weave.is_new(self) -> Bool {
+  @is_whole() and every thread in @threads {
+    every slot, seat in thread.seats { seat == slot + fringe }
+  }
+}
+
 // Every crossing here was also in `earlier`, with the same thread on top.
 pub spec fn Weave.keeps_order_of(self, earlier: Weave) -> Bool {
   @plaid == earlier.plaid
@@ -121,6 +137,21 @@ pub spec fn Weave.keeps_order_of(self, earlier: Weave) -> Bool {
 pub spec fn Weave.is_left_of(self, earlier: Weave) -> Bool {
   @threads.size == earlier.threads.size
     and every id in 0..@threads.size { @threads[id].is_left_of(earlier.threads[id]) }
+}
+
+// Since `earlier`, no other thread's yarn has moved, and no crossing of two others has been lost.
+pub spec fn Weave.has_moved_only(self, id: Size, earlier: Weave) -> Bool {
+  @is_left_of(earlier)
+    and (every other in 0..@threads.size {
+      other == id or identical(@threads[other].seats, earlier.threads[other].seats)
+    })
+    and every column in 0..@columns {
+      every row in 0..@rows {
+        if column != id and @columns + row != id {
+          @crosses(column, row) == earlier.crosses(column, row)
+        }
+      }
+    }
 }
 
 // Pulls on one side of a thread, at a gap. If that beats the grip, one bead comes out there and the
