@@ -2,6 +2,7 @@
 import icons { Icon }
 import site
 import widgets/tooltips
+import ./blanket { Blanket }
 import ./gauge { Gauge }
 import ./keyboard
 import ./pointer
@@ -9,8 +10,13 @@ import ./session
 import ./shelf { Shelf }
 import ./sound
 import ./toolbar { Toolbar }
+import ./weave { Weave }
 
 const config = site.Config { base: "./", wasm: ["site/src/raster"] }
+
+// Nothing on the page offers the weave a pull of its own. `slide` passes on the fingers' force, and
+// `tease_out_loop` only works on a blanket that nobody has touched.
+claim never uses Weave.pull except [Blanket.slide, Blanket.tease_out_loop]
 
 task follow_window {
   loop {

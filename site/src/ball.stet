@@ -30,6 +30,8 @@ pub fn Ball.new(weave: Weave) -> Ball {
 
 pub fn Ball.radius(self) -> F64 { 1.0 + 0.2 * F64(@beads).pow(0.3) }
 
+pub spec fn Ball.thread_count(self) -> Int { @reels.size }
+
 // How many of a thread's beads are on the ball, counting from its head.
 pub fn Ball.wound(self, id: Size) -> Int { @reels[id].wound }
 

@@ -5,7 +5,7 @@ import ./fraying { Nail, fray }
 import ./gather { gather, slacken }
 import ./noise { ease }
 import ./parting { part }
-import ./pinch { Pinch, force_of }
+import ./pinch { Pinch, force_of, stays_in_hand }
 import ./plaid { Plaid }
 import ./spacing { Spacing }
 import ./strand { Strand }
@@ -27,8 +27,12 @@ pub type Blanket {
 }
   // There's a strand and a spacing for each of the weave's threads, with the same id.
   claim @strands.size == @weave.threads.size and @spacings.size == @weave.threads.size
+  claim every id, thread in @weave.threads { @strands[id].beads.size == thread.length }
   // A thread that nothing crosses any more is free, and so is any part past its last crossing.
   claim every id in 0..@weave.threads.size { @weave.has_held_ends(id) }
+  // The ball takes no yarn from a thread that's still in the cloth.
+  claim @ball.thread_count() == @weave.threads.size
+  claim every id, thread in @weave.threads { thread.is_free() or @ball.wound(id) == 0 }
   claim every method {
     @weave.keeps_order_of(old @weave) and @weave.is_left_of(old @weave)
   }
@@ -87,6 +91,10 @@ fn draw_in_fringe(edit weave: Weave, id: Size, gap: Size, side: Side) {
   }
 }
 
+pub spec fn Blanket.can_be_held_by(self, pinch: Pinch) -> Bool {
+  pinch.id < @weave.threads.size and pinch.fits(@weave.threads[pinch.id])
+}
+
 // Whether the stretch between these fingers and the cloth is more than their thread's grip holds.
 pub spec fn Blanket.is_beaten_by(self, pinch: Pinch) -> Bool {
   require pinch.id < @weave.threads.size
@@ -96,15 +104,27 @@ pub spec fn Blanket.is_beaten_by(self, pinch: Pinch) -> Bool {
 
 // Pulls on a thread for one tick, and returns how many beads slid out.
 pub fn Blanket.tug(edit self, edit pinch: Pinch) -> Int {
-  require pinch.id < @weave.threads.size
+  proved require @can_be_held_by(pinch)
+  claim @can_be_held_by(pinch)
   claim (result > 0) == (old self).is_beaten_by(old pinch)
   claim if result == 0 { identical(@weave, old @weave) }
-  claim 0 <= result <= most_beads_per_tick and pinch.id == old pinch.id
+  claim if result > 0 { @weave != old @weave }
+  claim 0 <= result <= most_beads_per_tick
+  claim pinch.id == old pinch.id and identical(pinch.at, old pinch.at)
   claim @weave.has_moved_only(pinch.id, old @weave)
 
   id = pinch.id
   var slid = 0
-  while slid < most_beads_per_tick and @slide(edit pinch) { slid += 1 }
+  spec was = @weave.threads[id]
+  spec gap = pinch.gap(was)
+  while slid < most_beads_per_tick and @slide(edit pinch) {
+    invariant @can_be_held_by(pinch) and pinch.id == id
+    invariant slid == 0 or @weave.threads[id].has_given(was, gap)
+    invariant @weave.threads[id].has_left_a_slot(was) or pinch.gap(@weave.threads[id]) == gap
+
+    slid += 1
+  }
+
   legs = pinch.legs(@weave.threads[id], @strands[id])
   gather(edit @drape, @surface, @weave.threads[id], legs, pinch.at)
   if slid == 0 { pinch.wind_in(@weave.threads[id], legs) } else { @drape.retie(@weave) }
@@ -114,10 +134,18 @@ pub fn Blanket.tug(edit self, edit pinch: Pinch) -> Int {
 
 // Offers the weave the pull that the fingers now have, on the tighter of the legs.
 fn Blanket.slide(edit self, edit pinch: Pinch) -> Bool {
-  require pinch.id < @weave.threads.size
+  proved require @can_be_held_by(pinch)
+  claim @can_be_held_by(pinch)
   claim result == (old self).is_beaten_by(old pinch)
   claim if not result { identical(self, old self) }
-  claim pinch.id == old pinch.id and @weave.has_moved_only(pinch.id, old @weave)
+  claim pinch.id == old pinch.id and identical(pinch.at, old pinch.at)
+  claim @weave.has_moved_only(pinch.id, old @weave)
+
+  // With these, a second slide in the same tick can't undo the first.
+  spec was = old @weave.threads[pinch.id]
+  spec gap = (old pinch).gap(was)
+  claim if result { @weave.threads[pinch.id].has_given(was, gap) }
+  claim @weave.threads[pinch.id].has_left_a_slot(was) or pinch.gap(@weave.threads[pinch.id]) == gap
 
   id = pinch.id
   legs = pinch.legs(@weave.threads[id], @strands[id])
@@ -125,11 +153,10 @@ fn Blanket.slide(edit self, edit pinch: Pinch) -> Bool {
   tighter = legs.max_by(leg => leg.stretch.ordered_bits()) else return false
   if not @weave.pull(id, pinch.gap(@weave.threads[id]), tighter.side, pinch.force) { return false }
 
+  proof stays_in_hand(pinch, @weave.threads[id], was, tighter.side)
   pinch.slip_force = pinch.force
   @strands[id].seat(@weave.threads[id], @surface)
-
-  // The crossing that was given up may have been the outermost of the other thread there too.
-  for any_id in 0..@strands.size { @weave.loosen_ends(any_id) }
+  @weave.loosen_all_ends()
   pinch.drop_free_side(@weave.threads[id])
   true
 }

@@ -13,6 +13,8 @@ const loop_advantage = 1.2
 const end_advantage = 0.45
 
 pub fn pinch_at(blanket: Blanket, at: Vector) -> Pinch? {
+  claim if result is some(pinch) { blanket.can_be_held_by(pinch) and identical(pinch.at, at) }
+
   var best: Pinch? = none, best_distance = reach
   for id, strand in blanket.strands {
     if blanket.ball.wound(id) > 0 { continue }

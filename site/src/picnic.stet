@@ -26,6 +26,15 @@ pub type Picnic {
   pub readonly invitation: Vector?,
   slip_ticks_left: Int = 0,
 }
+  // A pinch holds one of this blanket's threads, and pulls from where the hand is.
+  claim if @gesture is :pinching(pinch) {
+    @blanket.can_be_held_by(pinch) and identical(@hand, some(pinch.at))
+  }
+  claim every method {
+    @blanket.weave.keeps_order_of(old @blanket.weave)
+      and @blanket.weave.is_left_of(old @blanket.weave)
+  }
+  claim every method except [tick, work] { identical(@blanket.weave, old @blanket.weave) }
 
 pub fn Picnic.new(plaid: Plaid, columns: u8, rows: u8, tool: Tool) -> Picnic {
   require columns >= 3, rows >= 2
@@ -71,13 +80,28 @@ pub fn Picnic.withdraw_hand(edit self) {
   @hand = none
 }
 
+// The weave has changed exactly if `earlier` had a pinch that beat its thread's grip, and then only
+// that thread has moved.
+spec fn Picnic.follows_the_pull(self, earlier: Picnic) -> Bool {
+  (weave, was) = (@blanket.weave, earlier.blanket.weave)
+  if earlier.gesture is :pinching(pinch) and earlier.blanket.is_beaten_by(pinch) {
+    weave != was and weave.has_moved_only(pinch.id, was)
+  } else {
+    identical(weave, was)
+  }
+}
+
 // Lets a tick pass, and returns whether anything moved.
 pub fn Picnic.tick(edit self) -> Bool {
+  claim @follows_the_pull(old self)
+
   if @hand is some(at) { @work(at) }
   @blanket.settle(held: @pinch()?.id)
 }
 
 fn Picnic.work(edit self, at: Vector) {
+  claim @follows_the_pull(old self)
+
   match edit @gesture {
     :resting => return
     :pinching(pinch) => {

@@ -29,10 +29,29 @@ pub data Pinch {
 // farther that is than the yarn is long, so it's negative if the yarn is slack.
 pub data Leg { side: Side, slot: Int, distance: F64, stretch: F64 }
 
+spec fn Leg.is_beside(self, gap: Int, thread: Thread) -> Bool {
+  thread.covers(@slot) and @slot == (if @side == :head { gap - 1 } else { gap })
+}
+
 pub fn Pinch.gap(self, thread: Thread) -> Size { thread.gap_after(@head_bead) }
+
+// Both beads are on the thread, and it isn't woven in between them.
+pub spec fn Pinch.fits(self, thread: Thread) -> Bool {
+  0 <= @head_bead < @tail_bead < thread.length and every slot in thread.first..thread.end {
+    thread.seats[slot] <= @head_bead or @tail_bead <= thread.seats[slot]
+  }
+}
+
+// Yarn that slides out comes toward the fingers and never past them, so they stay at the same gap.
+pub proof fn stays_in_hand(pinch: Pinch, thread: Thread, earlier: Thread, side: Side) {
+  require pinch.fits(earlier) and thread.has_slid_from(earlier, pinch.gap(earlier), side)
+  claim pinch.fits(thread) and pinch.gap(thread) == pinch.gap(earlier)
+}
 
 // A loop has two legs, an end has one, and a thread that's free has none.
 pub fn Pinch.legs(self, thread: Thread, strand: Strand) -> List<Leg> {
+  claim every leg in result { leg.is_beside(@gap(thread), thread) }
+
   gap = @gap(thread)
   Side.all.filter(side => thread.has_leg(gap, side)).map(side => {
     (slot, bead) = if side == :head { (gap - 1, @head_bead) } else { (gap, @tail_bead) }
@@ -47,10 +66,15 @@ pub fn force_of(legs: [Leg]) -> Int {
 
 // Moves the fingers' hold along the yarn, toward the cloth.
 pub fn Pinch.wind_in(edit self, thread: Thread, legs: [Leg]) {
+  proved require @fits(thread) and every leg in legs { leg.is_beside(@gap(thread), thread) }
+  claim @fits(thread) and @id == old @id and identical(@at, old @at)
+
   @winding += beads_wound_per_tick
   if @winding < 1.0 { return }
   @winding -= 1.0
   for leg in legs {
+    invariant @fits(thread) and @gap(thread) == (old self).gap(thread)
+
     if leg.distance < arms_length { continue }
     seat = thread.seats[leg.slot]
     match leg.side {
@@ -62,6 +86,10 @@ pub fn Pinch.wind_in(edit self, thread: Thread, legs: [Leg]) {
 
 // Once a side is out of the cloth, the fingers drop it and keep hold of the other.
 pub fn Pinch.drop_free_side(edit self, thread: Thread) {
+  proved require @fits(thread)
+  claim @fits(thread) and @gap(thread) == (old self).gap(thread)
+  claim identical(self, Pinch { ..old self, head_bead: @head_bead, tail_bead: @tail_bead })
+
   gap = @gap(thread)
   if not thread.has_leg(gap, :head) {
     @head_bead = @tail_bead - 1

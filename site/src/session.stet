@@ -52,6 +52,9 @@ fn Session.new(plaid: Plaid, tool: Tool) -> Session {
 }
 
 fn Session.take_input(edit self, input: Input) {
+  // No input moves a thread by itself, and only a swatch replaces the blanket.
+  claim input is :spread(_) or identical(@picnic.blanket.weave, old @picnic.blanket.weave)
+
   match input {
     :move(pixel) => @picnic.move_hand(@stage.camera.to_ground(pixel))
     :nudge(step) => @nudge(step)

@@ -20,9 +20,12 @@ pub type Strand {
   fray: [F64; 2] = [0.0, 0.0],
   unsettled_ticks: Int = 0,
 }
+  claim every method { @beads.size == old @beads.size }
 
 // Lays a new thread's fringe out on the grass, a little untidily.
 pub fn Strand.new(thread: Thread, surface: Surface, seed: Int) -> Strand {
+  claim result.beads.size == thread.length
+
   var beads = List.filled(thread.length, Vector {})
   for end in thread.ends() {
     sway = 0.1 * drift(F64(seed) / 3.5, F64(end.slot)) + 0.06 * speckle(seed, end.slot)

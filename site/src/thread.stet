@@ -70,6 +70,20 @@ pub spec fn Thread.slack(self, gap: Int, side: Side) -> Int {
   }
 }
 
+// Some yarn has come out at the gap since `earlier`, in any number of slides.
+pub spec fn Thread.has_given(self, earlier: Thread, gap: Int) -> Bool {
+  @is_left_of(earlier) and (@has_left_a_slot(earlier) or @all_slack(gap) < earlier.all_slack(gap))
+}
+
+pub spec fn Thread.has_left_a_slot(self, earlier: Thread) -> Bool {
+  @end - @first < earlier.end - earlier.first
+}
+
+spec fn Thread.all_slack(self, gap: Int) -> Int {
+  (if @has_leg(gap, :head) { @slack(gap, :head) } else { 0 })
+    + (if @has_leg(gap, :tail) { @slack(gap, :tail) } else { 0 })
+}
+
 // One bead has come out at the gap from that side, and the other side hasn't moved. The thread has
 // left a slot only if there was no slack to take, and then just the one at its end.
 pub spec fn Thread.has_slid_from(self, earlier: Thread, gap: Int, side: Side) -> Bool {
@@ -161,6 +175,15 @@ pub fn Thread.keep_only(edit self, first: Size, end: Size) {
 
 // The gap that the yarn just after this bead is in.
 pub fn Thread.gap_after(self, bead: Int) -> Size {
+  claim @first <= result <= @end
+  claim every slot in @first..@end { (@seats[slot] <= bead) == (slot < result) }
+
+  prove every to in @first..@end {
+    every from in @first..to { @seats[from] < @seats[to] }
+  } by {
+    seats_spread(self, from, to)
+  }
+
   @first + @seats[@first..@end].partition_point(seat => seat <= bead)
 }
 

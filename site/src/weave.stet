@@ -202,4 +202,14 @@ pub fn Weave.loosen_ends(edit self, id: Size) {
   @threads[id].keep_only(first, end)
 }
 
+// A crossing that's given up may have been the outermost of either of its threads.
+pub fn Weave.loosen_all_ends(edit self) {
+  claim (old self).keeps_order_of(self) and @threads.size == old @threads.size
+  claim every id in 0..@threads.size {
+    @has_held_ends(id) and identical(@threads[id].seats, old @threads[id].seats)
+  }
+
+  for id in 0..@threads.size { @loosen_ends(id) }
+}
+
 pub fn Weave.free_count(self) -> Size { @threads.count(thread => thread.is_free()) }
