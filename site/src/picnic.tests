@@ -1,24 +1,7 @@
 import ./ball_yarn { ball_yarn }
 import ./loose_yarn { loose_yarn }
+import ./scenes { Step, take_step }
 import ./stitches { stitches }
-
-// Each is followed by a few ticks. A place is in quarters of a thread's width.
-type Step = move(i8, i8) | press(Tool, u8, u8) | lift | withdraw
-
-fn take_step(edit picnic: Picnic, step: Step) {
-  match step {
-    :move(x, y) => picnic.move_hand(Vector { x: F64(x), y: F64(y) } / 4.0)
-    :press(tool, x, y) => {
-      picnic.choose_tool(tool)
-      picnic.move_hand(Vector { x: F64(x % 56) - 12.0, y: F64(y % 48) - 12.0 } / 4.0)
-      picnic.press()
-    }
-    :lift => picnic.lift()
-    :withdraw => picnic.withdraw_hand()
-  }
-
-  for _ in 0..6 { _ = picnic.tick() }
-}
 
 fn comes_to_rest(edit picnic: Picnic) -> Bool {
   picnic.lift()

@@ -3,6 +3,7 @@ import ./blanket { Blanket }
 import ./noise { speckle }
 import ./thread { Thread }
 import ./vector { Vector }
+import ./weave { Weave }
 import ./yarn { Piece, Shape, color_of }
 
 // A stitch reaches no farther than this from its crossing. Any more yarn than that is a bridge.
@@ -10,6 +11,12 @@ const longest_reach = 0.7
 
 // The pieces that pass underneath come first, so that the others are stamped over them.
 pub fn stitches(blanket: Blanket) -> List<Piece> {
+  // Nothing is cut for a thread where it has gone.
+  claim before stitch(_, id, slot, _, _) { blanket.weave.threads[id].covers(slot) }
+  claim before bridge(_, thread, slot) {
+    blanket.weave.threads.has(thread) and thread.covers(slot) and thread.covers(slot + 1)
+  }
+
   var under = List<Piece>(), over = List<Piece>()
   for id, thread in blanket.weave.threads {
     for slot in thread.first..thread.end {
@@ -17,8 +24,8 @@ pub fn stitches(blanket: Blanket) -> List<Piece> {
         under.append(piece.subdivided())
       }
 
-      if not is_under(blanket, thread, slot) {
-        over.push(stitch(blanket, id, slot, shape_on_top(blanket, thread, slot), 1.0))
+      if not is_under(blanket.weave, id, slot) {
+        over.push(stitch(blanket, id, slot, shape_on_top(blanket.weave, id, slot), 1.0))
       } else if is_exposed(blanket, id, slot, slot - 1) or is_exposed(blanket, id, slot, slot + 1) {
         under.push(stitch(blanket, id, slot, :level, 0.85))
       }
@@ -28,9 +35,22 @@ pub fn stitches(blanket: Blanket) -> List<Piece> {
   under + over
 }
 
-fn is_under(blanket: Blanket, thread: Thread, slot: Int) -> Bool {
+fn is_under(weave: Weave, id: Size, slot: Int) -> Bool {
+  // A thread is underneath only where the loom put it under another that's still there.
+  spec binding = weave.plaid.binding
+  claim if id < weave.columns {
+    result == (weave.crosses(id, slot) and binding.top(id, slot) == :weft)
+  }
+
+  claim if id >= weave.columns {
+    result
+      == (weave.crosses(slot, id - weave.columns)
+        and binding.top(slot, id - weave.columns) == :warp)
+  }
+
+  thread = weave.threads[id]
   (column, row) = thread.crossing(slot)
-  thread.covers(slot) and blanket.weave.showing(column, row) != thread.axis
+  thread.covers(slot) and weave.showing(column, row) != thread.axis
 }
 
 // Tight cloth hides the yarn between two crossings, and leaving that out halves the work.
@@ -40,8 +60,8 @@ fn is_exposed(blanket: Blanket, id: Size, slot: Int, neighbor: Int) -> Bool {
     or surface.point(thread, slot).distance_to(surface.point(thread, neighbor)) > 1.12
 }
 
-fn shape_on_top(blanket: Blanket, thread: Thread, slot: Int) -> Shape {
-  match (is_under(blanket, thread, slot - 1), is_under(blanket, thread, slot + 1)) {
+fn shape_on_top(weave: Weave, id: Size, slot: Int) -> Shape {
+  match (is_under(weave, id, slot - 1), is_under(weave, id, slot + 1)) {
     (false, false) => :level
     (true, false) => :rising
     (false, true) => :sinking
@@ -51,6 +71,10 @@ fn shape_on_top(blanket: Blanket, thread: Thread, slot: Int) -> Shape {
 
 // The piece of a thread that's in one slot, from halfway to the slot before to halfway to the next.
 fn stitch(blanket: Blanket, id: Size, slot: Int, shape: Shape, shade: F64) -> Piece {
+  claim any color_of(dye, _, _) returned color {
+    dye == blanket.weave.threads[id].dye and result.color == color
+  }
+
   thread = blanket.weave.threads[id]
   (column, row) = thread.crossing(slot)
   spot = blanket.surface.spots[blanket.surface.index(thread, slot)]
@@ -86,6 +110,10 @@ fn halfway(blanket: Blanket, thread: Thread, slot: Int, neighbor: Int) -> Vector
 
 // The bare yarn between a slot and the next, where their crossings have been pushed apart.
 fn bridge(blanket: Blanket, thread: Thread, slot: Int) -> Piece? {
+  claim if result is some(piece) {
+    any color_of(dye, _, _) returned color { dye == thread.dye and piece.color == color }
+  }
+
   (here, there) = (blanket.surface.point(thread, slot), blanket.surface.point(thread, slot + 1))
   length = here.distance_to(there)
   if length <= 2.0 * longest_reach { return none }

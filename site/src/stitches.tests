@@ -1,4 +1,9 @@
 import ./picking { pinch_at }
+import ./picnic { Picnic }
+import ./plaid { Axis, Dye, Plaid }
+import ./raster { Raster, render }
+import ./scenes { Scene, Step, could_be, scene_of, take_step }
+import ./yarn { Color }
 
 // What's stamped last at each crossing: "|" for a warp, "-" for a weft, and "." for nothing. A
 // piece of a run, which is thin, is ":" or "~".
@@ -38,4 +43,194 @@ test "the stitches show the twill, and then just the threads that are left" {
   expect picture(blanket) == "||--|| :::::: --||-- -||--|"
   pull_out(edit blanket, 2)
   expect picture(blanket) == "||~-|| ::.::: --~|-- -|~--|"
+}
+
+// The rest reads the pieces back wherever the cloth has got to. It goes by a thread's id and the
+// plaid, and not by what the drawing asks, such as `showing` or a thread's own axis and dye.
+data Course { axis: Axis, dye: Dye, first: Int, points: List<Vector> }
+
+// The line through the slots that a thread still has, and one step past each end of them.
+fn course_of(blanket: Blanket, id: Size) -> Course {
+  (weave, thread) = (blanket.weave, blanket.weave.threads[id])
+  (axis, dye, start, stride, step) = if id < weave.columns {
+    (
+      Axis.warp,
+      weave.plaid.dye_at(id, weave.columns),
+      Int(id),
+      Int(weave.columns),
+      Vector { y: 1.0 },
+    )
+  } else {
+    row = id - weave.columns
+    (Axis.weft, weave.plaid.dye_at(row, weave.rows), row * weave.columns, 1, Vector { x: 1.0 })
+  }
+
+  var points = List<Vector>()
+  for slot in thread.first..thread.end {
+    points.push(blanket.surface.spots[start + slot * stride].at)
+  }
+
+  if not points.is_empty() {
+    points.insert(0, points[0] - step)
+    points.push(points[points.size - 1] + step)
+  }
+
+  Course { axis, dye, first: thread.first - 1, points }
+}
+
+// How many slots along the thread a point is, if it's on the line at all.
+fn Course.position_of(self, point: Vector) -> F64? {
+  for i in 1..@points.size {
+    (before, after) = (@points[i - 1].distance_to(point), @points[i].distance_to(point))
+    if before + after < @points[i - 1].distance_to(@points[i]) + 1e-12 {
+      return F64(@first + i - 1) + before / (before + after)
+    }
+  }
+
+  none
+}
+
+// A piece, as the part of one thread that it draws. Later ones are stamped over earlier ones.
+data Mark { id: Size, from: F64, to: F64, piece: Piece }
+
+fn mark_of(courses: [Course], piece: Piece) -> Mark? {
+  for id, course in courses {
+    from = course.position_of(piece.from) else continue
+    to = course.position_of(piece.to) else continue
+    return Mark { id, from, to, piece }
+  }
+
+  none
+}
+
+fn Mark.draws(self, id: Size, position: F64) -> Bool {
+  @id == id and @from - 1e-6 <= position <= @to + 1e-6
+}
+
+// The ids of the threads that are at a spot, with the top one last.
+fn stack_at(weave: Weave, column: Size, row: Size) -> List<Size> {
+  var stack = List<Size>()
+  if weave.threads[column].covers(row) { stack.push(column) }
+  if weave.threads[weave.columns + row].covers(column) { stack.push(weave.columns + row) }
+  if weave.plaid.binding.top(column, row) == :warp { stack.reverse() }
+  stack
+}
+
+// A thread by itself is in a run, and so is pale.
+fn washes_for(stack: [Size]) -> (Int, Int) {
+  if stack.size == 1 { (50, 72) } else { (0, 12) }
+}
+
+fn faults_in(blanket: Blanket) -> List<Text> {
+  weave = blanket.weave
+  courses = List.filled_by(weave.threads.size, id => course_of(blanket, id))
+  var faults = List<Text>(), marks = List<Mark>()
+  for piece in stitches(blanket) {
+    mark = mark_of(courses, piece) else {
+      faults.push("no thread is at {piece.from.x}, {piece.from.y}")
+      continue
+    }
+
+    if not could_be(piece.color, courses[mark.id].dye) or piece.color.opacity < 255 {
+      faults.push("thread {mark.id} is in the wrong dye at {mark.from}")
+    }
+
+    marks.push(mark)
+  }
+
+  for column in 0..weave.columns {
+    for row in 0..weave.rows {
+      fault = fault_at(blanket, courses, marks, column, row) else continue
+      faults.push("{fault} at {column}, {row}")
+    }
+  }
+
+  for id, course in courses {
+    if is_broken(weave, id, course, marks) { faults.push("thread {id} has a break in it") }
+  }
+
+  faults
+}
+
+fn fault_at(blanket: Blanket, courses: [Course], marks: [Mark], column: Size, row: Size) -> Text? {
+  weave = blanket.weave
+  stack = stack_at(weave, column, row)
+  id = try stack.last()
+  top = marks.last_where(mark => {
+    mark.draws(column, F64(row)) or mark.draws(weave.columns + row, F64(column))
+  }) else return "nothing is drawn"
+
+  if top.id != id { return "the wrong thread is on top" }
+  washes = washes_for(stack)
+  if not could_be(top.piece.color, courses[id].dye, washes: washes) {
+    return "only a run should be pale"
+  }
+
+  none
+}
+
+// Yarn can be seen between two slots if they're far apart, or if either has nothing crossing it.
+fn is_broken(weave: Weave, id: Size, course: Course, marks: [Mark]) -> Bool {
+  own = marks.filter(mark => mark.id == id)
+  for i in 1..course.points.size - 2 {
+    slot = course.first + i
+    is_tight = course.points[i].distance_to(course.points[i + 1]) < 1.2
+    if is_tight and weave.holds(id, slot) and weave.holds(id, slot + 1) { continue }
+    for tenth in 0..=10 {
+      if not own.any(mark => mark.draws(id, F64(slot) + F64(tenth) / 10.0)) { return true }
+    }
+  }
+
+  false
+}
+
+test "the scenes have the puckers, runs and bridges that they're there for" {
+  blanket = scene_of(:hamper, :ruined).blanket
+  expect blanket.weave.free_count() == 2 and blanket.weave.showing(4, 8) is none
+  expect blanket.surface.spots.count(spot => spot.light < 0.7) > 10
+  expect blanket.weave.threads.count(
+    thread => bridge(blanket, thread, 17 % thread.seats.size) is not none
+  ) > 5
+}
+
+test "every piece is of a thread that's there, in its dye, and over or under as it was woven" {
+  expect faults_in(scene_of(each(Plaid.all), each(Scene.all)).blanket) == []
+}
+
+test "and that's so whatever the hand does" (plaid: Plaid, steps: List<Step>) {
+  set_time_limit(120s)
+  var picnic = Picnic(plaid, 8, 6, :pinch)
+  for step in steps { take_step(edit picnic, step) }
+  expect faults_in(picnic.blanket) == []
+}
+
+// At the corners of a parted gap, other threads are bunched up over some of the crossings.
+test "in the whole picture, the pixel at each crossing has the dye of the thread on top" {
+  blanket = scene_of(each(Plaid.all), each(Scene.flat, :puckered, :runs, :frayed)).blanket
+  origin = Vector { x: 96.0, y: 96.0 }
+  pixels =
+    render(Raster { width: 560, height: 368, origin, step: Vector { x: 16.0 } }, stitches(blanket))
+  var wrong = List<(Int, Int)>()
+  for i, spot in blanket.surface.spots {
+    (column, row) = (i % 24, i / 24)
+    pixel = origin + spot.at * 16.0
+    at = (pixel.y.to_int_clamped() * 560 + pixel.x.to_int_clamped()) * 4
+    color = Color {
+      red: pixels[at],
+      green: pixels[at + 1],
+      blue: pixels[at + 2],
+      opacity: pixels[at + 3],
+    }
+
+    stack = stack_at(blanket.weave, column, row)
+    is_right = match stack.last() {
+      some(id) => color.opacity == 255
+        and could_be(color, course_of(blanket, id).dye, washes: washes_for(stack))
+      none => color.opacity == 0
+    }
+
+    if not is_right { wrong.push((column, row)) }
+  }
+
+  expect wrong == []
 }

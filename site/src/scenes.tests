@@ -1,0 +1,89 @@
+// Blankets that have been played with, and a way to recognize a dye, for tests without a page.
+import ./picnic { Picnic }
+import ./plaid { Dye, Plaid }
+import ./tool { Tool }
+import ./vector { Vector }
+import ./yarn { Color }
+
+// Each is followed by a few ticks. A place is in quarters of a thread's width.
+pub type Step = move(i8, i8) | press(Tool, u8, u8) | lift | withdraw
+
+pub fn take_step(edit picnic: Picnic, step: Step) {
+  match step {
+    :move(x, y) => picnic.move_hand(Vector { x: F64(x), y: F64(y) } / 4.0)
+    :press(tool, x, y) => {
+      picnic.choose_tool(tool)
+      picnic.move_hand(Vector { x: F64(x % 56) - 12.0, y: F64(y % 48) - 12.0 } / 4.0)
+      picnic.press()
+    }
+    :lift => picnic.lift()
+    :withdraw => picnic.withdraw_hand()
+  }
+
+  for _ in 0..6 { _ = picnic.tick() }
+}
+
+// Presses at one place, moves to another over 20 ticks, and stays there for `ticks` more.
+pub fn stroke(edit picnic: Picnic, tool: Tool, from: Vector, to: Vector, ticks: Int = 20) {
+  picnic.choose_tool(tool)
+  picnic.move_hand(from)
+  picnic.press()
+  for tick in 0..20 + ticks {
+    picnic.move_hand(from.toward(to, min(F64(tick) / 20.0, 1.0)))
+    _ = picnic.tick()
+  }
+}
+
+// The last is all of the others at once, so it has puckers, runs, a hole, a gap and a frayed edge.
+pub type Scene = flat | puckered | runs | parted | frayed | ruined
+
+// A blanket of 24 warps and 12 wefts. In a pucker the hand is still pulling.
+pub fn scene_of(plaid: Plaid, scene: Scene) -> Picnic {
+  var picnic = Picnic(plaid, 24, 12, :pinch)
+  if scene is :runs | :ruined {
+    for id in [4, 24 + 8] {
+      tip = copy picnic.blanket.strands[id].beads[0]
+      stroke(edit picnic, :pinch, tip, tip - picnic.blanket.weave.threads[id].direction() * 70.0)
+    }
+  }
+
+  if scene is :frayed | :ruined {
+    stroke(edit picnic, :fray, Vector { x: 4.0, y: 14.0 }, Vector { x: 20.0, y: 14.0 })
+  }
+
+  if scene is :parted | :ruined {
+    stroke(edit picnic, :part, Vector { x: 17.5, y: 7.5 }, Vector { x: 17.5, y: 7.5 })
+  }
+
+  if scene is :puckered | :ruined {
+    tip = copy picnic.blanket.strands[24 + 2].beads[0]
+    stroke(edit picnic, :pinch, tip, tip - Vector { x: 10.0 })
+  }
+
+  picnic
+}
+
+// No highlight is lit more than this.
+const brightest = 1.6
+
+// Whether some light would give this dye this color, once it was bleached by a percentage in
+// `washes`. A channel that's at its brightest says nothing about the light.
+pub fn could_be(color: Color, dye: Dye, washes: (Int, Int) = (0, 72)) -> Bool {
+  seen = [F64(color.red), F64(color.green), F64(color.blue)]
+  (dyed, sunlit) = ([F64(dye.red), F64(dye.green), F64(dye.blue)], [255.0, 248.0, 230.0])
+  for half_percents in 2 * washes.0..=2 * washes.1 {
+    var washed = [0.0; 3], seen_total = 0.0, washed_total = 0.0
+    for i in 0..3 {
+      washed[i] = dyed[i] + (sunlit[i] - dyed[i]) * F64(half_percents) / 200.0
+      if seen[i] < 255.0 {
+        seen_total += seen[i]
+        washed_total += washed[i]
+      }
+    }
+
+    light = if washed_total > 0.0 { seen_total / washed_total } else { brightest }
+    if [0, 1, 2].all(i => (min(washed[i] * light, 255.0) - seen[i]).abs() <= 2.5) { return true }
+  }
+
+  false
+}
