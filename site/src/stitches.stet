@@ -9,6 +9,9 @@ import ./yarn { Piece, Shape, color_of }
 // A stitch reaches no farther than this from its crossing. Any more yarn than that is a bridge.
 const longest_reach = 0.7
 
+// A stitch is one piece if that's at least this share of its length by way of the crossing.
+const straightness = 0.96
+
 // The pieces that pass underneath come first, so that the others are stamped over them.
 pub fn stitches(blanket: Blanket) -> List<Piece> {
   // Nothing is cut for a thread where it has gone.
@@ -24,15 +27,40 @@ pub fn stitches(blanket: Blanket) -> List<Piece> {
         under.append(piece.subdivided())
       }
 
+      spot = blanket.surface.point(thread, slot)
       if not is_under(blanket.weave, id, slot) {
-        over.push(stitch(blanket, id, slot, shape_on_top(blanket.weave, id, slot), 1.0))
+        lay(edit over, stitch(blanket, id, slot, shape_on_top(blanket.weave, id, slot), 1.0), spot)
       } else if is_exposed(blanket, id, slot, slot - 1) or is_exposed(blanket, id, slot, slot + 1) {
-        under.push(stitch(blanket, id, slot, :level, 0.85))
+        lay(edit under, stitch(blanket, id, slot, :level, 0.85), spot)
       }
     }
   }
 
   under + over
+}
+
+// At a sharp bend, one straight piece would cut the corner and miss its own crossing, so that the
+// thread underneath showed there. Such a stitch is laid in two halves that meet at the crossing.
+fn lay(edit pieces: List<Piece>, piece: Piece, spot: Vector) {
+  claim every i in (old pieces).size..pieces.size { pieces[i].color == piece.color }
+
+  detour = piece.from.distance_to(spot) + spot.distance_to(piece.to)
+  if piece.from.distance_to(piece.to) >= straightness * detour {
+    pieces.push(piece)
+    return
+  }
+
+  pieces.push(Piece {
+    ..piece,
+    to: spot,
+    shape: if piece.shape.dives_before { :rising } else { :level },
+  })
+
+  pieces.push(Piece {
+    ..piece,
+    from: spot,
+    shape: if piece.shape.dives_after { :sinking } else { :level },
+  })
 }
 
 fn is_under(weave: Weave, id: Size, slot: Int) -> Bool {

@@ -154,6 +154,7 @@ fn faults_in(blanket: Blanket) -> List<Text> {
 
 fn fault_at(blanket: Blanket, courses: [Course], marks: [Mark], column: Size, row: Size) -> Text? {
   weave = blanket.weave
+  spot = blanket.surface.spots[row * weave.columns + column].at
   stack = stack_at(weave, column, row)
   id = try stack.last()
   top = marks.last_where(mark => {
@@ -161,12 +162,34 @@ fn fault_at(blanket: Blanket, courses: [Course], marks: [Mark], column: Size, ro
   }) else return "nothing is drawn"
 
   if top.id != id { return "the wrong thread is on top" }
+  if not is_seen(id, stack, courses, marks, spot) { return "the under thread spills over" }
   washes = washes_for(stack)
   if not could_be(top.piece.color, courses[id].dye, washes: washes) {
     return "only a run should be pale"
   }
 
   none
+}
+
+// Whether a fold has brought the crossing that this piece belongs to right up to another.
+fn Mark.is_folded_onto(self, course: Course, spot: Vector) -> Bool {
+  slot = ((@from + @to) / 2.0).round().to_int_clamped()
+  0.0 < course.points[slot - course.first].distance_to(spot) < 0.5
+}
+
+// Stamps just the threads that meet at a spot, the top one in red and any other in blue, and looks
+// at the pixel there. A third thread or a fold is left out, since it may fairly lie over both.
+fn is_seen(id: Size, stack: [Size], courses: [Course], marks: [Mark], spot: Vector) -> Bool {
+  pieces = marks
+    .filter(mark => stack.has(mark.id) and mark.piece.from.distance_to(spot) < 2.0)
+    .filter(mark => mark.id == id or not mark.is_folded_onto(courses[mark.id], spot))
+    .map(mark => {
+      (red, blue) = if mark.id == id { (u8(200), u8(0)) } else { (u8(0), u8(200)) }
+      Piece { ..mark.piece, color: Color { red, green: 0, blue } }
+    })
+
+  origin = Vector { x: 0.5, y: 0.5 } - spot * 16.0
+  render(Raster { width: 1, height: 1, origin, step: Vector { x: 16.0 } }, pieces) is [_, 0, 0, 255]
 }
 
 // Yarn can be seen between two slots if they're far apart, or if either has nothing crossing it.
@@ -201,6 +224,16 @@ test "and that's so whatever the hand does" (plaid: Plaid, steps: List<Step>) {
   set_time_limit(120s)
   var picnic = Picnic(plaid, 8, 6, :pinch)
   for step in steps { take_step(edit picnic, step) }
+  expect faults_in(picnic.blanket) == []
+}
+
+test "a stitch still covers its crossing at a sharp bend, and in a tight fold" {
+  bend: List<Step> = [:press(:part, 0, 0), :move(0, 0), :press(:fray, 0, 3)]
+  fold: List<Step> = [
+    :press(:part, 16, 12), :move(4, 8), :press(:pinch, 0, 7), :press(:pinch, 1, 19), :move(37, 0),
+  ]
+  var picnic = Picnic(:gingham, 8, 6, :pinch)
+  for step in each(bend, fold) { take_step(edit picnic, step) }
   expect faults_in(picnic.blanket) == []
 }
 
