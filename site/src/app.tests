@@ -172,6 +172,46 @@ test "the controls fit a phone either way up, and turning it keeps the blanket" 
   }
 }
 
+// A resize wipes the canvas, and on a blanket that's at rest nothing else would paint it again.
+test "after a resize the cloth is painted as it was left, and the hand still finds its threads" {
+  set_time_limit(120s)
+  tab = open_blanket()
+  pull_out_weft(tab)
+  wait(8s)
+  for (width, height, ratio) in [(1000, 640, 1.0), (600, 700, 3.0), (1100, 480, 1.5)] {
+    tab.resize(width, height, pixel_ratio: ratio)
+    wait(200ms)
+    screen = Screen { width: F64(width), height: F64(height) }
+
+    // Row 27 is pine, and a warp is on top of it where the column is 1 or 2 past a multiple of 4.
+    seen = List.filled_by(8, i => dye_seen(tab, 40 + i, 27, screen: screen))
+    expect seen.join(" ") == "pine scarlet scarlet pine pine navy gold pine"
+    expect palest_near(tab, 47.0, 16.0, screen: screen) > 110
+    expect dye_seen(tab, 74, 30, screen: screen) == "scarlet"
+    expect dye_seen(tab, 74, 16, screen: screen) == "grass"
+    pixel = pixel_at(46.0, 26.0, screen: screen)
+    tab.point_at(css("#hand"), pixel.x, pixel.y)
+    wait(200ms)
+    expect text_of(tab, "#thread, #grip") == "Gold warp|Grip 81 g, from 27 crossings"
+  }
+}
+
+// The pointer would otherwise be somewhere else on the ground, and yank the thread there.
+test "a resize in the middle of a pull lets go of the thread" {
+  set_time_limit(120s)
+  tab = open_blanket()
+  press_at(tab, 39.0, 16.0)
+  tab.resize(1100, 480)
+  wait(200ms)
+  tab.point_at(css("#hand"), 550.0, 45.0)
+  wait(1s)
+  tab.pointer_up()
+  pixel = pixel_at(46.0, 16.0, screen: Screen { width: 1100.0, height: 480.0 })
+  tab.point_at(css("#hand"), pixel.x, pixel.y)
+  wait(200ms)
+  expect text_of(tab, "#thread, #grip") == "Scarlet weft|Grip 216 g, from 72 crossings"
+}
+
 test "the keyboard can pull the loop out, and choose a tool" {
   set_time_limit(120s)
   tab = open_blanket()

@@ -4,7 +4,7 @@ import ./camera { Camera, Screen }
 import ./plaid { Dye }
 import ./vector { Vector }
 
-const screen = Screen { width: 800.0, height: 520.0 }
+const usual_screen = Screen { width: 800.0, height: 520.0 }
 
 // This opens a blanket of 72 warps and 28 wefts.
 pub fn open_blanket() -> BrowserTab {
@@ -16,15 +16,15 @@ pub fn open_blanket() -> BrowserTab {
   tab
 }
 
-// The pixel at which a point of the flat cloth is drawn.
-pub fn pixel_at(x: F64, y: F64) -> Vector {
-  (columns, rows) = screen.thread_counts()
+// The pixel at which a point of the flat cloth is drawn. Pass `screen` once the window has changed.
+pub fn pixel_at(x: F64, y: F64, screen: Screen = usual_screen) -> Vector {
+  (columns, rows) = usual_screen.thread_counts()
   Camera(screen, columns, rows).to_screen(Vector { x, y })
 }
 
 // Names the dye that's painted at a crossing, going by its hue and not by how it's lit.
-pub fn dye_seen(tab: BrowserTab, column: Int, row: Int) -> Text {
-  pixel = pixel_at(F64(column), F64(row))
+pub fn dye_seen(tab: BrowserTab, column: Int, row: Int, screen: Screen = usual_screen) -> Text {
+  pixel = pixel_at(F64(column), F64(row), screen: screen)
   color = tab.color_at(css("#cloth"), pixel.x, pixel.y)
   if color.a < 100 { return "grass" }
   total = F64(color.r + color.g + color.b)
@@ -73,11 +73,11 @@ pub fn pull_out_weft(tab: BrowserTab) {
 }
 
 // How washed out the palest yarn is within half a thread of a point, from 0 to 255.
-pub fn palest_near(tab: BrowserTab, x: F64, y: F64) -> Int {
+pub fn palest_near(tab: BrowserTab, x: F64, y: F64, screen: Screen = usual_screen) -> Int {
   var palest = 0
   for dx in [-0.5, 0.0, 0.5] {
     for dy in [-0.5, 0.0, 0.5] {
-      pixel = pixel_at(x + dx, y + dy)
+      pixel = pixel_at(x + dx, y + dy, screen: screen)
       color = tab.color_at(css("#cloth"), pixel.x, pixel.y)
       if color.a > 200 { palest = max(palest, min(color.r, min(color.g, color.b))) }
     }

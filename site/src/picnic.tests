@@ -1,7 +1,8 @@
 import ./ball_yarn { ball_yarn }
 import ./loose_yarn { loose_yarn }
-import ./scenes { Step, take_step }
+import ./scenes { Step, give_input, take_step }
 import ./stitches { stitches }
+import ./yarn { Piece }
 
 fn comes_to_rest(edit picnic: Picnic) -> Bool {
   picnic.lift()
@@ -21,8 +22,7 @@ test "whatever the hand does, only a pinch changes the weave, and it all comes t
     before = copy picnic.blanket.weave
     take_step(edit picnic, step)
     expect picnic.pinch() is not none or picnic.blanket.weave == before
-    blanket = picnic.blanket
-    pieces = stitches(blanket) + loose_yarn(blanket, picnic.pinch()) + ball_yarn(blanket.ball)
+    pieces = picture_of(picnic)
     expect pieces.all(piece => piece.from.length() < 100.0 and piece.to.length() < 100.0)
   }
 
@@ -43,4 +43,31 @@ test "pulling out every weft frees the warps too, and leaves only the ball" {
 
   expect picnic.blanket.weave.free_count() == 14 and picnic.blanket.ball.layers.size == 14
   expect stitches(picnic.blanket).is_empty() and loose_yarn(picnic.blanket, none).is_empty()
+}
+
+fn picture_of(picnic: Picnic) -> List<Piece> {
+  blanket = picnic.blanket
+  stitches(blanket) + loose_yarn(blanket, picnic.pinch()) + ball_yarn(blanket.ball)
+}
+
+// Yarn that's settling may creep by a fraction of a pixel.
+fn looks_the_same(a: Piece, b: Piece) -> Bool {
+  a.color == b.color and a.from.distance_to(b.from) < 0.05 and a.to.distance_to(b.to) < 0.05
+}
+
+// The page paints only after a tick that says something moved.
+test "what was last painted is never out of date" (steps: List<Step>) {
+  set_time_limit(120s)
+  var picnic = Picnic(:hamper, 8, 6, :pinch)
+  var painted = picture_of(picnic)
+  for step in steps {
+    give_input(edit picnic, step)
+    for _ in 0..15 {
+      if picnic.tick() { painted = picture_of(picnic) }
+    }
+
+    now = picture_of(picnic)
+    expect now.size == painted.size
+    for i, piece in now { expect looks_the_same(piece, painted[i]) }
+  }
 }

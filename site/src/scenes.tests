@@ -5,10 +5,10 @@ import ./tool { Tool }
 import ./vector { Vector }
 import ./yarn { Color }
 
-// Each is followed by a few ticks. A place is in quarters of a thread's width.
+// A place is in quarters of a thread's width.
 pub type Step = move(i8, i8) | press(Tool, u8, u8) | lift | withdraw
 
-pub fn take_step(edit picnic: Picnic, step: Step) {
+pub fn give_input(edit picnic: Picnic, step: Step) {
   match step {
     :move(x, y) => picnic.move_hand(Vector { x: F64(x), y: F64(y) } / 4.0)
     :press(tool, x, y) => {
@@ -19,7 +19,10 @@ pub fn take_step(edit picnic: Picnic, step: Step) {
     :lift => picnic.lift()
     :withdraw => picnic.withdraw_hand()
   }
+}
 
+pub fn take_step(edit picnic: Picnic, step: Step) {
+  give_input(edit picnic, step)
   for _ in 0..6 { _ = picnic.tick() }
 }
 
