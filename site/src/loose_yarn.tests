@@ -1,5 +1,7 @@
 import ./fraying { Nail }
 import ./picking { pinch_at }
+import ./plaid { Plaid }
+import ./scenes { Scene, could_be, scene_of }
 
 fn sample() -> Blanket { Blanket(:hamper, 20, 8) }
 
@@ -40,4 +42,51 @@ test "a rubbed end is drawn as thin fibers, and the far end stays whole" {
 
   expect widths[0].size > 5 and widths[0].all(width => width < 0.35)
   expect widths[1].size > 0 and widths[1].all(width => width == 0.72)
+}
+
+fn middle_of(piece: Piece) -> Vector { piece.from.toward(piece.to, 0.5) }
+
+fn distance_from(link: Piece, point: Vector) -> F64 {
+  (way, offset) = (link.to - link.from, point - link.from)
+  share = (offset.x * way.x + offset.y * way.y) / max(way.length().powi(2), 1e-9)
+  link.from.toward(link.to, share.clamp(0.0, 1.0)).distance_to(point)
+}
+
+// Each loose link that isn't on the ball, as a piece of no width, with its thread's id.
+fn loose_links(blanket: Blanket) -> List<(Int, Piece)> {
+  var links = List<(Int, Piece)>()
+  for id, thread in blanket.weave.threads {
+    beads = blanket.strands[id].beads
+    for bead in blanket.ball.wound(id)..thread.length - 1 {
+      if thread.is_woven(bead) and thread.is_woven(bead + 1) { continue }
+      links.push((id, Piece { from: beads[bead], to: beads[bead + 1], width: 0.0, color: shadow }))
+    }
+  }
+
+  links
+}
+
+// The fibers of a frayed end can stand this far from where it was.
+const fiber_spread = 2.2
+
+test "all of the loose yarn is drawn in its thread's dye, and no other yarn is" {
+  picnic = scene_of(each(Plaid.all), each(Scene.all))
+  (threads, links) = (picnic.blanket.weave.threads, loose_links(picnic.blanket))
+  pieces = loose_yarn(picnic.blanket, picnic.pinch()).filter(piece => piece.color != shadow)
+  missing = links.filter(((id, link)) => {
+    not pieces.any(piece => {
+      middle_of(piece).distance_to(middle_of(link)) < 0.8
+        and could_be(piece.color, threads[id].dye, washes: (0, 25))
+    })
+  })
+
+  stray = pieces.filter(piece => {
+    reach = if piece.width < 0.35 { fiber_spread } else { 0.5 }
+    not links.any(((id, link)) => {
+      distance_from(link, middle_of(piece)) < reach
+        and could_be(piece.color, threads[id].dye, washes: (0, 25))
+    })
+  })
+
+  expect missing == [] and stray == []
 }
