@@ -27,6 +27,29 @@ test "a pinch takes the thread that's on top, and nothing from bare grass" {
   expect pinch_at(sample(), Vector { x: -9.0, y: 3.0 }) is none
 }
 
+test "a pinch in a run takes the thread that's left there" {
+  var blanket = sample()
+  var pinch = take_hold(blanket, Vector { x: 7.0, y: 3.0 })
+  _ = hold(edit blanket, edit pinch, Vector { x: 8.5, y: 40.0 }, 60)
+  blanket.let_go(pinch)
+  rest(edit blanket)
+  for warp in 0..20 {
+    at = blanket.surface.point(blanket.weave.threads[warp], 3)
+    held = take_hold(blanket, at)
+    expect held.id == warp and held.head_bead == fringe + 3
+  }
+}
+
+test "a loop that's pulled to one side draws yarn from the leg that's taut" {
+  var blanket = sample()
+  var pinch = take_hold(blanket, Vector { x: 8.0, y: 3.0 })
+  pinch.at = Vector { x: 13.0, y: 3.0 }
+
+  // The head's leg is stretched by 4 and the tail's by 3, so the head's gives first.
+  expect blanket.slide(edit pinch)
+  expect blanket.weave.threads[weft].seats[7..11] == [11, 12, 14, 15]
+}
+
 test "a gentle pull never slides a thread, however long it lasts" {
   var blanket = sample()
   var pinch = take_hold(blanket, blanket.strands[weft].beads[1])

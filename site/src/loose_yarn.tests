@@ -1,7 +1,8 @@
 import ./fraying { Nail }
 import ./picking { pinch_at }
-import ./plaid { Plaid }
-import ./scenes { Scene, could_be, scene_of }
+import ./picnic { Picnic }
+import ./plaid { Dye, Plaid }
+import ./scenes { Scene, could_be, scene_of, stroke }
 
 fn sample() -> Blanket { Blanket(:hamper, 20, 8) }
 
@@ -69,8 +70,8 @@ fn loose_links(blanket: Blanket) -> List<(Int, Piece)> {
 // The fibers of a frayed end can stand this far from where it was.
 const fiber_spread = 2.2
 
-test "all of the loose yarn is drawn in its thread's dye, and no other yarn is" {
-  picnic = scene_of(each(Plaid.all), each(Scene.all))
+// The links that aren't drawn in their thread's dye, and the pieces that aren't of any link.
+fn missing_and_stray(picnic: Picnic) -> (List<(Int, Piece)>, List<Piece>) {
   (threads, links) = (picnic.blanket.weave.threads, loose_links(picnic.blanket))
   pieces = loose_yarn(picnic.blanket, picnic.pinch()).filter(piece => piece.color != shadow)
   missing = links.filter(((id, link)) => {
@@ -88,5 +89,33 @@ test "all of the loose yarn is drawn in its thread's dye, and no other yarn is" 
     })
   })
 
-  expect missing == [] and stray == []
+  (missing, stray)
+}
+
+test "all of the loose yarn is drawn in its thread's dye, and no other yarn is" {
+  expect missing_and_stray(scene_of(each(Plaid.all), each(Scene.all))) == ([], [])
+}
+
+test "a thread that's half on the ball is drawn only from there on" {
+  var picnic = Picnic(:hamper, 24, 12, :pinch)
+  tip = copy picnic.blanket.strands[4].beads[0]
+  stroke(edit picnic, :pinch, tip, tip - Vector { y: 50.0 })
+  picnic.lift()
+  for _ in 0..400 {
+    if picnic.blanket.ball.wound(4) < 10 { _ = picnic.tick() }
+  }
+
+  expect picnic.blanket.ball.wound(4) == 10 and missing_and_stray(picnic) == ([], [])
+  at_ball = yarn_near(loose_yarn(picnic.blanket, none), picnic.blanket.ball.center)
+  expect at_ball.size <= 2
+}
+
+test "a stitch that's lifted, but hasn't slid, is drawn in its own dye" {
+  // A warp is on top at each of these.
+  (x, y, dye) = each((18.0, 2.0, Dye.scarlet), (19.0, 2.0, Dye.navy), (22.0, 2.0, Dye.gold))
+  blanket = Blanket(:hamper, 24, 12)
+  var pinch = pinch_at(blanket, Vector { x, y }) else panic("there's a thread there")
+  pinch.at.x += 1.0
+  pieces = lifted_stitch(blanket, pinch).filter(piece => piece.color != shadow)
+  expect pieces.size >= 2 and pieces.all(piece => could_be(piece.color, dye, washes: (0, 12)))
 }

@@ -1,6 +1,7 @@
 import ./ball_yarn { ball_yarn }
 import ./loose_yarn { loose_yarn }
-import ./scenes { Step, give_input, take_step }
+import ./plaid { Dye }
+import ./scenes { Step, could_be, give_input, stroke, take_step }
 import ./stitches { stitches }
 import ./yarn { Piece }
 
@@ -70,4 +71,33 @@ test "what was last painted is never out of date" (steps: List<Step>) {
     expect now.size == painted.size
     for i, piece in now { expect looks_the_same(piece, painted[i]) }
   }
+}
+
+test "the ball shows the dyes of the threads that went onto it, with the last on top" {
+  var picnic = Picnic(:hamper, 24, 12, :pinch)
+  for (id, dye) in [(4, Dye.navy), (1, Dye.gold), (7, Dye.scarlet)] {
+    tip = copy picnic.blanket.strands[id].beads[0]
+    stroke(edit picnic, :pinch, tip, tip - Vector { y: 50.0 })
+    expect comes_to_rest(edit picnic)
+    top = ball_yarn(picnic.blanket.ball).last() else panic("there's yarn on the ball")
+    expect could_be(top.color, dye, washes: (0, 12))
+  }
+
+  expect picnic.blanket.ball.layers == [:navy, :gold, :scarlet]
+}
+
+test "the gauge never says that a thread is sliding under a pull that's within its grip" {
+  var picnic = Picnic(:hamper, 24, 12, :pinch)
+  picnic.move_hand(copy picnic.blanket.strands[26].beads[0])
+  picnic.press()
+  var sliding_ticks = 0
+  for tick in 0..200 {
+    picnic.move_hand(Vector { x: -5.0 - F64(tick) / 15.0, y: 2.0 })
+    _ = picnic.tick()
+    readout = picnic.readout(26)
+    if readout.strain == :sliding { sliding_ticks += 1 }
+    expect (readout.strain == :sliding) == (readout.pull > readout.grip)
+  }
+
+  expect 0 < sliding_ticks < 200
 }

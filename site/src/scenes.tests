@@ -52,6 +52,7 @@ pub fn scene_of(plaid: Plaid, scene: Scene) -> Picnic {
 
   if scene is :frayed | :ruined {
     stroke(edit picnic, :fray, Vector { x: 4.0, y: 14.0 }, Vector { x: 20.0, y: 14.0 })
+    stroke(edit picnic, :fray, Vector { x: 8.0, y: -3.0 }, Vector { x: 20.0, y: -3.0 })
   }
 
   if scene is :parted | :ruined {

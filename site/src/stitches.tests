@@ -135,6 +135,10 @@ fn faults_in(blanket: Blanket) -> List<Text> {
       faults.push("thread {mark.id} is in the wrong dye at {mark.from}")
     }
 
+    if not dives_rightly(weave, mark) {
+      faults.push("thread {mark.id} dives wrongly at {mark.from}")
+    }
+
     marks.push(mark)
   }
 
@@ -150,6 +154,26 @@ fn faults_in(blanket: Blanket) -> List<Text> {
   }
 
   faults
+}
+
+// The shading shows over and under too: a stitch dives just where its thread is about to go under.
+fn dives_rightly(weave: Weave, mark: Mark) -> Bool {
+  slot = ((mark.from + mark.to) / 2.0).round().to_int_clamped()
+  shape = mark.piece.shape
+  if not mark.draws(mark.id, F64(slot)) or is_below(weave, mark.id, slot) { return shape == :level }
+  shape.dives_before == (mark.from < F64(slot) - 1e-6 and is_below(weave, mark.id, slot - 1))
+    and shape.dives_after == (mark.to > F64(slot) + 1e-6 and is_below(weave, mark.id, slot + 1))
+}
+
+fn is_below(weave: Weave, id: Size, slot: Int) -> Bool {
+  if not weave.threads[id].covers(slot) { return false }
+  stack = if id < weave.columns {
+    stack_at(weave, id, slot)
+  } else {
+    stack_at(weave, slot, id - weave.columns)
+  }
+
+  stack.last() != id
 }
 
 fn fault_at(blanket: Blanket, courses: [Course], marks: [Mark], column: Size, row: Size) -> Text? {
