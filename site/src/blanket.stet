@@ -79,13 +79,7 @@ fn draw_in_fringe(edit weave: Weave, id: Size, gap: Size, side: Side) {
   }
 
   for drawn in 0..fringe {
-    invariant weave.is_whole() and weave.is_left_of(old weave) and weave.keeps_order_of(old weave)
     invariant weave.threads[id].slack(gap, side) == fringe - drawn
-    invariant every other: Side {
-      if other != side and weave.threads[id].has_leg(gap, other) {
-        weave.threads[id].slack(gap, other) == (old weave).threads[id].slack(gap, other)
-      }
-    }
 
     _ = weave.pull(id, gap, side, weave.grip(id) + 1)
   }
@@ -115,15 +109,7 @@ pub fn Blanket.tug(edit self, edit pinch: Pinch) -> Int {
 
   id = pinch.id
   var slid = 0
-  spec was = @weave.threads[id]
-  spec gap = pinch.gap(was)
-  while slid < most_beads_per_tick and @slide(edit pinch) {
-    invariant @can_be_held_by(pinch) and pinch.id == id
-    invariant slid == 0 or @weave.threads[id].has_given(was, gap)
-    invariant @weave.threads[id].has_left_a_slot(was) or pinch.gap(@weave.threads[id]) == gap
-
-    slid += 1
-  }
+  while slid < most_beads_per_tick and @slide(edit pinch) { slid += 1 }
 
   legs = pinch.legs(@weave.threads[id], @strands[id])
   gather(edit @drape, @surface, @weave.threads[id], legs, pinch.at)

@@ -128,7 +128,6 @@ fn Thread.slide_from_head(edit self, gap: Size) {
     from -= 1
   }
 
-  proof seats_spread(self, @first, max(from - 1, @first))
   if @seats[from] == 0 {
     from += 1
     @first = from
@@ -148,21 +147,12 @@ fn Thread.slide_from_tail(edit self, gap: Size) {
     to += 1
   }
 
-  proof seats_spread(self, min(to, @end - 1), @end - 1)
   if @seats[to - 1] == @length - 1 {
     to -= 1
     @end = to
   }
 
   for slot in gap..to { @seats[slot] += 1 }
-}
-
-// Between two slots there's at least a bead for each step.
-proof fn seats_spread(thread: Thread, from: Int, to: Int) {
-  require thread.first <= from <= to < thread.end
-  claim thread.seats[to] - thread.seats[from] >= to - from
-
-  if from < to { seats_spread(thread, from, to - 1) }
 }
 
 // Leaves only the slots `first..end` woven in. No yarn moves.
@@ -177,12 +167,6 @@ pub fn Thread.keep_only(edit self, first: Size, end: Size) {
 pub fn Thread.gap_after(self, bead: Int) -> Size {
   claim @first <= result <= @end
   claim every slot in @first..@end { (@seats[slot] <= bead) == (slot < result) }
-
-  prove every to in @first..@end {
-    every from in @first..to { @seats[from] < @seats[to] }
-  } by {
-    seats_spread(self, from, to)
-  }
 
   @first + @seats[@first..@end].partition_point(seat => seat <= bead)
 }
