@@ -27,26 +27,45 @@ the window. There's no undo, and nothing is saved.
 
 ## The rules that it keeps
 
-They're in `site/src/weave.stet`, and no other file can change a weave's threads.
+They're stated in `site/src/weave.stet`, and carried up through `blanket` and `picnic` to the hand.
+The claims on those three types also cover any method that's added to them later.
 
-1. **Each remaining crossing keeps its original over-or-under order.** It's proved that a new blanket
-   has all of its crossings, that no change to it makes a crossing or turns one over, and that the
-   thread that shows at a crossing is the one that the loom put on top.
+1. **Each remaining crossing keeps its original over-or-under order.**
+   - Proved: a fresh blanket has all of its crossings, even with its loop drawn out. Nothing that the
+     hand does makes a crossing or turns one over. The thread that the drawing takes to be on top is
+     the one that the loom put there.
+   - Only tested: the loom's three patterns, and that the top thread is the one that gets painted.
+     That's read back from the pieces and from pixels, on flat cloth, in puckers, beside parted gaps
+     and at frayed edges. A tight fold, or the threads that bunch up at a gap's corner, can hide a
+     crossing altogether, and the tests allow that.
 2. **A thread slides only when the pull beats the combined grip of the crossings that still hold it.**
-   Each crossing grips with 3 g. It's proved that a thread slides exactly when the pull is more than
-   that total, that a weaker pull changes nothing in the weave, and that no other thread slides with
-   it. Turning the hand's distance into grams is only tested.
-3. **The plaid is always drawn from the threads actually present.** It's proved that the thread that's
-   chosen to show at a spot is one that's there, that none is chosen only where both have gone, and
-   that a pulled thread keeps its dye and its length. Painting that choice is only tested, by reading
-   back stitches and pixels.
+   Each crossing grips with 3 g.
+   - Proved: a tick changes the weave exactly when a thread is pinched and the pull is more than
+     that total. No other thread slides with it, and no crossing of two others is lost. Its end
+     leaves a crossing only when there's no slack to take. Fraying, parting, smoothing, settling,
+     letting go and resizing leave the weave exactly as it was. The only pull that isn't the hand's
+     draws the loop out of a fresh blanket.
+   - Only tested: turning the hand's distance into grams, which the proofs take as given, which leg
+     of a loop gives first, and what the gauge shows.
+3. **The plaid is always drawn from the threads actually present.**
+   - Proved: every thread always has its own row or column, its length, and the dye that the plaid
+     has there. It never goes back where it has left. The thread that's chosen to show at a spot is
+     one that's there, and none is chosen only where both have gone. A stitch or a bridge is cut only
+     where its thread is, and is colored from that thread's dye. A thread is free once nothing
+     crosses it, and the ball takes only free threads.
+   - Only tested: each plaid's stripes, turning a dye into a color, where each piece is put and that
+     none is left out, the drawing of loose yarn and the ball, stamping the pixels, and painting
+     again after a change or a resize.
 
 It's also proved that pushing threads apart never makes two of them change places along a third,
 before any folds are laid over that, and that no thread in a new blanket passes over or under more
 than two in a row.
 
-The puckers, the loose yarn, the fraying, the ball and all of the controls are only tested. The tests
-turn the sound on but don't listen to it.
+The proofs are about calls that return, so they don't rule out a panic. Indexes, and a blanket's
+least size, are checked at run time, and the tests play at random to look for one.
+
+How the puckers, the loose yarn, the fraying and the ball move is only tested, as are all of the
+controls. The tests turn the sound on but don't listen to it.
 
 ### Where the brief was silent
 
@@ -67,6 +86,9 @@ turn the sound on but don't listen to it.
 | What the hand does | `picnic`, `tool`, `picking`, `pinch`, `gather`, `fraying`, `parting` |
 | Drawing | `stitches`, `loose_yarn`, `fibers` and `ball_yarn` cut it into the pieces that `yarn` describes, and `raster` stamps them, as Wasm. `stage`, `camera`, `brush` and `paint_*` have the canvases |
 | The page | `app`, `session`, `pointer`, `keyboard`, `toolbar`, `shelf`, `gauge`, `readout`, `sound` |
+
+`scenes.tests` has blankets that have been played with, for tests that need no page, and
+`helpers.tests` has what the page tests share.
 
 The page uses Stet's look, icons, tooltips and shortcuts. It leaves extra/gestures, which pans and
 zooms, since a drag here always belongs to the hand, and extra/undo, since a pulled thread is meant

@@ -244,7 +244,7 @@ test "every piece is of a thread that's there, in its dye, and over or under as 
   expect faults_in(scene_of(each(Plaid.all), each(Scene.all)).blanket) == []
 }
 
-test "and that's so whatever the hand does" (plaid: Plaid, steps: List<Step>) {
+test "the stitches are true to the weave whatever the hand does" (plaid: Plaid, steps: List<Step>) {
   set_time_limit(120s)
   var picnic = Picnic(plaid, 8, 6, :pinch)
   for step in steps { take_step(edit picnic, step) }
