@@ -101,3 +101,31 @@ test "the gauge never says that a thread is sliding under a pull that's within i
 
   expect 0 < sliding_ticks < 200
 }
+
+// The warp has to span the gap, where it lies stretched over more than six widths.
+test "taking hold of a thread beside a parted gap doesn't slide it" {
+  var picnic = Picnic(:hamper, 40, 28, :pinch)
+  stroke(edit picnic, :part, Vector { x: 24.5, y: 16.5 }, Vector { x: 24.5, y: 16.5 })
+  before = copy picnic.blanket.weave
+  at = copy picnic.blanket.surface.point(before.threads[25], 16)
+  stroke(edit picnic, :pinch, at, at)
+  expect picnic.pinch()?.id == 25
+  expect picnic.blanket.weave.threads[25] == before.threads[25]
+  expect picnic.readout(25).strain == :slack
+}
+
+test "picking up a long end doesn't wind its thread out, until it's pulled" {
+  var picnic = Picnic(:hamper, 40, 16, :pinch)
+  tip = copy picnic.blanket.strands[45].beads[0]
+  stroke(edit picnic, :pinch, tip, tip - Vector { x: 20.0 }, ticks: 0)
+  expect comes_to_rest(edit picnic)
+  grip = picnic.blanket.weave.grip(45)
+  at = copy picnic.blanket.strands[45].beads[0]
+  expect grip > 0 and at.x < -16.0
+
+  // A hand is never quite still.
+  stroke(edit picnic, :pinch, at, at - Vector { x: 0.3 }, ticks: 200)
+  expect picnic.pinch()?.id == 45 and picnic.blanket.weave.grip(45) == grip
+  stroke(edit picnic, :pinch, at, at - Vector { x: 3.0 }, ticks: 200)
+  expect picnic.blanket.weave.threads[45].is_free()
+}
