@@ -102,6 +102,35 @@ test "the gauge never says that a thread is sliding under a pull that's within i
   expect 0 < sliding_ticks < 200
 }
 
+// Each of a loop's two legs adds 20 g for each width that it's drawn. These wobbles are too small
+// to start the fingers winding.
+test "however the blanket was left, a pinch pulls only as hard as the hand has moved since" (
+  steps: List<Step>,
+  grabs: List<(u8, u8, i8)>,
+) {
+  set_time_limit(120s)
+  var picnic = Picnic(:hamper, 8, 6, :pinch)
+  for step in steps { take_step(edit picnic, step) }
+  picnic.choose_tool(:pinch)
+  for (thread, bead, wobble) in grabs {
+    beads = picnic.blanket.strands[thread % 14].beads
+    at = copy beads[Int(bead) % beads.size]
+    picnic.move_hand(at)
+    picnic.press()
+    id = picnic.pinch()?.id else continue
+    for moved in [0.0, F64(wobble) / 128.0] {
+      before = copy picnic.blanket.weave
+      picnic.move_hand(at + Vector.from_angle(F64(bead)) * moved)
+      for _ in 0..8 {
+        _ = picnic.tick()
+        expect F64(picnic.readout(id).pull) <= 40.0 * moved.abs() + 1e-6
+      }
+
+      expect moved != 0.0 or picnic.blanket.weave == before
+    }
+  }
+}
+
 // The warp has to span the gap, where it lies stretched over more than six widths.
 test "taking hold of a thread beside a parted gap doesn't slide it" {
   var picnic = Picnic(:hamper, 40, 28, :pinch)
