@@ -25,7 +25,7 @@ pub fn pinch_at(blanket: Blanket, at: Vector) -> Pinch? {
       if distance - advantage < best_distance {
         best_distance = distance - advantage
         head_bead = min(bead, strand.beads.size - 2)
-        best = Pinch { id, head_bead, tail_bead: head_bead + 1, at }
+        best = Pinch { id, head_bead, tail_bead: head_bead + 1, at, start: at }
       }
     }
   }

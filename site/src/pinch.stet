@@ -11,6 +11,9 @@ const stiffness = 20.0
 const arms_length = 15.0
 const beads_wound_per_tick = 0.3
 
+// They wind only once they've drawn the yarn this far, so that a long end can just be picked up.
+const least_draw = 2.0
+
 // The fingers hold two beads. Those start as neighbors, and any yarn that's wound in hangs between
 // them, so none of it is woven.
 pub data Pinch {
@@ -18,15 +21,20 @@ pub data Pinch {
   head_bead: Int,
   tail_bead: Int,
   at: Vector,
+  // Where the fingers took hold.
+  start: Vector,
   force: Int = 0,
   // The force at the moment when the thread last slipped.
   slip_force: Int = 0,
-  // How far the fingers are through winding in the next bead.
+  // How many beads the fingers have wound in, and how far they are through the next.
+  wound: Int = 0,
   winding: F64 = 0.0,
 }
 
 // The yarn from the fingers to the `slot` at which it enters the cloth. `stretch` is how much
-// farther that is than the yarn is long, so it's negative if the yarn is slack.
+// farther that is than the yarn is long, so it's negative if the yarn is slack. Only what the
+// fingers have drawn counts, and not what was there when they took hold, as it is across a parted
+// gap.
 pub data Leg { side: Side, slot: Int, distance: F64, stretch: F64 }
 
 spec fn Leg.is_beside(self, gap: Int, thread: Thread) -> Bool {
@@ -48,6 +56,9 @@ pub proof fn stays_in_hand(pinch: Pinch, thread: Thread, earlier: Thread, side: 
   claim pinch.fits(thread) and pinch.gap(thread) == pinch.gap(earlier)
 }
 
+// How far the fingers have drawn the yarn since they took hold, by moving and by winding it in.
+fn Pinch.drawn(self) -> F64 { @at.distance_to(@start) + F64(@wound) }
+
 // A loop has two legs, an end has one, and a thread that's free has none.
 pub fn Pinch.legs(self, thread: Thread, strand: Strand) -> List<Leg> {
   claim every leg in result { leg.is_beside(@gap(thread), thread) }
@@ -56,7 +67,8 @@ pub fn Pinch.legs(self, thread: Thread, strand: Strand) -> List<Leg> {
   Side.all.filter(side => thread.has_leg(gap, side)).map(side => {
     (slot, bead) = if side == :head { (gap - 1, @head_bead) } else { (gap, @tail_bead) }
     distance = strand.beads[thread.seats[slot]].distance_to(@at)
-    Leg { side, slot, distance, stretch: distance - F64((bead - thread.seats[slot]).abs()) - 1.0 }
+    length = F64((bead - thread.seats[slot]).abs()) + 1.0
+    Leg { side, slot, distance, stretch: min(distance - length, @drawn()) }
   })
 }
 
@@ -69,6 +81,7 @@ pub fn Pinch.wind_in(edit self, thread: Thread, legs: [Leg]) {
   proved require @fits(thread) and every leg in legs { leg.is_beside(@gap(thread), thread) }
   claim @fits(thread) and @id == old @id and identical(@at, old @at)
 
+  if @drawn() < least_draw { return }
   @winding += beads_wound_per_tick
   if @winding < 1.0 { return }
   @winding -= 1.0
@@ -76,6 +89,7 @@ pub fn Pinch.wind_in(edit self, thread: Thread, legs: [Leg]) {
     invariant @fits(thread) and @gap(thread) == (old self).gap(thread)
 
     if leg.distance < arms_length { continue }
+    @wound += 1
     seat = thread.seats[leg.slot]
     match leg.side {
       :head => @head_bead = max(@head_bead - 1, seat)

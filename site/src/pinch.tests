@@ -5,7 +5,8 @@ import ./surface { Surface }
 fn weft() -> Thread { Thread(:weft, 1, :gold, 8, 5) }
 
 fn grams(thread: Thread, head_bead: Int, tail_bead: Int, x: F64, y: F64) -> Int {
-  pinch = Pinch { id: 0, head_bead, tail_bead, at: Vector { x, y } }
+  start = Vector { x: F64(head_bead - 5), y: 1.0 }
+  pinch = Pinch { id: 0, head_bead, tail_bead, at: Vector { x, y }, start }
   force_of(pinch.legs(thread, Strand(thread, Surface(8, 3), 0)))
 }
 
@@ -35,4 +36,13 @@ test "a free thread can't be pulled against anything" {
   var thread = weft()
   thread.keep_only(3, 3)
   expect grams(thread, 7, 8, 90.0, 90.0) == 0
+}
+
+test "only the stretch that the fingers have added counts" {
+  strand = Strand(weft(), Surface(8, 3), 0)
+  start = Vector { x: 2.0, y: 4.0 }
+  var pinch = Pinch { id: 0, head_bead: 7, tail_bead: 8, at: start, start }
+  expect force_of(pinch.legs(weft(), strand)) == 0
+  pinch.at.y += 0.5
+  expect force_of(pinch.legs(weft(), strand)) == 10 + 10
 }
