@@ -44,9 +44,10 @@ The claims on those three types also cover any method that's added to them later
      that total. No other thread slides with it, and no crossing of two others is lost. Its end
      leaves a crossing only when there's no slack to take. Fraying, parting, smoothing, settling,
      letting go and resizing leave the weave exactly as it was. The only pull that isn't the hand's
-     draws the loop out of a fresh blanket.
-   - Only tested: turning the hand's distance into grams, which the proofs take as given, which leg
-     of a loop gives first, and what the gauge shows.
+     draws the loop out of a fresh blanket. A hand that takes hold of a thread and stays exactly
+     there never slides it.
+   - Only tested: how many grams a hand that has moved pulls with, which the proofs take as given,
+     which leg of a loop gives first, and what the gauge shows.
 3. **The plaid is always drawn from the threads actually present.**
    - Proved: every thread always has its own row or column, its length, and the dye that the plaid
      has there. It never goes back where it has left. The thread that's chosen to show at a spot is
@@ -69,6 +70,8 @@ controls. The tests turn the sound on but don't listen to it.
 
 ### Where the brief was silent
 
+- Only the stretch that the hand has added counts as a pull. The fingers wind yarn in when they're 15
+  widths from where it enters the cloth, and have moved 2 since they took hold.
 - A loop has to beat the crossings on both of its sides together.
 - Parting and fraying push threads sideways, and never draw one along its length, so they don't have
   to beat any grip.

@@ -103,6 +103,7 @@ pub fn Blanket.tug(edit self, edit pinch: Pinch) -> Int {
   claim (result > 0) == (old self).is_beaten_by(old pinch)
   claim if result == 0 { identical(@weave, old @weave) }
   claim if result > 0 { @weave != old @weave }
+  claim if (old pinch).is_unmoved() { result == 0 and pinch.is_unmoved() }
   claim 0 <= result <= most_beads_per_tick
   claim pinch.id == old pinch.id and identical(pinch.at, old pinch.at)
   claim @weave.has_moved_only(pinch.id, old @weave)
@@ -124,6 +125,7 @@ fn Blanket.slide(edit self, edit pinch: Pinch) -> Bool {
   claim @can_be_held_by(pinch)
   claim result == (old self).is_beaten_by(old pinch)
   claim if not result { identical(self, old self) }
+  claim if (old pinch).is_unmoved() { not result and pinch.is_unmoved() }
   claim pinch.id == old pinch.id and identical(pinch.at, old pinch.at)
   claim @weave.has_moved_only(pinch.id, old @weave)
 

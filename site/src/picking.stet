@@ -14,6 +14,7 @@ const end_advantage = 0.45
 
 pub fn pinch_at(blanket: Blanket, at: Vector) -> Pinch? {
   claim if result is some(pinch) { blanket.can_be_held_by(pinch) and identical(pinch.at, at) }
+  claim if result is some(pinch) { pinch.is_unmoved() }
 
   var best: Pinch? = none, best_distance = reach
   for id, strand in blanket.strands {

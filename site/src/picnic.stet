@@ -57,6 +57,8 @@ pub fn Picnic.move_hand(edit self, to: Vector) {
 }
 
 pub fn Picnic.press(edit self) {
+  claim @is_not_pulling()
+
   at = @hand else return
   @lift()
   @gesture = match @tool {
@@ -91,9 +93,19 @@ spec fn Picnic.follows_the_pull(self, earlier: Picnic) -> Bool {
   }
 }
 
+// Either no thread is held, or the hand is still where it took hold.
+spec fn Picnic.is_not_pulling(self) -> Bool {
+  if @gesture is :pinching(pinch) { pinch.is_unmoved() } else { true }
+}
+
 // Lets a tick pass, and returns whether anything moved.
 pub fn Picnic.tick(edit self) -> Bool {
   claim @follows_the_pull(old self)
+
+  // Taking hold of a thread never slides it, however long it's held and however the cloth lies.
+  claim if (old self).is_not_pulling() {
+    @is_not_pulling() and identical(@blanket.weave, old @blanket.weave)
+  }
 
   if @hand is some(at) { @work(at) }
   @blanket.settle(held: @pinch()?.id)

@@ -56,12 +56,20 @@ pub proof fn stays_in_hand(pinch: Pinch, thread: Thread, earlier: Thread, side: 
   claim pinch.fits(thread) and pinch.gap(thread) == pinch.gap(earlier)
 }
 
+// The fingers are where they took hold, and have wound nothing in.
+pub spec fn Pinch.is_unmoved(self) -> Bool { identical(@at, @start) and @wound == 0 }
+
 // How far the fingers have drawn the yarn since they took hold, by moving and by winding it in.
-fn Pinch.drawn(self) -> F64 { @at.distance_to(@start) + F64(@wound) }
+fn Pinch.drawn(self) -> F64 {
+  claim if @is_unmoved() { not (result > 0.0) }
+
+  @at.distance_to(@start) + F64(@wound)
+}
 
 // A loop has two legs, an end has one, and a thread that's free has none.
 pub fn Pinch.legs(self, thread: Thread, strand: Strand) -> List<Leg> {
   claim every leg in result { leg.is_beside(@gap(thread), thread) }
+  claim if @is_unmoved() { force_of(result) == 0 }
 
   gap = @gap(thread)
   Side.all.filter(side => thread.has_leg(gap, side)).map(side => {
@@ -73,6 +81,8 @@ pub fn Pinch.legs(self, thread: Thread, strand: Strand) -> List<Leg> {
 }
 
 pub fn force_of(legs: [Leg]) -> Int {
+  claim if legs.all(leg => not (leg.stretch > 0.0)) { result == 0 }
+
   legs.sum(leg => (leg.stretch * stiffness).to_int_clamped(0, 1_000_000))
 }
 
@@ -80,8 +90,10 @@ pub fn force_of(legs: [Leg]) -> Int {
 pub fn Pinch.wind_in(edit self, thread: Thread, legs: [Leg]) {
   proved require @fits(thread) and every leg in legs { leg.is_beside(@gap(thread), thread) }
   claim @fits(thread) and @id == old @id and identical(@at, old @at)
+  claim if (old self).is_unmoved() { @is_unmoved() }
 
-  if @drawn() < least_draw { return }
+  // The claim above covers a position that's NaN too, which `<` would let through.
+  if not (@drawn() >= least_draw) { return }
   @winding += beads_wound_per_tick
   if @winding < 1.0 { return }
   @winding -= 1.0
