@@ -191,3 +191,13 @@ test "the next weft can still be pinched when taking out the first has lengthene
   rest(edit blanket)
   expect take_hold(blanket, blanket.surface.point(blanket.weave.threads[21], 9)).id == 21
 }
+
+test "the bare yarn across a parted gap can be pinched" {
+  var blanket = Blanket(:hamper, 24, 20)
+  for _ in 0..20 { blanket.part(Vector { x: 11.5, y: 9.5 }) }
+  rest(edit blanket)
+
+  // These are the threads along the gap's top, and down its right side.
+  expect pinch_at(blanket, Vector { x: 11.5, y: 6.3 })?.id == 24 + 9
+  expect pinch_at(blanket, Vector { x: 14.7, y: 9.5 })?.id == 12
+}
