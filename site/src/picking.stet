@@ -12,6 +12,9 @@ const reach = 2.0
 const loop_advantage = 1.2
 const end_advantage = 0.45
 
+// Yarn that's farther than this from a bead lies bare, as it does across a parted gap.
+const bead_radius = 0.7
+
 pub fn pinch_at(blanket: Blanket, at: Vector) -> Pinch? {
   claim if result is some(pinch) { blanket.can_be_held_by(pinch) and identical(pinch.at, at) }
   claim if result is some(pinch) { pinch.is_unmoved() }
@@ -29,9 +32,25 @@ pub fn pinch_at(blanket: Blanket, at: Vector) -> Pinch? {
         best = Pinch { id, head_bead, tail_bead: head_bead + 1, at, start: at }
       }
     }
+
+    for bead in 0..strand.beads.size - 1 {
+      bare = nearest_bare_point(strand.beads[bead], strand.beads[bead + 1], at) else continue
+      if bare.distance_to(at) < best_distance {
+        best_distance = bare.distance_to(at)
+        best = Pinch { id, head_bead: bead, tail_bead: bead + 1, at, start: at }
+      }
+    }
   }
 
   best
+}
+
+// This is none if the two beads are too close together to leave any bare yarn between them.
+fn nearest_bare_point(from: Vector, to: Vector, at: Vector) -> Vector? {
+  length = from.distance_to(to)
+  if length <= 2.0 * bead_radius { return none }
+  along = ((at.x - from.x) * (to.x - from.x) + (at.y - from.y) * (to.y - from.y)) / length
+  from.toward(to, along.clamp(bead_radius, length - bead_radius) / length)
 }
 
 // This is none for a bead that's hidden under another thread.
