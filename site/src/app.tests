@@ -116,6 +116,25 @@ test "parted threads show the grass until they're smoothed, and none is lost" {
   expect text_of(tab, "header p") == "0 of 100 threads pulled out"
 }
 
+// Row 13 is cream, and a gap moves it up to y = 10.3. Its loop is between columns 26 and 27.
+test "yarn that's out in a loop, or lifted by the fingers, isn't also drawn across a parted gap" {
+  set_time_limit(120s)
+  tab = open_blanket()
+  tab.click("Part")
+  for x in [26.5, 52.5] {
+    press_at(tab, x, 13.5)
+    tab.pointer_up()
+  }
+
+  tab.click("Pinch")
+  wait(500ms)
+  expect palest_near(tab, 52.5, 10.3) > 150 and palest_near(tab, 25.5, 10.0) < 110
+  press_at(tab, 52.5, 10.3)
+  move_to(tab, 52.5, 13.3, time: 500ms)
+  expect text_of(tab, "#thread, #strain") == "Cream weft|Gathering"
+  expect palest_near(tab, 52.5, 10.3) < 110
+}
+
 test "rubbing the fringe opens the edge of the weave, and rubbing the middle does nothing" {
   set_time_limit(120s)
   tab = open_blanket()
