@@ -20,6 +20,9 @@ pub fn stitches(blanket: Blanket) -> List<Piece> {
     blanket.weave.threads.has(thread) and thread.covers(slot) and thread.covers(slot + 1)
   }
 
+  // Nor is a gap bridged where the yarn has gone out into a loop.
+  claim before bridge(_, thread, slot) { thread.seats[slot + 1] == thread.seats[slot] + 1 }
+
   var under = List<Piece>(), over = List<Piece>()
   for id, thread in blanket.weave.threads {
     for slot in thread.first..thread.end {

@@ -2,7 +2,7 @@ import ./picking { pinch_at }
 import ./picnic { Picnic }
 import ./plaid { Axis, Dye, Plaid }
 import ./raster { Raster, render }
-import ./scenes { Scene, Step, could_be, scene_of, take_step }
+import ./scenes { Scene, Step, could_be, scene_of, stroke, take_step }
 import ./yarn { Color }
 
 // What's stamped last at each crossing: "|" for a warp, "-" for a weft, and "." for nothing. A
@@ -121,8 +121,8 @@ fn washes_for(stack: [Size]) -> (Int, Int) {
   if stack.size == 1 { (50, 72) } else { (0, 12) }
 }
 
-fn faults_in(blanket: Blanket) -> List<Text> {
-  weave = blanket.weave
+fn faults_in(picnic: Picnic) -> List<Text> {
+  (blanket, weave) = (picnic.blanket, picnic.blanket.weave)
   courses = List.filled_by(weave.threads.size, id => course_of(blanket, id))
   var faults = List<Text>(), marks = List<Mark>()
   for piece in stitches(blanket) {
@@ -150,7 +150,10 @@ fn faults_in(blanket: Blanket) -> List<Text> {
   }
 
   for id, course in courses {
-    if is_broken(weave, id, course, marks) { faults.push("thread {id} has a break in it") }
+    if is_broken(picnic, id, course, marks) { faults.push("thread {id} has a break in it") }
+    if is_doubled(picnic, id, course, marks) {
+      faults.push("thread {id} is drawn where it has left")
+    }
   }
 
   faults
@@ -216,13 +219,33 @@ fn is_seen(id: Size, stack: [Size], courses: [Course], marks: [Mark], spot: Vect
   render(Raster { width: 1, height: 1, origin, step: Vector { x: 16.0 } }, pieces) is [_, 0, 0, 255]
 }
 
-// Yarn can be seen between two slots if they're far apart, or if either has nothing crossing it.
-fn is_broken(weave: Weave, id: Size, course: Course, marks: [Mark]) -> Bool {
-  own = marks.filter(mark => mark.id == id)
+// Whether the yarn leaves the cloth between a slot and the next, for a loop or for the fingers.
+fn is_drawn_out(picnic: Picnic, id: Size, slot: Int) -> Bool {
+  seats = picnic.blanket.weave.threads[id].seats
+  is_held = picnic.pinch() is some(pinch) and pinch.id == id and pinch.head_bead == seats[slot]
+  is_held or seats[slot + 1] - seats[slot] > 1
+}
+
+// Yarn that has left the cloth is drawn as loose yarn, so it mustn't be drawn across a gap as well.
+fn is_doubled(picnic: Picnic, id: Size, course: Course, marks: [Mark]) -> Bool {
   for i in 1..course.points.size - 2 {
     slot = course.first + i
-    is_tight = course.points[i].distance_to(course.points[i + 1]) < 1.2
-    if is_tight and weave.holds(id, slot) and weave.holds(id, slot + 1) { continue }
+    is_wide = course.points[i].distance_to(course.points[i + 1]) > 1.5
+    if not (is_wide and is_drawn_out(picnic, id, slot)) { continue }
+    if marks.any(mark => mark.draws(id, F64(slot) + 0.5)) { return true }
+  }
+
+  false
+}
+
+// Yarn can be seen between two slots if they're far apart, or if either has nothing crossing it.
+fn is_broken(picnic: Picnic, id: Size, course: Course, marks: [Mark]) -> Bool {
+  (weave, own) = (picnic.blanket.weave, marks.filter(mark => mark.id == id))
+  for i in 1..course.points.size - 2 {
+    slot = course.first + i
+    span = course.points[i].distance_to(course.points[i + 1])
+    if span < 1.2 and weave.holds(id, slot) and weave.holds(id, slot + 1) { continue }
+    if span > 1.4 and is_drawn_out(picnic, id, slot) { continue }
     for tenth in 0..=10 {
       if not own.any(mark => mark.draws(id, F64(slot) + F64(tenth) / 10.0)) { return true }
     }
@@ -241,14 +264,27 @@ test "the scenes have the puckers, runs and bridges that they're there for" {
 }
 
 test "every piece is of a thread that's there, in its dye, and over or under as it was woven" {
-  expect faults_in(scene_of(each(Plaid.all), each(Scene.all)).blanket) == []
+  expect faults_in(scene_of(each(Plaid.all), each(Scene.all))) == []
 }
 
 test "the stitches are true to the weave whatever the hand does" (plaid: Plaid, steps: List<Step>) {
   set_time_limit(120s)
   var picnic = Picnic(plaid, 8, 6, :pinch)
   for step in steps { take_step(edit picnic, step) }
-  expect faults_in(picnic.blanket) == []
+  expect faults_in(picnic) == []
+}
+
+test "the stitches are true to the weave when the yarn across a gap is lifted, or drawn out" {
+  set_time_limit(120s)
+  var picnic = Picnic(:hamper, 12, 12, :pinch)
+  stroke(edit picnic, :part, Vector { x: 6.5, y: 7.5 }, Vector { x: 6.5, y: 7.5 })
+  (id, slot) = each((6, 7), (9, 7), (12 + 8, 6))
+  (thread, surface) = (picnic.blanket.weave.threads[id], picnic.blanket.surface)
+  at = surface.point(thread, slot).toward(surface.point(thread, slot + 1), 0.5)
+  stroke(edit picnic, :pinch, at, at + thread.direction().sideways() * each(0.5, 5.0))
+  expect picnic.pinch()?.id == id and faults_in(picnic) == []
+  picnic.lift()
+  expect faults_in(picnic) == []
 }
 
 test "a stitch still covers its crossing at a sharp bend, and in a tight fold" {
@@ -258,7 +294,7 @@ test "a stitch still covers its crossing at a sharp bend, and in a tight fold" {
   ]
   var picnic = Picnic(:gingham, 8, 6, :pinch)
   for step in each(bend, fold) { take_step(edit picnic, step) }
-  expect faults_in(picnic.blanket) == []
+  expect faults_in(picnic) == []
 }
 
 // At the corners of a parted gap, other threads are bunched up over some of the crossings.
