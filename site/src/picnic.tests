@@ -43,12 +43,12 @@ test "pulling out every weft frees the warps too, and leaves only the ball" {
   }
 
   expect picnic.blanket.weave.free_count() == 14 and picnic.blanket.ball.layers.size == 14
-  expect stitches(picnic.blanket).is_empty() and loose_yarn(picnic.blanket, none).is_empty()
+  expect stitches(picnic.blanket, none).is_empty() and loose_yarn(picnic.blanket, none).is_empty()
 }
 
 fn picture_of(picnic: Picnic) -> List<Piece> {
-  blanket = picnic.blanket
-  stitches(blanket) + loose_yarn(blanket, picnic.pinch()) + ball_yarn(blanket.ball)
+  (blanket, pinch) = (picnic.blanket, picnic.pinch())
+  stitches(blanket, pinch) + loose_yarn(blanket, pinch) + ball_yarn(blanket.ball)
 }
 
 // Yarn that's settling may creep by a fraction of a pixel.

@@ -47,8 +47,8 @@ pub fn Stage.new(screen: Screen, blanket: Blanket) -> Stage {
 }
 
 pub fn Stage.paint_cloth(self, picnic: Picnic) {
-  blanket = picnic.blanket
-  pieces = stitches(blanket) + loose_yarn(blanket, picnic.pinch()) + ball_yarn(blanket.ball)
+  (blanket, pinch) = (picnic.blanket, picnic.pinch())
+  pieces = stitches(blanket, pinch) + loose_yarn(blanket, pinch) + ball_yarn(blanket.ball)
   pixels = render(@raster, pieces)
   @image.data.update((edit bytes) => bytes.copy_from(pixels))
   @cloth.pen.put_image_data(@image, 0, 0)

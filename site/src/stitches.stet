@@ -1,6 +1,7 @@
 // Cuts the woven part of the blanket into pieces to draw, from the threads that are there.
 import ./blanket { Blanket }
 import ./noise { speckle }
+import ./pinch { Pinch }
 import ./thread { Thread }
 import ./vector { Vector }
 import ./weave { Weave }
@@ -13,7 +14,7 @@ const longest_reach = 0.7
 const straightness = 0.96
 
 // The pieces that pass underneath come first, so that the others are stamped over them.
-pub fn stitches(blanket: Blanket) -> List<Piece> {
+pub fn stitches(blanket: Blanket, pinch: Pinch?) -> List<Piece> {
   // Nothing is cut for a thread where it has gone.
   claim before stitch(_, id, slot, _, _) { blanket.weave.threads[id].covers(slot) }
   claim before bridge(_, thread, slot) {
@@ -25,8 +26,9 @@ pub fn stitches(blanket: Blanket) -> List<Piece> {
 
   var under = List<Piece>(), over = List<Piece>()
   for id, thread in blanket.weave.threads {
+    held_bead = if pinch?.id == id { pinch?.head_bead } else { none }
     for slot in thread.first..thread.end {
-      if thread.covers(slot + 1) and bridge(blanket, thread, slot) is some(piece) {
+      if runs_on(thread, slot, held_bead) and bridge(blanket, thread, slot) is some(piece) {
         under.append(piece.subdivided())
       }
 
@@ -40,6 +42,13 @@ pub fn stitches(blanket: Blanket) -> List<Piece> {
   }
 
   under + over
+}
+
+// Whether the yarn goes straight from this slot to the next. If it's out in a loop, or up in the
+// fingers, it's drawn with the loose yarn.
+fn runs_on(thread: Thread, slot: Int, held_bead: Int?) -> Bool {
+  bead = thread.seats[slot]
+  thread.covers(slot + 1) and thread.seats[slot + 1] == bead + 1 and held_bead != bead
 }
 
 // At a sharp bend, one straight piece would cut the corner and miss its own crossing, so that the

@@ -8,7 +8,7 @@ import ./yarn { Color }
 // What's stamped last at each crossing: "|" for a warp, "-" for a weft, and "." for nothing. A
 // piece of a run, which is thin, is ":" or "~".
 fn picture(blanket: Blanket) -> Text {
-  pieces = stitches(blanket)
+  pieces = stitches(blanket, none)
   var rows = List<Text>()
   for spots in blanket.surface.spots.chunks(blanket.weave.columns) {
     rows.push(spots.map(spot => mark_at(pieces, spot.at)).join(""))
@@ -125,7 +125,7 @@ fn faults_in(picnic: Picnic) -> List<Text> {
   (blanket, weave) = (picnic.blanket, picnic.blanket.weave)
   courses = List.filled_by(weave.threads.size, id => course_of(blanket, id))
   var faults = List<Text>(), marks = List<Mark>()
-  for piece in stitches(blanket) {
+  for piece in stitches(blanket, picnic.pinch()) {
     mark = mark_of(courses, piece) else {
       faults.push("no thread is at {piece.from.x}, {piece.from.y}")
       continue
@@ -301,8 +301,10 @@ test "a stitch still covers its crossing at a sharp bend, and in a tight fold" {
 test "in the whole picture, the pixel at each crossing has the dye of the thread on top" {
   blanket = scene_of(each(Plaid.all), each(Scene.flat, :puckered, :runs, :frayed)).blanket
   origin = Vector { x: 96.0, y: 96.0 }
-  pixels =
-    render(Raster { width: 560, height: 368, origin, step: Vector { x: 16.0 } }, stitches(blanket))
+  pixels = render(
+    Raster { width: 560, height: 368, origin, step: Vector { x: 16.0 } },
+    stitches(blanket, none),
+  )
   var wrong = List<(Int, Int)>()
   for i, spot in blanket.surface.spots {
     (column, row) = (i % 24, i / 24)
