@@ -249,6 +249,18 @@ test "the keyboard can pull the loop out, and choose a tool" {
   expect text_of(tab, "header p") == "1 of 100 threads pulled out"
 }
 
+test "bumping the mouse doesn't yank a thread that the keyboard is holding" {
+  set_time_limit(120s)
+  tab = open_blanket()
+  move_to(tab, 60.0, 2.0)
+  tab.press("tab")
+  for _ in 0..8 { tab.press("shift+left") }
+  tab.press("space")
+  wait(200ms)
+  move_to(tab, 60.2, 2.0, time: 1s)
+  expect text_of(tab, "#strain, #grip") == "Slack|Grip 216 g, from 72 crossings"
+}
+
 test "changing tools or tabbing away in the middle of a pull lets go of the thread" {
   set_time_limit(120s)
   tab = open_blanket()
