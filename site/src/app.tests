@@ -261,6 +261,35 @@ test "bumping the mouse doesn't yank a thread that the keyboard is holding" {
   expect text_of(tab, "#strain, #grip") == "Slack|Grip 216 g, from 72 crossings"
 }
 
+// The ring that marks the hand is filled in, and more strongly while it's pressed.
+fn ring_opacity(tab: BrowserTab, x: F64, y: F64) -> Int {
+  pixel = pixel_at(x, y)
+  tab.color_at(css("#hand"), pixel.x, pixel.y).a
+}
+
+test "with any tool, a hand that the keyboard has pressed stays put until something else presses" {
+  set_time_limit(120s)
+  tab = open_blanket()
+  move_to(tab, 60.0, 8.0)
+  tab.press("tab")
+  tab.press(each("1", "2", "3", "4"))
+  for _ in 0..5 { tab.press("shift+left") }
+  tab.press("space")
+  wait(200ms)
+  pressed = ring_opacity(tab, 40.0, 8.0)
+  expect pressed > 30
+
+  // The mouse wanders over the blanket, off it, and back.
+  move_to(tab, 10.0, 20.0)
+  expect ring_opacity(tab, 40.0, 8.0) == pressed
+  tab.hover("Sound")
+  wait(200ms)
+  expect ring_opacity(tab, 40.0, 8.0) == pressed
+  press_at(tab, 60.0, 20.0)
+  expect ring_opacity(tab, 40.0, 8.0) == 0 and ring_opacity(tab, 60.0, 20.0) == pressed
+  expect text_of(tab, "header p") == "0 of 100 threads pulled out"
+}
+
 test "changing tools or tabbing away in the middle of a pull lets go of the thread" {
   set_time_limit(120s)
   tab = open_blanket()
