@@ -13,7 +13,9 @@ pub fn down(event: PointerEvent) {
 }
 
 pub fn move(event: PointerEvent) {
-  if not is_another(event) { send(:move(Vector { x: event.x, y: event.y })) }
+  if is_another(event) { return }
+  pixel = Vector { x: event.x, y: event.y }
+  send(if @pressed_id is none { :hover(pixel) } else { :move(pixel) })
 }
 
 pub fn up(event: PointerEvent) {
@@ -23,7 +25,8 @@ pub fn up(event: PointerEvent) {
 }
 
 pub fn leave(event: PointerEvent) {
-  if not is_another(event) { let_go() }
+  if is_another(event) { return }
+  if @pressed_id is none { send(:hover(none)) } else { let_go() }
 }
 
 pub fn let_go() {

@@ -11,6 +11,8 @@ import ./vector { Vector }
 pub type Input =
   // To a pixel, measured from the top left corner of the window.
   | move(Vector)
+  // The same for a pointer that isn't pressed, or none once that has left.
+  | hover(Vector?)
   // By some threads' widths.
   | nudge(Vector)
   | press
@@ -57,6 +59,10 @@ fn Session.take_input(edit self, input: Input) {
 
   match input {
     :move(pixel) => @picnic.move_hand(@stage.camera.to_ground(pixel))
+    // The keyboard has the hand, and a mouse that's bumped mustn't yank what it holds.
+    :hover(_) if @picnic.gesture != :resting => return
+    :hover(some(pixel)) => @picnic.move_hand(@stage.camera.to_ground(pixel))
+    :hover(none) => @picnic.withdraw_hand()
     :nudge(step) => @nudge(step)
     :press_or_lift => {
       @nudge(Vector {})
