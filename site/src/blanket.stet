@@ -129,6 +129,9 @@ fn Blanket.slide(edit self, edit pinch: Pinch) -> Bool {
   claim pinch.id == old pinch.id and identical(pinch.at, old pinch.at)
   claim @weave.has_moved_only(pinch.id, old @weave)
 
+  // Each bead has to beat the grip by itself, so one pull can't carry a second along with it.
+  claim Weave.pull.calls.size <= 1
+
   // With these, a second slide in the same tick can't undo the first.
   spec was = old @weave.threads[pinch.id]
   spec gap = (old pinch).gap(was)
