@@ -12,6 +12,16 @@ tried only in Chromium.
     stet prove
     stet release        # writes the site to site/dist
 
+## Open questions
+
+- **May a crossing be hidden?** Round a parted gap, bunched threads cover about 50 crossings until
+  it's smoothed. A tight fold covers a few, and now and then with the thread that's underneath them.
+  The weave isn't changed. Showing every crossing would take smaller gaps and shallower folds.
+- **Should parting and fraying have to beat a grip?** They don't. They push crossings along the
+  threads that they cross, by up to 2.7 widths, and the yarn stretches to allow it.
+- **Should a loop have to beat the crossings on both of its sides together?** It does. Real yarn
+  would slip from the side that has fewer, so a loop near an edge would come much more easily.
+
 ## Using it
 
 | Tool | Key | What it does |
@@ -22,8 +32,9 @@ tried only in Chromium.
 | Smooth | 4 | Flattens puckers, closes gaps and straightens the fringe. |
 
 A mouse, a pen or one finger works the hand. With the keyboard, Tab to the blanket, move with the
-arrows, and press or let go with Space. The swatches spread out a fresh blanket that's woven to fit
-the window. There's no undo, and nothing is saved.
+arrows, and press or let go with Space. While Space has the hand down, the mouse takes it over only
+by pressing. The swatches spread out a fresh blanket that's woven to fit the window. There's no
+undo, and nothing is saved.
 
 ## The rules that it keeps
 
@@ -52,11 +63,11 @@ The claims on those three types also cover any method that's added to them later
    - Proved: every thread always has its own row or column, its length, and the dye that the plaid
      has there. It never goes back where it has left. The thread that's chosen to show at a spot is
      one that's there, and none is chosen only where both have gone. A stitch or a bridge is cut only
-     where its thread is, and is colored from that thread's dye. A thread is free once nothing
-     crosses it, and the ball takes only free threads.
+     where its thread is, and is colored from that thread's dye. No gap is bridged where the yarn is
+     out in a loop. A thread is free once nothing crosses it, and the ball takes only free threads.
    - Only tested: each plaid's stripes, turning a dye into a color, where each piece is put and that
-     none is left out, the drawing of loose yarn and the ball, stamping the pixels, and painting
-     again after a change or a resize.
+     none is left out, that yarn in the fingers isn't also drawn across a gap, the drawing of loose
+     yarn and the ball, stamping the pixels, and painting again after a change or a resize.
 
 It's also proved that pushing threads apart never makes two of them change places along a third,
 before any folds are laid over that, and that no thread in a new blanket passes over or under more
@@ -65,16 +76,13 @@ than two in a row.
 The proofs are about calls that return, so they don't rule out a panic. Indexes, and a blanket's
 least size, are checked at run time, and the tests play at random to look for one.
 
-How the puckers, the loose yarn, the fraying and the ball move is only tested, as are all of the
-controls. The tests turn the sound on but don't listen to it.
+How the puckers, the loose yarn, the fraying and the ball move is only tested, as are which thread a
+pinch takes and all of the controls. The tests turn the sound on but don't listen to it.
 
 ### Where the brief was silent
 
-- Only the stretch that the hand has added counts as a pull. The fingers wind yarn in when they're 15
-  widths from where it enters the cloth, and have moved 2 since they took hold.
-- A loop has to beat the crossings on both of its sides together.
-- Parting and fraying push threads sideways, and never draw one along its length, so they don't have
-  to beat any grip.
+- Only the stretch that the hand has added counts as a pull. The fingers wind yarn in when they're
+  15 widths from where it enters the cloth, and have moved 2 since they took hold.
 - A thread that nothing crosses any more is free, so the last weft takes all of the warps with it.
 - Smoothing doesn't put back a thread, a loop or the twist in a frayed end.
 - Crossings and loose yarn are simulated, but a fold's height is worked out from how much the cloth is
