@@ -12,16 +12,6 @@ tried only in Chromium.
     stet prove
     stet release        # writes the site to site/dist
 
-## Open questions
-
-- **May a crossing be hidden?** Round a parted gap, bunched threads cover about 50 crossings until
-  it's smoothed. A tight fold covers a few, and now and then with the thread that's underneath them.
-  The weave isn't changed. Showing every crossing would take smaller gaps and shallower folds.
-- **Should parting and fraying have to beat a grip?** They don't. They push crossings along the
-  threads that they cross, by up to 2.7 widths, and the yarn stretches to allow it.
-- **Should a loop have to beat the crossings on both of its sides together?** It does. Real yarn
-  would slip from the side that has fewer, so a loop near an edge would come much more easily.
-
 ## Using it
 
 | Tool | Key | What it does |
@@ -41,16 +31,18 @@ undo, and nothing is saved.
 They're stated in `site/src/weave.stet`, and carried up through `blanket` and `picnic` to the hand.
 The claims on those three types also cover any method that's added to them later.
 
-1. **Each remaining crossing keeps its original over-or-under order.**
+1. **Each remaining crossing keeps its original over-or-under order.** A fold or a bunch of threads
+   may cover a crossing, even with a neighboring stitch of its own under thread. Once the cloth is
+   smoothed flat, the right thread shows there again.
    - Proved: a fresh blanket has all of its crossings, even with its loop drawn out. Nothing that the
      hand does makes a crossing or turns one over. The thread that the drawing takes to be on top is
      the one that the loom put there.
    - Only tested: the loom's three patterns, and that the top thread is the one that gets painted.
      That's read back from the pieces and from pixels, on flat cloth, in puckers, beside parted gaps
-     and at frayed edges. A tight fold, or the threads that bunch up at a gap's corner, can hide a
-     crossing altogether, and the tests allow that.
+     and at frayed edges.
 2. **A thread slides only when the pull beats the combined grip of the crossings that still hold it.**
-   Each crossing grips with 3 g.
+   Each crossing grips with 3 g. A loop has to beat the crossings on both of its sides together.
+   Parting and fraying needn't beat a grip, since they draw no yarn out.
    - Proved: a tick changes the weave exactly when a thread is pinched and the pull is more than
      that total. No other thread slides with it, and no crossing of two others is lost. Its end
      leaves a crossing only when there's no slack to take. Fraying, parting, smoothing, settling,

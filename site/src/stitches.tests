@@ -297,9 +297,8 @@ test "a stitch still covers its crossing at a sharp bend, and in a tight fold" {
   expect faults_in(picnic) == []
 }
 
-// At the corners of a parted gap, other threads are bunched up over some of the crossings.
-test "in the whole picture, the pixel at each crossing has the dye of the thread on top" {
-  blanket = scene_of(each(Plaid.all), each(Scene.flat, :puckered, :runs, :frayed)).blanket
+// The crossings of a scene whose pixel, in the whole picture, isn't the top thread's.
+fn hidden_crossings(blanket: Blanket) -> List<(Int, Int)> {
   origin = Vector { x: 96.0, y: 96.0 }
   pixels = render(
     Raster { width: 560, height: 368, origin, step: Vector { x: 16.0 } },
@@ -327,5 +326,21 @@ test "in the whole picture, the pixel at each crossing has the dye of the thread
     if not is_right { wrong.push((column, row)) }
   }
 
-  expect wrong == []
+  wrong
+}
+
+test "in the whole picture, the pixel at each crossing has the dye of the thread on top" {
+  blanket = scene_of(each(Plaid.all), each(Scene.flat, :puckered, :runs, :frayed)).blanket
+  expect hidden_crossings(blanket) == []
+}
+
+test "crossings that were covered show their top threads again once the cloth is smoothed" {
+  set_time_limit(120s)
+  var picnic = scene_of(:hamper, each(Scene.parted, :ruined))
+  expect hidden_crossings(picnic.blanket) != []
+  for y in [2.0, 9.0, 2.0, 9.0] {
+    stroke(edit picnic, :smooth, Vector { x: 0.0, y }, Vector { x: 23.0, y })
+  }
+
+  expect hidden_crossings(picnic.blanket) == []
 }
