@@ -1,19 +1,45 @@
 // What the page tests share. Their window is small, so that its blanket is quick to paint.
 import test_tabs { BrowserTab, css, open_blank_tab, wait }
+import ./blanket { Blanket }
 import ./camera { Camera, Screen }
+import ./picnic { Picnic }
 import ./plaid { Dye }
 import ./vector { Vector }
 
 const usual_screen = Screen { width: 800.0, height: 520.0 }
 
 // This opens a blanket of 72 warps and 28 wefts.
-pub fn open_blanket() -> BrowserTab {
+pub fn open_blanket() -> BrowserTab { open_window(800, 520) }
+
+pub fn open_window(width: Int, height: Int) -> BrowserTab {
   tab = open_blank_tab()
-  tab.resize(800, 520)
+  tab.resize(width, height)
   tab.set_frame_rate(10)
   tab.visit("/")
   wait(200ms)
   tab
+}
+
+// The blanket that a window starts with, and how it's shown there.
+pub fn fresh_blanket(width: Int, height: Int) -> (Blanket, Camera) {
+  screen = Screen { width: F64(width), height: F64(height) }
+  (columns, rows) = screen.thread_counts()
+  (Picnic(:hamper, columns, rows, :pinch).blanket, Camera(screen, columns, rows))
+}
+
+pub fn point(tab: BrowserTab, pixel: Vector, time: Duration = 200ms) {
+  tab.point_at(css("#hand"), pixel.x, pixel.y)
+  wait(time)
+}
+
+pub fn take_hold(tab: BrowserTab, pixel: Vector) {
+  point(tab, pixel)
+  tab.pointer_down()
+  wait(200ms)
+}
+
+pub fn pulled_count(tab: BrowserTab) -> Int {
+  text_of(tab, "header p").words().list()[0].to_int() else panic("the count comes first")
 }
 
 // The pixel at which a point of the flat cloth is drawn. Pass `screen` once the window has changed.
@@ -40,16 +66,10 @@ pub fn dye_seen(tab: BrowserTab, column: Int, row: Int, screen: Screen = usual_s
 
 // Moves the pointer to a point of the flat cloth, and lets the page catch up.
 pub fn move_to(tab: BrowserTab, x: F64, y: F64, time: Duration = 200ms) {
-  pixel = pixel_at(x, y)
-  tab.point_at(css("#hand"), pixel.x, pixel.y)
-  wait(time)
+  point(tab, pixel_at(x, y), time: time)
 }
 
-pub fn press_at(tab: BrowserTab, x: F64, y: F64) {
-  move_to(tab, x, y)
-  tab.pointer_down()
-  wait(200ms)
-}
+pub fn press_at(tab: BrowserTab, x: F64, y: F64) { take_hold(tab, pixel_at(x, y)) }
 
 pub fn text_of(tab: BrowserTab, selector: Str) -> Text { tab.texts(css(selector)).join("|") }
 
