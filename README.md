@@ -16,7 +16,7 @@ tried only in Chromium.
 
 | Tool | Key | What it does |
 |-|-|-|
-| Pinch | 1 | Takes a thread by its fringe, or anywhere in the cloth. The gauge sets your pull against its grip. Pull far and hold, and your fingers wind it right out. |
+| Pinch | 1 | Takes a thread by its fringe, or anywhere in the cloth. The gauge sets your pull against its grip. Pull far, or to the window's edge, and hold, and your fingers wind it right out. |
 | Fray | 2 | Rubs the fringe into fluff, and works the edge of the weave loose. |
 | Part | 3 | Pushes threads apart. A few things have been left on the grass underneath. |
 | Smooth | 4 | Flattens puckers, closes gaps and straightens the fringe. |
@@ -70,6 +70,16 @@ least size, are checked at run time, and the tests play at random to look for on
 
 How the puckers, the loose yarn, the fraying and the ball move is only tested, as are which thread a
 pinch takes and all of the controls. The tests turn the sound on but don't listen to it.
+
+### The window
+
+These are only tested.
+
+- **At the edge, a pull goes on.** Once a hand has drawn a thread out by a width, it keeps pulling while
+  it's within 20 pixels of the window's edge or beyond it. The gauge climbs, the cloth gathers, and the
+  thread is out within ten seconds. Leaving those 20 pixels stops it, and so does letting go, or going
+  back to where the hand took hold. Pushing a fringe in toward the cloth isn't drawing it out. An arrow
+  key's last step is cut short, so that it reaches the edge.
 
 ### Where the brief was silent
 

@@ -114,6 +114,7 @@ pub fn Blanket.tug(edit self, edit pinch: Pinch) -> Int {
 
   legs = pinch.legs(@weave.threads[id], @strands[id])
   gather(edit @drape, @surface, @weave.threads[id], legs, pinch.at)
+  pinch.haul(@weave.threads[id], @strands[id], legs)
   if slid == 0 { pinch.wind_in(@weave.threads[id], legs) } else { @drape.retie(@weave) }
   pinch.drag(@weave.threads[id], edit @strands[id])
   slid

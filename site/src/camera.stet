@@ -10,7 +10,15 @@ const tilt = -0.028
 // together.
 const border = 2.0 * F64(fringe) + 3.0
 
+// A hand that's within this many pixels of the window's edge has run out of room to pull.
+const edge_width = 20.0
+
 pub data Screen { width: F64, height: F64, pixel_ratio: F64 = 1.0 }
+
+// Anywhere beyond the edge counts too.
+pub fn Screen.is_at_edge(self, pixel: Vector) -> Bool {
+  min(pixel.x, @width - pixel.x) <= edge_width or min(pixel.y, @height - pixel.y) <= edge_width
+}
 
 // The pixels that the title and the controls take, above and below the blanket. The sizes at
 // which they change are the same in style.css.
@@ -53,7 +61,12 @@ pub fn Camera.to_ground(self, pixel: Vector) -> Vector {
   (pixel - @origin).turned(Vector { x: @heading.x, y: -@heading.y }) / @scale
 }
 
-pub fn Camera.shows(self, point: Vector) -> Bool {
-  pixel = @to_screen(point)
-  0.0 <= pixel.x <= @screen.width and 0.0 <= pixel.y <= @screen.height
+// Where a step of some threads' widths leads from a pixel. It's cut short at the window's edge.
+pub fn Camera.step_from(self, pixel: Vector, step: Vector) -> Vector {
+  aim = pixel + step.turned(@heading) * @scale
+  reached = Vector { x: aim.x.clamp(0.0, @screen.width), y: aim.y.clamp(0.0, @screen.height) }
+
+  // Steps follow the tilted threads, so those that are blocked would creep along the edge.
+  is_blocked = pixel.distance_to(reached) < 2.0 * tilt.abs() * pixel.distance_to(aim)
+  if is_blocked { pixel } else { reached }
 }

@@ -18,6 +18,28 @@ test "the blanket and its fringe fit on any screen, with threads wide enough to 
   }
 }
 
+test "the edge is the last 20 pixels on every side, and all that's beyond them" {
+  (inset, is_edge) = each((-500.0, true), (0.0, true), (20.0, true), (20.5, false))
+  (x, y) = each((inset, 400.0), (390.0 - inset, 400.0), (200.0, inset), (200.0, 800.0 - inset))
+  expect screens[1].is_at_edge(Vector { x, y }) == is_edge
+}
+
+test "steps of any size end at the window's edge, and go no farther" {
+  screen = each(screens)
+  (columns, rows) = screen.thread_counts()
+  camera = Camera(screen, columns, rows)
+  step = each(Vector { x: 1.0 }, Vector { y: 1.0 }) * each(-4.0, -1.0, 1.0, 4.0)
+  var pixel = camera.origin
+  for _ in 0..200 { pixel = camera.step_from(pixel, step) }
+  expect screen.is_at_edge(pixel) and camera.step_from(pixel, step) == pixel
+  expect 0.0 <= pixel.x <= screen.width and 0.0 <= pixel.y <= screen.height
+
+  // It can still go along the edge, either way.
+  for way in [-1.0, 1.0] {
+    expect camera.step_from(pixel, step.sideways() * way) != pixel
+  }
+}
+
 test "a pixel leads back to the point that's drawn there" (x: i8, y: i8) {
   camera = Camera(screens[0], 72, 40)
   point = Vector { x: F64(x), y: F64(y) }

@@ -49,10 +49,10 @@ test "a fringe that's drawn straight to the edge of the window and held there co
   expect comes_out(tab)
 }
 
-test "a mouse or a finger goes on pulling from 20 pixels inside the edge to beyond it" {
+// A test's pointer can't leave the window, so picnic.tests tries a hand that's beyond it.
+test "a mouse or a finger goes on pulling anywhere in the last 20 pixels" {
   set_time_limit(240s)
-  (edge, margin) =
-    each((Edge.top, 20.0), (Edge.bottom, 20.0), (Edge.left, -12.0), (Edge.right, -12.0))
+  (edge, margin) = each((Edge.top, 20.0), (Edge.bottom, 20.0), (Edge.left, 1.0), (Edge.right, 1.0))
   (start, finish) = way_out(390, 800, edge, margin: margin)
   tab = open_window(390, 800)
   if each("mouse", "finger") == "mouse" {
@@ -76,4 +76,71 @@ test "the keyboard reaches every edge and pulls there, with steps of either size
   tab.press("space")
   for _ in 0..16 { tab.press("{shift}{edge.arrow}") }
   expect comes_out(tab)
+}
+
+test "with the keyboard alone, the gauge goes from gathering to sliding to free" {
+  set_time_limit(120s)
+  tab = open_window(390, 800)
+  tab.press("tab")
+
+  // The hand starts at the loop, which is over column 12.
+  for _ in 0..4 { tab.press("shift+left") }
+  tab.press("space")
+  for _ in 0..8 { tab.press("left") }
+  var strains = List<Text>()
+  for _ in 0..100 {
+    wait(100ms)
+    strain = text_of(tab, "#strain")
+    if strains.last() != strain { strains.push(strain) }
+  }
+
+  expect strains == ["Gathering", "Sliding", "Free"] and text_of(tab, "#thread").ends_with("weft")
+}
+
+test "just taking hold of a fringe at the edge does nothing" {
+  set_time_limit(120s)
+  (blanket, camera) = fresh_blanket(390, 800)
+  tip = camera.to_screen(blanket.strands[32 + 5].beads[0])
+  expect tip.x < 20.0
+  tab = open_window(390, 800)
+  take_hold(tab, tip)
+  expect not becomes_true(10s, () => text_of(tab, "#pull") != "Pull 0 g")
+  expect text_of(tab, "#strain, #grip") == "Slack|Grip 96 g, from 32 crossings"
+}
+
+test "away from the edge, a pucker can still be held" {
+  set_time_limit(120s)
+  start = way_out(1280, 800, :left).0
+  tab = open_window(1280, 800)
+  take_hold(tab, start)
+  point(tab, start - Vector { x: 5.0 * fresh_blanket(1280, 800).1.scale }, time: 10s)
+  expect text_of(tab, "#strain, #grip") == "Gathering|Grip 216 g, from 72 crossings"
+}
+
+test "coming back from the edge, or letting go, stops a thread that's partway out" {
+  set_time_limit(120s)
+  (start, finish) = way_out(390, 800, :left)
+  camera = fresh_blanket(390, 800).1
+  tab = open_window(390, 800)
+  take_hold(tab, start)
+  point(tab, finish)
+  expect becomes_true(10s, () => grams(tab, "#grip") < 70)
+  grip = text_of(tab, "#grip")
+  expect grams(tab, "#grip") > 0
+  if each("come back", "let go") == "come back" {
+    point(tab, camera.to_screen(Vector { y: 5.0 }), time: 5s)
+    expect text_of(tab, "#grip") == grip
+  }
+
+  tab.pointer_up()
+  wait(3s)
+
+  // The pucker has moved the crossings, so this feels along the row for the weft.
+  var grips = List<Text>()
+  for step in 0..8 {
+    point(tab, camera.to_screen(Vector { x: F64(step) / 2.0, y: 5.0 }))
+    grips.push(text_of(tab, "#grip"))
+  }
+
+  expect grips.has(grip)
 }

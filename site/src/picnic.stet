@@ -51,9 +51,10 @@ pub fn Picnic.choose_tool(edit self, tool: Tool) {
   @tool = tool
 }
 
-pub fn Picnic.move_hand(edit self, to: Vector) {
+// A hand that's at the window's edge goes on pulling a thread that it has drawn out.
+pub fn Picnic.move_hand(edit self, to: Vector, is_at_edge: Bool = false) {
   @hand = to
-  if edit @gesture is :pinching(pinch) { pinch.at = to }
+  if edit @gesture is :pinching(pinch) { pinch.move(to, is_at_edge) }
 }
 
 pub fn Picnic.press(edit self) {

@@ -14,6 +14,16 @@ const beads_wound_per_tick = 0.3
 // They wind only once they've drawn the yarn this far, so that a long end can just be picked up.
 const least_draw = 2.0
 
+// At the window's edge the hand has no room to go on, so the fingers haul on the yarn instead. They
+// have to have drawn it out by a width first, which one arrow key does but for rounding.
+const least_draw_to_haul = 1.0 - 1e-9
+
+// Until the thread first slips they haul slowly, so that the cloth can be seen to gather.
+const widths_gathered_per_tick = 0.1
+
+// A leg of this length has only the bead in the fingers, so there's none of it left to take in.
+const shortest_haul = 2.0
+
 // The fingers hold two beads. Those start as neighbors, and any yarn that's wound in hangs between
 // them, so none of it is woven.
 pub data Pinch {
@@ -29,13 +39,18 @@ pub data Pinch {
   // How many beads the fingers have wound in, and how far they are through the next.
   wound: Int = 0,
   winding: F64 = 0.0,
+  is_at_edge: Bool = false,
+  has_drawn_out: Bool = false,
+  // The stretch that hauling has added on each side, which lasts only while the hand is at the
+  // edge.
+  hauled: [F64; 2] = [0.0, 0.0],
 }
 
 // The yarn from the fingers to the `slot` at which it enters the cloth. `stretch` is how much
 // farther that is than the yarn is long, so it's negative if the yarn is slack. Only what the
 // fingers have drawn counts, and not what was there when they took hold, as it is across a parted
 // gap.
-pub data Leg { side: Side, slot: Int, distance: F64, stretch: F64 }
+pub data Leg { side: Side, slot: Int, distance: F64, length: F64, stretch: F64 }
 
 spec fn Leg.is_beside(self, gap: Int, thread: Thread) -> Bool {
   thread.covers(@slot) and @slot == (if @side == :head { gap - 1 } else { gap })
@@ -59,6 +74,20 @@ pub proof fn stays_in_hand(pinch: Pinch, thread: Thread, earlier: Thread, side: 
 // The fingers are where they took hold, and have wound nothing in.
 pub spec fn Pinch.is_unmoved(self) -> Bool { identical(@at, @start) and @wound == 0 }
 
+pub fn Pinch.move(edit self, to: Vector, is_at_edge: Bool) {
+  @at = to
+  @is_at_edge = is_at_edge
+  if not @is_hauling() { @hauled = [0.0, 0.0] }
+}
+
+fn Pinch.is_hauling(self) -> Bool {
+  claim if @is_unmoved() { not result }
+
+  @is_at_edge and @has_drawn_out and @has_left_start()
+}
+
+fn Pinch.has_left_start(self) -> Bool { @at.distance_to(@start) >= least_draw_to_haul }
+
 // How far the fingers have drawn the yarn since they took hold, by moving and by winding it in.
 fn Pinch.drawn(self) -> F64 {
   claim if @is_unmoved() { not (result > 0.0) }
@@ -76,7 +105,9 @@ pub fn Pinch.legs(self, thread: Thread, strand: Strand) -> List<Leg> {
     (slot, bead) = if side == :head { (gap - 1, @head_bead) } else { (gap, @tail_bead) }
     distance = strand.beads[thread.seats[slot]].distance_to(@at)
     length = F64((bead - thread.seats[slot]).abs()) + 1.0
-    Leg { side, slot, distance, stretch: min(distance - length, @drawn()) }
+    var stretch = min(distance - length, @drawn())
+    if @is_hauling() { stretch += @hauled[Int(side)] }
+    Leg { side, slot, distance, length, stretch }
   })
 }
 
@@ -86,14 +117,43 @@ pub fn force_of(legs: [Leg]) -> Int {
   legs.sum(leg => (leg.stretch * stiffness).to_int_clamped(0, 1_000_000))
 }
 
-// Moves the fingers' hold along the yarn, toward the cloth.
+// Pushing the yarn back toward the cloth doesn't count.
+fn Pinch.is_drawing_out(self, thread: Thread, strand: Strand, legs: [Leg]) -> Bool {
+  @has_left_start()
+    and legs.any(leg => leg.distance > strand.beads[thread.seats[leg.slot]].distance_to(@start))
+}
+
+// At the edge, this stretches each leg a little more, and takes in the yarn that has gone slack.
+pub fn Pinch.haul(edit self, thread: Thread, strand: Strand, legs: [Leg]) {
+  proved require @fits(thread) and every leg in legs { leg.is_beside(@gap(thread), thread) }
+  claim @fits(thread) and @gap(thread) == (old self).gap(thread)
+  claim @id == old @id and identical(@at, old @at)
+  claim if (old self).is_unmoved() { @is_unmoved() }
+
+  if @is_drawing_out(thread, strand, legs) { @has_drawn_out = true }
+  if not @is_hauling() { return }
+  for leg in legs {
+    invariant @fits(thread) and @gap(thread) == (old self).gap(thread)
+
+    side = Int(leg.side)
+    is_slack = leg.length > max(leg.distance, shortest_haul)
+    is_gathering = leg.stretch > 0.0 and @slip_force == 0
+    @hauled[side] += if is_gathering { widths_gathered_per_tick } else { beads_wound_per_tick }
+    if is_slack and @hauled[side] >= 1.0 {
+      @hauled[side] -= 1.0
+      @shorten(thread, leg)
+    }
+  }
+}
+
+// Winds in the legs that are longer than an arm, unless they're being hauled.
 pub fn Pinch.wind_in(edit self, thread: Thread, legs: [Leg]) {
   proved require @fits(thread) and every leg in legs { leg.is_beside(@gap(thread), thread) }
   claim @fits(thread) and @id == old @id and identical(@at, old @at)
   claim if (old self).is_unmoved() { @is_unmoved() }
 
   // The claim above covers a position that's NaN too, which `<` would let through.
-  if not (@drawn() >= least_draw) { return }
+  if @is_hauling() or not (@drawn() >= least_draw) { return }
   @winding += beads_wound_per_tick
   if @winding < 1.0 { return }
   @winding -= 1.0
@@ -102,11 +162,20 @@ pub fn Pinch.wind_in(edit self, thread: Thread, legs: [Leg]) {
 
     if leg.distance < arms_length { continue }
     @wound += 1
-    seat = thread.seats[leg.slot]
-    match leg.side {
-      :head => @head_bead = max(@head_bead - 1, seat)
-      :tail => @tail_bead = min(@tail_bead + 1, seat)
-    }
+    @shorten(thread, leg)
+  }
+}
+
+// Moves the fingers' hold one bead along a leg, toward the cloth.
+fn Pinch.shorten(edit self, thread: Thread, leg: Leg) {
+  proved require @fits(thread) and leg.is_beside(@gap(thread), thread)
+  claim @fits(thread) and @gap(thread) == (old self).gap(thread)
+  claim identical(self, Pinch { ..old self, head_bead: @head_bead, tail_bead: @tail_bead })
+
+  seat = thread.seats[leg.slot]
+  match leg.side {
+    :head => @head_bead = max(@head_bead - 1, seat)
+    :tail => @tail_bead = min(@tail_bead + 1, seat)
   }
 }
 

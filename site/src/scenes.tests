@@ -6,11 +6,12 @@ import ./vector { Vector }
 import ./yarn { Color }
 
 // A place is in quarters of a thread's width.
-pub type Step = move(i8, i8) | press(Tool, u8, u8) | lift | withdraw
+pub type Step = move(i8, i8) | move_to_edge(i8, i8) | press(Tool, u8, u8) | lift | withdraw
 
 pub fn give_input(edit picnic: Picnic, step: Step) {
   match step {
     :move(x, y) => picnic.move_hand(Vector { x: F64(x), y: F64(y) } / 4.0)
+    :move_to_edge(x, y) => picnic.move_hand(Vector { x: F64(x), y: F64(y) } / 4.0, is_at_edge: true)
     :press(tool, x, y) => {
       picnic.choose_tool(tool)
       picnic.move_hand(Vector { x: F64(x % 56) - 12.0, y: F64(y % 48) - 12.0 } / 4.0)

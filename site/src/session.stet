@@ -58,10 +58,10 @@ fn Session.take_input(edit self, input: Input) {
   claim input is :spread(_) or identical(@picnic.blanket.weave, old @picnic.blanket.weave)
 
   match input {
-    :move(pixel) => @picnic.move_hand(@stage.camera.to_ground(pixel))
+    :move(pixel) => @move_hand(pixel)
     // The keyboard has the hand, and a mouse that's bumped mustn't yank what it holds.
     :hover(_) if @picnic.gesture != :resting => return
-    :hover(some(pixel)) => @picnic.move_hand(@stage.camera.to_ground(pixel))
+    :hover(some(pixel)) => @move_hand(pixel)
     :hover(none) => @picnic.withdraw_hand()
     :nudge(step) => @nudge(step)
     :press_or_lift => {
@@ -81,13 +81,18 @@ fn Session.take_input(edit self, input: Input) {
   }
 }
 
+fn Session.move_hand(edit self, pixel: Vector) {
+  camera = @stage.camera
+  @picnic.move_hand(camera.to_ground(pixel), is_at_edge: camera.screen.is_at_edge(pixel))
+}
+
 // A hand that's away comes back at the loop, or else at the middle. It can't be steered off the
 // screen.
 fn Session.nudge(edit self, step: Vector) {
   weave = @picnic.blanket.weave
   middle = Vector { x: F64(weave.columns / 2), y: F64(weave.rows / 2) }
   from = @picnic.hand else (@picnic.invitation else middle)
-  @picnic.move_hand(if @stage.camera.shows(from + step) { from + step } else { from })
+  @move_hand(@stage.camera.step_from(@stage.camera.to_screen(from), step))
 }
 
 // Returns whether the cloth has to be painted again.
