@@ -45,3 +45,29 @@ test "a pixel leads back to the point that's drawn there" (x: i8, y: i8) {
   point = Vector { x: F64(x), y: F64(y) }
   expect camera.to_ground(camera.to_screen(point)).distance_to(point) < 1e-9
 }
+
+fn fresh_camera(width: Int, height: Int) -> Camera {
+  screen = Screen { width: F64(width), height: F64(height) }
+  (columns, rows) = screen.thread_counts()
+  Camera(screen, columns, rows)
+}
+
+test "from 320x568 and 568x320 up, a fresh blanket's threads are at least 7 pixels wide" {
+  set_time_limit(120s)
+  for width in 320..=1000 {
+    for height in 320..=1000 {
+      if max(width, height) >= 568 { expect fresh_camera(width, height).scale >= 7.0 }
+    }
+  }
+}
+
+fn counts_at(width: F64, height: F64) -> (u8, u8) { Screen { width, height }.thread_counts() }
+
+// Of the windows whose labels are stacked, 443 is the lowest that has room for its blanket.
+test counts_at {
+  390.0, 800.0  => (32, 52)
+  800.0, 390.0  => (72, 20)
+  580.0, 443.0  => (54, 16)
+  580.0, 499.0  => (54, 16)
+  1280.0, 800.0 => (72, 42)
+}

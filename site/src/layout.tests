@@ -1,13 +1,105 @@
 // How the labels and a fresh blanket share the window.
-import test_tabs { css }
-import ./helpers { fresh_blanket, open_window }
+import test_tabs { BoundingBox, BrowserTab, css }
+import ./blanket { Blanket }
+import ./camera { Camera }
+import ./helpers { fresh_blanket, open_window, point, text_of }
+import ./vector { Vector }
 
 with test_tabs
 
-test "a phone on its side has threads wide enough to pinch, and a clear invitation" {
-  set_time_limit(120s)
-  tab = open_window(568, 320)
+fn is_inside(inner: BoundingBox, outer: BoundingBox) -> Bool {
+  outer.x <= inner.x
+    and inner.x + inner.width <= outer.x + outer.width
+    and outer.y <= inner.y
+    and inner.y + inner.height <= outer.y + outer.height
+}
+
+fn bead_box(camera: Camera, bead: Vector) -> BoundingBox {
+  (pixel, size) = (camera.to_screen(bead), camera.scale)
+  BoundingBox { x: pixel.x - size / 2.0, y: pixel.y - size / 2.0, width: size, height: size }
+}
+
+fn faults_in(tab: BrowserTab, blanket: Blanket, camera: Camera) -> List<Text> {
+  var faults = List<Text>()
+  view = BoundingBox { x: 0.0, y: 0.0, width: camera.screen.width, height: camera.screen.height }
+  labels = tab.bounding_boxes(css(".label"))
   invitation = tab.bounding_box(css(".invitation"))
-  expect not tab.bounding_boxes(css(".label")).any(label => label.overlaps(invitation))
-  expect fresh_blanket(568, 320).1.scale >= 7.0
+  for label in labels {
+    if not is_inside(label, view) { faults.push("a label is out of view") }
+    if labels.count(other => other.overlaps(label)) > 1 { faults.push("two labels overlap") }
+    if label.overlaps(invitation) { faults.push("a label covers the invitation") }
+    if blanket.strands.any(strand => strand.beads.any(at => label.overlaps(bead_box(camera, at)))) {
+      faults.push("a label covers some yarn")
+    }
+  }
+
+  for part in tab.bounding_boxes(css("button, .label p")) {
+    if not labels.any(label => is_inside(part, label)) { faults.push("a label spills over") }
+  }
+
+  if tab.overflows_horizontally(css(".label, .panel")) { faults.push("some text is cut off") }
+  if camera.scale < 7.0 { faults.push("the threads are too fine") }
+  faults
+}
+
+// Looks at the page as it opens, with the gauge showing, and with the keyboard's instructions.
+fn check_window(width: Int, height: Int) {
+  (blanket, camera) = fresh_blanket(width, height)
+  tab = open_window(width, height)
+  expect text_of(tab, "[role=status]") == "0 of {blanket.strands.size} threads pulled out"
+  expect faults_in(tab, blanket, camera) == []
+  expect tab.bounding_boxes(css("button")).size == 9 and not tab.overflows_horizontally(css("h1"))
+  point(tab, camera.to_screen(Vector { x: 2.0 }))
+  expect tab.is_visible(css(".gauge")) and faults_in(tab, blanket, camera) == []
+  tab.press("tab")
+  expect tab.is_visible(css("#keys")) and tab.is_visible(css("[role=status]"))
+  expect faults_in(tab, blanket, camera) == []
+}
+
+test "in a small window, the labels leave a fresh blanket clear" {
+  set_time_limit(120s)
+  (width, height) = each((568, 320), (320, 568), (600, 360))
+  check_window(width, height)
+}
+
+test "the labels leave a fresh blanket clear on both sides of each size at which they change" {
+  set_time_limit(240s)
+  (width, height) = each(
+    (568, 442),
+    (568, 443),
+    (599, 442),
+    (599, 443),
+    (600, 499),
+    (600, 500),
+    (639, 320),
+    (640, 320),
+    (779, 320),
+    (780, 320),
+    (779, 500),
+    (780, 500),
+    (1039, 500),
+    (1040, 320),
+    (1040, 500),
+    (359, 568),
+    (360, 568),
+    (320, 1400),
+  )
+  check_window(width, height)
+}
+
+test "the labels leave a fresh blanket clear in any window" (is_tall: Bool, wider: u8, taller: u8) {
+  set_time_limit(240s)
+  (width, height) = if is_tall { (320, 568) } else { (568, 320) }
+  check_window(width + 3 * Int(wider), height + 2 * Int(taller))
+}
+
+test "in a small window, every control can be pressed" {
+  set_time_limit(120s)
+  (width, height) = each((568, 320), (320, 568), (600, 360))
+  tab = open_window(width, height)
+  for plaid in ["Hamper", "Gingham", "Heather", "Shortbread"] { tab.click("Fresh {plaid} blanket") }
+  for control in ["Sound", "Fray", "Part", "Smooth", "Pinch"] {
+    tab.click(control)
+    expect tab.attribute(control, "aria-pressed") == "true"
+  }
 }
