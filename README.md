@@ -80,6 +80,10 @@ These are only tested.
   thread is out within ten seconds. Leaving those 20 pixels stops it, and so does letting go, or going
   back to where the hand took hold. Pushing a fringe in toward the cloth isn't drawing it out. An arrow
   key's last step is cut short, so that it reaches the edge.
+- **Small windows have room.** From 320x568 or 568x320 up, a fresh blanket's threads are at least
+  7 pixels wide, and no label covers its fringe or the invitation. Every control, the count and the
+  gauge stay in view. The keyboard's instructions show in the title's label, and under 1040 pixels
+  wide they take the heading's place.
 
 ### Where the brief was silent
 

@@ -34,17 +34,6 @@ canvas { position: absolute; inset: 0; width: 100%; height: 100%; max-width: non
 
 #hand:focus-visible { outline: 3px solid var(--linen); outline-offset: -5px }
 
-#keys {
-  display: none;
-  position: absolute;
-  top: 62px;
-  left: 12px;
-  max-width: calc(100% - 24px);
-  font-size: 13px;
-  pointer-events: none;
-}
-#hand:focus-visible + #keys { display: block }
-
 /* The title and the controls look like labels that were sewn on. */
 .label {
   padding: 10px 16px;
@@ -60,12 +49,21 @@ header {
   inset: 10px 12px auto;
   display: flex;
   justify-content: space-between;
+  gap: 8px;
   pointer-events: none;
 }
 
-.title { display: flex; align-items: baseline; gap: 14px; white-space: nowrap }
+.title { display: flex; align-items: baseline; gap: 14px; min-width: 0 }
 .title h1 { font: italic 700 20px/26px var(--font-heading); color: var(--scarlet) }
 .title p { font-size: 13px; color: var(--faded-ink); font-variant-numeric: tabular-nums }
+
+/* A second line would cover the fringe, so in a font that's too wide the heading is cut short. */
+.title h1, .title p { white-space: nowrap }
+.title h1 { overflow: hidden; text-overflow: ellipsis; padding-right: 2px; margin-right: -2px }
+
+/* The keyboard's instructions share the title's label, since the blanket has all the other room. */
+#keys { display: none; align-self: center; width: 250px; font-size: 12px; line-height: 13px }
+#hand:focus-visible ~ header #keys { display: inline }
 
 .options { display: flex; align-items: center; gap: 10px; padding-block: 8px; pointer-events: auto }
 .shelf {
@@ -189,7 +187,6 @@ header {
 @media (width < 780px) {
   header { inset: 6px 8px auto; flex-direction: column; gap: 4px }
   .title, .options { justify-content: space-between; gap: 8px; padding: 7px 13px }
-  #keys { top: 100px }
   .title h1 { font-size: 17px }
   .title p { font-size: 12px }
   .dock {
@@ -204,7 +201,7 @@ header {
   .tools button { flex: 1; height: 46px; gap: 1px; font-size: 12px }
 }
 
-@media (height < 500px) and (width >= 600px) {
+@media (height < 500px) and (width >= 600px), (height < 443px) and (width >= 568px) {
   .label { outline: none }
   header { inset: 4px 8px auto; flex-direction: row }
   .title, .options { padding: 4px 12px }
@@ -216,7 +213,33 @@ header {
     align-items: center;
     padding: 2px 12px 2px 4px;
   }
-  .panel { width: 300px; height: 52px; font-size: 12px }
+  .panel { width: min(300px, 100vw - 296px); height: 52px; font-size: 12px }
   .gauge { gap: 1px }
   .tools button { flex: none; width: 60px; height: 48px }
+
+  @media (width < 640px) {
+    .title h1 { font-size: 15px }
+    .shelf span { width: min-content; white-space: normal; font-size: 11px; line-height: 12px }
+  }
+}
+
+@media (width < 360px) {
+  .title h1 { font-size: 15px }
+  .title p { font-size: 11px }
+}
+
+/* There's no room for both, so the instructions take the heading's place. */
+@media (width < 1040px) {
+  #hand:focus-visible ~ header .title {
+    display: block;
+    align-content: center;
+    flex: 1 1 auto;
+    box-sizing: content-box;
+    min-height: 26px;
+    line-height: 0;
+
+    h1 { position: absolute; opacity: 0 }
+    #keys, p { font-size: 11px; line-height: 13px }
+    p { float: right; margin-left: 8px }
+  }
 }

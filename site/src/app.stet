@@ -51,13 +51,13 @@ view Page() {
       on.pointercancel={pointer.leave(event)}
       on.pointerleave={pointer.leave(event)}
     ></canvas>
-    <p id="keys" class="label">{keyboard.instructions}</p>
     if session.tool == :pinch and session.invitation is some(tip) {
       <p class="invitation" style.left="{tip.x}px" style.top="{tip.y}px">"Go on, pull it"</p>
     }
     <header>
       <div class="label title">
         <h1>"Pull a Blanket Thread"</h1>
+        <small id="keys">{keyboard.instructions}</small>
         <p role="status">"{session.free_count} of {session.thread_count} threads pulled out"</p>
       </div>
       <div class="label options">

@@ -23,7 +23,9 @@ pub fn Screen.is_at_edge(self, pixel: Vector) -> Bool {
 // The pixels that the title and the controls take, above and below the blanket. The sizes at
 // which they change are the same in style.css.
 fn Screen.bars(self) -> (F64, F64) {
-  if @height < 500.0 and @width >= 600.0 { return (40.0, 62.0) }
+  // Under 443 pixels, stacked labels would leave the smallest blanket less than 7 for each thread.
+  is_low = (@height < 500.0 and @width >= 600.0) or (@height < 443.0 and @width >= 568.0)
+  if is_low { return (40.0, 62.0) }
   if @width < 780.0 { (100.0, 140.0) } else { (56.0, 104.0) }
 }
 

@@ -1,4 +1,5 @@
 // How the labels and a fresh blanket share the window.
+import random
 import test_tabs { BoundingBox, BrowserTab, css }
 import ./blanket { Blanket }
 import ./camera { Camera }
@@ -33,7 +34,7 @@ fn faults_in(tab: BrowserTab, blanket: Blanket, camera: Camera) -> List<Text> {
     }
   }
 
-  for part in tab.bounding_boxes(css("button, .label p")) {
+  for part in tab.bounding_boxes(css("button, .label p, #keys")) {
     if not labels.any(label => is_inside(part, label)) { faults.push("a label spills over") }
   }
 
@@ -48,10 +49,12 @@ fn check_window(width: Int, height: Int) {
   tab = open_window(width, height)
   expect text_of(tab, "[role=status]") == "0 of {blanket.strands.size} threads pulled out"
   expect faults_in(tab, blanket, camera) == []
-  expect tab.bounding_boxes(css("button")).size == 9 and not tab.overflows_horizontally(css("h1"))
+  buttons = tab.bounding_boxes(css("button"))
+  expect buttons.size == 9 and not tab.overflows_horizontally(css("h1"))
   point(tab, camera.to_screen(Vector { x: 2.0 }))
   expect tab.is_visible(css(".gauge")) and faults_in(tab, blanket, camera) == []
   tab.press("tab")
+  expect tab.bounding_boxes(css("button")) == buttons
   expect tab.is_visible(css("#keys")) and tab.is_visible(css("[role=status]"))
   expect faults_in(tab, blanket, camera) == []
 }
@@ -87,10 +90,11 @@ test "the labels leave a fresh blanket clear on both sides of each size at which
   check_window(width, height)
 }
 
-test "the labels leave a fresh blanket clear in any window" (is_tall: Bool, wider: u8, taller: u8) {
+test "the labels leave a fresh blanket clear in windows that are drawn at random" {
   set_time_limit(240s)
-  (width, height) = if is_tall { (320, 568) } else { (568, 320) }
-  check_window(width + 3 * Int(wider), height + 2 * Int(taller))
+  var rng = random.new(each(0..12))
+  (width, height) = each((320, 568), (568, 320))
+  check_window(width + rng.below(768), height + rng.below(512))
 }
 
 test "in a small window, every control can be pressed" {
