@@ -71,3 +71,43 @@ test counts_at {
   580.0, 499.0  => (54, 16)
   1280.0, 800.0 => (72, 42)
 }
+
+// How wide the threads are if this many go across the screen, and this many down it.
+fn widest(screen: Screen, across: Int, down: Int) -> F64 {
+  min(screen.width / F64(across + 13), screen.clear_height() / F64(down + 13))
+}
+
+test "any blanket is turned clockwise just when that's a quarter wider, and is never mirrored" (
+  before: (u8, u8),
+  after: (u8, u8),
+) {
+  (columns, rows) = counts_at(320.0 + 5.0 * F64(before.0), 320.0 + 5.0 * F64(before.1))
+  screen = Screen { width: 320.0 + 5.0 * F64(after.0), height: 320.0 + 5.0 * F64(after.1) }
+  (upright, turned) = (widest(screen, columns, rows), widest(screen, rows, columns))
+  (scale, weft_way, warp_way) = if turned - upright > upright / 4.0 - 1e-9 {
+    (turned, Vector { y: 1.0 }, Vector { x: -1.0 })
+  } else {
+    (upright, Vector { x: 1.0 }, Vector { y: 1.0 })
+  }
+
+  camera = Camera(screen, columns, rows)
+  expect camera.scale == scale
+  for (step, way) in [(Vector { x: 1.0 }, weft_way), (Vector { y: 1.0 }, warp_way)] {
+    expect ((camera.to_screen(step) - camera.origin) / scale).distance_to(way) < 0.03
+    expect camera.to_ground(camera.to_screen(step)).distance_to(step) < 1e-9
+
+    // An arrow key goes its own way on the screen, however the blanket lies.
+    hand = Vector { x: 100.0, y: 100.0 }
+    expect ((camera.step_from(hand, step) - hand) / scale).distance_to(step) < 0.03
+  }
+
+  middle = camera.to_screen(Vector { x: F64(columns - 1), y: F64(rows - 1) } / 2.0)
+  expect middle.x.is_near(screen.width / 2.0, 1e-6)
+  expect middle.y.is_near(screen.bars().0 + screen.clear_height() / 2.0, 1e-6)
+}
+
+test "a fresh blanket is never turned" {
+  for width in 100..4000 by 13 {
+    for height in 100..4000 by 13 { expect fresh_camera(width, height).heading.x > 0.99 }
+  }
+}
