@@ -84,6 +84,9 @@ These are only tested.
   7 pixels wide, and no label covers its fringe or the invitation. Every control, the count and the
   gauge stay in view. The keyboard's instructions show in the title's label, and under 1040 pixels
   wide they take the heading's place.
+- **The blanket turns with a phone.** It's shown a quarter turn clockwise whenever that makes its
+  threads at least a quarter wider, along with its ball and the things under it. It's never mirrored,
+  and the arrows keep to the screen's directions. A fresh blanket is never turned.
 
 ### Where the brief was silent
 

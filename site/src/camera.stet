@@ -5,6 +5,10 @@ import ./weave { fringe }
 
 // A blanket is never thrown down quite straight.
 const tilt = -0.028
+const upright_heading = Vector.from_angle(tilt)
+
+// It's given a quarter turn if that makes its threads a quarter wider, but for rounding.
+const least_gain_to_turn = 1.25 - 1e-12
 
 // The room that's left for the fringe and a little grass, in threads' widths, on both sides
 // together.
@@ -45,13 +49,22 @@ pub fn Screen.thread_counts(self) -> (u8, u8) {
 // The stripes are symmetrical only if the count is even.
 fn even_count(count: F64) -> u8 { u8((count / 2.0).to_int_clamped(8, 100) * 2) }
 
+// How wide the threads can be, with this many across the screen and this many down it.
+fn Screen.scale_for(self, across: Int, down: Int) -> F64 {
+  min(max(@width, 60.0) / (F64(across) + border), @clear_height() / (F64(down) + border))
+}
+
 // `scale` is the number of pixels across a thread, and `origin` is in pixels too.
 pub data Camera { screen: Screen, origin: Vector, scale: F64, heading: Vector }
 
 pub fn Camera.new(screen: Screen, columns: Int, rows: Int) -> Camera {
-  across = max(screen.width, 60.0) / (F64(columns) + border)
-  scale = min(across, screen.clear_height() / (F64(rows) + border))
-  heading = Vector.from_angle(tilt)
+  (upright, turned) = (screen.scale_for(columns, rows), screen.scale_for(rows, columns))
+  (scale, heading) = if turned >= upright * least_gain_to_turn {
+    (turned, upright_heading.sideways())
+  } else {
+    (upright, upright_heading)
+  }
+
   center = Vector { x: screen.width / 2.0, y: screen.bars().0 + screen.clear_height() / 2.0 }
   middle = Vector { x: F64(columns - 1), y: F64(rows - 1) } / 2.0
   Camera { screen, origin: center - middle.turned(heading) * scale, scale, heading }
@@ -63,9 +76,10 @@ pub fn Camera.to_ground(self, pixel: Vector) -> Vector {
   (pixel - @origin).turned(Vector { x: @heading.x, y: -@heading.y }) / @scale
 }
 
-// Where a step of some threads' widths leads from a pixel. It's cut short at the window's edge.
+// Where a step of some threads' widths leads from a pixel. It doesn't turn with the blanket, and
+// it's cut short at the window's edge.
 pub fn Camera.step_from(self, pixel: Vector, step: Vector) -> Vector {
-  aim = pixel + step.turned(@heading) * @scale
+  aim = pixel + step.turned(upright_heading) * @scale
   reached = Vector { x: aim.x.clamp(0.0, @screen.width), y: aim.y.clamp(0.0, @screen.height) }
 
   // Steps follow the tilted threads, so those that are blocked would creep along the edge.

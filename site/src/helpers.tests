@@ -50,7 +50,10 @@ pub fn pixel_at(x: F64, y: F64, screen: Screen = usual_screen) -> Vector {
 
 // Names the dye that's painted at a crossing, going by its hue and not by how it's lit.
 pub fn dye_seen(tab: BrowserTab, column: Int, row: Int, screen: Screen = usual_screen) -> Text {
-  pixel = pixel_at(F64(column), F64(row), screen: screen)
+  dye_at(tab, pixel_at(F64(column), F64(row), screen: screen))
+}
+
+pub fn dye_at(tab: BrowserTab, pixel: Vector) -> Text {
   color = tab.color_at(css("#cloth"), pixel.x, pixel.y)
   if color.a < 100 { return "grass" }
   total = F64(color.r + color.g + color.b)
