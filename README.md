@@ -46,9 +46,9 @@ The claims on those three types also cover any method that's added to them later
    - Proved: a tick changes the weave exactly when a thread is pinched and the pull is more than
      that total. No other thread slides with it, and no crossing of two others is lost. Its end
      leaves a crossing only when there's no slack to take. Fraying, parting, smoothing, settling,
-     letting go and resizing leave the weave exactly as it was. The only pull that isn't the hand's
-     draws the loop out of a fresh blanket. A hand that takes hold of a thread and stays exactly
-     there never slides it.
+     letting go, and resizing or turning the window leave the weave exactly as it was. The only pull
+     that isn't the hand's draws the loop out of a fresh blanket. A hand that takes hold of a thread
+     and stays exactly there never slides it. All of that holds at the window's edge too.
    - Only tested: how many grams a hand that has moved pulls with, which the proofs take as given,
      which leg of a loop gives first, and what the gauge shows.
 3. **The plaid is always drawn from the threads actually present.**
@@ -60,6 +60,10 @@ The claims on those three types also cover any method that's added to them later
    - Only tested: each plaid's stripes, turning a dye into a color, where each piece is put and that
      none is left out, that yarn in the fingers isn't also drawn across a gap, the drawing of loose
      yarn and the ball, stamping the pixels, and painting again after a change or a resize.
+4. **No sound plays while Sound is off.**
+   - Proved: the page sends its speaker a note only while Sound is on.
+   - Only tested: that notes are sent while it's on. The tests count them, and nobody has listened.
+     A note that has already begun is left to fade, which takes at most a fifth of a second.
 
 It's also proved that pushing threads apart never makes two of them change places along a third,
 before any folds are laid over that, and that no thread in a new blanket passes over or under more
@@ -69,7 +73,7 @@ The proofs are about calls that return, so they don't rule out a panic. Indexes,
 least size, are checked at run time, and the tests play at random to look for one.
 
 How the puckers, the loose yarn, the fraying and the ball move is only tested, as are which thread a
-pinch takes and all of the controls. The tests turn the sound on but don't listen to it.
+pinch takes and all of the controls.
 
 ### The window
 
@@ -105,10 +109,11 @@ These are only tested.
 | How the cloth and the yarn move | `blanket`, `drape`, `folds`, `surface`, `strand`, `ball` |
 | What the hand does | `picnic`, `tool`, `picking`, `pinch`, `gather`, `fraying`, `parting` |
 | Drawing | `stitches`, `loose_yarn`, `fibers` and `ball_yarn` cut it into the pieces that `yarn` describes, and `raster` stamps them, as Wasm. `stage`, `camera`, `brush` and `paint_*` have the canvases |
-| The page | `app`, `session`, `pointer`, `keyboard`, `toolbar`, `shelf`, `gauge`, `readout`, `sound` |
+| The page | `app`, `session`, `pointer`, `keyboard`, `toolbar`, `shelf`, `gauge`, `readout`, `sound`, `speaker` |
 
 `scenes.tests` has blankets that have been played with, for tests that need no page, and
-`helpers.tests` has what the page tests share.
+`helpers.tests` has what the page tests share. `edge.tests`, `layout.tests` and `turning.tests` try
+the window's three rules on the page.
 
 The page uses Stet's look, icons, tooltips and shortcuts. It leaves extra/gestures, which pans and
 zooms, since a drag here always belongs to the hand, and extra/undo, since a pulled thread is meant

@@ -9,10 +9,16 @@ import ./pointer
 import ./session
 import ./shelf { Shelf }
 import ./sound
+import ./speaker { BrowserSpeaker, Speaker }
 import ./toolbar { Toolbar }
 import ./weave { Weave }
 
 const config = site.Config { base: "./", wasm: ["site/src/raster"] }
+
+with Speaker = BrowserSpeaker {}
+
+// Every note goes through `play`, which claims that Sound is on.
+claim never uses Speaker.play except [sound.play]
 
 // Nothing on the page offers the weave a pull of its own. `slide` passes on the fingers' force, and
 // `tease_out_loop` only works on a blanket that nobody has touched.

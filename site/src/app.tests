@@ -1,5 +1,6 @@
 import test_tabs { BrowserTab, becomes_true, css, wait }
 import ./camera { Camera, Screen }
+import ./speaker { Note, Speaker }
 import ./vector { Vector }
 import ./helpers {
   grams, bar_percent, dye_seen, move_to, open_blanket, palest_near, pixel_at, press_at,
@@ -310,6 +311,28 @@ test "sound is off at first, and a thread can be pulled with it on" {
   expect tab.attribute("Sound", "aria-pressed") == "true"
   pull_out_weft(tab)
   expect text_of(tab, "header p") == "1 of 100 threads pulled out"
+}
+
+type FakeSpeaker {}
+
+FakeSpeaker is Speaker {
+  fn wake(self) {}
+  fn play(self, _note: Note) {}
+}
+
+test "no note is played once Sound is turned off again" with Speaker = FakeSpeaker {} {
+  set_time_limit(120s)
+  tab = open_blanket()
+  tab.click("Sound")
+  tab.click("Sound")
+  pull_out_weft(tab)
+  expect text_of(tab, "header p") == "1 of 100 threads pulled out"
+  expect Speaker.play.calls.size == 0
+  tab.click("Sound")
+  press_at(tab, 46.0, 26.0)
+  move_to(tab, 10.0, 26.0, time: 3s)
+  expect text_of(tab, "header p") == "2 of 100 threads pulled out"
+  expect Speaker.play.calls.size > 1
 }
 
 // Creases shift the crossings, and the last thread may still be lying about, so this feels along a

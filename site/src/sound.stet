@@ -1,13 +1,10 @@
 // The small noises that a thread makes. They're off until someone asks for them.
-import browser
-
-// A browser allows sound only after a click, so this is made when it's first turned on.
-var audio: AudioContext? = none
+import ./speaker { Note, Speaker }
 
 pub var is_on = false
 
 pub fn toggle() {
-  if @audio is none and window.supports("AudioContext") { @audio = AudioContext() }
+  Speaker.wake()
   @is_on = not @is_on
 }
 
@@ -19,18 +16,9 @@ pub fn slip(crossings: Int) {
 
 pub fn come_free() { play(from: 330.0, to: 740.0, volume: 0.14, seconds: 0.2) }
 
-fn play(from: F64, to: F64, volume: F64, seconds: F64) {
+pub fn play(from: F64, to: F64, volume: F64, seconds: F64) {
+  claim before Speaker.play(_) { @is_on }
+
   if not @is_on { return }
-  context = @audio else return
-  now = context.current_time
-  tone = OscillatorNode(context, type: :triangle)
-  tone.frequency.set_value_at_time(from, now)
-  tone.frequency.exponential_ramp_to_value_at_time(to, now + seconds)
-  envelope = GainNode(context)
-  envelope.gain.set_value_at_time(volume, now)
-  envelope.gain.exponential_ramp_to_value_at_time(0.001, now + seconds)
-  tone.connect(envelope)
-  envelope.connect(context.destination)
-  tone.start(now)
-  tone.stop(now + seconds)
+  Speaker.play(Note { from, to, volume, seconds })
 }
