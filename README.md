@@ -83,7 +83,8 @@ These are only tested.
   it's within 20 pixels of the window's edge or beyond it. The gauge climbs, the cloth gathers, and the
   thread is out within ten seconds. Leaving those 20 pixels stops it, and so does letting go, or going
   back to where the hand took hold. Pushing a fringe in toward the cloth isn't drawing it out. An arrow
-  key's last step is cut short, so that it reaches the edge.
+  key's last step is cut short, so that it reaches the edge. Fingers that are far from the cloth still
+  wind wherever they are, as below.
 - **Small windows have room.** From 320x568 or 568x320 up, a fresh blanket's threads are at least
   7 pixels wide, and no label covers its fringe or the invitation. Every control, the count and the
   gauge stay in view. The keyboard's instructions show in the title's label, and under 1040 pixels

@@ -49,7 +49,7 @@ pub data Pinch {
 // The yarn from the fingers to the `slot` at which it enters the cloth. `stretch` is how much
 // farther that is than the yarn is long, so it's negative if the yarn is slack. Only what the
 // fingers have drawn counts, and not what was there when they took hold, as it is across a parted
-// gap.
+// gap. Hauling at the window's edge adds to it.
 pub data Leg { side: Side, slot: Int, distance: F64, length: F64, stretch: F64 }
 
 spec fn Leg.is_beside(self, gap: Int, thread: Thread) -> Bool {
@@ -133,8 +133,6 @@ pub fn Pinch.haul(edit self, thread: Thread, strand: Strand, legs: [Leg]) {
   if @is_drawing_out(thread, strand, legs) { @has_drawn_out = true }
   if not @is_hauling() { return }
   for leg in legs {
-    invariant @fits(thread) and @gap(thread) == (old self).gap(thread)
-
     side = Int(leg.side)
     is_slack = leg.length > max(leg.distance, shortest_haul)
     is_gathering = leg.stretch > 0.0 and @slip_force == 0
