@@ -62,8 +62,8 @@ The claims on those three types also cover any method that's added to them later
      yarn and the ball, stamping the pixels, and painting again after a change or a resize.
 4. **No sound plays while Sound is off.**
    - Proved: the page sends its speaker a note only while Sound is on.
-   - Only tested: that notes are sent while it's on. The tests count them, and nobody has listened.
-     A note that has already begun is left to fade, which takes at most a fifth of a second.
+   - Only tested: that notes are sent while it's on, and that the speaker is told to cut off one that's
+     still fading. The tests count those calls, and nobody has listened.
 
 It's also proved that pushing threads apart never makes two of them change places along a third,
 before any folds are laid over that, and that no thread in a new blanket passes over or under more

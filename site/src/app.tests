@@ -316,7 +316,7 @@ test "sound is off at first, and a thread can be pulled with it on" {
 type FakeSpeaker {}
 
 FakeSpeaker is Speaker {
-  fn wake(self) {}
+  fn set_on(self, _is_on: Bool) {}
   fn play(self, _note: Note) {}
 }
 
@@ -333,6 +333,7 @@ test "no note is played once Sound is turned off again" with Speaker = FakeSpeak
   move_to(tab, 10.0, 26.0, time: 3s)
   expect text_of(tab, "header p") == "2 of 100 threads pulled out"
   expect Speaker.play.calls.size > 1
+  expect Speaker.set_on.calls.map(call => call.args.is_on) == [true, false, true]
 }
 
 // Creases shift the crossings, and the last thread may still be lying about, so this feels along a

@@ -4,8 +4,8 @@ import ./speaker { Note, Speaker }
 pub var is_on = false
 
 pub fn toggle() {
-  Speaker.wake()
   @is_on = not @is_on
+  Speaker.set_on(@is_on)
 }
 
 // A soft tick as the thread slips. Like a string's, its note rises as less of it is held.

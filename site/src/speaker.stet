@@ -5,22 +5,30 @@ import browser
 pub data Note { from: F64, to: F64, volume: F64, seconds: F64 }
 
 pub port Speaker {
-  // A browser allows sound only after a click, so call this from one.
-  wake()
+  // Turning it off also silences any note that's still fading.
+  set_on(is_on: Bool)
   play(note: Note)
 }
 
-var audio: AudioContext? = none
+// A browser allows sound only after a click, so this is made when it's first turned on.
+var output: GainNode? = none
 
 pub data BrowserSpeaker {}
 
 pub BrowserSpeaker is Speaker {
-  fn wake(self) {
-    if speaker.audio is none and window.supports("AudioContext") { speaker.audio = AudioContext() }
+  fn set_on(self, is_on: Bool) {
+    if speaker.output is none and window.supports("AudioContext") {
+      node = GainNode(AudioContext())
+      node.connect(node.context.destination)
+      speaker.output = node
+    }
+
+    if speaker.output is some(node) { node.gain.value = if is_on { 1.0 } else { 0.0 } }
   }
 
   fn play(self, note: Note) {
-    context = speaker.audio else return
+    node = speaker.output else return
+    context = node.context
     now = context.current_time
     tone = OscillatorNode(context, type: :triangle)
     tone.frequency.set_value_at_time(note.from, now)
@@ -29,7 +37,7 @@ pub BrowserSpeaker is Speaker {
     envelope.gain.set_value_at_time(note.volume, now)
     envelope.gain.exponential_ramp_to_value_at_time(0.001, now + note.seconds)
     tone.connect(envelope)
-    envelope.connect(context.destination)
+    envelope.connect(node)
     tone.start(now)
     tone.stop(now + note.seconds)
   }
