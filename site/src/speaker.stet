@@ -23,7 +23,9 @@ pub BrowserSpeaker is Speaker {
       speaker.output = node
     }
 
-    if speaker.output is some(node) { node.gain.value = if is_on { 1.0 } else { 0.0 } }
+    if speaker.output is some(node) {
+      node.gain.value = if is_on { 1.0 } else { 0.0 }
+    }
   }
 
   fn play(self, note: Note) {
