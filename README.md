@@ -2,7 +2,8 @@
 
 A plaid picnic blanket that nobody minds losing. Pinch one of its threads and pull: the cloth gathers
 into puckers until your pull beats the thread's grip, and then the thread slides out, leaves a pale
-run, and is wound onto a ball of yarn.
+run, and is wound onto a ball of yarn. Darn that yarn back in where you like, to mend the blanket or
+to make a plaid of your own.
 
 It's a web page on a 2D canvas, written in Stet. Stet's pages are experimental, and this one has been
 tried only in Chromium.
@@ -20,6 +21,7 @@ tried only in Chromium.
 | Fray | 2 | Rubs the fringe into fluff, and works the edge of the weave loose. |
 | Part | 3 | Pushes threads apart. A few things have been left on the grass underneath. |
 | Smooth | 4 | Flattens puckers, closes gaps and straightens the fringe. |
+| Darn | 5 | Weaves yarn from the ball into a run, for as long as you hold. Pick its dye in the panel. |
 
 A mouse, a pen or one finger works the hand. With the keyboard, Tab to the blanket, move with the
 arrows, and press or let go with Space. While Space has the hand down, the mouse takes it over only
@@ -31,7 +33,7 @@ undo, and nothing is saved.
 They're stated in `site/src/weave.stet`, and carried up through `blanket` and `picnic` to the hand.
 The claims on those three types also cover any method that's added to them later.
 
-1. **Each remaining crossing keeps its original over-or-under order.** A fold or a bunch of threads
+1. **Every crossing, old or darned, has the loom's over-or-under order.** A fold or a bunch of threads
    may cover a crossing, even with a neighboring stitch of its own under thread. Once the cloth is
    smoothed flat, the right thread shows there again.
    - Proved: a fresh blanket has all of its crossings, even with its loop drawn out. Nothing that the
@@ -65,6 +67,12 @@ The claims on those three types also cover any method that's added to them later
    - Only tested: that notes are sent while it's on, and that the speaker is told to cut off one that's
      still fading. The tests count those calls, and nobody has listened.
 
+5. **Yarn is never made, lost or dyed.** For each dye, the wefts in the cloth, lying free and on the
+   ball add up to what the fresh blanket had, and so do the warps.
+6. **Darning never slides a thread through a crossing, and never removes one.** It's the only thing
+   that makes a crossing, puts a thread back or changes which dye a row or a column has, and the only
+   thing but a pull that changes the weave.
+
 It's also proved that pushing threads apart never makes two of them change places along a third,
 before any folds are laid over that, and that no thread in a new blanket passes over or under more
 than two in a row.
@@ -74,6 +82,28 @@ least size, are checked at run time, and the tests play at random to look for on
 
 How the puckers, the loose yarn, the fraying and the ball move is only tested, as are which thread a
 pinch takes and all of the controls.
+
+### Darning
+
+- **The yarn.** Choosing Darn puts every free thread on the ball at once. The panel offers each dye
+  that's there, with its numbers of wefts and warps. The first is chosen until you pick another, and
+  again once yours has run out. A weft fits any row, and a warp any column. The ball shrinks as it's
+  used, shows only dyes that it still has, and goes when it's empty.
+- **The run.** A run is an empty stretch of a row or a column, with something in it to cross. Pointing
+  highlights the nearest within a width and a half, the row if it's a tie, and a press takes it.
+- **The needle** weaves along that run at 30 places a second while the hand stays down, wherever the
+  hand moves. Letting go stops it, and leaves the rest hanging as a loose end.
+  - In a wholly empty row or column it starts from the end nearer the hand. At its first crossing it
+    takes an unfrayed thread of the chosen dye off the ball, and the count drops. The finished thread
+    lies as the loom's did, fringe and all, and is like any other.
+  - Where a thread is still partly in, it carries on with that thread's own loose end on the run's
+    side, as far as that reaches, whichever dye is chosen.
+  - It passes over places where the crossing thread is missing. But if that thread's last crossing is
+    in the very next place, with a loose end on this side, it weaves that end in too. So a lost edge
+    can be rebuilt, a row at a time.
+- **A press that can do nothing changes nothing,** and the panel says why: there's no run here, the ball
+  has no such weft or warp, or the thread is too short and has to be pulled out first.
+- **Loops and ends stand out from the cloth,** even on their own color.
 
 ### The window
 
