@@ -42,6 +42,7 @@ pub type Blanket {
 pub fn Blanket.new(plaid: Plaid, columns: u8, rows: u8) -> Blanket {
   require columns > 0, rows > 0
   claim result.weave.is_new() and result.weave.plaid == plaid
+  claim result.weave.has_plaid_dyes()
   claim result.weave.columns == columns and result.weave.rows == rows
 
   weave = Weave(plaid, columns, rows)

@@ -39,6 +39,7 @@ pub type Picnic {
 pub fn Picnic.new(plaid: Plaid, columns: u8, rows: u8, tool: Tool) -> Picnic {
   require columns >= 3, rows >= 2
   claim result.blanket.weave.is_whole() and result.blanket.weave.plaid == plaid
+  claim result.blanket.weave.has_plaid_dyes()
   claim result.blanket.weave.columns == columns and result.blanket.weave.rows == rows
 
   var blanket = Blanket(plaid, columns, rows)

@@ -163,6 +163,55 @@ pub fn Thread.keep_only(edit self, first: Size, end: Size) {
   @end = end
 }
 
+// Whether a loose end is long enough to be woven in as far as this slot, which the thread isn't in.
+pub fn Thread.reaches(self, slot: Int) -> Bool {
+  if @is_free() or @covers(slot) or not (0 <= slot < @seats.size) { return false }
+  if slot < @first { @first - slot <= @seats[@first] } else { slot - @end < @tail_length() }
+}
+
+fn Thread.tail_length(self) -> Int { @length - 1 - @seats[@end - 1] }
+
+// It's the same piece of yarn as `earlier`, and each bead that was woven in is still in its slot.
+pub spec fn Thread.has_grown_from(self, earlier: Thread) -> Bool {
+  earlier.is_left_of(self)
+    and every slot in earlier.first..earlier.end { @seats[slot] == earlier.seats[slot] }
+}
+
+// Weaves a loose end in as far as a slot, with one bead for each slot on the way.
+pub fn Thread.weave_to(edit self, slot: Size) {
+  require @reaches(slot)
+  claim @has_grown_from(old self)
+  claim @first == min(old @first, slot) and @end == max(old @end, slot + 1)
+  claim every at in @first..old @first { @seats[at] + 1 == @seats[at + 1] }
+  claim every at in old @end..@end { @seats[at] - 1 == @seats[at - 1] }
+
+  if slot < @first {
+    root = @seats[@first]
+    for at in slot..@first { @seats[at] = root - (@first - at) }
+    @first = slot
+  } else {
+    root = @seats[@end - 1]
+    for at in @end..=slot { @seats[at] = root + (at - @end + 1) }
+    @end = slot + 1
+  }
+}
+
+// Weaves one bead of a free thread into a slot.
+pub fn Thread.start_at(edit self, slot: Size, bead: Size) {
+  require @is_free(), slot < @seats.size, bead < @length
+
+  @seats[slot] = bead
+  @first = slot
+  @end = slot + 1
+}
+
+// The same piece of yarn, for another row or column.
+pub fn Thread.moved_to(self, place: Size) -> Thread {
+  require @is_free()
+
+  Thread { ..self, place }
+}
+
 // The gap that the yarn just after this bead is in.
 pub fn Thread.gap_after(self, bead: Int) -> Size {
   claim @first <= result <= @end
@@ -216,7 +265,7 @@ pub fn Thread.ends(self) -> List<End> {
       slot: @end - 1,
       root: tail,
       step: 1,
-      length: @length - 1 - tail,
+      length: @tail_length(),
       outward: @direction(),
     },
   ]

@@ -43,3 +43,14 @@ test "the loose stretches are the two fringes and any loops" {
   thread.slide(2, :head)
   expect thread.loose_stretches().map(loose => (loose.from, loose.to)) == [(1, 4), (5, 7)]
 }
+
+test "a loose end can be woven in for as many slots as it has beads" {
+  var thread = Thread(:weft, 0, :gold, 8, 2)
+  for _ in 0..4 { thread.slide(0, :tail) }
+  thread.keep_only(2, 5)
+  expect woven(thread) == [8, 9, 10]
+  expect [-1, 0, 1, 2, 4, 5, 6, 8].filter(slot => thread.reaches(slot)) == [0, 1, 5]
+  thread.weave_to(5)
+  thread.weave_to(0)
+  expect woven(thread) == [6, 7, 8, 9, 10, 11] and not thread.reaches(6)
+}

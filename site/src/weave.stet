@@ -1,6 +1,7 @@
 // The rules of the blanket: which threads cross where, how hard they grip, and when one slides.
-// Nothing outside this file can change a Weave's threads, and `pull` is the only way to move one.
-import ./plaid { Axis, Plaid }
+// Nothing outside this file can change a Weave's threads. `pull` is the only way to slide one,
+// and `darn` is the only way to put one back.
+import ./plaid { Axis, Dye, Plaid }
 import ./thread { Side, Thread }
 
 // Forces are in grams.
@@ -17,35 +18,28 @@ pub type Weave {
   pub readonly threads: List<Thread>,
 }
   claim @threads.size == @columns + @rows
-  // A thread lies where its id says, in the dye that the plaid has there. The drawing goes by the
-  // thread's axis and place, and the grip by its id, so this is what keeps the two in step.
-  claim every id in 0..@columns {
-    is_strung(@threads[id], @plaid, :warp, id, among: @columns, slots: @rows)
-  }
+  // A thread lies where its id says. The drawing goes by the thread's axis and place, and the grip
+  // by its id, so this is what keeps the two in step.
+  claim every id in 0..@columns { is_strung(@threads[id], :warp, id, slots: @rows) }
   claim every id in @columns..@threads.size {
-    is_strung(@threads[id], @plaid, :weft, id - @columns, among: @rows, slots: @columns)
+    is_strung(@threads[id], :weft, id - @columns, slots: @columns)
   }
   // These cover any method that's added later too.
-  claim every method { @keeps_order_of(old self) and @is_left_of(old self) }
+  claim every method { @has_same_yarn_as(old self) }
+  claim every method except [darn, trade_places] {
+    @keeps_order_of(old self) and @is_left_of(old self)
+  }
 
-spec fn is_strung(
-  thread: Thread,
-  plaid: Plaid,
-  axis: Axis,
-  place: Int,
-  among: Int,
-  slots: Int,
-) -> Bool {
+spec fn is_strung(thread: Thread, axis: Axis, place: Int, slots: Int) -> Bool {
   thread.axis == axis
     and thread.place == place
-    and thread.dye == plaid.dye_at(place, among)
     and thread.seats.size == slots
     and thread.length == slots + 2 * fringe
 }
 
 pub fn Weave.new(plaid: Plaid, columns: u8, rows: u8) -> Weave {
   claim result.plaid == plaid and result.columns == columns and result.rows == rows
-  claim result.is_new()
+  claim result.is_new() and result.has_plaid_dyes()
 
   warps = List.filled_by(columns, x => Thread(:warp, x, plaid.dye_at(x, columns), rows, fringe))
   wefts = List.filled_by(rows, y => Thread(:weft, y, plaid.dye_at(y, rows), columns, fringe))
@@ -117,6 +111,28 @@ pub spec fn Weave.is_new(self) -> Bool {
   @is_whole() and every thread in @threads {
     every slot, seat in thread.seats { seat == slot + fringe }
   }
+}
+
+// Each thread has the dye that the plaid has in its row or column.
+pub spec fn Weave.has_plaid_dyes(self) -> Bool {
+  every thread in @threads {
+    thread.dye == @plaid.dye_at(thread.place, if thread.axis == :warp { @columns } else { @rows })
+  }
+}
+
+// It's from the same loom as `earlier`, with as many warps and as many wefts of each dye. That
+// counts those that are in the cloth, lying free and on the ball.
+pub spec fn Weave.has_same_yarn_as(self, earlier: Weave) -> Bool {
+  @plaid == earlier.plaid
+    and @columns == earlier.columns
+    and @rows == earlier.rows
+    and every axis: Axis {
+      every dye: Dye { @count_of(axis, dye) == earlier.count_of(axis, dye) }
+    }
+}
+
+spec fn Weave.count_of(self, axis: Axis, dye: Dye) -> Int {
+  @threads.count(thread => thread.axis == axis and thread.dye == dye)
 }
 
 // Every crossing here was also in `earlier`, with the same thread on top.
@@ -210,6 +226,66 @@ pub fn Weave.loosen_all_ends(edit self) {
   }
 
   for id in 0..@threads.size { @loosen_ends(id) }
+}
+
+// The id of the thread that runs the other way at one of this thread's slots.
+pub fn Weave.crosser(self, id: Size, slot: Size) -> Size {
+  if id < @columns { @columns + slot } else { slot }
+}
+
+// Whether a needle would find something to cross at a slot. Either the other thread is there, or it
+// stops in the very next place and has a loose end to weave in.
+pub fn Weave.can_cross(self, id: Size, slot: Size) -> Bool {
+  (other, place) = (@threads[@crosser(id, slot)], @threads[id].place)
+  other.covers(place)
+    or ((other.covers(place - 1) or other.covers(place + 1)) and other.reaches(place))
+}
+
+// Nothing that was in the cloth in `earlier` has slid, left a slot or changed its dye, and every
+// crossing that was there still is, with the same thread on top.
+pub spec fn Weave.has_only_gained_on(self, earlier: Weave) -> Bool {
+  earlier.keeps_order_of(self)
+    and @threads.size == earlier.threads.size
+    and every id, was in earlier.threads { was.is_free() or @threads[id].has_grown_from(was) }
+}
+
+// Weaves a thread in as far as a slot, and crosses the other thread there. A free thread starts
+// there, with the bead that the loom put in that slot.
+pub fn Weave.darn(edit self, id: Size, slot: Size) {
+  require id < @threads.size and slot < @slot_count(id) and @can_cross(id, slot)
+  require @threads[id].is_free() or @threads[id].reaches(slot)
+  claim @has_only_gained_on(old self)
+  claim @holds(id, slot) and not old @holds(id, slot)
+  claim @threads[id].dye == old @threads[id].dye
+  claim if old @threads[id].is_free() { @threads[id].seats[slot] == slot + fringe }
+  claim every other in 0..@threads.size {
+    other == id or other == @crosser(id, slot) or identical(@threads[other], old @threads[other])
+  }
+
+  (crosser, place) = (@crosser(id, slot), @threads[id].place)
+  if not @threads[crosser].covers(place) { @threads[crosser].weave_to(place) }
+  if @threads[id].is_free() {
+    @threads[id].start_at(slot, slot + fringe)
+  } else {
+    @threads[id].weave_to(slot)
+  }
+}
+
+// Any free weft fits any empty row, and any free warp any empty column.
+pub fn Weave.trade_places(edit self, a: Size, b: Size) {
+  require a < @threads.size and b < @threads.size and @threads[a].axis == @threads[b].axis
+  require @threads[a].is_free() and @threads[b].is_free()
+  claim @has_only_gained_on(old self) and @keeps_order_of(old self)
+  claim @threads[a].is_free() and @threads[a].dye == old @threads[b].dye
+  claim @threads[b].is_free() and @threads[b].dye == old @threads[a].dye
+  claim every other in 0..@threads.size {
+    other == a or other == b or identical(@threads[other], old @threads[other])
+  }
+
+  for_a = @threads[b].moved_to(@threads[a].place)
+  for_b = @threads[a].moved_to(@threads[b].place)
+  @threads[a] = for_a
+  @threads[b] = for_b
 }
 
 pub fn Weave.free_count(self) -> Size { @threads.count(thread => thread.is_free()) }

@@ -93,3 +93,35 @@ test "any pulls leave the crossings and grips that a plain model has" (
     }
   }
 }
+
+test "a thread that's darned back in from either end lies as the loom's did" {
+  var weave = swatch()
+  draw_out(edit weave, 5)
+  for slot in each([0, 1, 2, 3], [3, 2, 1, 0]) { weave.darn(5, slot) }
+  expect weave == swatch()
+}
+
+test "a free thread can take the place of another, and gets the loom's order there" {
+  var weave = Weave(:heather, 4, 4)
+  for id in [4, 6] { draw_out(edit weave, id) }
+  weave.trade_places(4, 6)
+  for slot in 0..4 { weave.darn(4, slot) }
+  expect weave.threads[4..].map(thread => thread.dye) == [:gold, :gold, :plum, :plum]
+  expect picture(weave) == "||-- |--| |||| -||-" and weave.grip(4) == 12 and weave.grip(0) == 9
+}
+
+test "a lost edge can be crossed only in the row next to the cloth, which weaves its fringe in" {
+  var weave = swatch()
+  for id in [4, 5] { draw_out(edit weave, id) }
+  weave.loosen_all_ends()
+  expect not weave.can_cross(4, 2) and weave.can_cross(5, 2)
+  weave.darn(5, 2)
+  expect picture(weave) == ".... ..-. --||" and weave.can_cross(4, 2) and not weave.can_cross(4, 1)
+}
+
+test "there's nothing to cross next to a thread that has no loose end on that side" {
+  var weave = swatch()
+  draw_out(edit weave, 5, beads: fringe + 1)
+  draw_out(edit weave, 3)
+  expect [0, 1, 2].map(row => weave.can_cross(3, row)) == [true, false, true]
+}
