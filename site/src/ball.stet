@@ -1,5 +1,5 @@
 // The ball of yarn at the blanket's corner. A free thread that's put down is wound onto it, so that
-// it doesn't lie about and hide the plaid.
+// it doesn't lie about and hide the plaid. Darning takes it off again.
 import ./plaid { Dye }
 import ./strand { Strand }
 import ./thread { Stretch, Thread }
@@ -35,6 +35,8 @@ pub spec fn Ball.thread_count(self) -> Int { @reels.size }
 // How many of a thread's beads are on the ball, counting from its head.
 pub fn Ball.wound(self, id: Size) -> Int { @reels[id].wound }
 
+pub fn Ball.has_all_of(self, id: Size, thread: Thread) -> Bool { @wound(id) == thread.length }
+
 pub fn Ball.wait_again(edit self, id: Size) { @reels[id].waited = 0 }
 
 // Takes a tick's worth of a free thread, and returns false if there's none of it left to take.
@@ -49,11 +51,30 @@ pub fn Ball.reel_in(edit self, id: Size, thread: Thread, edit strand: Strand) ->
   strand.follow([
     Stretch { from: lead, to: thread.length - 1, is_from_fixed: true, is_to_fixed: false },
   ])
-  if way.length() <= reel_speed + 0.01 {
-    if lead % beads_per_layer == 0 { @layers.push(thread.dye) }
-    @reels[id].wound += 1
-    @beads += 1
+  if way.length() <= reel_speed + 0.01 { @wind_bead(id, thread.dye) }
+  true
+}
+
+// Takes all that's left of a free thread at once.
+pub fn Ball.wind_up(edit self, id: Size, thread: Thread) {
+  for _ in @wound(id)..thread.length { @wind_bead(id, thread.dye) }
+}
+
+fn Ball.wind_bead(edit self, id: Size, dye: Dye) {
+  if @reels[id].wound % beads_per_layer == 0 { @layers.push(dye) }
+  @reels[id].wound += 1
+  @beads += 1
+}
+
+// Gives up a whole thread, from the outermost layers that have its dye.
+pub fn Ball.unwind(edit self, id: Size, thread: Thread) {
+  require @has_all_of(id, thread)
+
+  for _ in 0..thread.length.ceil_div(beads_per_layer) {
+    layer = @layers.find_last_where(dye => dye == thread.dye) else panic("the thread was wound on")
+    @layers.remove(layer)
   }
 
-  true
+  @reels[id] = Reel {}
+  @beads -= thread.length
 }

@@ -6,11 +6,11 @@ import ./gather { gather, slacken }
 import ./noise { ease }
 import ./parting { part }
 import ./pinch { Pinch, force_of, stays_in_hand }
-import ./plaid { Plaid }
+import ./plaid { Axis, Dye, Plaid }
 import ./spacing { Spacing }
 import ./strand { Strand }
 import ./surface { Surface }
-import ./thread { Side }
+import ./thread { Side, Thread }
 import ./vector { Vector }
 import ./weave { Weave, fringe }
 
@@ -33,11 +33,12 @@ pub type Blanket {
   // The ball takes no yarn from a thread that's still in the cloth.
   claim @ball.thread_count() == @weave.threads.size
   claim every id, thread in @weave.threads { thread.is_free() or @ball.wound(id) == 0 }
-  claim every method {
+  claim every method { @weave.has_same_yarn_as(old @weave) }
+  claim every method except [darn] {
     @weave.keeps_order_of(old @weave) and @weave.is_left_of(old @weave)
   }
   // Fraying, parting, smoothing, settling, letting go and whatever is added later.
-  claim every method except [tease_out_loop, tug, slide] { identical(@weave, old @weave) }
+  claim every method except [tease_out_loop, tug, slide, darn] { identical(@weave, old @weave) }
 
 pub fn Blanket.new(plaid: Plaid, columns: u8, rows: u8) -> Blanket {
   require columns > 0, rows > 0
@@ -158,6 +159,84 @@ pub fn Blanket.let_go(edit self, pinch: Pinch) {
   slacken(edit @drape, @surface, @weave.threads[pinch.id])
   @strands[pinch.id].disturb()
   @ball.wait_again(pinch.id)
+}
+
+// Puts every free thread on the ball at once.
+pub fn Blanket.wind_up(edit self) {
+  claim @is_wound_up()
+
+  for id, thread in @weave.threads {
+    if not thread.is_free() or @is_on_ball(id) { continue }
+    @ball.wind_up(id, thread)
+
+    // Nothing else would tell `settle` that the picture has changed.
+    @drape.disturb()
+  }
+}
+
+// No thread is lying free.
+pub spec fn Blanket.is_wound_up(self) -> Bool {
+  every id, thread in @weave.threads { not thread.is_free() or @is_on_ball(id) }
+}
+
+pub fn Blanket.is_on_ball(self, id: Size) -> Bool { @ball.has_all_of(id, @weave.threads[id]) }
+
+// The ids of the warps or the wefts of one dye that are on the ball.
+pub fn Blanket.spares(self, axis: Axis, dye: Dye) -> List<Int> {
+  List.filled_by(@weave.threads.size, id => id).filter(id => {
+    @weave.threads[id].axis == axis and @weave.threads[id].dye == dye and @is_on_ball(id)
+  })
+}
+
+// Makes one crossing, with a needle that's going toward `side`. A row or a column that's wholly
+// empty gets a thread of `dye` from the ball.
+pub fn Blanket.darn(edit self, id: Size, slot: Size, side: Side, dye: Dye) {
+  require id < @weave.threads.size
+  claim @weave.has_only_gained_on(old @weave)
+  claim @weave.holds(id, slot) and not old @weave.holds(id, slot)
+  claim if old @weave.threads[id].is_free() { @weave.threads[id].dye == dye }
+  claim if (old self).is_wound_up() { @is_wound_up() }
+
+  is_starting = @weave.threads[id].is_free()
+  if is_starting {
+    spare = @spares(@weave.threads[id].axis, dye).first() else panic("the ball has such a thread")
+    @weave.trade_places(id, spare)
+    @ball.unwind(id, @weave.threads[id])
+  }
+
+  @weave.darn(id, slot)
+  if is_starting { @strands[id] = start_strand(@weave, @surface, id, side) }
+  for moved in [id, @weave.crosser(id, slot)] {
+    @strands[moved].seat(@weave.threads[moved], @surface)
+  }
+
+  @drape.retie(@weave)
+  @drape.disturb()
+}
+
+// Once the needle is done, a thread that's where the loom had it gets the loom's fringe.
+pub fn Blanket.finish_darn(edit self, id: Size, side: Side) {
+  end = @weave.threads[id].end_on(side)
+  if end.root != end.slot + fringe { return }
+  @strands[id].lay_like(loom_strand(@weave.threads[id], @surface, id), end)
+}
+
+// How a thread would lie if it were in all of its slots, as the loom left it.
+fn loom_strand(thread: Thread, surface: Surface, id: Size) -> Strand {
+  Strand(Thread(thread.axis, thread.place, thread.dye, u8(thread.seats.size), fringe), surface, id)
+}
+
+// The yarn that's still to be woven in lies beside its run, toward the middle of the blanket.
+fn start_strand(weave: Weave, surface: Surface, id: Size, side: Side) -> Strand {
+  thread = weave.threads[id]
+  (across, count) = match thread.axis {
+    :warp => (Vector { x: 1.0 }, weave.columns)
+    :weft => (Vector { y: 1.0 }, weave.rows)
+  }
+
+  var strand = loom_strand(thread, surface, id)
+  strand.lay_aside(thread.end_on(side), if thread.place < count / 2 { across } else { -across })
+  strand
 }
 
 // Rubs the fringe for one tick.

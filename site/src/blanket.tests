@@ -201,3 +201,61 @@ test "the bare yarn across a parted gap can be pinched" {
   expect pinch_at(blanket, Vector { x: 11.5, y: 6.3 })?.id == 24 + 9
   expect pinch_at(blanket, Vector { x: 14.7, y: 9.5 })?.id == 12
 }
+
+fn pull_out(edit blanket: Blanket, id: Size) {
+  var pinch = take_hold(blanket, blanket.strands[id].beads[0])
+  away = pinch.at - blanket.weave.threads[id].direction() * 60.0
+  _ = hold(edit blanket, edit pinch, away, 60)
+  blanket.let_go(pinch)
+  expect blanket.weave.threads[id].is_free()
+}
+
+test "winding up gives the same ball as waiting does, however far a thread had got" {
+  var blanket = Blanket(:hamper, 40, 8)
+  pull_out(edit blanket, 43)
+  var waited = copy blanket
+  rest(edit waited)
+  for _ in 0..each(0, 100, 130, 300) { _ = blanket.settle() }
+  blanket.wind_up()
+  expect blanket.ball.layers == [:cream, :cream] and blanket.spares(:weft, :cream) == [43]
+  expect blanket.ball.radius() == waited.ball.radius() and blanket.spares(:warp, :cream) == []
+}
+
+// Rows 1 and 3 are scarlet and cream.
+test "darning takes a thread off the ball, which shrinks and loses its dye" {
+  var blanket = sample()
+  for id in [21, weft] { pull_out(edit blanket, id) }
+  blanket.wind_up()
+  radius = blanket.ball.radius()
+  blanket.darn(21, 0, :tail, :cream)
+  expect blanket.ball.layers == [:scarlet] and blanket.ball.radius() < radius
+  expect blanket.spares(:weft, :scarlet) == [weft] and blanket.spares(:weft, :cream) == []
+  blanket.darn(weft, 19, :head, :scarlet)
+  expect blanket.ball.layers == [] and blanket.weave.free_count() == 0
+}
+
+test "a darned thread is unfrayed, and once it's finished it lies as the loom's did" {
+  var blanket = sample()
+  nail = Nail { at: Vector { x: -3.0, y: 3.0 }, stroke: Vector { x: -1.0 }, radius: 3.0 }
+  for _ in 0..5 { blanket.fray(nail) }
+  expect blanket.strands[weft].fray_of(:head) > 0.5
+  pull_out(edit blanket, weft)
+  blanket.wind_up()
+  for _ in 0..100 {
+    blanket.smooth(Vector { x: 10.0, y: 4.0 }, 20.0)
+    _ = blanket.settle()
+  }
+
+  side = each(Side.all)
+  for count in 0..20 {
+    blanket.darn(weft, if side == :tail { count } else { 19 - count }, side, :cream)
+    for _ in 0..2 { _ = blanket.settle() }
+  }
+
+  blanket.finish_darn(weft, side)
+  rest(edit blanket)
+  expect blanket.weave == sample().weave and blanket.strands[weft].fray_of(:head) == 0.0
+  for bead, at in sample().strands[weft].beads {
+    expect blanket.strands[weft].beads[bead].distance_to(at) < 0.05
+  }
+}

@@ -1,9 +1,9 @@
 // Where each bead of a thread is. The woven ones go with the cloth, and the loose ones are dragged
 // along after them, like a chain on a rough floor.
 import math { pi, tau }
-import ./noise { drift, speckle }
+import ./noise { drift, ease, speckle }
 import ./surface { Surface }
-import ./thread { Side, Stretch, Thread }
+import ./thread { End, Side, Stretch, Thread }
 import ./vector { Vector }
 
 // A strand is left alone once nothing has disturbed it for this many ticks.
@@ -12,6 +12,9 @@ const least_move = 0.004
 
 const carried_beads = 30
 const short_end = 10
+
+// Yarn that's waiting to be darned in lies about this far from its run, so that the run can be seen.
+const waiting_distance = 2.6
 
 pub type Strand {
   pub readonly beads: List<Vector>,
@@ -54,6 +57,24 @@ pub fn Strand.lay_loop(edit self, from: Int, to: Int) -> Vector {
 
   @unsettled_ticks = 0
   @beads[(from + to) / 2]
+}
+
+// Moves an end that lies along its row or column over to one side, in loose waves.
+pub fn Strand.lay_aside(edit self, end: End, aside: Vector) {
+  for count in 1..=end.length {
+    wave = 1.0 + 0.3 * (F64(count) / 2.2).sin()
+    @beads[end.root + count * end.step] += aside * (waiting_distance * wave * ease(F64(count) / 6.0))
+  }
+
+  @disturb()
+}
+
+// Lays one end where the same beads of another strand are.
+pub fn Strand.lay_like(edit self, other: Strand, end: End) {
+  for count in 1..=end.length {
+    bead = end.root + count * end.step
+    @move(bead, other.beads[bead])
+  }
 }
 
 pub fn Strand.is_settled(self) -> Bool { @unsettled_ticks == 0 }

@@ -254,6 +254,12 @@ pub fn Thread.loose_stretches(self) -> List<Stretch> {
 // the bead `root`, which is in that slot, and their numbers go up or down by `step`.
 pub data End { side: Side, slot: Int, root: Int, step: Int, length: Int, outward: Vector }
 
+pub fn Thread.end_on(self, side: Side) -> End {
+  require not @is_free()
+
+  @ends()[Int(side)]
+}
+
 // A thread that's free has none.
 pub fn Thread.ends(self) -> List<End> {
   if @is_free() { return [] }
