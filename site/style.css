@@ -211,11 +211,13 @@ header {
     width: auto;
     flex-direction: row;
     align-items: center;
-    padding: 2px 12px 2px 4px;
+    gap: 6px;
+    padding: 2px 8px 2px 4px;
   }
-  .panel { width: min(300px, 100vw - 296px); height: 52px; font-size: 12px }
+  .panel { width: min(300px, 100vw - 286px); height: 52px; font-size: 12px }
   .gauge { gap: 1px }
-  .tools button { flex: none; width: 60px; height: 48px }
+  .tools { gap: 0 }
+  .tools button { flex: none; width: 52px; height: 48px }
 
   @media (width < 640px) {
     .title h1 { font-size: 15px }

@@ -5,6 +5,7 @@ import widgets/tooltips
 import ./blanket { Blanket }
 import ./gauge { Gauge }
 import ./keyboard
+import ./needle { Needle }
 import ./pointer
 import ./session
 import ./shelf { Shelf }
@@ -23,6 +24,10 @@ claim never uses Speaker.play except [sound.play]
 // Nothing on the page offers the weave a pull of its own. `slide` passes on the fingers' force, and
 // `tease_out_loop` only works on a blanket that nobody has touched.
 claim never uses Weave.pull except [Blanket.slide, Blanket.tease_out_loop]
+
+// Yarn goes back in only from a needle.
+claim never uses Weave.darn except [Needle.sew]
+claim never uses Weave.trade_places except [Needle.sew]
 
 task follow_window {
   loop {

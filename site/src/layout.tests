@@ -50,7 +50,7 @@ fn check_window(width: Int, height: Int) {
   expect text_of(tab, "[role=status]") == "0 of {blanket.strands.size} threads pulled out"
   expect faults_in(tab, blanket, camera) == []
   buttons = tab.bounding_boxes(css("button"))
-  expect buttons.size == 9 and not tab.overflows_horizontally(css("h1"))
+  expect buttons.size == 10 and not tab.overflows_horizontally(css("h1"))
   point(tab, camera.to_screen(Vector { x: 2.0 }))
   expect tab.is_visible(css(".gauge")) and faults_in(tab, blanket, camera) == []
   tab.press("tab")
@@ -102,7 +102,7 @@ test "in a small window, every control can be pressed" {
   (width, height) = each((568, 320), (320, 568), (600, 360))
   tab = open_window(width, height)
   for plaid in ["Hamper", "Gingham", "Heather", "Shortbread"] { tab.click("Fresh {plaid} blanket") }
-  for control in ["Sound", "Fray", "Part", "Smooth", "Pinch"] {
+  for control in ["Sound", "Fray", "Part", "Smooth", "Darn", "Pinch"] {
     tab.click(control)
     expect tab.attribute(control, "aria-pressed") == "true"
   }

@@ -2,10 +2,12 @@
 // the browser.
 import ./blanket { Blanket }
 import ./fraying { Nail }
+import ./needle { Needle, Refusal }
 import ./picking { pinch_at }
 import ./pinch { Pinch }
-import ./plaid { Plaid }
+import ./plaid { Dye, Plaid }
 import ./readout { Readout }
+import ./runs { Run, run_at }
 import ./tool { Tool }
 import ./vector { Vector }
 
@@ -14,7 +16,16 @@ pub const ticks_per_second = 60.0
 // A thread slips and sticks by turns, so it's called sliding for this long after each slip.
 const slip_ticks = 12
 
-pub type Gesture = resting | pinching(Pinch) | fraying(last_at: Vector) | parting | smoothing
+pub type Gesture =
+  | resting
+  | pinching(Pinch)
+  | fraying(last_at: Vector)
+  | parting
+  | smoothing
+  | darning(Needle)
+
+// The threads of one dye that are on the ball.
+pub data Skein { key dye: Dye, wefts: Size, warps: Size }
 
 pub type Picnic {
   pub readonly blanket: Blanket,
@@ -25,14 +36,27 @@ pub type Picnic {
   // The tip of the loop that a fresh blanket has, until the blanket is first touched.
   pub readonly invitation: Vector?,
   slip_ticks_left: Int = 0,
+  // The dye that was picked to darn with, until it runs out.
+  picked_dye: Dye? = none,
+  // Why the last press with Darn did nothing.
+  pub readonly refusal: Refusal? = none,
 }
   // A pinch holds one of this blanket's threads, and pulls from where the hand is.
   claim if @gesture is :pinching(pinch) {
     @blanket.can_be_held_by(pinch) and identical(@hand, some(pinch.at))
   }
+  // Only Darn has a needle, and while it's the tool every free thread is on the ball.
+  claim if @gesture is :darning(_) { @tool == :darn }
+  claim if @tool == :darn { @blanket.is_wound_up() and @gesture is not :pinching(_) }
+  claim every method { @blanket.weave.has_same_yarn_as(old @blanket.weave) }
+  // A needle only adds to the weave, and nothing else adds to it or changes a dye.
   claim every method {
-    @blanket.weave.keeps_order_of(old @blanket.weave)
-      and @blanket.weave.is_left_of(old @blanket.weave)
+    if old @gesture is :darning(_) {
+      @blanket.weave.has_only_gained_on(old @blanket.weave)
+    } else {
+      @blanket.weave.keeps_order_of(old @blanket.weave)
+        and @blanket.weave.is_left_of(old @blanket.weave)
+    }
   }
   claim every method except [tick, work] { identical(@blanket.weave, old @blanket.weave) }
 
@@ -49,11 +73,44 @@ pub fn Picnic.new(plaid: Plaid, columns: u8, rows: u8, tool: Tool) -> Picnic {
 
 pub fn Picnic.choose_tool(edit self, tool: Tool) {
   @lift()
+  if tool == :darn { @blanket.wind_up() }
   @tool = tool
+  @refusal = none
 }
+
+pub fn Picnic.pick_dye(edit self, dye: Dye) {
+  @picked_dye = dye
+  @refusal = none
+  @forget_spent_dye()
+}
+
+fn Picnic.forget_spent_dye(edit self) {
+  if not @skeins().any(skein => skein.dye == @picked_dye) { @picked_dye = none }
+}
+
+// The yarn that Darn offers.
+pub fn Picnic.skeins(self) -> List<Skein> {
+  Dye.all
+    .map(dye => {
+      Skein {
+        dye,
+        wefts: @blanket.spares(:weft, dye).size,
+        warps: @blanket.spares(:warp, dye).size,
+      }
+    })
+    .filter(skein => skein.wefts + skein.warps > 0)
+}
+
+// This is none only if the ball is empty.
+pub fn Picnic.chosen_dye(self) -> Dye? { @picked_dye else (try @skeins().first()).dye }
 
 // A hand that's at the window's edge goes on pulling a thread that it has drawn out.
 pub fn Picnic.move_hand(edit self, to: Vector, is_at_edge: Bool = false) {
+  // A refusal doesn't hold for another run.
+  if @refusal is not none and run_at(@blanket, to) is some(run) and @chosen_run() != run {
+    @refusal = none
+  }
+
   @hand = to
   if edit @gesture is :pinching(pinch) { pinch.move(to, is_at_edge) }
 }
@@ -68,9 +125,20 @@ pub fn Picnic.press(edit self) {
     :fray => :fraying(at)
     :part => :parting
     :smooth => :smoothing
+    :darn => @thread_needle(at)
   }
 
   if @gesture != :resting { @invitation = none }
+}
+
+fn Picnic.thread_needle(edit self, at: Vector) -> Gesture {
+  @refusal = none
+  needle = Needle(@blanket, at, @chosen_dye()) catch refusal {
+    @refusal = refusal
+    return :resting
+  }
+
+  :darning(needle)
 }
 
 pub fn Picnic.lift(edit self) {
@@ -84,14 +152,14 @@ pub fn Picnic.withdraw_hand(edit self) {
   @hand = none
 }
 
-// The weave has changed exactly if `earlier` had a pinch that beat its thread's grip, and then only
-// that thread has moved.
+// Unless `earlier` was darning, the weave has changed exactly if it had a pinch that beat its
+// thread's grip, and then only that thread has moved.
 spec fn Picnic.follows_the_pull(self, earlier: Picnic) -> Bool {
   (weave, was) = (@blanket.weave, earlier.blanket.weave)
   if earlier.gesture is :pinching(pinch) and earlier.blanket.is_beaten_by(pinch) {
     weave != was and weave.has_moved_only(pinch.id, was)
   } else {
-    identical(weave, was)
+    earlier.gesture is :darning(_) or identical(weave, was)
   }
 }
 
@@ -105,7 +173,7 @@ pub fn Picnic.tick(edit self) -> Bool {
   claim @follows_the_pull(old self)
 
   // Taking hold of a thread never slides it, however long it's held and however the cloth lies.
-  claim if (old self).is_not_pulling() {
+  claim if (old self).is_not_pulling() and old @gesture is not :darning(_) {
     @is_not_pulling() and identical(@blanket.weave, old @blanket.weave)
   }
 
@@ -128,6 +196,10 @@ fn Picnic.work(edit self, at: Vector) {
     }
     :parting => @blanket.part(at)
     :smoothing => @blanket.smooth(at, @tool.radius)
+    :darning(needle) => {
+      needle.sew(edit @blanket)
+      @forget_spent_dye()
+    }
   }
 }
 
@@ -141,6 +213,12 @@ pub fn Picnic.pinch(self) -> Pinch? {
 pub fn Picnic.chosen_thread(self) -> Size? {
   if @tool != :pinch { return none }
   (@pinch() else try pinch_at(@blanket, try @hand)).id
+}
+
+// The run that a press would take.
+pub fn Picnic.chosen_run(self) -> Run? {
+  if @tool != :darn or @gesture != :resting { return none }
+  run_at(@blanket, try @hand)
 }
 
 pub fn Picnic.readout(self, id: Size) -> Readout {

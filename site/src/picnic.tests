@@ -15,7 +15,7 @@ fn comes_to_rest(edit picnic: Picnic) -> Bool {
   false
 }
 
-test "whatever the hand does, only a pinch changes the weave, and it all comes to rest" (
+test "whatever the hand does, only a pinch or a needle changes the weave, and it all comes to rest" (
   steps: List<Step>,
 ) {
   set_time_limit(120s)
@@ -23,7 +23,7 @@ test "whatever the hand does, only a pinch changes the weave, and it all comes t
   for step in steps {
     before = copy picnic.blanket.weave
     take_step(edit picnic, step)
-    expect picnic.pinch() is not none or picnic.blanket.weave == before
+    expect picnic.gesture is :pinching(_) | :darning(_) or picnic.blanket.weave == before
     pieces = picture_of(picnic)
     expect pieces.all(piece => piece.from.length() < 100.0 and piece.to.length() < 100.0)
   }

@@ -38,8 +38,70 @@ pub fn stroke(edit picnic: Picnic, tool: Tool, from: Vector, to: Vector, ticks: 
   }
 }
 
-// The last is all of the others at once, so it has puckers, runs, a hole, a gap and a frayed edge.
-pub type Scene = flat | puckered | runs | parted | frayed | ruined
+// Takes a thread by a bead that nothing else is lying on, and returns where that is.
+pub fn take_thread(edit picnic: Picnic, id: Size) -> Vector {
+  picnic.choose_tool(:pinch)
+  for at in copy picnic.blanket.strands[id].beads {
+    picnic.move_hand(at)
+    picnic.press()
+    if picnic.pinch()?.id == id { return at }
+  }
+
+  panic("thread {id} can't be pinched")
+}
+
+// Draws a thread right out, and lets go of it.
+pub fn pull_out(edit picnic: Picnic, id: Size) {
+  at = take_thread(edit picnic, id)
+  picnic.move_hand(at - picnic.blanket.weave.threads[id].direction() * 200.0)
+  while not picnic.blanket.weave.threads[id].is_free() { _ = picnic.tick() }
+  picnic.lift()
+}
+
+// Draws a thread slowly out by its head, until the far end has come in by at least this many beads.
+pub fn draw_by(edit picnic: Picnic, id: Size, beads: Int) {
+  was = copy picnic.blanket.weave.threads[id]
+  var at = take_thread(edit picnic, id)
+  loop {
+    thread = picnic.blanket.weave.threads[id]
+    if thread.is_free() or thread.seats[was.first] - was.seats[was.first] >= beads { break }
+    at -= was.direction() * 0.3
+    picnic.move_hand(at)
+    _ = picnic.tick()
+  }
+
+  picnic.lift()
+}
+
+// Presses a palm on every part of the cloth, and lets it settle.
+pub fn smooth_flat(edit picnic: Picnic) {
+  picnic.choose_tool(:smooth)
+  (columns, rows) = (picnic.blanket.weave.columns, picnic.blanket.weave.rows)
+  for y in 0..rows + 6 by 7 {
+    for x in 0..columns + 6 by 7 {
+      picnic.move_hand(Vector { x: F64(x), y: F64(y) })
+      picnic.press()
+      for _ in 0..16 { _ = picnic.tick() }
+    }
+  }
+
+  picnic.lift()
+  for _ in 0..30 { _ = picnic.tick() }
+}
+
+// Holds Darn at one place, and lets go.
+pub fn darn(edit picnic: Picnic, x: F64, y: F64, dye: Dye? = none, ticks: Int = 180) {
+  picnic.choose_tool(:darn)
+  if dye is some(picked) { picnic.pick_dye(picked) }
+  picnic.move_hand(Vector { x, y })
+  picnic.press()
+  for _ in 0..ticks { _ = picnic.tick() }
+  picnic.lift()
+}
+
+// A ruined blanket has puckers, runs, a hole, a gap and a frayed edge, all at once. A darned one has
+// a weft in another's row, and half of a warp.
+pub type Scene = flat | puckered | runs | parted | frayed | ruined | darned
 
 // A blanket of 24 warps and 12 wefts. In a pucker the hand is still pulling.
 pub fn scene_of(plaid: Plaid, scene: Scene) -> Picnic {
@@ -49,6 +111,12 @@ pub fn scene_of(plaid: Plaid, scene: Scene) -> Picnic {
       tip = copy picnic.blanket.strands[id].beads[0]
       stroke(edit picnic, :pinch, tip, tip - picnic.blanket.weave.threads[id].direction() * 70.0)
     }
+  }
+
+  if scene == :darned {
+    for id in [4, 24 + 1, 24 + 6] { pull_out(edit picnic, id) }
+    darn(edit picnic, 20.0, 1.0, dye: plaid.dye_at(6, 12))
+    darn(edit picnic, 4.0, 10.0, dye: plaid.dye_at(4, 24), ticks: 14)
   }
 
   if scene is :frayed | :ruined {

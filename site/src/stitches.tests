@@ -45,24 +45,17 @@ test "the stitches show the twill, and then just the threads that are left" {
   expect picture(blanket) == "||~-|| ::.::: --~|-- -|~--|"
 }
 
-// The rest reads the pieces back wherever the cloth has got to. It goes by a thread's id and the
-// plaid, and not by what the drawing asks, such as `showing` or a thread's own axis and dye.
+// The rest reads the pieces back wherever the cloth has got to. It goes by a thread's id and its
+// dye, and not by what the drawing asks, such as `showing` or a thread's own axis.
 data Course { axis: Axis, dye: Dye, first: Int, points: List<Vector> }
 
 // The line through the slots that a thread still has, and one step past each end of them.
 fn course_of(blanket: Blanket, id: Size) -> Course {
   (weave, thread) = (blanket.weave, blanket.weave.threads[id])
-  (axis, dye, start, stride, step) = if id < weave.columns {
-    (
-      Axis.warp,
-      weave.plaid.dye_at(id, weave.columns),
-      Int(id),
-      Int(weave.columns),
-      Vector { y: 1.0 },
-    )
+  (axis, start, stride, step) = if id < weave.columns {
+    (Axis.warp, Int(id), Int(weave.columns), Vector { y: 1.0 })
   } else {
-    row = id - weave.columns
-    (Axis.weft, weave.plaid.dye_at(row, weave.rows), row * weave.columns, 1, Vector { x: 1.0 })
+    (Axis.weft, (id - weave.columns) * weave.columns, 1, Vector { x: 1.0 })
   }
 
   var points = List<Vector>()
@@ -75,7 +68,7 @@ fn course_of(blanket: Blanket, id: Size) -> Course {
     points.push(points[points.size - 1] + step)
   }
 
-  Course { axis, dye, first: thread.first - 1, points }
+  Course { axis, dye: thread.dye, first: thread.first - 1, points }
 }
 
 // How many slots along the thread a point is, if it's on the line at all.

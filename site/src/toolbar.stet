@@ -19,6 +19,7 @@ pub view Toolbar() {
           :fray => <Icon name={icons.brush_cleaning}/>
           :part => <Icon name={icons.unfold_horizontal}/>
           :smooth => <Icon name={icons.hand}/>
+          :darn => <Icon name={icons.spool}/>
         }
         {tool.label}
       </button>

@@ -1,0 +1,68 @@
+// Finds the run that's under the needle.
+import ./blanket { Blanket }
+import ./vector { Vector }
+import ./weave { Weave }
+
+// A hand that's farther than this from a run doesn't point at it.
+const reach = 1.5
+
+// The cloth is never perfectly flat, so distances that differ by less than this are a tie.
+const tie = 0.02
+
+// The slots `first..end` of one thread's row or column. They're empty, with something to cross.
+pub data Run { id: Size, first: Size, end: Size }
+
+// A thread that's partly in may have one on each side.
+fn runs_in(weave: Weave, id: Size) -> List<Run> {
+  thread = weave.threads[id]
+  slots = thread.seats.size
+  stretches: List<Run> = if thread.is_free() {
+    [Run { id, first: 0, end: slots }]
+  } else {
+    [Run { id, first: 0, end: thread.first }, Run { id, first: thread.end, end: slots }]
+  }
+
+  stretches.filter(run => run.has_something_to_cross(weave))
+}
+
+fn Run.has_something_to_cross(self, weave: Weave) -> Bool {
+  for slot in @first..@end {
+    if weave.can_cross(@id, slot) { return true }
+  }
+
+  false
+}
+
+// Where each of its places is, as the cloth now lies.
+pub fn Run.path(self, blanket: Blanket) -> List<Vector> {
+  thread = blanket.weave.threads[@id]
+  List.filled_by(@end - @first, i => blanket.surface.point(thread, @first + i))
+}
+
+pub fn run_at(blanket: Blanket, at: Vector) -> Run? {
+  var best: Run? = none, best_distance = reach + 2.0 * tie
+  for id, thread in blanket.weave.threads {
+    handicap = if thread.axis == :warp { tie } else { 0.0 }
+    for run in runs_in(blanket.weave, id) {
+      distance = distance_from(run.path(blanket), at)
+      if distance <= reach and distance + handicap < best_distance {
+        best_distance = distance + handicap
+        best = run
+      }
+    }
+  }
+
+  best
+}
+
+fn distance_from(path: [Vector], at: Vector) -> F64 {
+  var least = path[0].distance_to(at)
+  for i in 1..path.size {
+    (from, length) = (path[i - 1], path[i - 1].distance_to(path[i]))
+    way = (path[i] - from).unit()
+    along = (at.x - from.x) * way.x + (at.y - from.y) * way.y
+    least = min(least, (from + way * along.clamp(0.0, length)).distance_to(at))
+  }
+
+  least
+}
