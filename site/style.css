@@ -183,6 +183,34 @@ header {
 .gauge-sliding .gauge-pull { background: #1f7a4d }
 .gauge-sliding #strain, .gauge-free #strain { color: #17633d; font-weight: 700 }
 
+.darn-panel { display: grid; gap: 3px }
+.refusal { color: var(--scarlet) }
+.skeins + p { font-size: 12px; line-height: 1 }
+.skeins { display: flex; gap: 2px; font-variant-numeric: tabular-nums }
+.counts { display: grid; align-content: center; font-size: 12px; line-height: 12px }
+.skeins > .counts { margin-right: 2px; font-size: 10px; color: var(--faded-ink) }
+.skeins button {
+  container-type: inline-size;
+  display: flex;
+  flex: 0 1 88px;
+  align-items: center;
+  gap: 3px;
+  height: 30px;
+  border-radius: 6px;
+  overflow: hidden;
+  background: #ebe0c8;
+  font-weight: 600;
+}
+.skeins button[aria-pressed="true"] { background: var(--ink); color: var(--linen) }
+.skeins .dye { flex: none; width: 13px; height: 22px; margin-left: 4px; border-radius: 6px }
+.skeins button[aria-pressed="true"] .dye { box-shadow: 0 0 0 1px var(--linen) }
+.dye-name { margin-inline: auto; font-size: 11px; font-weight: 400 }
+
+/* The line under the buttons still names the dye that's chosen. */
+@container (width < 76px) {
+  .dye-name { display: none }
+}
+
 /* These sizes are the same as in camera.stet, which leaves room for the labels. */
 @media (width < 780px) {
   header { inset: 6px 8px auto; flex-direction: column; gap: 4px }
@@ -198,6 +226,7 @@ header {
     padding: 10px 12px;
   }
   .panel { width: auto; padding-inline: 3px; font-size: 13px }
+  .skeins + p { font-size: 11px }
   .tools button { flex: 1; height: 46px; gap: 1px; font-size: 12px }
 }
 
@@ -216,6 +245,7 @@ header {
   }
   .panel { width: min(300px, 100vw - 286px); height: 52px; font-size: 12px }
   .gauge { gap: 1px }
+  .skeins + p { font-size: 11px }
   .tools { gap: 0 }
   .tools button { flex: none; width: 52px; height: 48px }
 

@@ -3,6 +3,7 @@ import icons { Icon }
 import site
 import widgets/tooltips
 import ./blanket { Blanket }
+import ./darn_panel { DarnPanel }
 import ./gauge { Gauge }
 import ./keyboard
 import ./needle { Needle }
@@ -87,6 +88,8 @@ view Page() {
       <div class="panel">
         if session.readout is some(readout) {
           <Gauge readout={readout}/>
+        } else if session.tool == :darn {
+          <DarnPanel/>
         } else {
           <p id="hint">{session.tool.hint}</p>
         }

@@ -1,5 +1,5 @@
 // What the page tests share. Their window is small, so that its blanket is quick to paint.
-import test_tabs { BrowserTab, css, open_blank_tab, wait }
+import test_tabs { BoundingBox, BrowserTab, css, open_blank_tab, wait }
 import ./blanket { Blanket }
 import ./camera { Camera, Screen }
 import ./picnic { Picnic }
@@ -79,6 +79,13 @@ pub fn text_of(tab: BrowserTab, selector: Str) -> Text { tab.texts(css(selector)
 // Reads the 84 from "Grip 84 g".
 pub fn grams(tab: BrowserTab, selector: Str) -> Int {
   text_of(tab, selector).words().list()[1].to_int() else panic("the second word is a number")
+}
+
+pub fn is_inside(inner: BoundingBox, outer: BoundingBox) -> Bool {
+  outer.x <= inner.x
+    and inner.x + inner.width <= outer.x + outer.width
+    and outer.y <= inner.y
+    and inner.y + inner.height <= outer.y + outer.height
 }
 
 // How much of the gauge one of its bars fills.

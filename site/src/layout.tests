@@ -3,17 +3,10 @@ import random
 import test_tabs { BoundingBox, BrowserTab, css }
 import ./blanket { Blanket }
 import ./camera { Camera }
-import ./helpers { fresh_blanket, open_window, point, text_of }
+import ./helpers { fresh_blanket, is_inside, open_window, point, text_of }
 import ./vector { Vector }
 
 with test_tabs
-
-fn is_inside(inner: BoundingBox, outer: BoundingBox) -> Bool {
-  outer.x <= inner.x
-    and inner.x + inner.width <= outer.x + outer.width
-    and outer.y <= inner.y
-    and inner.y + inner.height <= outer.y + outer.height
-}
 
 fn bead_box(camera: Camera, bead: Vector) -> BoundingBox {
   (pixel, size) = (camera.to_screen(bead), camera.scale)

@@ -1,7 +1,8 @@
 // The page's state, and the loop that runs the simulation. The loop owns the picnic, which is too
 // large to be a var, so handlers send it their input and it publishes what the views need.
-import ./picnic { Picnic, ticks_per_second }
-import ./plaid { Plaid }
+import ./needle { Refusal }
+import ./picnic { Picnic, Skein, ticks_per_second }
+import ./plaid { Dye, Plaid }
 import ./readout { Readout }
 import ./sound
 import ./stage { Stage, measure_screen }
@@ -20,6 +21,7 @@ pub type Input =
   | press_or_lift
   | withdraw
   | choose(Tool)
+  | pick(Dye)
   | spread(Plaid)
   | resize
 
@@ -30,6 +32,9 @@ var inputs: List<Input> = []
 
 pub var tool = Tool.pinch
 pub var readout: Readout? = none
+pub var skeins: List<Skein> = []
+pub var chosen_dye: Dye? = none
+pub var refusal: Refusal? = none
 
 // Where on the screen to invite a first pull.
 pub var invitation: Vector? = none
@@ -72,6 +77,7 @@ fn Session.take_input(edit self, input: Input) {
     :lift => @picnic.lift()
     :withdraw => @picnic.withdraw_hand()
     :choose(chosen) => @picnic.choose_tool(chosen)
+    :pick(dye) => @picnic.pick_dye(dye)
     :spread(plaid) => self = Session(plaid, @picnic.tool)
     :resize => {
       @picnic.withdraw_hand()
@@ -117,6 +123,9 @@ fn show(session: Session, has_moved: Bool) {
   if has_moved { session.stage.paint_cloth(picnic) }
   session.stage.paint_hand(picnic, chosen)
   @readout = chosen.map(id => picnic.readout(id))
+  @skeins = if picnic.tool == :darn { picnic.skeins() } else { [] }
+  @chosen_dye = if picnic.tool == :darn { picnic.chosen_dye() } else { none }
+  @refusal = picnic.refusal
   @invitation = picnic.invitation.map(tip => session.stage.camera.to_screen(tip))
   @thread_count = picnic.blanket.weave.threads.size
   @free_count = picnic.blanket.weave.free_count()

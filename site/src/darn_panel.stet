@@ -1,0 +1,39 @@
+// What the panel shows for Darn: the yarn that's on the ball, and why a press did nothing.
+import ./picnic { Skein }
+import ./session
+import ./tool { Tool }
+
+pub view DarnPanel() {
+  live note: Text = match (session.refusal, session.chosen_dye) {
+    (some(refusal), _) => refusal.message()
+    (none, some(dye)) => "Hold on a run to darn it with {dye.name}."
+    (none, none) => Tool.darn.hint
+  }
+
+  <div class="darn-panel">
+    if not session.skeins.is_empty() {
+      <div class="skeins" role="group" aria-label="Yarn on the ball">
+        <span class="counts" aria-hidden="true"><span>"wefts"</span><span>"warps"</span></span>
+        for skein in session.skeins { <SkeinButton skein={skein}/> }
+      </div>
+    }
+    <p id="hint" class.refusal={session.refusal is not none} aria-live="polite">{@note}</p>
+  </div>
+}
+
+view SkeinButton(skein: Skein) {
+  dye = skein.dye
+  counts = "{skein.wefts.with_noun("weft", "wefts")} and {skein.warps.with_noun("warp", "warps")}"
+
+  <button
+    class="plain"
+    aria-label="{dye.label}, {counts}"
+    data-tip={dye.label}
+    aria-pressed={session.chosen_dye == dye}
+    on.click={session.send(:pick(dye))}
+  >
+    <span class="dye" style.background-color="rgb({dye.red} {dye.green} {dye.blue})"></span>
+    <span class="counts"><span>"{skein.wefts}"</span><span>"{skein.warps}"</span></span>
+    <span class="dye-name">{dye.label}</span>
+  </button>
+}

@@ -1,0 +1,332 @@
+// Darning on the page. Rows and columns count from 1 here, as a person would count them.
+import test_tabs { BrowserTab, becomes_true, css, wait }
+import ./camera { Camera, Screen }
+import ./helpers {
+  dye_at, fresh_blanket, grams, is_inside, open_window, point, pulled_count, take_hold, text_of,
+}
+import ./vector { Vector }
+
+with test_tabs
+
+// The blanket at 1280x800 has 72 warps and 42 wefts.
+fn at(column: Int, row: Int) -> Vector {
+  Camera(Screen { width: 1280.0, height: 800.0 }, 72, 42)
+    .to_screen(Vector { x: F64(column - 1), y: F64(row - 1) })
+}
+
+fn pull_out(tab: BrowserTab, from: Vector, to: Vector) {
+  point(tab, from, time: 0s)
+  tab.pointer_down()
+  wait(100ms)
+  point(tab, to)
+  expect becomes_true(10s, () => text_of(tab, "#strain") == "Free")
+  tab.pointer_up()
+  wait(200ms)
+}
+
+fn pull_out_row(tab: BrowserTab, row: Int) {
+  pull_out(tab, at(0, row), Vector { ..at(0, row), x: 5.0 })
+}
+
+fn choose(tab: BrowserTab, control: Str) {
+  tab.click(control)
+  wait(200ms)
+}
+
+fn pick(tab: BrowserTab, dye: Str) {
+  tab.click(css(".skeins button[aria-label^={dye}]"))
+  wait(200ms)
+}
+
+fn hold(tab: BrowserTab, pixel: Vector, time: Duration = 3s) {
+  point(tab, pixel)
+  tab.pointer_down()
+  wait(time)
+  tab.pointer_up()
+  wait(200ms)
+}
+
+// Each dye's name, and the numbers of wefts and warps that its button shows.
+fn offered(tab: BrowserTab) -> List<Text> {
+  List.filled_by(tab.count(css(".skeins button")), i => {
+    button = ".skeins button:nth-of-type({i + 1})"
+    label = tab.attribute(css(button), "aria-label") else panic("a dye has a name")
+    "{label.cut(',').0} {tab.texts(css("{button} .counts span")).join(" ")}"
+  })
+}
+
+fn smooth_row(tab: BrowserTab, row: Int) {
+  choose(tab, "Smooth")
+  take_hold(tab, at(1, row))
+  for column in 1..=73 by 6 { point(tab, at(column, row), time: 300ms) }
+  tab.pointer_up()
+  wait(500ms)
+}
+
+fn gauge_at(tab: BrowserTab, column: Int, row: Int) -> Text {
+  choose(tab, "Pinch")
+  point(tab, at(column, row))
+  text_of(tab, "#thread, #grip")
+}
+
+// The dyes that are seen within a width of the ball's middle.
+fn ball_dyes(tab: BrowserTab) -> List<Text> {
+  middle = at(75, 45).toward(at(76, 46), 0.4)
+  seen = List.filled_by(
+    9,
+    i => dye_at(tab, middle + Vector { x: F64(i % 3 - 1), y: F64(i / 3 - 1) } * 7.0),
+  )
+  Set.of(seen).keys()
+}
+
+// A run's threads are washed out, so that even their dullest channel is bright.
+fn is_pale(tab: BrowserTab, column: Int, row: Int) -> Bool {
+  color = tab.color_at(css("#cloth"), at(column, row).x, at(column, row).y)
+  min(color.r, min(color.g, color.b)) > 110
+}
+
+test "a gold weft is darned into a scarlet one's row, and can be puckered and pulled out again" {
+  set_time_limit(240s)
+  tab = open_window(1280, 800)
+  for row in [11, 16] { pull_out_row(tab, row) }
+  choose(tab, "Darn")
+  expect offered(tab) == ["Scarlet 1 0", "Gold 1 0"]
+  expect text_of(tab, "#hint") == "Hold on a run to darn it with scarlet."
+  pick(tab, "Gold")
+  expect tab.attribute("Gold, 1 weft and 0 warps", "aria-pressed") == "true"
+  hold(tab, at(30, 16))
+  expect text_of(tab, "header p") == "1 of 114 threads pulled out" and ball_dyes(tab) == ["scarlet"]
+  smooth_row(tab, 16)
+  expect List.filled_by(9, i => dye_at(tab, at(i + 1, 16))).join(" ")
+    == "gold scarlet scarlet gold gold cream cream gold gold"
+  expect is_pale(tab, 2, 11) and not is_pale(tab, 2, 16)
+  expect gauge_at(tab, 4, 16) == "Gold weft|Grip 216 g, from 72 crossings"
+  expect gauge_at(tab, 2, 16) == "Scarlet warp|Grip 123 g, from 41 crossings"
+
+  take_hold(tab, at(-2, 16))
+  point(tab, at(-7, 16), time: 10s)
+  expect text_of(tab, "#thread, #strain, #grip")
+    == "Gold weft|Gathering|Grip 216 g, from 72 crossings"
+  point(tab, Vector { ..at(-7, 16), x: 5.0 })
+  expect becomes_true(10s, () => pulled_count(tab) == 2)
+  tab.pointer_up()
+  choose(tab, "Darn")
+  expect offered(tab) == ["Scarlet 1 0", "Gold 1 0"]
+}
+
+test "a warp won't go in a row, and a darned warp and weft cross in the loom's order" {
+  set_time_limit(240s)
+  tab = open_window(1280, 800)
+  pull_out_row(tab, 11)
+  pull_out(tab, at(20, 0), Vector { ..at(20, 0), y: 5.0 })
+  choose(tab, "Darn")
+  pick(tab, "Pine")
+  hold(tab, at(50, 11))
+  expect text_of(tab, "#hint") == "No pine weft on the ball"
+  expect offered(tab) == ["Pine 0 1", "Gold 1 0"] and pulled_count(tab) == 2
+  pick(tab, "Gold")
+  hold(tab, at(50, 11))
+  smooth_row(tab, 11)
+  expect gauge_at(tab, 49, 11) == "Gold weft|Grip 213 g, from 71 crossings"
+  choose(tab, "Darn")
+  hold(tab, at(20, 30))
+  expect pulled_count(tab) == 0 and offered(tab) == [] and ball_dyes(tab) == ["grass"]
+  smooth_row(tab, 11)
+  expect gauge_at(tab, 20, 11) == "Pine warp|Grip 126 g, from 42 crossings"
+  expect gauge_at(tab, 49, 11) == "Gold weft|Grip 216 g, from 72 crossings"
+  expect dye_at(tab, at(20, 11)) == "pine"
+}
+
+test "letting go leaves the rest hanging, and the needle carries on with it" {
+  set_time_limit(240s)
+  tab = open_window(1280, 800)
+  pull_out_row(tab, 11)
+  smooth_row(tab, 11)
+  choose(tab, "Darn")
+  hold(tab, at(10, 11), time: 1s)
+  expect pulled_count(tab) == 0 and ball_dyes(tab) == ["grass"]
+
+  // The page counts time in frames, so it's 30 crossings to within one. needle.tests is exact.
+  expect gauge_at(tab, 1, 11).starts_with("Gold weft") and 87 <= grams(tab, "#grip") <= 93
+  expect is_pale(tab, 35, 11)
+  choose(tab, "Darn")
+  hold(tab, at(60, 11))
+  expect gauge_at(tab, 1, 11) == "Gold weft|Grip 216 g, from 72 crossings"
+  for column in [-3, 76] {
+    point(tab, at(column, 11))
+    expect text_of(tab, "#thread") == "Gold weft"
+  }
+}
+
+test "a thread that has been drawn partway out is too short to darn" {
+  set_time_limit(240s)
+  tab = open_window(1280, 800)
+  pull_out_row(tab, 11)
+  take_hold(tab, at(0, 6))
+  point(tab, Vector { ..at(0, 6), x: 5.0 })
+  expect becomes_true(10s, () => grams(tab, "#grip") <= 216 - 30)
+  tab.pointer_up()
+  wait(500ms)
+  smooth_row(tab, 6)
+  before = gauge_at(tab, 30, 6)
+  choose(tab, "Darn")
+  hold(tab, at(70, 6))
+  expect text_of(tab, "#hint") == "This thread is too short and has to be pulled out first."
+  expect offered(tab) == ["Gold 1 0"] and pulled_count(tab) == 1
+  expect before.contains("weft") and gauge_at(tab, 30, 6) == before
+}
+
+test "a lost edge is rebuilt a row at a time" {
+  set_time_limit(240s)
+  tab = open_window(1280, 800)
+  for row in [1, 2] { pull_out_row(tab, row) }
+  expect gauge_at(tab, 41, 29) == "Scarlet warp|Grip 120 g, from 40 crossings"
+  for (row, dye, grip) in [(2, "Navy", 123), (1, "Gold", 126)] {
+    choose(tab, "Darn")
+    pick(tab, dye)
+    hold(tab, at(30, row))
+    expect gauge_at(tab, 41, 29) == "Scarlet warp|Grip {grip} g, from {grip / 3} crossings"
+  }
+
+  smooth_row(tab, 1)
+  expect gauge_at(tab, 31, 1) == "Gold weft|Grip 216 g, from 72 crossings"
+  expect gauge_at(tab, 31, 2) == "Navy weft|Grip 216 g, from 72 crossings"
+  expect dye_at(tab, at(34, -3)) == "scarlet" and dye_at(tab, at(34, -6)) == "grass"
+}
+
+// Feels along a row or a column for a pixel at which a pinch takes its thread, as a person would.
+fn find_thread(tab: BrowserTab, pixels: [Vector], name: Str) -> Vector {
+  tab.press("1")
+  for pixel in pixels {
+    point(tab, pixel, time: 100ms)
+    if text_of(tab, "#thread, #strain").ends_with("{name}|Pinch and pull") { return pixel }
+  }
+
+  panic("there's no {name} there")
+}
+
+test "there's no run in a whole blanket, or in one that has all been pulled out" {
+  set_time_limit(240s)
+  (tab, camera) = (open_window(320, 568), fresh_blanket(320, 568).1)
+  pixels = [0.0, 11.0, 23.0].map(x => camera.to_screen(Vector { x, y: x }))
+  choose(tab, "Darn")
+  expect text_of(tab, "#hint").starts_with("Hold on a run")
+  hold(tab, pixels[1], time: 500ms)
+  expect text_of(tab, "#hint") == "There's no run here." and pulled_count(tab) == 0
+  choose(tab, "Pinch")
+  expect tab.is_visible("Go on, pull it")
+  for row in 0..24 {
+    along = List.filled_by(20, x => camera.to_screen(Vector { x: F64(x + 1), y: F64(row) }))
+    from = find_thread(tab, along, "weft")
+    pull_out(tab, from, Vector { ..from, y: if row < 12 { 563.0 } else { 5.0 } })
+    wait(200ms)
+  }
+
+  choose(tab, "Darn")
+  yarn: List<Text> = ["Scarlet 12 12", "Navy 6 6", "Pine 2 2", "Gold 2 2", "Cream 2 2"]
+  expect text_of(tab, "header p") == "48 of 48 threads pulled out" and offered(tab) == yarn
+  for pixel in pixels {
+    hold(tab, pixel, time: 500ms)
+    expect text_of(tab, "#hint") == "There's no run here."
+    expect pulled_count(tab) == 48 and offered(tab) == yarn
+  }
+}
+
+// On a Heather blanket of 52 warps, these are gold, plum, rose, cream, sky and navy. Like the
+// ground, they count from 0.
+const heather_warps = [26.0, 30.0, 33.0, 35.0, 37.0, 39.0]
+
+fn pull_out_warp(tab: BrowserTab, camera: Camera, x: F64, name: Str = "warp") {
+  from = find_thread(tab, List.filled_by(8, y => camera.to_screen(Vector { x, y: F64(y) })), name)
+  pull_out(tab, from, Vector { ..from, y: 5.0 })
+  wait(3s)
+}
+
+fn press_every_control(tab: BrowserTab, camera: Camera) {
+  controls = tab.bounding_boxes(css("footer button"))
+  dock = tab.bounding_box(css("footer"))
+  expect controls.size == 11 and controls.all(box => box.width >= 30.0 and box.height >= 30.0)
+  expect tab.bounding_boxes(css("footer button, #hint")).all(box => is_inside(box, dock))
+  expect dock.x >= 0.0 and dock.x + dock.width <= camera.screen.width
+  expect not tab.overflows_horizontally(css(".label, .panel, .skeins button"))
+  for tip in [Vector { y: 20.5 }, Vector { x: 51.0, y: 20.5 }] {
+    expect camera.to_screen(tip).y < dock.y
+  }
+
+  for tool in ["Pinch", "Fray", "Part", "Smooth", "Darn"] {
+    choose(tab, tool)
+    expect tab.attribute(tool, "aria-pressed") == "true"
+  }
+
+  for dye in ["Gold", "Plum", "Rose", "Cream", "Sky", "Navy"] {
+    pick(tab, dye)
+    expect tab.attribute("{dye}, 0 wefts and 1 warp", "aria-pressed") == "true"
+    expect text_of(tab, "#hint") == "Hold on a run to darn it with {dye.lower_ascii()}."
+  }
+}
+
+fn tab_to(tab: BrowserTab, control: Str, key: Str) {
+  for _ in 0..20 {
+    if not tab.is_focused(control) { tab.press(key) }
+  }
+
+  expect tab.is_focused(control)
+}
+
+test "in a small window, six dyes fit the panel, and the keyboard or a finger can darn" {
+  set_time_limit(240s)
+  (tab, wide) = (open_window(568, 320), fresh_blanket(568, 320).1)
+  choose(tab, "Fresh Heather blanket")
+  for x in heather_warps { pull_out_warp(tab, wide, x) }
+  tab.press("5")
+  wait(200ms)
+  tab_to(tab, "Gold, 0 wefts and 1 warp", "tab")
+  tab.press("enter")
+  tab_to(tab, "Your hand", "shift+tab")
+
+  // The hand comes back at the middle, which is four columns short of the one that was plum.
+  for key in ["shift+right", "space"] { tab.press(key) }
+  wait(1s)
+  tab.press("space")
+  wait(200ms)
+  expect pulled_count(tab) == 5 and offered(tab).size == 5
+  pull_out_warp(tab, wide, 30.0, name: "Gold warp")
+  choose(tab, "Darn")
+  press_every_control(tab, wide)
+
+  tab.resize(320, 568)
+  tall = Camera(Screen { width: 320.0, height: 568.0 }, 52, 16)
+  wait(200ms)
+  press_every_control(tab, tall)
+  tab.tap("Gold, 0 wefts and 1 warp")
+  run = tall.to_screen(Vector { x: 30.0, y: 6.0 })
+  tab.finger_down(css("#hand"), run.x, run.y)
+  wait(1s)
+  tab.finger_up()
+  wait(200ms)
+  expect pulled_count(tab) == 5 and not offered(tab).has("Gold 0 1")
+  _ = find_thread(
+    tab,
+    List.filled_by(8, y => tall.to_screen(Vector { x: 30.0, y: F64(y) })),
+    "Gold warp",
+  )
+  expect text_of(tab, "#grip") == "Grip 48 g, from 16 crossings"
+}
+
+test "on a turned blanket, a finger darns the run that it pressed, even from over the controls" {
+  set_time_limit(240s)
+  (tab, upright) = (open_window(390, 800), fresh_blanket(390, 800).1)
+  from = upright.to_screen(Vector { x: -1.0, y: 5.0 })
+  pull_out(tab, from, Vector { ..from, x: 5.0 })
+  tab.resize(800, 390)
+  choose(tab, "Darn")
+  turned = Camera(Screen { width: 800.0, height: 390.0 }, 32, 52)
+  run = turned.to_screen(Vector { x: 25.0, y: 5.0 })
+  tab.finger_down(css("#hand"), run.x, run.y)
+  tab.finger_move(css("#hand"), 400.0, 360.0)
+  wait(1500ms)
+  tab.finger_up()
+  along = List.filled_by(8, x => turned.to_screen(Vector { x: F64(x), y: 5.0 }))
+  _ = find_thread(tab, along, "Navy weft")
+  expect pulled_count(tab) == 0 and text_of(tab, "#grip") == "Grip 96 g, from 32 crossings"
+}
