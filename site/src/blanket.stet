@@ -197,19 +197,20 @@ pub fn Blanket.darn(edit self, id: Size, slot: Size, side: Side, dye: Dye) {
   claim if old @weave.threads[id].is_free() { @weave.threads[id].dye == dye }
   claim if (old self).is_wound_up() { @is_wound_up() }
 
-  is_starting = @weave.threads[id].is_free()
-  if is_starting {
+  if @weave.threads[id].is_free() {
     spare = @spares(@weave.threads[id].axis, dye).first() else panic("the ball has such a thread")
     @weave.trade_places(id, spare)
     @ball.unwind(id, @weave.threads[id])
+    @strands[id] = loom_strand(@weave.threads[id], @surface, id)
   }
 
   @weave.darn(id, slot)
-  if is_starting { @strands[id] = start_strand(@weave, @surface, id, side) }
   for moved in [id, @weave.crosser(id, slot)] {
     @strands[moved].seat(@weave.threads[moved], @surface)
   }
 
+  thread = @weave.threads[id]
+  @strands[id].sweep_aside(thread.end_on(side), inward_from(@weave, thread))
   @drape.retie(@weave)
   @drape.disturb()
 }
@@ -226,17 +227,12 @@ fn loom_strand(thread: Thread, surface: Surface, id: Size) -> Strand {
   Strand(Thread(thread.axis, thread.place, thread.dye, u8(thread.seats.size), fringe), surface, id)
 }
 
-// The yarn that's still to be woven in lies beside its run, toward the middle of the blanket.
-fn start_strand(weave: Weave, surface: Surface, id: Size, side: Side) -> Strand {
-  thread = weave.threads[id]
-  (across, count) = match thread.axis {
-    :warp => (Vector { x: 1.0 }, weave.columns)
-    :weft => (Vector { y: 1.0 }, weave.rows)
+// The way across a thread that leads toward the middle of the blanket.
+fn inward_from(weave: Weave, thread: Thread) -> Vector {
+  match thread.axis {
+    :warp => Vector { x: if thread.place < weave.columns / 2 { 1.0 } else { -1.0 } }
+    :weft => Vector { y: if thread.place < weave.rows / 2 { 1.0 } else { -1.0 } }
   }
-
-  var strand = loom_strand(thread, surface, id)
-  strand.lay_aside(thread.end_on(side), if thread.place < count / 2 { across } else { -across })
-  strand
 }
 
 // Rubs the fringe for one tick.

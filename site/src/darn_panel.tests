@@ -158,6 +158,32 @@ test "letting go leaves the rest hanging, and the needle carries on with it" {
   }
 }
 
+// The columns at which something is painted over a row, out of every tenth.
+fn marked_columns(tab: BrowserTab, row: Int) -> List<Int> {
+  List.filled_by(7, i => 10 * i + 3).filter(column => {
+    tab.color_at(css("#hand"), at(column, row).x, at(column, row).y).a > 100
+  })
+}
+
+test "pointing highlights a run, and a needle goes along it while the mouse is elsewhere" {
+  set_time_limit(240s)
+  tab = open_window(1280, 800)
+  pull_out_row(tab, 11)
+  smooth_row(tab, 11)
+  choose(tab, "Darn")
+  point(tab, at(8, 13))
+  expect marked_columns(tab, 11) == []
+  point(tab, at(8, 12))
+  expect marked_columns(tab, 11).size == 7
+  tab.pointer_down()
+  point(tab, Vector { x: 640.0, y: 750.0 }, time: 1s)
+  expect marked_columns(tab, 11) == [33]
+  wait(1s)
+  expect marked_columns(tab, 11) == [63]
+  wait(1s)
+  expect marked_columns(tab, 11) == []
+}
+
 test "a thread that has been drawn partway out is too short to darn" {
   set_time_limit(240s)
   tab = open_window(1280, 800)

@@ -76,6 +76,15 @@ fn Needle.slot_at(self, place: Int) -> Int {
 
 fn Needle.is_done(self) -> Bool { @ticks == @places * ticks_per_place }
 
+// Where its eye is and which way it's going, or none once it's done.
+pub fn Needle.pose(self, blanket: Blanket) -> (Vector, Vector)? {
+  if @is_done() { return none }
+  thread = blanket.weave.threads[@id]
+  heading = if @side == :tail { thread.direction() } else { -thread.direction() }
+  at = blanket.surface.point(thread, @slot_at(@ticks / ticks_per_place))
+  (at + heading * (F64(@ticks % ticks_per_place) / F64(ticks_per_place)), heading)
+}
+
 // Goes on for one tick.
 pub fn Needle.sew(edit self, edit blanket: Blanket) {
   claim blanket.weave.has_only_gained_on(old blanket.weave)

@@ -27,6 +27,16 @@ test "the needle starts from the nearer end, and keeps to its run and its pace w
   expect span(picnic, 26) == expected
 }
 
+test "the yarn that's still to go in lies ahead of the needle, and leaves the run in view" {
+  var picnic = without([24 + 2])
+  smooth_flat(edit picnic)
+  darn(edit picnic, 3.0, 2.0, ticks: 24)
+  for _ in 0..30 { _ = picnic.tick() }
+  beads = picnic.blanket.strands[26].beads
+  expect span(picnic, 26) == (0, 12) and beads[17..].all(bead => bead.x > 11.0)
+  expect beads[21..].all(bead => 3.0 < bead.y < 7.0)
+}
+
 test "a thread stays on the ball until its first crossing" {
   var picnic = without([0, 1, 2, 24 + 2])
   darn(edit picnic, 6.0, 2.0, dye: :scarlet, ticks: 6)

@@ -3,7 +3,10 @@ import browser
 import math { tau }
 import ./brush { Brush }
 import ./picnic { Picnic }
+import ./plaid { Dye }
 import ./vector { Vector }
+
+const needle_length = 5.0
 
 pub fn paint_hand(brush: Brush, picnic: Picnic, chosen: Size?) {
   brush.clear()
@@ -13,14 +16,46 @@ pub fn paint_hand(brush: Brush, picnic: Picnic, chosen: Size?) {
     paint_glow(brush.pen, picnic.blanket.strands[id].beads)
   }
 
+  if picnic.chosen_run() is some(run) {
+    paint_run(brush.pen, run.path(picnic.blanket), picnic.blanket.weave.threads[run.id].direction())
+  }
+
+  if picnic.gesture is :darning(needle) and needle.pose(picnic.blanket) is some((eye, heading)) {
+    paint_needle(brush.pen, eye, heading, needle.dye)
+  }
+
   paint_ring(brush.pen, at, picnic.tool.radius, is_pressed: picnic.gesture != :resting)
 }
 
 fn paint_glow(pen: CanvasRenderingContext2D, beads: [Vector]) {
-  pen.begin_path()
-  for bead in beads { pen.line_to(bead.x, bead.y) }
+  trace_line(pen, beads)
   stroke(pen, "rgb(255 250 225 / 0.3)", 1.0)
   stroke(pen, "rgb(255 252 240 / 0.7)", 0.12)
+}
+
+// A run is pale already, so it gets a dark edge too. The ends are drawn out, since it may have only
+// one place.
+fn paint_run(pen: CanvasRenderingContext2D, path: [Vector], direction: Vector) {
+  trace_line(pen, [path[0] - direction * 0.3] + path + [path[path.size - 1] + direction * 0.3])
+  stroke(pen, "rgb(20 16 10 / 0.45)", 1.5)
+  stroke(pen, "rgb(255 250 225 / 0.6)", 1.0)
+  stroke(pen, "#fffaf0", 0.16)
+}
+
+fn paint_needle(pen: CanvasRenderingContext2D, eye: Vector, heading: Vector, dye: Dye) {
+  (aside, shoulder) = (heading.sideways() * 0.3, eye + heading * (needle_length * 0.6))
+  (butt, tip) = (eye - heading * 0.8, eye + heading * needle_length)
+  trace_line(pen, [tip, shoulder + aside, butt + aside, butt - aside, shoulder - aside, tip])
+  stroke(pen, "#20242b", 0.4)
+  pen.fill_style = "#e6edf3"
+  pen.fill()
+  trace_line(pen, [eye - heading * 0.3, eye + heading * 0.5])
+  stroke(pen, "rgb({dye.red} {dye.green} {dye.blue})", 0.34)
+}
+
+fn trace_line(pen: CanvasRenderingContext2D, points: [Vector]) {
+  pen.begin_path()
+  for point in points { pen.line_to(point.x, point.y) }
 }
 
 fn paint_ring(pen: CanvasRenderingContext2D, at: Vector, radius: F64, is_pressed: Bool) {

@@ -99,8 +99,8 @@ pub fn darn(edit picnic: Picnic, x: F64, y: F64, dye: Dye? = none, ticks: Int = 
   picnic.lift()
 }
 
-// A ruined blanket has puckers, runs, a hole, a gap and a frayed edge, all at once. A darned one has
-// a weft in another's row, and half of a warp.
+// A ruined blanket has puckers, runs, a hole, a gap and a frayed edge, all at once. A darned one
+// has a weft in another's row, and half of a warp.
 pub type Scene = flat | puckered | runs | parted | frayed | ruined | darned
 
 // A blanket of 24 warps and 12 wefts. In a pucker the hand is still pulling.

@@ -13,7 +13,8 @@ const least_move = 0.004
 const carried_beads = 30
 const short_end = 10
 
-// Yarn that's waiting to be darned in lies about this far from its run, so that the run can be seen.
+// Yarn that's waiting to be darned in lies about this far from its run, so that the run can be
+// seen.
 const waiting_distance = 2.6
 
 pub type Strand {
@@ -59,14 +60,15 @@ pub fn Strand.lay_loop(edit self, from: Int, to: Int) -> Vector {
   @beads[(from + to) / 2]
 }
 
-// Moves an end that lies along its row or column over to one side, in loose waves.
-pub fn Strand.lay_aside(edit self, end: End, aside: Vector) {
+// Brings an end halfway to lying in loose waves, ahead of its root and over to one side. Left to
+// trail behind a needle, it would hide the new stitches.
+pub fn Strand.sweep_aside(edit self, end: End, aside: Vector) {
+  root = copy @beads[end.root]
   for count in 1..=end.length {
-    wave = 1.0 + 0.3 * (F64(count) / 2.2).sin()
-    @beads[end.root + count * end.step] += aside * (waiting_distance * wave * ease(F64(count) / 6.0))
+    bead = end.root + count * end.step
+    distance = waiting_distance * ease(F64(count) / 6.0) * (1.0 + 0.3 * (F64(bead) / 2.2).sin())
+    @move(bead, @beads[bead].toward(root + end.outward * F64(count) + aside * distance, 0.5))
   }
-
-  @disturb()
 }
 
 // Lays one end where the same beads of another strand are.
