@@ -253,6 +253,12 @@ pub fn Blanket.part(edit self, finger: Vector) {
   @drape.disturb()
 }
 
+// Whether some thread is woven in at this point, going by the pull on the cloth but not its folds.
+pub fn Blanket.has_cloth_at(self, point: Vector) -> Bool {
+  flat = point - @drape.offset_near(point)
+  @weave.showing(flat.x.round().to_int_clamped(), flat.y.round().to_int_clamped()) is not none
+}
+
 // Presses a palm on the blanket for one tick.
 pub fn Blanket.smooth(edit self, center: Vector, radius: F64) {
   for at in 0..@surface.spots.size {

@@ -5,6 +5,7 @@ import ./fibers { fibers }
 import ./fraying { frayed_beads }
 import ./noise { speckle }
 import ./pinch { Pinch }
+import ./plaid { Dye }
 import ./strand { Strand }
 import ./thread { Side, Stretch, Thread }
 import ./vector { Vector }
@@ -14,7 +15,13 @@ import ./yarn { Color, Piece, Shape, color_of }
 const shadow = Color { red: 8, green: 10, blue: 14, opacity: 84 }
 const shadow_offset = Vector { x: 0.18, y: 0.38 }
 
-// Yarn that has been pulled out comes last, with its shadow, so that it lies over the fringe.
+// A rim sets loose yarn off from cloth of its own color. It's this many times as wide as the yarn.
+const rim_width = 1.55
+const pale_rim = Color { red: 255, green: 246, blue: 222 }
+const dark_rim = Color { red: 36, green: 24, blue: 18 }
+
+// Yarn that has been pulled out comes last, with its shadow and its rim, so that it lies over the
+// fringe.
 pub fn loose_yarn(blanket: Blanket, pinch: Pinch?) -> List<Piece> {
   var fringes = List<Piece>(), pulled = List<Piece>()
   for id, thread in blanket.weave.threads {
@@ -22,10 +29,10 @@ pub fn loose_yarn(blanket: Blanket, pinch: Pinch?) -> List<Piece> {
       stretch = Stretch { ..whole, from: max(whole.from, blanket.ball.wound(id)) }
       if stretch.from >= stretch.to { continue }
       pieces = cut(thread, blanket.strands[id], stretch, id)
-      if is_fringe(stretch) and pinch?.id != id {
+      if is_fringe(blanket, id, stretch) and pinch?.id != id {
         fringes.append(pieces)
       } else {
-        pulled.append(with_shadows(pieces))
+        pulled.append(set_off(pieces, thread.dye))
       }
     }
   }
@@ -39,24 +46,42 @@ fn lifted_stitch(blanket: Blanket, pinch: Pinch) -> List<Piece> {
   (thread, beads) = (blanket.weave.threads[pinch.id], blanket.strands[pinch.id].beads)
   if not (thread.is_woven(pinch.head_bead) and thread.is_woven(pinch.tail_bead)) { return [] }
   edge = thread.direction() * 0.2
-  with_shadows([beads[pinch.head_bead] + edge, beads[pinch.tail_bead] - edge].map(from => {
+  legs = [beads[pinch.head_bead] + edge, beads[pinch.tail_bead] - edge].map(from => {
     Piece { from, to: pinch.at, width: 0.6, color: color_of(thread.dye, 1.1) }
-  }))
+  })
+
+  set_off(legs, thread.dye)
 }
 
-fn with_shadows(pieces: [Piece]) -> List<Piece> {
+fn set_off(pieces: [Piece], dye: Dye) -> List<Piece> {
   short_pieces = pieces.flat_map(piece => piece.subdivided())
-  short_pieces.map(shadow_of) + short_pieces
+  color = if is_pale(dye) { dark_rim } else { pale_rim }
+  rims = short_pieces.map(piece => Piece { ..piece, width: piece.width * rim_width, color })
+  short_pieces.map(shadow_of) + rims + short_pieces
 }
 
-fn is_fringe(stretch: Stretch) -> Bool {
-  stretch.is_from_fixed != stretch.is_to_fixed and stretch.to - stretch.from <= fringe
+fn is_pale(dye: Dye) -> Bool { 3 * dye.red + 6 * dye.green + dye.blue > 1280 }
+
+// A fringe is an end that hangs off the cloth, and reaches no farther than the loom left it.
+fn is_fringe(blanket: Blanket, id: Size, stretch: Stretch) -> Bool {
+  if stretch.is_from_fixed == stretch.is_to_fixed { return false }
+  (thread, beads) = (blanket.weave.threads[id], blanket.strands[id].beads)
+  end = thread.end_on(if stretch.is_to_fixed { :head } else { :tail })
+  slots_past = if end.side == :head { end.slot } else { thread.seats.size - 1 - end.slot }
+  if end.length > slots_past + fringe { return false }
+
+  // A fold can bring the first bead of any fringe over the edge of the cloth.
+  for count in min(2, end.length)..=end.length {
+    if blanket.has_cloth_at(beads[end.root + count * end.step]) { return false }
+  }
+
+  true
 }
 
 fn shadow_of(piece: Piece) -> Piece {
   from = piece.from.toward(piece.to, 0.1) + shadow_offset
   to = piece.to.toward(piece.from, 0.1) + shadow_offset
-  Piece { from, to, width: piece.width * 1.15, color: shadow }
+  Piece { from, to, width: piece.width * rim_width, color: shadow }
 }
 
 // A point for each bead. A woven end starts at the edge of its crossing, so as not to cover that.

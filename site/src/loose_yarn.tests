@@ -2,14 +2,15 @@ import ./fraying { Nail }
 import ./picking { pinch_at }
 import ./picnic { Picnic }
 import ./plaid { Dye, Plaid }
-import ./scenes { Scene, could_be, scene_of, stroke }
+import ./raster { Raster, render }
+import ./scenes { Scene, could_be, darn, pull_out, scene_of, stroke }
 
 fn sample() -> Blanket { Blanket(:hamper, 20, 8) }
 
+fn is_yarn(piece: Piece) -> Bool { not [shadow, pale_rim, dark_rim].has(piece.color) }
+
 fn yarn_near(pieces: [Piece], at: Vector) -> List<Piece> {
-  pieces.filter(
-    piece => piece.color != shadow and piece.from.toward(piece.to, 0.5).distance_to(at) < 1.0
-  )
+  pieces.filter(piece => is_yarn(piece) and piece.from.toward(piece.to, 0.5).distance_to(at) < 1.0)
 }
 
 test "a fresh fringe has a piece for each of its beads" {
@@ -73,7 +74,7 @@ const fiber_spread = 2.2
 // The links that aren't drawn in their thread's dye, and the pieces that aren't of any link.
 fn missing_and_stray(picnic: Picnic) -> (List<(Int, Piece)>, List<Piece>) {
   (threads, links) = (picnic.blanket.weave.threads, loose_links(picnic.blanket))
-  pieces = loose_yarn(picnic.blanket, picnic.pinch()).filter(piece => piece.color != shadow)
+  pieces = loose_yarn(picnic.blanket, picnic.pinch()).filter(is_yarn)
   missing = links.filter(((id, link)) => {
     not pieces.any(piece => {
       middle_of(piece).distance_to(middle_of(link)) < 0.8
@@ -116,6 +117,67 @@ test "a stitch that's lifted, but hasn't slid, is drawn in its own dye" {
   blanket = Blanket(:hamper, 24, 12)
   var pinch = pinch_at(blanket, Vector { x, y }) else panic("there's a thread there")
   pinch.at.x += 1.0
-  pieces = lifted_stitch(blanket, pinch).filter(piece => piece.color != shadow)
+  pieces = lifted_stitch(blanket, pinch).filter(is_yarn)
   expect pieces.size >= 2 and pieces.all(piece => could_be(piece.color, dye, washes: (0, 12)))
+}
+
+// As WCAG measures it, with 0.05 added so that a ratio of two of these is their contrast.
+fn luminance(pixel: [u8]) -> F64 {
+  linear = pixel.map(level => (F64(level) / 255.0).pow(2.2))
+  0.2126 * linear[0] + 0.7152 * linear[1] + 0.0722 * linear[2] + 0.05
+}
+
+test "loose yarn has a clear edge on both sides against cloth of its own dye, in the smallest window" {
+  dye = each(Dye.all)
+  yarn = Piece {
+    from: Vector { x: -0.5 },
+    to: Vector { x: 0.5 },
+    width: 0.72,
+    color: color_of(dye, 1.1),
+  }
+
+  cloth = Piece { ..yarn, width: 12.0, color: color_of(dye, 1.0) }
+  raster = Raster {
+    width: 1,
+    height: 21,
+    origin: Vector { x: 0.5, y: 10.5 },
+    step: Vector { x: 7.0 },
+  }
+
+  pixels = render(raster, [cloth] + set_off([yarn], dye))
+  levels = pixels.chunks(4).map(luminance)
+  for side in [levels[6..10], levels[11..15]] {
+    expect side.any(level => max(level / levels[0], levels[0] / level) >= 2.0)
+  }
+
+  expect could_be(
+    Color { red: pixels[40], green: pixels[41], blue: pixels[42] },
+    dye,
+    washes: (0, 12),
+  )
+}
+
+fn has_rim_near(picnic: Picnic, at: Vector) -> Bool {
+  loose_yarn(picnic.blanket, picnic.pinch()).any(piece => {
+    [pale_rim, dark_rim].has(piece.color) and middle_of(piece).distance_to(at) < 0.8
+  })
+}
+
+test "loops, and ends that lie on the cloth, have a rim, and the fringe doesn't" {
+  var picnic = Picnic(:hamper, 24, 12, :pinch)
+  expect has_rim_near(picnic, picnic.invitation else panic("a fresh blanket has a loop"))
+  expect not has_rim_near(picnic, picnic.blanket.strands[24 + 9].beads[1])
+  stroke(edit picnic, :pinch, copy picnic.blanket.strands[24 + 9].beads[0], Vector {
+    x: 4.0,
+    y: 9.0,
+  })
+
+  picnic.lift()
+  expect has_rim_near(picnic, picnic.blanket.strands[24 + 9].beads[1])
+
+  // A lost edge leaves a longer fringe, and a darn that's stopped leaves an end.
+  for id in [24, 24 + 1] { pull_out(edit picnic, id) }
+  darn(edit picnic, 2.0, 1.0, ticks: 10)
+  expect not has_rim_near(picnic, picnic.blanket.strands[20].beads[1])
+  expect has_rim_near(picnic, picnic.blanket.strands[24 + 1].beads[20])
 }
