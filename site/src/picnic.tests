@@ -2,7 +2,7 @@ import ./ball_yarn { ball_yarn }
 import ./camera { Camera, Screen }
 import ./loose_yarn { loose_yarn }
 import ./plaid { Dye }
-import ./scenes { Step, could_be, give_input, stroke, take_step }
+import ./scenes { Deeds, Step, carry_out, could_be, give_input, stroke, take_step }
 import ./stitches { stitches }
 import ./yarn { Piece }
 
@@ -72,6 +72,20 @@ test "what was last painted is never out of date" (steps: List<Step>) {
     expect now.size == painted.size
     for i, piece in now { expect looks_the_same(piece, painted[i]) }
   }
+}
+
+test "whatever is pulled out and darned, choosing Darn is painted, and it all comes to rest" (
+  deeds: Deeds,
+) {
+  set_time_limit(120s)
+  var picnic = Picnic(:hamper, 8, 6, :pinch)
+  for deed in deeds { carry_out(edit picnic, deed) }
+  picnic.lift()
+  painted = picture_of(picnic)
+  picnic.choose_tool(:darn)
+  expect picture_of(picnic) == painted or picnic.tick()
+  expect comes_to_rest(edit picnic)
+  expect picture_of(picnic).all(piece => piece.from.length() < 300.0 and piece.to.length() < 300.0)
 }
 
 test "the ball shows the dyes of the threads that went onto it, with the last on top" {

@@ -99,6 +99,39 @@ pub fn darn(edit picnic: Picnic, x: F64, y: F64, dye: Dye? = none, ticks: Int = 
   picnic.lift()
 }
 
+// Random steps seldom get a thread out, so these are larger. A darn picks one of the places where a
+// thread is missing and one of the ball's dyes, and is held for some ticks.
+pub type Deed = pull(u8) | draw(u8, u8) | mend(Mend) | play(Step)
+pub data Mend { place: u8, dye: u8, ticks: u8 }
+pub type Deeds = List<Deed> where it.size <= 40
+
+// Points Darn at a place where a thread is missing, if there is one.
+pub fn aim(edit picnic: Picnic, mend: Mend) {
+  picnic.choose_tool(:darn)
+  skeins = picnic.skeins()
+  if not skeins.is_empty() { picnic.pick_dye(skeins[Int(mend.dye) % skeins.size].dye) }
+  (weave, spots) = (picnic.blanket.weave, picnic.blanket.surface.spots)
+  gaps = List.filled_by(spots.size, i => i).filter(i => not weave.crosses(i % weave.columns, i / weave.columns))
+  at = copy spots[if gaps.is_empty() { 0 } else { gaps[Int(mend.place) * 7 % gaps.size] }].at
+  picnic.move_hand(at + Vector.from_angle(F64(mend.ticks)) * 0.2)
+}
+
+pub fn carry_out(edit picnic: Picnic, deed: Deed) {
+  in_cloth = List.filled_by(picnic.blanket.strands.size, id => id)
+    .filter(id => not picnic.blanket.weave.threads[id].is_free())
+  match deed {
+    :pull(_) | :draw(_, _) if in_cloth.is_empty() => return
+    :pull(choice) => pull_out(edit picnic, in_cloth[Int(choice) % in_cloth.size])
+    :draw(choice, beads) => draw_by(edit picnic, in_cloth[Int(choice) % in_cloth.size], beads % 12)
+    :mend(mend) => {
+      aim(edit picnic, mend)
+      picnic.press()
+      for _ in 0..mend.ticks % 20 { _ = picnic.tick() }
+    }
+    :play(step) => take_step(edit picnic, step)
+  }
+}
+
 // A ruined blanket has puckers, runs, a hole, a gap and a frayed edge, all at once. A darned one
 // has a weft in another's row, and half of a warp.
 pub type Scene = flat | puckered | runs | parted | frayed | ruined | darned

@@ -2,7 +2,7 @@ import ./picking { pinch_at }
 import ./picnic { Picnic }
 import ./plaid { Axis, Dye, Plaid }
 import ./raster { Raster, render }
-import ./scenes { Scene, Step, could_be, scene_of, stroke, take_step }
+import ./scenes { Deeds, Scene, Step, carry_out, could_be, scene_of, stroke, take_step }
 import ./yarn { Color }
 
 // What's stamped last at each crossing: "|" for a warp, "-" for a weft, and "." for nothing. A
@@ -264,6 +264,17 @@ test "the stitches are true to the weave whatever the hand does" (plaid: Plaid, 
   set_time_limit(120s)
   var picnic = Picnic(plaid, 8, 6, :pinch)
   for step in steps { take_step(edit picnic, step) }
+  expect faults_in(picnic) == []
+}
+
+test "the stitches are true to the weave whatever is pulled out and darned" (
+  plaid: Plaid,
+  deeds: Deeds,
+) {
+  set_time_limit(120s)
+  var picnic = Picnic(plaid, 8, 6, :pinch)
+  for deed in deeds { carry_out(edit picnic, deed) }
+  _ = picnic.tick()
   expect faults_in(picnic) == []
 }
 
