@@ -39,6 +39,12 @@ pub fn Ball.has_all_of(self, id: Size, thread: Thread) -> Bool { @wound(id) == t
 
 pub fn Ball.wait_again(edit self, id: Size) { @reels[id].waited = 0 }
 
+// No other thread has been wound on or taken off since `earlier`.
+spec fn Ball.has_changed_only(self, id: Size, earlier: Ball) -> Bool {
+  @reels.size == earlier.reels.size
+    and every other in 0..@reels.size { other == id or @wound(other) == earlier.wound(other) }
+}
+
 // Takes a tick's worth of a free thread, and returns false if there's none of it left to take.
 pub fn Ball.reel_in(edit self, id: Size, thread: Thread, edit strand: Strand) -> Bool {
   lead = @reels[id].wound
@@ -57,7 +63,9 @@ pub fn Ball.reel_in(edit self, id: Size, thread: Thread, edit strand: Strand) ->
 
 // Takes all that's left of a free thread at once.
 pub fn Ball.wind_up(edit self, id: Size, thread: Thread) {
-  for _ in @wound(id)..thread.length { @wind_bead(id, thread.dye) }
+  claim @has_all_of(id, thread) and @has_changed_only(id, old self)
+
+  while not @has_all_of(id, thread) { @wind_bead(id, thread.dye) }
 }
 
 fn Ball.wind_bead(edit self, id: Size, dye: Dye) {
@@ -69,6 +77,7 @@ fn Ball.wind_bead(edit self, id: Size, dye: Dye) {
 // Gives up a whole thread, from the outermost layers that have its dye.
 pub fn Ball.unwind(edit self, id: Size, thread: Thread) {
   require @has_all_of(id, thread)
+  claim @wound(id) == 0 and @has_changed_only(id, old self)
 
   for _ in 0..thread.length.ceil_div(beads_per_layer) {
     layer = @layers.find_last_where(dye => dye == thread.dye) else panic("the thread was wound on")

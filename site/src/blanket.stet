@@ -166,6 +166,8 @@ pub fn Blanket.wind_up(edit self) {
   claim @is_wound_up()
 
   for id, thread in @weave.threads {
+    invariant every done in 0..id { not @weave.threads[done].is_free() or @is_on_ball(done) }
+
     if not thread.is_free() or @is_on_ball(id) { continue }
     @ball.wind_up(id, thread)
 
@@ -183,6 +185,10 @@ pub fn Blanket.is_on_ball(self, id: Size) -> Bool { @ball.has_all_of(id, @weave.
 
 // The ids of the warps or the wefts of one dye that are on the ball.
 pub fn Blanket.spares(self, axis: Axis, dye: Dye) -> List<Int> {
+  claim every id in result {
+    0 <= id < @weave.threads.size and @is_on_ball(id) and @weave.threads[id].dye == dye
+  }
+
   List.filled_by(@weave.threads.size, id => id).filter(id => {
     @weave.threads[id].axis == axis and @weave.threads[id].dye == dye and @is_on_ball(id)
   })

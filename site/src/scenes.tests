@@ -111,13 +111,16 @@ pub fn aim(edit picnic: Picnic, mend: Mend) {
   skeins = picnic.skeins()
   if not skeins.is_empty() { picnic.pick_dye(skeins[Int(mend.dye) % skeins.size].dye) }
   (weave, spots) = (picnic.blanket.weave, picnic.blanket.surface.spots)
-  gaps = List.filled_by(spots.size, i => i).filter(i => not weave.crosses(i % weave.columns, i / weave.columns))
+  gaps = List
+    .filled_by(spots.size, i => i)
+    .filter(i => not weave.crosses(i % weave.columns, i / weave.columns))
   at = copy spots[if gaps.is_empty() { 0 } else { gaps[Int(mend.place) * 7 % gaps.size] }].at
   picnic.move_hand(at + Vector.from_angle(F64(mend.ticks)) * 0.2)
 }
 
 pub fn carry_out(edit picnic: Picnic, deed: Deed) {
-  in_cloth = List.filled_by(picnic.blanket.strands.size, id => id)
+  in_cloth = List
+    .filled_by(picnic.blanket.strands.size, id => id)
     .filter(id => not picnic.blanket.weave.threads[id].is_free())
   match deed {
     :pull(_) | :draw(_, _) if in_cloth.is_empty() => return
