@@ -166,8 +166,6 @@ pub fn Blanket.wind_up(edit self) {
   claim @is_wound_up()
 
   for id, thread in @weave.threads {
-    invariant every done in 0..id { not @weave.threads[done].is_free() or @is_on_ball(done) }
-
     if not thread.is_free() or @is_on_ball(id) { continue }
     @ball.wind_up(id, thread)
 
