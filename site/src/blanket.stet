@@ -210,7 +210,7 @@ pub fn Blanket.darn(edit self, id: Size, slot: Size, side: Side, dye: Dye) {
 
   @weave.darn(id, slot)
   for moved in [id, @weave.crosser(id, slot)] {
-    @strands[moved].seat(@weave.threads[moved], @surface)
+    @strands[moved].ride(@weave.threads[moved], @surface)
   }
 
   thread = @weave.threads[id]

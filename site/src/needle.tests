@@ -112,3 +112,17 @@ test "a refusal stays until the next press or choice, or until another run is po
 
   expect picnic.refusal is none
 }
+
+test "an end that's woven in at a lost edge keeps its shape, even if it was leaning" {
+  var picnic = without([24])
+  smooth_flat(edit picnic)
+  tip = take_thread(edit picnic, 20)
+  stroke(edit picnic, :pinch, tip, Vector { x: 24.5, y: -3.0 })
+  picnic.lift()
+  while picnic.tick() {}
+  beads = copy picnic.blanket.strands[20].beads
+  darn(edit picnic, 2.0, 0.0)
+  now = picnic.blanket.strands[20].beads
+  expect span(picnic, 20) == (0, 12) and beads[5].x > 20.4
+  expect (now[0] - now[5]).distance_to(beads[0] - beads[5]) < 0.2
+}
