@@ -25,8 +25,8 @@ tried only in Chromium.
 
 A mouse, a pen or one finger works the hand. With the keyboard, Tab to the blanket, move with the
 arrows, and press or let go with Space. While Space has the hand down, the mouse takes it over only
-by pressing. The swatches spread out a fresh blanket that's woven to fit the window. There's no
-undo, and nothing is saved.
+by pressing. Darn's dyes are buttons, which Tab reaches too. The swatches spread out a fresh blanket
+that's woven to fit the window. There's no undo, and nothing is saved.
 
 ## The rules that it keeps
 
@@ -36,27 +36,29 @@ The claims on those three types also cover any method that's added to them later
 1. **Every crossing, old or darned, has the loom's over-or-under order.** A fold or a bunch of threads
    may cover a crossing, even with a neighboring stitch of its own under thread. Once the cloth is
    smoothed flat, the right thread shows there again.
-   - Proved: a fresh blanket has all of its crossings, even with its loop drawn out. Nothing that the
-     hand does makes a crossing or turns one over. The thread that the drawing takes to be on top is
-     the one that the loom put there.
+   - Proved: a fresh blanket has all of its crossings, even with its loop drawn out. Nothing but
+     Darn's needle makes a crossing, and nothing turns one over. The thread that the drawing takes to
+     be on top is the one that the loom put there.
    - Only tested: the loom's three patterns, and that the top thread is the one that gets painted.
      That's read back from the pieces and from pixels, on flat cloth, in puckers, beside parted gaps
      and at frayed edges.
 2. **A thread slides only when the pull beats the combined grip of the crossings that still hold it.**
    Each crossing grips with 3 g. A loop has to beat the crossings on both of its sides together.
    Parting and fraying needn't beat a grip, since they draw no yarn out.
-   - Proved: a tick changes the weave exactly when a thread is pinched and the pull is more than
-     that total. No other thread slides with it, and no crossing of two others is lost. Its end
-     leaves a crossing only when there's no slack to take. Fraying, parting, smoothing, settling,
-     letting go, and resizing or turning the window leave the weave exactly as it was. The only pull
-     that isn't the hand's draws the loop out of a fresh blanket. A hand that takes hold of a thread
-     and stays exactly there never slides it. All of that holds at the window's edge too.
+   - Proved: unless the hand has a needle, a tick changes the weave exactly when a thread is pinched
+     and the pull is more than that total. No other thread slides with it, and no crossing of two
+     others is lost. Its end leaves a crossing only when there's no slack to take. Fraying, parting,
+     smoothing, settling, letting go, choosing a tool or a dye, and resizing or turning the window
+     leave the weave exactly as it was. The only pull that isn't the hand's draws the loop out of a
+     fresh blanket. A hand that takes hold of a thread and stays exactly there never slides it. All
+     of that holds at the window's edge too.
    - Only tested: how many grams a hand that has moved pulls with, which the proofs take as given,
      which leg of a loop gives first, and what the gauge shows.
 3. **The plaid is always drawn from the threads actually present.**
-   - Proved: every thread always has its own row or column, its length, and the dye that the plaid
-     has there. It never goes back where it has left. The thread that's chosen to show at a spot is
-     one that's there, and none is chosen only where both have gone. A stitch or a bridge is cut only
+   - Proved: every row and column always has one thread of the right length, in the cloth or free.
+     That starts with the dye that the plaid has there. Nothing but the needle changes which dye that
+     is, or puts a thread back where it has left. The thread that's chosen to show at a spot is one
+     that's there, and none is chosen only where both have gone. A stitch or a bridge is cut only
      where its thread is, and is colored from that thread's dye. No gap is bridged where the yarn is
      out in a loop. A thread is free once nothing crosses it, and the ball takes only free threads.
    - Only tested: each plaid's stripes, turning a dye into a color, where each piece is put and that
@@ -66,12 +68,19 @@ The claims on those three types also cover any method that's added to them later
    - Proved: the page sends its speaker a note only while Sound is on.
    - Only tested: that notes are sent while it's on, and that the speaker is told to cut off one that's
      still fading. The tests count those calls, and nobody has listened.
-
 5. **Yarn is never made, lost or dyed.** For each dye, the wefts in the cloth, lying free and on the
    ball add up to what the fresh blanket had, and so do the warps.
+   - Proved: nothing changes the number of wefts or of warps that have each dye, or the dye of a
+     thread that's in the cloth. While Darn is the tool, every free thread is wholly on the ball, and
+     none of a thread that's in the cloth ever is.
+   - Only tested: the numbers in the panel, and the ball's size and the dyes that it shows.
 6. **Darning never slides a thread through a crossing, and never removes one.** It's the only thing
    that makes a crossing, puts a thread back or changes which dye a row or a column has, and the only
    thing but a pull that changes the weave.
+   - Proved: the hand has a needle only while Darn is the tool. While it does, all the yarn that's
+     woven in stays exactly where it is, and every crossing stays too.
+   - Only tested: that the needle weaves what it should, and all the rest of "Darning" below. A plain
+     model of those rules is compared with random pulls and darns.
 
 It's also proved that pushing threads apart never makes two of them change places along a third,
 before any folds are laid over that, and that no thread in a new blanket passes over or under more
@@ -103,7 +112,9 @@ pinch takes and all of the controls.
     can be rebuilt, a row at a time.
 - **A press that can do nothing changes nothing,** and the panel says why: there's no run here, the ball
   has no such weft or warp, or the thread is too short and has to be pulled out first.
-- **Loops and ends stand out from the cloth,** even on their own color.
+- **Loops and ends stand out from the cloth,** even on their own color. They have a rim, which is pale
+  round a dark dye and dark round a pale one. A fringe has none, unless it's held, drawn out longer or
+  laid on the cloth.
 
 ### The window
 
@@ -128,6 +139,13 @@ These are only tested.
 - Only the stretch that the hand has added counts as a pull. The fingers wind yarn in when they're
   15 widths from where it enters the cloth, and have moved 2 since they took hold.
 - A thread that nothing crosses any more is free, so the last weft takes all of the warps with it.
+- The panel lists dyes in the order of the table in `plaid.stet`, so that they don't change places. A
+  dye has run out when it has neither wefts nor warps left, and coming back doesn't choose it again.
+- Distances to a row and a column that are within a fiftieth of a width are a tie.
+- Yarn past a thread's last crossing is loose. So a new thread stays on the ball if you let go before
+  its first, and an end is too short if it can't reach anything to cross.
+- The reason why a press did nothing stays in the panel until the next press, a choice of tool or dye,
+  or pointing at another run.
 - Smoothing doesn't put back a thread, a loop or the twist in a frayed end.
 - Crossings and loose yarn are simulated, but a fold's height is worked out from how much the cloth is
   squeezed there. Loose yarn doesn't tangle.
@@ -138,14 +156,15 @@ These are only tested.
 |-|-|
 | The rules, in whole numbers | `plaid`, `thread`, `weave`, `spacing` |
 | How the cloth and the yarn move | `blanket`, `drape`, `folds`, `surface`, `strand`, `ball` |
-| What the hand does | `picnic`, `tool`, `picking`, `pinch`, `gather`, `fraying`, `parting` |
+| What the hand does | `picnic`, `tool`, `picking`, `pinch`, `gather`, `fraying`, `parting`, `runs`, `needle` |
 | Drawing | `stitches`, `loose_yarn`, `fibers` and `ball_yarn` cut it into the pieces that `yarn` describes, and `raster` stamps them, as Wasm. `stage`, `camera`, `brush` and `paint_*` have the canvases |
-| The page | `app`, `session`, `pointer`, `keyboard`, `toolbar`, `shelf`, `gauge`, `readout`, `sound`, `speaker` |
+| The page | `app`, `session`, `pointer`, `keyboard`, `toolbar`, `shelf`, `gauge`, `readout`, `darn_panel`, `sound`, `speaker` |
 
 `scenes.tests` has blankets that have been played with, for tests that need no page, and
 `helpers.tests` has what the page tests share. `edge.tests`, `layout.tests` and `turning.tests` try
-the window's three rules on the page.
+the window's three rules on the page. `darn_panel.tests` darns on the page, and `darning_model.tests`
+has the model.
 
 The page uses Stet's look, icons, tooltips and shortcuts. It leaves extra/gestures, which pans and
 zooms, since a drag here always belongs to the hand, and extra/undo, since a pulled thread is meant
-to stay pulled.
+to stay pulled until it's darned.
