@@ -21,12 +21,12 @@ tried only in Chromium.
 | Fray | 2 | Rubs the fringe into fluff, and works the edge of the weave loose. |
 | Part | 3 | Pushes threads apart. A few things have been left on the grass underneath. |
 | Smooth | 4 | Flattens puckers, closes gaps and straightens the fringe. |
-| Darn | 5 | Weaves yarn from the ball into a run, for as long as you hold. Pick its dye in the panel. |
+| Darn | 5 | Weaves yarn from the ball into a run, for as long as you hold. Pick its dye in the panel, or press Mend (M) there to darn every run at once. |
 
 A mouse, a pen or one finger works the hand. With the keyboard, Tab to the blanket, move with the
 arrows, and press or let go with Space. While Space has the hand down, the mouse takes it over only
-by pressing. Darn's dyes are buttons, which Tab reaches too. The swatches spread out a fresh blanket
-that's woven to fit the window. There's no undo, and nothing is saved.
+by pressing. Darn's dyes and Mend are buttons, which Tab reaches too. The swatches spread out a fresh
+blanket that's woven to fit the window. There's no undo, and nothing is saved.
 
 ## The rules that it keeps
 
@@ -76,7 +76,7 @@ The claims on those three types also cover any method that's added to them later
    - Only tested: the numbers in the panel, and the ball's size and the dyes that it shows.
 6. **Darning never slides a thread through a crossing, and never removes one.** It's the only thing
    that makes a crossing, puts a thread back or changes which dye a row or a column has, and the only
-   thing but a pull that changes the weave.
+   thing but a pull that changes the weave. Mend counts as darning, here and in the other rules.
    - Proved: the hand has a needle only while Darn is the tool. While it does, all the yarn that's
      woven in stays exactly where it is, and every crossing stays too.
    - Only tested: that the needle weaves what it should, and all the rest of "Darning" below. A plain
@@ -116,6 +116,29 @@ pinch takes and all of the controls.
   round a dark dye and dark round a pale one. A fringe has none, unless it's held, drawn out longer or
   laid on the cloth.
 
+### Mending
+
+Mend is in Darn's panel, even with no ball, and M does the same. With any other tool, M does nothing.
+
+- **One press darns every run,** and then each run that this has made, so a lost edge or corner is
+  rebuilt however deep it is. If the needle is at work, the hand lets go first.
+- **A wholly empty row or column gets the dye that the fresh blanket had there,** whichever is chosen.
+  A thread that's partly in is finished with its own loose end, and keeps its dye. Each lies as if it
+  had been darned by hand, and is like any other.
+- **It doesn't smooth.** Puckers, gaps, loops, frayed ends and finished darns stay as they are.
+- **A second press, straight after the first, changes nothing in the blanket.** If there's no run
+  anywhere, nothing changes, and the panel says "There's no run to mend."
+
+In two cases the checks can't all come back without breaking a rule above. The rule wins, and the panel
+says what happened.
+
+- **The dye has been darned in somewhere else.** Mend can't dye yarn (rule 5) or take a darn out
+  (rule 6). So once a dye has run out, its rows or columns get yarn that no other empty one is waiting
+  for. To get the plaid back, pull out the threads that are out of place, and press Mend again.
+- **A thread has been drawn partway out, and is too short.** Mend can't slide it back (rule 6), so it's
+  woven in as far as it reaches, and the rest of its run stays. So does any part of a lost edge that
+  this leaves with nothing to cross. Pull the thread out, and press Mend again.
+
 ### The window
 
 These are only tested.
@@ -128,8 +151,8 @@ These are only tested.
   wind wherever they are, as below.
 - **Small windows have room.** From 320x568 or 568x320 up, a fresh blanket's threads are at least
   7 pixels wide, and no label covers its fringe or the invitation. Every control, the count and the
-  gauge stay in view. The keyboard's instructions show in the title's label, and under 1040 pixels
-  wide they take the heading's place.
+  gauge stay in view, and Mend has room beside six dyes. The keyboard's instructions show in the
+  title's label, and under 1040 pixels wide they take the heading's place.
 - **The blanket turns with a phone.** It's shown a quarter turn clockwise whenever that makes its
   threads at least a quarter wider, along with its ball and the things under it. It's never mirrored,
   and the arrows keep to the screen's directions. A fresh blanket is never turned.
