@@ -4,7 +4,7 @@ import ./needle { Refusal }
 import ./picnic { Picnic, Skein }
 import ./plaid { Axis, Dye, Plaid }
 import ./runs { Run }
-import ./scenes { Deed, Deeds, Mend, aim, carry_out }
+import ./scenes { Deed, Deeds, Hold, aim, carry_out }
 
 const columns = 8
 const rows = 6
@@ -108,8 +108,8 @@ fn after_needle(lanes: [Lane], run: Run, is_forward: Bool, dye: Dye?, count: Int
 }
 
 // Returns what came of it.
-fn check_mend(edit picnic: Picnic, mend: Mend) -> Text {
-  aim(edit picnic, mend)
+fn check_darn(edit picnic: Picnic, hold: Hold) -> Text {
+  aim(edit picnic, hold)
   (plaid, lanes, dye) = (picnic.blanket.weave.plaid, lanes_of(picnic), picnic.chosen_dye())
   hand = picnic.hand else panic("the hand is pointing")
   is_near =
@@ -133,13 +133,13 @@ fn check_mend(edit picnic: Picnic, mend: Mend) -> Text {
       outcome = "too short"
     } else {
       refusal = none
-      expected = after_needle(lanes, run, is_forward, dye, Int(mend.ticks % 20).ceil_div(2))
+      expected = after_needle(lanes, run, is_forward, dye, Int(hold.ticks % 20).ceil_div(2))
       outcome = if lane.dye is none { "new thread" } else { "own end" }
     }
   }
 
   picnic.press()
-  for _ in 0..mend.ticks % 20 { _ = picnic.tick() }
+  for _ in 0..hold.ticks % 20 { _ = picnic.tick() }
   expect picnic.refusal == refusal and lanes_of(picnic) == expected
 
   // No thread here is long enough to make a second layer on the ball.
@@ -153,8 +153,8 @@ fn check_mend(edit picnic: Picnic, mend: Mend) -> Text {
 fn check(plaid: Plaid, deeds: [Deed]) -> List<Text> {
   var picnic = Picnic(plaid, columns, rows, :pinch), outcomes = List<Text>()
   for deed in deeds {
-    if deed is :mend(mend) {
-      outcomes.push(check_mend(edit picnic, mend))
+    if deed is :darn(hold) {
+      outcomes.push(check_darn(edit picnic, hold))
     } else {
       carry_out(edit picnic, deed)
     }
@@ -168,7 +168,7 @@ test "darning agrees with a plain model, whatever else is done in between" (
   deeds: Deeds,
 ) {
   set_time_limit(120s)
-  expect check(plaid, deeds).size == deeds.count(deed => deed is :mend(_))
+  expect check(plaid, deeds).size == deeds.count(deed => deed is :darn(_))
 }
 
 test "it agrees over long sessions too, which meet every kind of darn and refusal" {
@@ -181,7 +181,7 @@ test "it agrees over long sessions too, which meet every kind of darn and refusa
       deeds.push(match rng.below(8) {
         0 => :pull(a)
         1 => :draw(a, b)
-        else => :mend(Mend { place: a, dye: b, ticks: c })
+        else => :darn(Hold { place: a, dye: b, ticks: c })
       })
     }
 

@@ -101,21 +101,21 @@ pub fn darn(edit picnic: Picnic, x: F64, y: F64, dye: Dye? = none, ticks: Int = 
 
 // Random steps seldom get a thread out, so these are larger. A darn picks one of the places where a
 // thread is missing and one of the ball's dyes, and is held for some ticks.
-pub type Deed = pull(u8) | draw(u8, u8) | mend(Mend) | play(Step)
-pub data Mend { place: u8, dye: u8, ticks: u8 }
+pub type Deed = pull(u8) | draw(u8, u8) | darn(Hold) | play(Step)
+pub data Hold { place: u8, dye: u8, ticks: u8 }
 pub type Deeds = List<Deed> where it.size <= 40
 
 // Points Darn at a place where a thread is missing, if there is one.
-pub fn aim(edit picnic: Picnic, mend: Mend) {
+pub fn aim(edit picnic: Picnic, hold: Hold) {
   picnic.choose_tool(:darn)
   skeins = picnic.skeins()
-  if not skeins.is_empty() { picnic.pick_dye(skeins[Int(mend.dye) % skeins.size].dye) }
+  if not skeins.is_empty() { picnic.pick_dye(skeins[Int(hold.dye) % skeins.size].dye) }
   (weave, spots) = (picnic.blanket.weave, picnic.blanket.surface.spots)
   gaps = List
     .filled_by(spots.size, i => i)
     .filter(i => not weave.crosses(i % weave.columns, i / weave.columns))
-  at = copy spots[if gaps.is_empty() { 0 } else { gaps[Int(mend.place) * 7 % gaps.size] }].at
-  picnic.move_hand(at + Vector.from_angle(F64(mend.ticks)) * 0.2)
+  at = copy spots[if gaps.is_empty() { 0 } else { gaps[Int(hold.place) * 7 % gaps.size] }].at
+  picnic.move_hand(at + Vector.from_angle(F64(hold.ticks)) * 0.2)
 }
 
 pub fn carry_out(edit picnic: Picnic, deed: Deed) {
@@ -126,10 +126,10 @@ pub fn carry_out(edit picnic: Picnic, deed: Deed) {
     :pull(_) | :draw(_, _) if in_cloth.is_empty() => return
     :pull(choice) => pull_out(edit picnic, in_cloth[Int(choice) % in_cloth.size])
     :draw(choice, beads) => draw_by(edit picnic, in_cloth[Int(choice) % in_cloth.size], beads % 12)
-    :mend(mend) => {
-      aim(edit picnic, mend)
+    :darn(hold) => {
+      aim(edit picnic, hold)
       picnic.press()
-      for _ in 0..mend.ticks % 20 { _ = picnic.tick() }
+      for _ in 0..hold.ticks % 20 { _ = picnic.tick() }
     }
     :play(step) => take_step(edit picnic, step)
   }
