@@ -4,18 +4,28 @@ import ./plaid { Axis, Dye }
 import ./runs { Run, run_at }
 import ./thread { Side }
 import ./vector { Vector }
+import ./weave { Weave }
 
 // That's 30 places a second.
 const ticks_per_place = 2
 
-// Why a press can do nothing.
-pub type Refusal = no_run | no_yarn(Dye, Axis) | too_short
+// Why a press can do nothing, or why Mend hasn't brought all the checks back.
+pub type Refusal =
+  | no_run
+  | no_yarn(Dye, Axis)
+  | too_short
+  | no_run_to_mend
+  | too_short_to_mend
+  | dye_in_use
 
 pub fn Refusal.message(self) -> Text {
   match self {
     :no_run => "There's no run here."
     :no_yarn(dye, axis) => "No {dye.name} {axis.name} on the ball"
     :too_short => "This thread is too short and has to be pulled out first."
+    :no_run_to_mend => "There's no run to mend."
+    :too_short_to_mend => "A thread is too short and has to be pulled out first."
+    :dye_in_use => "A dye was darned in elsewhere, so another took its place."
   }
 }
 
@@ -40,7 +50,13 @@ pub fn Needle.new(blanket: Blanket, at: Vector, chosen: Dye?) -> Needle {
     if blanket.spares(thread.axis, dye).is_empty() { fail Refusal.no_yarn(dye, thread.axis) }
   }
 
-  side = heading_of(blanket, run, at)
+  needle = Needle.along(blanket.weave, run, heading_of(blanket, run, at), dye)
+  if needle.places == 0 { fail Refusal.too_short }
+  needle
+}
+
+// A needle that goes along a run toward `side`, as far as its yarn reaches.
+pub fn Needle.along(weave: Weave, run: Run, side: Side, dye: Dye) -> Needle {
   var needle = Needle {
     id: run.id,
     dye,
@@ -49,12 +65,9 @@ pub fn Needle.new(blanket: Blanket, at: Vector, chosen: Dye?) -> Needle {
   }
 
   for place in 0..run.end - run.first {
-    slot = needle.slot_at(place)
-    is_in_reach = thread.is_free() or thread.reaches(slot)
-    if is_in_reach and blanket.weave.can_cross(run.id, slot) { needle.places = place + 1 }
+    if weave.can_darn(run.id, needle.slot_at(place)) { needle.places = place + 1 }
   }
 
-  if needle.places == 0 { fail Refusal.too_short }
   needle
 }
 
@@ -74,7 +87,7 @@ fn Needle.slot_at(self, place: Int) -> Int {
   if @side == :tail { @start + place } else { @start - place }
 }
 
-fn Needle.is_done(self) -> Bool { @ticks == @places * ticks_per_place }
+pub fn Needle.is_done(self) -> Bool { @ticks == @places * ticks_per_place }
 
 // Where its eye is and which way it's going, or none once it's done.
 pub fn Needle.pose(self, blanket: Blanket) -> (Vector, Vector)? {

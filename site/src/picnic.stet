@@ -2,6 +2,7 @@
 // the browser.
 import ./blanket { Blanket }
 import ./fraying { Nail }
+import ./mending
 import ./needle { Needle, Refusal }
 import ./picking { pinch_at }
 import ./pinch { Pinch }
@@ -38,7 +39,7 @@ pub type Picnic {
   slip_ticks_left: Int = 0,
   // The dye that was picked to darn with, until it runs out.
   picked_dye: Dye? = none,
-  // Why the last press with Darn did nothing.
+  // Why the last press with Darn did nothing, or what Mend fell short of.
   pub readonly refusal: Refusal? = none,
 }
   // A pinch holds one of this blanket's threads, and pulls from where the hand is.
@@ -50,7 +51,7 @@ pub type Picnic {
   claim if @tool == :darn { @blanket.is_wound_up() and @gesture is not :pinching(_) }
   claim every method { @blanket.weave.has_same_yarn_as(old @blanket.weave) }
   // A needle only adds to the weave, and nothing else adds to it or changes a dye.
-  claim every method {
+  claim every method except [mend] {
     if old @gesture is :darning(_) {
       @blanket.weave.has_only_gained_on(old @blanket.weave)
     } else {
@@ -58,7 +59,7 @@ pub type Picnic {
         and @blanket.weave.is_left_of(old @blanket.weave)
     }
   }
-  claim every method except [tick, work] { identical(@blanket.weave, old @blanket.weave) }
+  claim every method except [tick, work, mend] { identical(@blanket.weave, old @blanket.weave) }
 
 pub fn Picnic.new(plaid: Plaid, columns: u8, rows: u8, tool: Tool) -> Picnic {
   require columns >= 3, rows >= 2
@@ -139,6 +140,17 @@ fn Picnic.thread_needle(edit self, at: Vector) -> Gesture {
   }
 
   :darning(needle)
+}
+
+// Darns every run at once, if Darn is the tool.
+pub fn Picnic.mend(edit self) {
+  claim @blanket.weave.has_only_gained_on(old @blanket.weave)
+  claim if old @tool != :darn { identical(self, old self) }
+
+  if @tool != :darn { return }
+  @lift()
+  @refusal = mending.mend(edit @blanket)
+  @forget_spent_dye()
 }
 
 pub fn Picnic.lift(edit self) {

@@ -12,6 +12,12 @@ const tie = 0.02
 // The slots `first..end` of one thread's row or column. They're empty, with something to cross.
 pub data Run { id: Size, first: Size, end: Size }
 
+pub fn all_runs(weave: Weave) -> List<Run> {
+  var runs = List<Run>()
+  for id in 0..weave.threads.size { runs.append(runs_in(weave, id)) }
+  runs
+}
+
 // A thread that's partly in may have one on each side.
 fn runs_in(weave: Weave, id: Size) -> List<Run> {
   thread = weave.threads[id]
@@ -31,6 +37,16 @@ fn Run.has_something_to_cross(self, weave: Weave) -> Bool {
   }
 
   false
+}
+
+// How many crossings a needle would make in it.
+pub fn Run.crossings(self, weave: Weave) -> Int {
+  var count = 0
+  for slot in @first..@end {
+    if weave.can_darn(@id, slot) { count += 1 }
+  }
+
+  count
 }
 
 // Where each of its places is, as the cloth now lies.

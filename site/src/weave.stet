@@ -95,6 +95,11 @@ fn Weave.slot_count(self, id: Size) -> Size {
   if id < @columns { @rows } else { @columns }
 }
 
+// The dye that the fresh blanket had in this thread's row or column.
+pub fn Weave.fresh_dye(self, id: Size) -> Dye {
+  @plaid.dye_at(@threads[id].place, if id < @columns { @columns } else { @rows })
+}
+
 // It has all of its crossings.
 pub spec fn Weave.is_whole(self) -> Bool {
   claim if result {
@@ -239,6 +244,11 @@ pub fn Weave.can_cross(self, id: Size, slot: Size) -> Bool {
   (other, place) = (@threads[@crosser(id, slot)], @threads[id].place)
   other.covers(place)
     or ((other.covers(place - 1) or other.covers(place + 1)) and other.reaches(place))
+}
+
+// Whether there's something to cross at an empty slot, and yarn that reaches it.
+pub fn Weave.can_darn(self, id: Size, slot: Size) -> Bool {
+  (@threads[id].is_free() or @threads[id].reaches(slot)) and @can_cross(id, slot)
 }
 
 // Nothing that was in the cloth in `earlier` has slid, left a slot or changed its dye, and every

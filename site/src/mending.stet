@@ -1,0 +1,54 @@
+// Mend, which sends a needle along every run, just as a hand would but all in one go.
+import ./blanket { Blanket }
+import ./needle { Needle, Refusal }
+import ./plaid { Axis, Dye }
+import ./runs { Run, all_runs }
+import ./thread { Side }
+import ./weave { Weave }
+
+// Returns what it fell short of, if anything.
+pub fn mend(edit blanket: Blanket) -> Refusal? {
+  if all_runs(blanket.weave).is_empty() { return :no_run_to_mend }
+
+  // A row that's darned in at a lost edge makes a run of the next one.
+  var has_swapped_dye = false
+  while next_run(blanket.weave) is some(run) {
+    thread = copy blanket.weave.threads[run.id]
+    dye = if thread.is_free() { dye_for(blanket, run.id) } else { thread.dye }
+    if thread.is_free() and dye != blanket.weave.fresh_dye(run.id) { has_swapped_dye = true }
+    side: Side = if thread.is_free() or run.first == thread.end { :tail } else { :head }
+    var needle = Needle.along(blanket.weave, run, side, dye)
+    while not needle.is_done() { needle.sew(edit blanket) }
+  }
+
+  if not all_runs(blanket.weave).is_empty() { return :too_short_to_mend }
+  if has_swapped_dye { :dye_in_use } else { none }
+}
+
+// A needle lays its own end out afresh, but an end that it only crosses keeps its shape. So
+// unfinished threads go first, and then long runs before short ones, which lets a lost edge be
+// rebuilt along its rows and not through its fringe.
+fn next_run(weave: Weave) -> Run? {
+  all_runs(weave)
+    .filter(run => run.crossings(weave) > 0)
+    .max_by(run => (not weave.threads[run.id].is_free(), run.crossings(weave)))
+}
+
+// An empty row or column gets its fresh dye. If all of that has been darned in elsewhere, it gets
+// one that no other is waiting for.
+fn dye_for(blanket: Blanket, id: Size) -> Dye {
+  (axis, fresh) = (blanket.weave.threads[id].axis, blanket.weave.fresh_dye(id))
+  if not blanket.spares(axis, fresh).is_empty() { return fresh }
+  Dye.all.first_where(dye => blanket.spares(axis, dye).size > waiting_for(blanket.weave, axis, dye))
+    else panic("the ball has a thread for each empty row and column")
+}
+
+// How many of the empty rows, or of the empty columns, had this dye in the fresh blanket.
+fn waiting_for(weave: Weave, axis: Axis, dye: Dye) -> Int {
+  var count = 0
+  for id, thread in weave.threads {
+    if thread.is_free() and thread.axis == axis and weave.fresh_dye(id) == dye { count += 1 }
+  }
+
+  count
+}
