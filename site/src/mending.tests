@@ -1,4 +1,4 @@
-import ./picnic { Picnic, Skein }
+import ./picnic { Picnic }
 import ./scenes { darn, draw_by, pull_out, smooth_flat, stroke, take_thread }
 import ./vector { Vector }
 
@@ -99,4 +99,69 @@ test "with no run, nothing changes, and a fresh blanket keeps its invitation" {
   picnic.mend()
   expect picnic.blanket == before.blanket and picnic.invitation == before.invitation
   expect picnic.refusal == :no_run_to_mend
+}
+
+fn rest(edit picnic: Picnic) {
+  picnic.lift()
+  while picnic.tick() {}
+}
+
+// The most by which any bead of a thread lies differently in two blankets.
+fn difference(a: Picnic, b: Picnic, id: Size) -> F64 {
+  var most = 0.0
+  for bead, at in a.blanket.strands[id].beads {
+    most = max(most, at.distance_to(b.blanket.strands[id].beads[bead]))
+  }
+
+  most
+}
+
+test "a mended thread lies as one that's darned by hand, whether or not it was partly in" {
+  set_time_limit(120s)
+  (row, x, ticks) = (each(0, 2), each(2.0, 21.0), each(0, 20))
+  var mended = without([24 + row])
+  smooth_flat(edit mended)
+  var by_hand = copy mended
+  darn(edit by_hand, x, F64(row))
+  darn(edit mended, x, F64(row), ticks: ticks)
+  press_mend(edit mended)
+  rest(edit by_hand)
+  rest(edit mended)
+  for id in 0..36 { expect difference(mended, by_hand, id) < 0.05 }
+}
+
+test "a fringe that's woven in at a lost edge keeps its shape, even beside a half-darned row" {
+  var picnic = without([24, 24 + 1, 24 + 2])
+  smooth_flat(edit picnic)
+  darn(edit picnic, 2.0, 2.0, ticks: 44)
+  tip = take_thread(edit picnic, 22)
+  stroke(edit picnic, :pinch, tip, Vector { x: 28.0, y: -2.0 })
+  rest(edit picnic)
+  beads = copy picnic.blanket.strands[22].beads
+  expect picnic.blanket.weave.threads[26].end == 22 and beads[0].x > beads[5].x + 2.0
+  press_mend(edit picnic)
+  rest(edit picnic)
+  now = picnic.blanket.strands[22].beads
+  expect is_as_fresh(picnic) and (now[0] - now[5]).distance_to(beads[0] - beads[5]) < 0.7
+}
+
+test "Mend leaves puckers, gaps, loops and frayed ends as they are" {
+  set_time_limit(120s)
+  var picnic = without([24, 24 + 8])
+  stroke(edit picnic, :fray, Vector { x: 8.0, y: -3.0 }, Vector { x: 20.0, y: -3.0 })
+  stroke(edit picnic, :part, Vector { x: 17.5, y: 7.5 }, Vector { x: 17.5, y: 7.5 })
+  tip = take_thread(edit picnic, 26)
+  stroke(edit picnic, :pinch, tip, tip - Vector { x: 3.0 })
+  rest(edit picnic)
+  before = copy picnic.blanket
+  expect before.strands[14].fray_of(:head) > 0.5 and before.surface.spots[2 * 24 + 23].at.x < 22.5
+  press_mend(edit picnic)
+  expect is_as_fresh(picnic) and picnic.blanket.strands[29].beads == before.strands[29].beads
+  expect picnic.blanket.strands[14].fray_of(:head) == before.strands[14].fray_of(:head)
+
+  // The new threads tie the cloth together a little more tightly.
+  rest(edit picnic)
+  for at, spot in picnic.blanket.surface.spots {
+    expect spot.at.distance_to(before.surface.spots[at].at) < 0.5
+  }
 }
