@@ -8,6 +8,7 @@
   --faded-ink: #6b594a;
   --stitch: #c4ab86;
   --scarlet: #b3262b;
+  --mend-width: 60px;
   --font-heading: "Iowan Old Style", "Palatino Linotype", Georgia, "Liberation Serif", serif;
 }
 
@@ -159,7 +160,7 @@ header {
 .panel {
   display: grid;
   align-items: center;
-  width: 300px;
+  width: 364px;
   height: 58px;
   font-size: 14px;
   line-height: 1.35;
@@ -183,9 +184,26 @@ header {
 .gauge-sliding .gauge-pull { background: #1f7a4d }
 .gauge-sliding #strain, .gauge-free #strain { color: #17633d; font-weight: 700 }
 
-.darn-panel { display: grid; gap: 3px }
+.darn-panel {
+  display: grid;
+  grid-template-columns: minmax(0, 1fr) var(--mend-width);
+  align-items: center;
+  gap: 3px 4px;
+}
+.mend {
+  grid-area: 1 / 2;
+  height: 44px;
+  border: 1.5px solid var(--scarlet);
+  border-radius: 8px;
+  color: var(--scarlet);
+  font-size: 13px;
+  font-weight: 600;
+  text-align: center;
+}
+.mend:hover { background: #ebe0c8 }
+.skeins ~ .mend { height: 30px }
 .refusal { color: var(--scarlet) }
-.skeins + p { font-size: 12px; line-height: 1 }
+.skeins + p { grid-column: 1 / -1; font-size: 12px; line-height: 1 }
 .skeins { display: flex; gap: 2px; font-variant-numeric: tabular-nums }
 .counts { display: grid; align-content: center; font-size: 12px; line-height: 12px }
 .skeins > .counts { margin-right: 2px; font-size: 10px; color: var(--faded-ink) }
@@ -211,6 +229,12 @@ header {
   .dye-name { display: none }
 }
 
+/* Beside Mend, six dyes have to leave room for two digits each. */
+@container (width < 38px) {
+  .skeins .dye { width: 9px; margin-inline: 2px -1px }
+  .skeins .counts { font-size: 11px }
+}
+
 /* These sizes are the same as in camera.stet, which leaves room for the labels. */
 @media (width < 780px) {
   header { inset: 6px 8px auto; flex-direction: column; gap: 4px }
@@ -225,7 +249,8 @@ header {
     gap: 6px;
     padding: 10px 12px;
   }
-  .panel { width: auto; padding-inline: 3px; font-size: 13px }
+  .panel { --mend-width: 42px; width: auto; padding-inline: 3px; font-size: 13px }
+  .mend { font-size: 12px }
   .skeins + p { font-size: 11px }
   .tools button { flex: 1; height: 46px; gap: 1px; font-size: 12px }
 }
@@ -243,11 +268,11 @@ header {
     gap: 6px;
     padding: 2px 8px 2px 4px;
   }
-  .panel { width: min(300px, 100vw - 286px); height: 52px; font-size: 12px }
+  .panel { width: min(364px, 100vw - 284px); height: 52px; font-size: 12px }
   .gauge { gap: 1px }
   .skeins + p { font-size: 11px }
   .tools { gap: 0 }
-  .tools button { flex: none; width: 52px; height: 48px }
+  .tools button { flex: none; width: auto; min-width: 44px; height: 48px; padding-inline: 9px }
 
   @media (width < 640px) {
     .title h1 { font-size: 15px }

@@ -46,7 +46,7 @@ task let_go_on_leaving {
 }
 
 view Page() {
-  <main class="light" on.mount={await session.run()} on.keydown={keyboard.choose_tool(event)}>
+  <main class="light" on.mount={await session.run()} on.keydown={keyboard.run_shortcut(event)}>
     <canvas id="meadow" aria-hidden="true"></canvas>
     <canvas id="cloth" role="img" aria-label="A plaid blanket on the grass"></canvas>
     <canvas

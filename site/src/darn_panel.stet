@@ -1,4 +1,5 @@
-// What the panel shows for Darn: the yarn that's on the ball, and why a press did nothing.
+// What the panel shows for Darn: the yarn that's on the ball, Mend, and why a press did nothing.
+import ./keyboard
 import ./picnic { Skein }
 import ./session
 import ./tool { Tool }
@@ -18,6 +19,14 @@ pub view DarnPanel() {
       </div>
     }
     <p id="hint" class.refusal={session.refusal is not none} aria-live="polite">{@note}</p>
+    <button
+      class="plain mend"
+      data-tip="Darn every run"
+      data-tip-keys={keyboard.mend_key.upper_ascii()}
+      on.click={session.send(:mend)}
+    >
+      "Mend"
+    </button>
   </div>
 }
 

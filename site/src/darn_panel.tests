@@ -28,6 +28,10 @@ fn pull_out_row(tab: BrowserTab, row: Int) {
   pull_out(tab, at(0, row), Vector { ..at(0, row), x: 5.0 })
 }
 
+fn pull_out_column(tab: BrowserTab, column: Int) {
+  pull_out(tab, at(column, 0), Vector { ..at(column, 0), y: 5.0 })
+}
+
 fn choose(tab: BrowserTab, control: Str) {
   tab.click(control)
   wait(200ms)
@@ -118,7 +122,7 @@ test "a warp won't go in a row, and a darned warp and weft cross in the loom's o
   set_time_limit(240s)
   tab = open_window(1280, 800)
   pull_out_row(tab, 11)
-  pull_out(tab, at(20, 0), Vector { ..at(20, 0), y: 5.0 })
+  pull_out_column(tab, 20)
   choose(tab, "Darn")
   pick(tab, "Pine")
   hold(tab, at(50, 11))
@@ -200,6 +204,11 @@ test "a thread that has been drawn partway out is too short to darn" {
   expect text_of(tab, "#hint") == "This thread is too short and has to be pulled out first."
   expect offered(tab) == ["Gold 1 0"] and pulled_count(tab) == 1
   expect before.contains("weft") and gauge_at(tab, 30, 6) == before
+
+  choose(tab, "Darn")
+  choose(tab, "Mend")
+  expect text_of(tab, "#hint") == "A thread is too short and has to be pulled out first."
+  expect pulled_count(tab) == 0 and gauge_at(tab, 30, 6) == before
 }
 
 test "a lost edge is rebuilt a row at a time" {
@@ -231,6 +240,19 @@ fn find_thread(tab: BrowserTab, pixels: [Vector], name: Str) -> Vector {
   panic("there's no {name} there")
 }
 
+fn pull_out_every_weft(tab: BrowserTab, camera: Camera, rows: Int) {
+  for row in 0..rows {
+    along = List.filled_by(20, x => camera.to_screen(Vector { x: F64(x + 1), y: F64(row) }))
+    from = find_thread(tab, along, "weft")
+    pull_out(tab, from, Vector {
+      ..from,
+      y: if row < rows / 2 { camera.screen.height - 5.0 } else { 5.0 },
+    })
+
+    wait(200ms)
+  }
+}
+
 test "there's no run in a whole blanket, or in one that has all been pulled out" {
   set_time_limit(240s)
   (tab, camera) = (open_window(320, 568), fresh_blanket(320, 568).1)
@@ -239,15 +261,11 @@ test "there's no run in a whole blanket, or in one that has all been pulled out"
   expect text_of(tab, "#hint").starts_with("Hold on a run")
   hold(tab, pixels[1], time: 500ms)
   expect text_of(tab, "#hint") == "There's no run here." and pulled_count(tab) == 0
+  choose(tab, "Mend")
+  expect text_of(tab, "#hint") == "There's no run to mend." and pulled_count(tab) == 0
   choose(tab, "Pinch")
   expect tab.is_visible("Go on, pull it")
-  for row in 0..24 {
-    along = List.filled_by(20, x => camera.to_screen(Vector { x: F64(x + 1), y: F64(row) }))
-    from = find_thread(tab, along, "weft")
-    pull_out(tab, from, Vector { ..from, y: if row < 12 { 563.0 } else { 5.0 } })
-    wait(200ms)
-  }
-
+  pull_out_every_weft(tab, camera, 24)
   choose(tab, "Darn")
   yarn: List<Text> = ["Scarlet 12 12", "Navy 6 6", "Pine 2 2", "Gold 2 2", "Cream 2 2"]
   expect text_of(tab, "header p") == "48 of 48 threads pulled out" and offered(tab) == yarn
@@ -256,6 +274,10 @@ test "there's no run in a whole blanket, or in one that has all been pulled out"
     expect text_of(tab, "#hint") == "There's no run here."
     expect pulled_count(tab) == 48 and offered(tab) == yarn
   }
+
+  choose(tab, "Mend")
+  expect text_of(tab, "#hint") == "There's no run to mend."
+  expect pulled_count(tab) == 48 and offered(tab) == yarn
 }
 
 // On a Heather blanket of 52 warps, these are gold, plum, rose, cream, sky and navy. Like the
@@ -268,12 +290,17 @@ fn pull_out_warp(tab: BrowserTab, camera: Camera, x: F64, name: Str = "warp") {
   wait(3s)
 }
 
+fn is_mend_clear(tab: BrowserTab) -> Bool {
+  mend = tab.bounding_box("Mend")
+  not tab.bounding_boxes(css(".tools button, .skeins button, #hint")).any(box => box.overlaps(mend))
+}
+
 fn press_every_control(tab: BrowserTab, camera: Camera) {
   controls = tab.bounding_boxes(css("footer button"))
   dock = tab.bounding_box(css("footer"))
-  expect controls.size == 11 and controls.all(box => box.width >= 30.0 and box.height >= 30.0)
+  expect controls.size == 12 and controls.all(box => box.width >= 30.0 and box.height >= 30.0)
   expect tab.bounding_boxes(css("footer button, #hint")).all(box => is_inside(box, dock))
-  expect dock.x >= 0.0 and dock.x + dock.width <= camera.screen.width
+  expect dock.x >= 0.0 and dock.x + dock.width <= camera.screen.width and is_mend_clear(tab)
   expect not tab.overflows_horizontally(css(".label, .panel, .skeins button"))
   for tip in [Vector { y: 20.5 }, Vector { x: 51.0, y: 20.5 }] {
     expect camera.to_screen(tip).y < dock.y
@@ -288,6 +315,29 @@ fn press_every_control(tab: BrowserTab, camera: Camera) {
     pick(tab, dye)
     expect tab.attribute("{dye}, 0 wefts and 1 warp", "aria-pressed") == "true"
     expect text_of(tab, "#hint") == "Hold on a run to darn it with {dye.lower_ascii()}."
+  }
+}
+
+test "in a low window, Smooth's name stands clear of the Darn button" {
+  set_time_limit(120s)
+  tab = open_window(each(568, 780), 320)
+  choose(tab, "Darn")
+  (smooth, darn) = (tab.bounding_box(css(".tool-name", text: "Smooth")), tab.bounding_box("Darn"))
+  expect darn.x - (smooth.x + smooth.width) >= 8.0
+}
+
+test "in a small window, six dyes with counts of two digits still fit beside Mend" {
+  set_time_limit(240s)
+  (tab, wide) = (open_window(568, 320), fresh_blanket(568, 320).1)
+  choose(tab, "Fresh Heather blanket")
+  pull_out_every_weft(tab, wide, 16)
+  choose(tab, "Darn")
+  expect offered(tab).size == 6 and offered(tab).has("Plum 10 18")
+  for (width, height) in [(568, 320), (320, 568)] {
+    tab.resize(width, height)
+    wait(200ms)
+    expect not tab.overflows_horizontally(css(".label, .panel, .skeins button"))
+    expect is_mend_clear(tab)
   }
 }
 
@@ -355,4 +405,158 @@ test "on a turned blanket, a finger darns the run that it pressed, even from ove
   along = List.filled_by(8, x => turned.to_screen(Vector { x: F64(x), y: 5.0 }))
   _ = find_thread(tab, along, "Navy weft")
   expect pulled_count(tab) == 0 and text_of(tab, "#grip") == "Grip 96 g, from 32 crossings"
+}
+
+fn press_key(tab: BrowserTab, key: Str) {
+  tab.press(key)
+  wait(200ms)
+}
+
+fn dyes_along_row(tab: BrowserTab, row: Int) -> List<Text> {
+  List.filled_by(72, i => dye_at(tab, at(i + 1, row)))
+}
+
+fn dyes_down_column(tab: BrowserTab, column: Int) -> List<Text> {
+  List.filled_by(42, i => dye_at(tab, at(column, i + 1)))
+}
+
+// Rows 11 and 16 and column 20, but for the two crossings that the loop's rim can lean over.
+fn three_threads(tab: BrowserTab) -> List<Text> {
+  row_16 = dyes_along_row(tab, 16)
+  dyes_along_row(tab, 11) + row_16[..26] + row_16[28..] + dyes_down_column(tab, 20)
+}
+
+fn smooth_all(tab: BrowserTab) {
+  for row in 1..=41 by 10 { smooth_row(tab, row) }
+}
+
+test "Mend brings the checks back, whichever dye is chosen, and leaves the loop" {
+  set_time_limit(240s)
+  tab = open_window(1280, 800)
+  fresh = three_threads(tab)
+  for row in [11, 16] { pull_out_row(tab, row) }
+  pull_out_column(tab, 20)
+  expect not tab.is_visible("Mend")
+  choose(tab, "Darn")
+  pick(tab, "Pine")
+  choose(tab, "Mend")
+  expect text_of(tab, "header p") == "0 of 114 threads pulled out" and tab.is_visible("Mend")
+  expect offered(tab) == [] and ball_dyes(tab) == ["grass"]
+  smooth_all(tab)
+  expect gauge_at(tab, 49, 11) == "Gold weft|Grip 216 g, from 72 crossings"
+  expect gauge_at(tab, 4, 16) == "Scarlet weft|Grip 216 g, from 72 crossings"
+  expect gauge_at(tab, 20, 11) == "Pine warp|Grip 126 g, from 42 crossings"
+  expect three_threads(tab) == fresh
+
+  // No thread that's woven in here is cream, so that has to be the loop.
+  expect dyes_along_row(tab, 18)[24..31].has("cream")
+}
+
+test "M rebuilds a lost corner, but only while Darn is the tool" {
+  set_time_limit(240s)
+  tab = open_window(1280, 800)
+  for row in [1, 2, 3] { pull_out_row(tab, row) }
+  for column in [1, 2] {
+    pull_out(tab, at(column, 43), Vector { ..at(column, 43), y: 795.0 })
+  }
+
+  press_key(tab, "m")
+  expect pulled_count(tab) == 5
+  press_key(tab, "5")
+  expect pulled_count(tab) == 5
+  press_key(tab, "m")
+  expect pulled_count(tab) == 0
+  smooth_all(tab)
+  for (column, row, name) in [(31, 1, "Navy"), (31, 2, "Gold"), (29, 3, "Pine")] {
+    expect gauge_at(tab, column, row) == "{name} weft|Grip 216 g, from 72 crossings"
+  }
+
+  for column in [1, 2, 41] {
+    expect gauge_at(tab, column, 29) == "Scarlet warp|Grip 126 g, from 42 crossings"
+  }
+
+  expect dye_at(tab, at(34, -3)) == "scarlet" and dye_at(tab, at(34, -6)) == "grass"
+}
+
+test "Mend finishes a thread that's partly in, and a second press finds no run" {
+  set_time_limit(240s)
+  tab = open_window(1280, 800)
+  pull_out_row(tab, 11)
+  smooth_row(tab, 11)
+  choose(tab, "Darn")
+  hold(tab, at(10, 11), time: 1s)
+  expect offered(tab) == [] and is_pale(tab, 35, 11)
+  tab_to(tab, "Mend", "tab")
+  press_key(tab, "enter")
+  expect text_of(tab, "#hint").starts_with("Hold on a run") and not is_pale(tab, 35, 11)
+  mended = dyes_along_row(tab, 11)
+  press_key(tab, "space")
+  expect text_of(tab, "#hint") == "There's no run to mend." and dyes_along_row(tab, 11) == mended
+  for column in [-3, 1, 76] {
+    expect gauge_at(tab, column, 11) == "Gold weft|Grip 216 g, from 72 crossings"
+  }
+
+  expect dye_at(tab, at(-6, 11)) == "grass" and dye_at(tab, at(79, 11)) == "grass"
+}
+
+test "M takes over from a needle that's at work" {
+  set_time_limit(240s)
+  tab = open_window(1280, 800)
+  pull_out_row(tab, 11)
+  smooth_row(tab, 11)
+  choose(tab, "Darn")
+  take_hold(tab, at(8, 12))
+  wait(800ms)
+  expect marked_columns(tab, 11) == [33]
+  press_key(tab, "m")
+  wait(800ms)
+  expect marked_columns(tab, 11) == []
+  tab.pointer_up()
+  expect gauge_at(tab, 1, 11) == "Gold weft|Grip 216 g, from 72 crossings"
+}
+
+test "Mend goes by the fresh blanket's dyes, and says so when one has been darned in elsewhere" {
+  set_time_limit(240s)
+  (is_pulled_again, dyes) = each((true, ["Gold", "Scarlet"]), (false, ["Scarlet", "Gold"]))
+  tab = open_window(1280, 800)
+  for row in [11, 16] { pull_out_row(tab, row) }
+  choose(tab, "Darn")
+  pick(tab, "Gold")
+  hold(tab, at(30, 16))
+  if is_pulled_again {
+    choose(tab, "Pinch")
+    pull_out_row(tab, 16)
+    expect pulled_count(tab) == 2
+  }
+
+  choose(tab, "Darn")
+  choose(tab, "Mend")
+  expect pulled_count(tab) == 0
+  expect is_pulled_again
+    != (text_of(tab, "#hint") == "A dye is in use elsewhere, so another stands in.")
+  smooth_row(tab, 13)
+  expect gauge_at(tab, 49, 11) == "{dyes[0]} weft|Grip 216 g, from 72 crossings"
+  expect gauge_at(tab, 4, 16) == "{dyes[1]} weft|Grip 216 g, from 72 crossings"
+}
+
+test "in a small window, Mend has room beside six dyes, and a finger can press it" {
+  set_time_limit(240s)
+  (tab, wide) = (open_window(568, 320), fresh_blanket(568, 320).1)
+  choose(tab, "Fresh Heather blanket")
+  for x in heather_warps { pull_out_warp(tab, wide, x) }
+  choose(tab, "Darn")
+  press_every_control(tab, wide)
+  tab.resize(320, 568)
+  tall = Camera(Screen { width: 320.0, height: 568.0 }, 52, 16)
+  wait(200ms)
+  press_every_control(tab, tall)
+  expect pulled_count(tab) == 6
+  tab.tap("Mend")
+  wait(200ms)
+  expect pulled_count(tab) == 0
+  for i, dye in ["Gold", "Plum", "Rose", "Cream", "Sky", "Navy"] {
+    along = List.filled_by(8, y => tall.to_screen(Vector { x: heather_warps[i], y: F64(y) }))
+    _ = find_thread(tab, along, "{dye} warp")
+    expect text_of(tab, "#grip") == "Grip 48 g, from 16 crossings"
+  }
 }

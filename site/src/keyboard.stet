@@ -6,15 +6,27 @@ import ./vector { Vector }
 
 pub const instructions = "Arrows move the hand, and Shift goes faster. Space presses and lets go."
 
+pub const mend_key: shortcuts.Keys = "m"
+
+type Shortcut = choose(Tool) | mend
+
 var listener = shortcuts.Listener()
 
 pub fn key_of(tool: Tool) -> shortcuts.Keys { "{Int(tool) + 1}" }
 
 // These work wherever the focus is.
-pub fn choose_tool(event: KeyEvent) {
-  commands =
-    Tool.all.map(tool => shortcuts.Command { id: tool, label: tool.label, keys: key_of(tool) })
-  if @listener.press(event, commands) is some(tool) { session.choose_tool(tool) }
+pub fn run_shortcut(event: KeyEvent) {
+  var commands = Tool.all.map(tool => {
+    shortcuts.Command { id: Shortcut.choose(tool), label: tool.label, keys: key_of(tool) }
+  })
+
+  commands.push(shortcuts.Command { id: Shortcut.mend, label: "Mend", keys: mend_key })
+  match @listener.press(event, commands) {
+    some(:choose(tool)) => session.choose_tool(tool)
+    // A key that's held down would wipe out what its first press had to say.
+    some(:mend) => if not event.repeat { send(:mend) }
+    none => return
+  }
 }
 
 // These work while the blanket has the focus.

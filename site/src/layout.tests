@@ -1,6 +1,6 @@
 // How the labels and a fresh blanket share the window.
 import random
-import test_tabs { BoundingBox, BrowserTab, css }
+import test_tabs { BoundingBox, BrowserTab, css, wait }
 import ./blanket { Blanket }
 import ./camera { Camera }
 import ./helpers { fresh_blanket, is_inside, open_window, point, text_of }
@@ -13,15 +13,20 @@ fn bead_box(camera: Camera, bead: Vector) -> BoundingBox {
   BoundingBox { x: pixel.x - size / 2.0, y: pixel.y - size / 2.0, width: size, height: size }
 }
 
-fn faults_in(tab: BrowserTab, blanket: Blanket, camera: Camera) -> List<Text> {
+fn faults_in(
+  tab: BrowserTab,
+  blanket: Blanket,
+  camera: Camera,
+  is_inviting: Bool = true,
+) -> List<Text> {
   var faults = List<Text>()
   view = BoundingBox { x: 0.0, y: 0.0, width: camera.screen.width, height: camera.screen.height }
   labels = tab.bounding_boxes(css(".label"))
-  invitation = tab.bounding_box(css(".invitation"))
+  invitations = if is_inviting { tab.bounding_boxes(css(".invitation")) } else { [] }
   for label in labels {
     if not is_inside(label, view) { faults.push("a label is out of view") }
     if labels.count(other => other.overlaps(label)) > 1 { faults.push("two labels overlap") }
-    if label.overlaps(invitation) { faults.push("a label covers the invitation") }
+    if invitations.any(box => label.overlaps(box)) { faults.push("a label covers the invitation") }
     if blanket.strands.any(strand => strand.beads.any(at => label.overlaps(bead_box(camera, at)))) {
       faults.push("a label covers some yarn")
     }
@@ -36,7 +41,7 @@ fn faults_in(tab: BrowserTab, blanket: Blanket, camera: Camera) -> List<Text> {
   faults
 }
 
-// Looks at the page as it opens, with the gauge showing, and with the keyboard's instructions.
+// Looks at the page as it opens, with the gauge, with the keyboard's instructions and with Mend.
 fn check_window(width: Int, height: Int) {
   (blanket, camera) = fresh_blanket(width, height)
   tab = open_window(width, height)
@@ -50,6 +55,9 @@ fn check_window(width: Int, height: Int) {
   expect tab.bounding_boxes(css("button")) == buttons
   expect tab.is_visible(css("#keys")) and tab.is_visible(css("[role=status]"))
   expect faults_in(tab, blanket, camera) == []
+  tab.press("5")
+  wait(200ms)
+  expect tab.is_visible("Mend") and faults_in(tab, blanket, camera, is_inviting: false) == []
 }
 
 test "in a small window, the labels leave a fresh blanket clear" {

@@ -25,7 +25,7 @@ pub fn Refusal.message(self) -> Text {
     :too_short => "This thread is too short and has to be pulled out first."
     :no_run_to_mend => "There's no run to mend."
     :too_short_to_mend => "A thread is too short and has to be pulled out first."
-    :dye_in_use => "A dye was darned in elsewhere, so another took its place."
+    :dye_in_use => "A dye is in use elsewhere, so another stands in."
   }
 }
 

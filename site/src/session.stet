@@ -22,6 +22,7 @@ pub type Input =
   | withdraw
   | choose(Tool)
   | pick(Dye)
+  | mend
   | spread(Plaid)
   | resize
 
@@ -59,8 +60,11 @@ fn Session.new(plaid: Plaid, tool: Tool) -> Session {
 }
 
 fn Session.take_input(edit self, input: Input) {
-  // No input moves a thread by itself, and only a swatch replaces the blanket.
-  claim input is :spread(_) or identical(@picnic.blanket.weave, old @picnic.blanket.weave)
+  // No input moves a thread by itself, only Mend adds any, and only a swatch replaces the blanket.
+  claim input is :spread(_) | :mend or identical(@picnic.blanket.weave, old @picnic.blanket.weave)
+  claim if input == :mend {
+    @picnic.blanket.weave.has_only_gained_on(old @picnic.blanket.weave)
+  }
 
   match input {
     :move(pixel) => @move_hand(pixel)
@@ -78,6 +82,7 @@ fn Session.take_input(edit self, input: Input) {
     :withdraw => @picnic.withdraw_hand()
     :choose(chosen) => @picnic.choose_tool(chosen)
     :pick(dye) => @picnic.pick_dye(dye)
+    :mend => @picnic.mend()
     :spread(plaid) => self = Session(plaid, @picnic.tool)
     :resize => {
       @picnic.withdraw_hand()

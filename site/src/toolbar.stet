@@ -21,7 +21,7 @@ pub view Toolbar() {
           :smooth => <Icon name={icons.hand}/>
           :darn => <Icon name={icons.spool}/>
         }
-        {tool.label}
+        <span class="tool-name">{tool.label}</span>
       </button>
     }
   </div>
