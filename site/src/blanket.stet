@@ -285,8 +285,9 @@ fn pressure(point: Vector, center: Vector, radius: F64) -> F64 {
   ease((radius + 1.0 - point.distance_to(center)) / 3.0)
 }
 
-// Lets a tick pass, and returns whether anything moved. A held thread is left to `tug`.
-pub fn Blanket.settle(edit self, held: Size? = none) -> Bool {
+// Lets a tick pass, and returns whether anything moved. A held thread is left to `tug`. A loop can
+// swing right round when its thread is so much as nudged, unless `keeps_loops` stops that.
+pub fn Blanket.settle(edit self, held: Size? = none, keeps_loops: Bool = false) -> Bool {
   var has_moved = not @drape.is_still
   if has_moved {
     @drape.tick()
@@ -299,7 +300,12 @@ pub fn Blanket.settle(edit self, held: Size? = none) -> Bool {
     if thread.is_free() and held != id {
       if @ball.reel_in(id, thread, edit strand) { has_moved = true }
     } else if not strand.is_settled() {
-      if held != id { strand.follow(thread.loose_stretches()) }
+      var stretches = thread.loose_stretches()
+      if keeps_loops {
+        stretches.retain(stretch => not (stretch.is_from_fixed and stretch.is_to_fixed))
+      }
+
+      if held != id { strand.follow(stretches) }
       has_moved = true
     }
   }

@@ -165,3 +165,22 @@ test "Mend leaves puckers, gaps, loops and frayed ends as they are" {
     expect spot.at.distance_to(before.surface.spots[at].at) < 0.5
   }
 }
+
+// The cloth shifts a little as it's tied together again, which is enough to set a loop swinging.
+test "a loop doesn't swing round when its thread's end is woven in" {
+  set_time_limit(120s)
+  var picnic = Picnic(:hamper, 72, 42, :pinch)
+  for id in [72, 73, 74, 0, 1] {
+    thread = copy picnic.blanket.weave.threads[id]
+    end = thread.end_on(if id < 72 { :tail } else { :head })
+    at = picnic.blanket.surface.point(thread, end.slot) + end.outward
+    stroke(edit picnic, :pinch, at, at + end.outward * 100.0, ticks: 100)
+    rest(edit picnic)
+  }
+
+  loop_beads = copy picnic.blanket.strands[72 + 20].beads[27..37]
+  press_mend(edit picnic)
+  rest(edit picnic)
+  expect picnic.blanket.weave.free_count() == 0
+  expect picnic.blanket.strands[72 + 20].beads[27..37] == loop_beads
+}
