@@ -211,11 +211,11 @@ pub fn Blanket.darn(edit self, id: Size, slot: Size, side: Side, dye: Dye) {
   @weave.darn(id, slot)
   for moved in [id, @weave.crosser(id, slot)] {
     @strands[moved].ride(@weave.threads[moved], @surface)
+    @drape.tie_along(@weave.threads[moved])
   }
 
   thread = @weave.threads[id]
   @strands[id].sweep_aside(thread.end_on(side), inward_from(@weave, thread))
-  @drape.retie(@weave)
   @drape.disturb()
 }
 

@@ -234,6 +234,18 @@ test "darning takes a thread off the ball, which shrinks and loses its dye" {
   expect blanket.ball.layers == [] and blanket.weave.free_count() == 0
 }
 
+test "darning ties the cloth together just as tying all of it afresh would" {
+  var blanket = sample()
+  for id in [20, 4, 5] { pull_out(edit blanket, id) }
+  blanket.wind_up()
+  for (id, slot) in [(20, 2), (20, 3), (20, 6), (4, 7), (4, 6), (5, 0), (5, 1)] {
+    blanket.darn(id, slot, :tail, blanket.weave.fresh_dye(id))
+    var afresh = copy blanket.drape
+    afresh.retie(blanket.weave)
+    expect blanket.drape == afresh
+  }
+}
+
 test "a darned thread is unfrayed, and once it's finished it lies as the loom's did" {
   var blanket = sample()
   nail = Nail { at: Vector { x: -3.0, y: 3.0 }, stroke: Vector { x: -1.0 }, radius: 3.0 }

@@ -1,5 +1,6 @@
 // How far each crossing has been dragged from where it lay. Every thread is a spring between its
 // crossings, and the grass draws each one gently back.
+import ./thread { Thread }
 import ./vector { Vector }
 import ./weave { Weave }
 
@@ -68,6 +69,15 @@ table tie(has_neighbor: Bool, has_thread: Bool) -> F64 {
 
 // Call this when threads have left some of their crossings.
 pub fn Drape.retie(edit self, weave: Weave) { @ties = Ties(weave) }
+
+// Call this when one thread has been woven further in. Mend does that thousands of times at once.
+pub fn Drape.tie_along(edit self, thread: Thread) {
+  edit ties = if thread.axis == :warp { @ties.down } else { @ties.right }
+  for slot in thread.first..thread.end - 1 {
+    (column, row) = thread.crossing(slot)
+    ties[row * @ties.columns + column] = tie(true, true)
+  }
+}
 
 pub fn Drape.offsets_x(self) -> [F64] { @x.offset }
 pub fn Drape.offsets_y(self) -> [F64] { @y.offset }
