@@ -1,10 +1,10 @@
-// Compares darning with a plain model of README.md's rules.
+// Compares darning and mending with a plain model of README.md's rules.
 import random
 import ./needle { Refusal }
 import ./picnic { Picnic, Skein }
 import ./plaid { Axis, Dye, Plaid }
 import ./runs { Run }
-import ./scenes { Deed, Deeds, Hold, aim, carry_out }
+import ./scenes { Deed, Deeds, Hold, aim, carry_out, press_mend }
 
 const columns = 8
 const rows = 6
@@ -141,12 +141,69 @@ fn check_darn(edit picnic: Picnic, hold: Hold) -> Text {
   picnic.press()
   for _ in 0..hold.ticks % 20 { _ = picnic.tick() }
   expect picnic.refusal == refusal and lanes_of(picnic) == expected
+  check_ball(picnic)
+  outcome
+}
 
+fn check_ball(picnic: Picnic) {
   // No thread here is long enough to make a second layer on the ball.
-  skeins = skeins_of(plaid, expected)
+  skeins = skeins_of(picnic.blanket.weave.plaid, lanes_of(picnic))
   expect picnic.skeins() == skeins
   expect picnic.blanket.ball.layers.sorted_by(layer => Int(layer))
     == skeins.flat_map(skein => List.filled(skein.wefts + skein.warps, skein.dye))
+}
+
+fn fresh_dye(plaid: Plaid, id: Int) -> Dye {
+  if id < columns { plaid.dye_at(id, columns) } else { plaid.dye_at(id - columns, rows) }
+}
+
+// The lanes once every run has been darned, with no thought for what's on the ball.
+fn after_mend(plaid: Plaid, lanes: [Lane]) -> List<Lane> {
+  for run in runs_of(lanes) {
+    is_forward = lanes[run.id].dye is none or run.first > 0
+    darned = after_needle(lanes, run, is_forward, fresh_dye(plaid, run.id), columns)
+    if darned != lanes { return after_mend(plaid, darned) }
+  }
+
+  lanes
+}
+
+// Returns what came of it.
+fn check_mend(edit picnic: Picnic) -> Text {
+  (plaid, before) = (picnic.blanket.weave.plaid, lanes_of(picnic))
+  expected = after_mend(plaid, before)
+  press_mend(edit picnic)
+  lanes = lanes_of(picnic)
+  expect lanes.map(lane => lane.beads) == expected.map(lane => lane.beads)
+  for id, lane in before { expect lane.dye is none or lanes[id].dye == lane.dye }
+  check_ball(picnic)
+
+  // As many get their fresh dye as the ball had yarn for.
+  filled = List
+    .filled_by(lanes.size, id => id)
+    .filter(id => before[id].dye is none and lanes[id].dye is not none)
+  for axis in Axis.all {
+    for dye in Dye.all {
+      wanting = filled.filter(id => lanes[id].axis == axis and fresh_dye(plaid, id) == dye)
+      expect wanting.count(id => lanes[id].dye == dye)
+        == min(wanting.size, on_ball(plaid, before, axis, dye))
+    }
+  }
+
+  (refusal, outcome): (Refusal?, Text) = if runs_of(before).is_empty() {
+    (:no_run_to_mend, "nothing to mend")
+  } else if not runs_of(lanes).is_empty() {
+    (:too_short_to_mend, "left short")
+  } else if lanes != expected {
+    (:dye_in_use, "other dye")
+  } else {
+    (none, "mended")
+  }
+
+  expect picnic.refusal == refusal
+  mended = copy picnic.blanket
+  picnic.mend()
+  expect picnic.blanket == mended
   outcome
 }
 
@@ -155,6 +212,8 @@ fn check(plaid: Plaid, deeds: [Deed]) -> List<Text> {
   for deed in deeds {
     if deed is :darn(hold) {
       outcomes.push(check_darn(edit picnic, hold))
+    } else if deed == :mend {
+      outcomes.push(check_mend(edit picnic))
     } else {
       carry_out(edit picnic, deed)
     }
@@ -168,7 +227,7 @@ test "darning agrees with a plain model, whatever else is done in between" (
   deeds: Deeds,
 ) {
   set_time_limit(120s)
-  expect check(plaid, deeds).size == deeds.count(deed => deed is :darn(_))
+  expect check(plaid, deeds).size == deeds.count(deed => deed is :darn(_) | :mend)
 }
 
 test "it agrees over long sessions too, which meet every kind of darn and refusal" {
@@ -190,5 +249,28 @@ test "it agrees over long sessions too, which meet every kind of darn and refusa
 
   for kind in ["no run", "no yarn", "too short", "new thread", "own end"] {
     expect outcomes.count(outcome => outcome == kind) >= 50
+  }
+}
+
+test "Mend agrees with the model after all kinds of damage" {
+  set_time_limit(120s)
+  var rng = random.new(2), outcomes = List<Text>()
+  for session in 0..250 {
+    var deeds = List<Deed>()
+    for _ in 0..40 {
+      (a, b, c) = (u8(rng.below(256)), u8(rng.below(256)), u8(rng.below(256)))
+      deeds.push(match rng.below(16) {
+        0..=4 => :pull(a)
+        5 => :draw(a, b)
+        6..=8 => :mend
+        else => :darn(Hold { place: a, dye: b, ticks: c })
+      })
+    }
+
+    outcomes.append(check(Plaid.all[session % 4], deeds))
+  }
+
+  for kind in ["nothing to mend", "left short", "other dye", "mended"] {
+    expect outcomes.count(outcome => outcome == kind) >= 30
   }
 }

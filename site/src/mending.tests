@@ -1,5 +1,5 @@
 import ./picnic { Picnic }
-import ./scenes { darn, draw_by, pull_out, smooth_flat, stroke, take_thread }
+import ./scenes { darn, draw_by, press_mend, pull_out, smooth_flat, stroke, take_thread }
 import ./vector { Vector }
 
 // A blanket of 24 warps and 12 wefts, without some of its threads. Rows 5 and 6 and column 11 are
@@ -8,11 +8,6 @@ fn without(ids: [Int]) -> Picnic {
   var picnic = Picnic(:hamper, 24, 12, :pinch)
   for id in ids { pull_out(edit picnic, id) }
   picnic
-}
-
-fn press_mend(edit picnic: Picnic) {
-  picnic.choose_tool(:darn)
-  picnic.mend()
 }
 
 fn is_as_fresh(picnic: Picnic) -> Bool { picnic.blanket.weave == without([]).blanket.weave }

@@ -99,9 +99,14 @@ pub fn darn(edit picnic: Picnic, x: F64, y: F64, dye: Dye? = none, ticks: Int = 
   picnic.lift()
 }
 
+pub fn press_mend(edit picnic: Picnic) {
+  picnic.choose_tool(:darn)
+  picnic.mend()
+}
+
 // Random steps seldom get a thread out, so these are larger. A darn picks one of the places where a
 // thread is missing and one of the ball's dyes, and is held for some ticks.
-pub type Deed = pull(u8) | draw(u8, u8) | darn(Hold) | play(Step)
+pub type Deed = pull(u8) | draw(u8, u8) | darn(Hold) | mend | play(Step)
 pub data Hold { place: u8, dye: u8, ticks: u8 }
 pub type Deeds = List<Deed> where it.size <= 40
 
@@ -131,6 +136,7 @@ pub fn carry_out(edit picnic: Picnic, deed: Deed) {
       picnic.press()
       for _ in 0..hold.ticks % 20 { _ = picnic.tick() }
     }
+    :mend => press_mend(edit picnic)
     :play(step) => take_step(edit picnic, step)
   }
 }
