@@ -8,6 +8,12 @@ import ./weave { Weave }
 
 // Returns what it fell short of, if anything.
 pub fn mend(edit blanket: Blanket) -> Refusal? {
+  claim blanket.weave.is_mended()
+  claim if (old blanket).weave.is_mended() { identical(blanket, old blanket) }
+  claim blanket.weave.has_only_gained_on(old blanket.weave)
+  claim blanket.weave.has_same_yarn_as(old blanket.weave)
+  claim if (old blanket).is_wound_up() { blanket.is_wound_up() }
+
   if all_runs(blanket.weave).is_empty() { return :no_run_to_mend }
 
   // A row that's darned in at a lost edge makes a run of the next one.
@@ -29,6 +35,8 @@ pub fn mend(edit blanket: Blanket) -> Refusal? {
 // unfinished threads go first, and then long runs before short ones, which lets a lost edge be
 // rebuilt along its rows and not through its fringe.
 fn next_run(weave: Weave) -> Run? {
+  claim (result is none) == weave.is_mended()
+
   all_runs(weave)
     .filter(run => run.crossings(weave) > 0)
     .max_by(run => (not weave.threads[run.id].is_free(), run.crossings(weave)))

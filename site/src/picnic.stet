@@ -149,6 +149,11 @@ fn Picnic.thread_needle(edit self, at: Vector) -> Gesture {
 pub fn Picnic.mend(edit self) {
   claim @blanket.weave.has_only_gained_on(old @blanket.weave)
   claim if old @tool != :darn { identical(self, old self) }
+  claim if old @tool == :darn { @tool == :darn and @gesture == :resting }
+
+  // So a second press, straight after the first, changes nothing in the blanket.
+  claim if old @tool == :darn { @blanket.weave.is_mended() }
+  claim if old @blanket.weave.is_mended() { identical(@blanket, old @blanket) }
 
   if @tool != :darn { return }
   @lift()

@@ -12,7 +12,26 @@ const tie = 0.02
 // The slots `first..end` of one thread's row or column. They're empty, with something to cross.
 pub data Run { id: Size, first: Size, end: Size }
 
+// It's within its thread's row or column.
+spec fn Run.fits(self, weave: Weave) -> Bool {
+  @id < weave.threads.size and @end <= weave.threads[@id].seats.size
+}
+
+// Wherever a needle could make a crossing on this thread, that's in one of the runs.
+spec fn are_all_for(runs: [Run], weave: Weave, id: Size) -> Bool {
+  require id < weave.threads.size
+
+  every slot in 0..weave.threads[id].seats.size {
+    if weave.can_darn(id, slot) {
+      any run in runs { run.id == id and run.first <= slot < run.end }
+    }
+  }
+}
+
 pub fn all_runs(weave: Weave) -> List<Run> {
+  claim every run in result { run.fits(weave) }
+  claim every id in 0..weave.threads.size { are_all_for(result, weave, id) }
+
   var runs = List<Run>()
   for id in 0..weave.threads.size { runs.append(runs_in(weave, id)) }
   runs
@@ -20,6 +39,10 @@ pub fn all_runs(weave: Weave) -> List<Run> {
 
 // A thread that's partly in may have one on each side.
 fn runs_in(weave: Weave, id: Size) -> List<Run> {
+  require id < weave.threads.size
+  claim every run in result { run.fits(weave) }
+  claim are_all_for(result, weave, id)
+
   thread = weave.threads[id]
   slots = thread.seats.size
   stretches: List<Run> = if thread.is_free() {
@@ -32,6 +55,9 @@ fn runs_in(weave: Weave, id: Size) -> List<Run> {
 }
 
 fn Run.has_something_to_cross(self, weave: Weave) -> Bool {
+  proved require @fits(weave)
+  claim result == any slot in @first..@end { weave.can_cross(@id, slot) }
+
   for slot in @first..@end {
     if weave.can_cross(@id, slot) { return true }
   }
@@ -41,6 +67,8 @@ fn Run.has_something_to_cross(self, weave: Weave) -> Bool {
 
 // How many crossings a needle would make in it.
 pub fn Run.crossings(self, weave: Weave) -> Int {
+  claim (result > 0) == any slot in @first..@end { weave.can_darn(@id, slot) }
+
   var count = 0
   for slot in @first..@end {
     if weave.can_darn(@id, slot) { count += 1 }

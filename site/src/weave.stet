@@ -251,6 +251,13 @@ pub fn Weave.can_darn(self, id: Size, slot: Size) -> Bool {
   (@threads[id].is_free() or @threads[id].reaches(slot)) and @can_cross(id, slot)
 }
 
+// There's no place left where a needle could make a crossing.
+pub spec fn Weave.is_mended(self) -> Bool {
+  every id, thread in @threads {
+    every slot in 0..thread.seats.size { not @can_darn(id, slot) }
+  }
+}
+
 // Nothing that was in the cloth in `earlier` has slid, left a slot or changed its dye, and every
 // crossing that was there still is, with the same thread on top.
 pub spec fn Weave.has_only_gained_on(self, earlier: Weave) -> Bool {
