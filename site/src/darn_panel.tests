@@ -499,7 +499,7 @@ test "Mend finishes a thread that's partly in, and a second press finds no run" 
   expect dye_at(tab, at(-6, 11)) == "grass" and dye_at(tab, at(79, 11)) == "grass"
 }
 
-test "M takes over from a needle that's at work" {
+test "M takes over from a needle that's at work, and holding it down is one press" {
   set_time_limit(240s)
   tab = open_window(1280, 800)
   pull_out_row(tab, 11)
@@ -508,9 +508,11 @@ test "M takes over from a needle that's at work" {
   take_hold(tab, at(8, 12))
   wait(800ms)
   expect marked_columns(tab, 11) == [33]
-  press_key(tab, "m")
-  wait(800ms)
-  expect marked_columns(tab, 11) == []
+  tab.key_down("m")
+  tab.key_repeat("m")
+  tab.key_up("m")
+  wait(1s)
+  expect marked_columns(tab, 11) == [] and text_of(tab, "#hint").starts_with("Hold on a run")
   tab.pointer_up()
   expect gauge_at(tab, 1, 11) == "Gold weft|Grip 216 g, from 72 crossings"
 }
