@@ -78,9 +78,15 @@ The claims on those three types also cover any method that's added to them later
    that makes a crossing, puts a thread back or changes which dye a row or a column has, and the only
    thing but a pull that changes the weave. Mend counts as darning, here and in the other rules.
    - Proved: the hand has a needle only while Darn is the tool. While it does, all the yarn that's
-     woven in stays exactly where it is, and every crossing stays too.
+     woven in stays exactly where it is, and every crossing stays too. Mend keeps those as well, and
+     does nothing with any other tool.
    - Only tested: that the needle weaves what it should, and all the rest of "Darning" below. A plain
      model of those rules is compared with random pulls and darns.
+7. **A second press of Mend, straight after the first, changes nothing in the blanket.**
+   - Proved: Mend lets go, and leaves no place where a needle could make a crossing. If there's no such
+     place, it leaves the blanket exactly as it was.
+   - Only tested: which places those are, which dyes Mend gives, how the yarn lies, what the panel says
+     and all the rest of "Mending" below. The same plain model covers the places, dyes and messages.
 
 It's also proved that pushing threads apart never makes two of them change places along a third,
 before any folds are laid over that, and that no thread in a new blanket passes over or under more
@@ -125,9 +131,10 @@ Mend is in Darn's panel, even with no ball, and M does the same. With any other 
 - **A wholly empty row or column gets the dye that the fresh blanket had there,** whichever is chosen.
   A thread that's partly in is finished with its own loose end, and keeps its dye. Each lies as if it
   had been darned by hand, and is like any other.
-- **It doesn't smooth.** Puckers, gaps, loops, frayed ends and finished darns stay as they are.
-- **A second press, straight after the first, changes nothing in the blanket.** If there's no run
-  anywhere, nothing changes, and the panel says "There's no run to mend."
+- **It doesn't smooth.** Puckers, gaps, loops, frayed ends and finished darns stay as they are, though
+  the cloth shifts a little as the new threads tie it together. A fringe that's woven in at a lost edge
+  keeps its shape, even if that's untidy.
+- **If there's no run anywhere, nothing changes,** and the panel says "There's no run to mend."
 
 In two cases the checks can't all come back without breaking a rule above. The rule wins, and the panel
 says what happened.
@@ -168,7 +175,7 @@ These are only tested.
 - Yarn past a thread's last crossing is loose. So a new thread stays on the ball if you let go before
   its first, and an end is too short if it can't reach anything to cross.
 - The reason why a press did nothing stays in the panel until the next press, a choice of tool or dye,
-  or pointing at another run.
+  or pointing at another run. So does whatever Mend has to say. Holding M down counts as one press.
 - Smoothing doesn't put back a thread, a loop or the twist in a frayed end.
 - Crossings and loose yarn are simulated, but a fold's height is worked out from how much the cloth is
   squeezed there. Loose yarn doesn't tangle.
@@ -179,14 +186,14 @@ These are only tested.
 |-|-|
 | The rules, in whole numbers | `plaid`, `thread`, `weave`, `spacing` |
 | How the cloth and the yarn move | `blanket`, `drape`, `folds`, `surface`, `strand`, `ball` |
-| What the hand does | `picnic`, `tool`, `picking`, `pinch`, `gather`, `fraying`, `parting`, `runs`, `needle` |
+| What the hand does | `picnic`, `tool`, `picking`, `pinch`, `gather`, `fraying`, `parting`, `runs`, `needle`, `mending` |
 | Drawing | `stitches`, `loose_yarn`, `fibers` and `ball_yarn` cut it into the pieces that `yarn` describes, and `raster` stamps them, as Wasm. `stage`, `camera`, `brush` and `paint_*` have the canvases |
 | The page | `app`, `session`, `pointer`, `keyboard`, `toolbar`, `shelf`, `gauge`, `readout`, `darn_panel`, `sound`, `speaker` |
 
 `scenes.tests` has blankets that have been played with, for tests that need no page, and
 `helpers.tests` has what the page tests share. `edge.tests`, `layout.tests` and `turning.tests` try
-the window's three rules on the page. `darn_panel.tests` darns on the page, and `darning_model.tests`
-has the model.
+the window's three rules on the page. `darn_panel.tests` darns and mends on the page, and
+`darning_model.tests` has the model.
 
 The page uses Stet's look, icons, tooltips and shortcuts. It leaves extra/gestures, which pans and
 zooms, since a drag here always belongs to the hand, and extra/undo, since a pulled thread is meant
