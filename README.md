@@ -30,73 +30,61 @@ blanket that's woven to fit the window. There's no undo, and nothing is saved.
 
 ## The rules that it keeps
 
-They're stated in `site/src/weave.stet`, and carried up through `blanket` and `picnic` to the hand.
-The claims on those three types also cover any method that's added to them later.
+The proofs are about *the weave*: the record of each thread's dye, and of which part of it is in which
+crossing. They start in `site/src/weave.stet`, and are carried up through `blanket` and `picnic` to the
+hand. They hold for the life of one blanket, and these gaps are common to all of them:
+
+- **What you see and what you press are only tested.** That's the controls, which thread or run a press
+  takes, the gauge and the panel, the painted pixels, and how the cloth, loose yarn and ball move.
+- **They don't rule out a panic or a freeze.** The tests play at random to look for one.
 
 1. **Every crossing, old or darned, has the loom's over-or-under order.** A fold or a bunch of threads
-   may cover a crossing, even with a neighboring stitch of its own under thread. Once the cloth is
-   smoothed flat, the right thread shows there again.
-   - Proved: a fresh blanket has all of its crossings, even with its loop drawn out. Nothing but
-     Darn's needle makes a crossing, and nothing turns one over. The thread that the drawing takes to
-     be on top is the one that the loom put there.
+   may hide a crossing, or even cover it with its own under thread. Once the cloth is smoothed flat,
+   the right thread shows there again.
+   - Proved: a fresh blanket has all of its crossings, even with its loop drawn out. Only darning makes
+     a crossing, and nothing turns one over. The drawing is told the loom's order at each one.
    - Only tested: the loom's three patterns, and that the top thread is the one that gets painted.
-     That's read back from the pieces and from pixels, on flat cloth, in puckers, beside parted gaps
-     and at frayed edges.
 2. **A thread slides only when the pull beats the combined grip of the crossings that still hold it.**
    Each crossing grips with 3 g. A loop has to beat the crossings on both of its sides together.
    Parting and fraying needn't beat a grip, since they draw no yarn out.
-   - Proved: unless the hand has a needle, a tick changes the weave exactly when a thread is pinched
-     and the pull is more than that total. No other thread slides with it, and no crossing of two
-     others is lost. Its end leaves a crossing only when there's no slack to take. Fraying, parting,
-     smoothing, settling, letting go, choosing a tool or a dye, and resizing or turning the window
-     leave the weave exactly as it was. The only pull that isn't the hand's draws the loop out of a
-     fresh blanket. A hand that takes hold of a thread and stays exactly there never slides it. All
-     of that holds at the window's edge too.
-   - Only tested: how many grams a hand that has moved pulls with, which the proofs take as given,
-     which leg of a loop gives first, and what the gauge shows.
+   - Proved: a pinched thread slides exactly when the pull is more than its grip. No other thread
+     slides with it, and no crossing of two others is lost. Its end leaves a crossing only when that
+     side has no slack left. Taking hold and keeping perfectly still never slides it, even at the
+     window's edge. Apart from drawing out a fresh blanket's loop, only the hand's pull and darning
+     change the weave. So fraying, parting, smoothing, letting go and resizing never do.
+   - Only tested: how a hand's movement turns into grams, the figure of 3 g, and which side of a loop
+     gives first.
 3. **The plaid is always drawn from the threads actually present.**
-   - Proved: every row and column always has one thread of the right length, in the cloth or free.
-     That starts with the dye that the plaid has there. Nothing but the needle changes which dye that
-     is, or puts a thread back where it has left. The thread that's chosen to show at a spot is one
-     that's there, and none is chosen only where both have gone. A stitch or a bridge is cut only
-     where its thread is, and is colored from that thread's dye. No gap is bridged where the yarn is
-     out in a loop. A thread is free once nothing crosses it, and the ball takes only free threads.
-   - Only tested: each plaid's stripes, turning a dye into a color, where each piece is put and that
-     none is left out, that yarn in the fingers isn't also drawn across a gap, the drawing of loose
-     yarn and the ball, stamping the pixels, and painting again after a change or a resize.
+   - Proved: every row and column has one thread of the right length, in the cloth or free, which
+     starts with the plaid's dye. A thread is free once nothing crosses it. A stitch is drawn only where
+     its thread is, and in a color that's worked out from that thread's dye. So is the bare yarn across
+     a parted gap, which is never drawn where that yarn is out in a loop.
+   - Only tested: the stripes and colors themselves, that every stitch is drawn and in the right place,
+     that yarn in the fingers isn't drawn twice, and that the picture keeps up with each change.
 4. **No sound plays while Sound is off.**
    - Proved: the page sends its speaker a note only while Sound is on.
-   - Only tested: that notes are sent while it's on, and that the speaker is told to cut off one that's
-     still fading. The tests count those calls, and nobody has listened.
+   - Only tested: that it does send notes then, and asks to cut off one that's still fading. Nobody has
+     listened.
 5. **Yarn is never made, lost or dyed.** For each dye, the wefts in the cloth, lying free and on the
    ball add up to what the fresh blanket had, and so do the warps.
-   - Proved: nothing changes the number of wefts or of warps that have each dye, or the dye of a
-     thread that's in the cloth. While Darn is the tool, every free thread is wholly on the ball, and
-     none of a thread that's in the cloth ever is.
+   - Proved: those totals never change, and nor does the dye of a thread that's in the cloth. No part of
+     such a thread is ever on the ball. While Darn is the tool, every free thread is wholly on it.
    - Only tested: the numbers in the panel, and the ball's size and the dyes that it shows.
 6. **Darning never slides a thread through a crossing, and never removes one.** It's the only thing
    that makes a crossing, puts a thread back or changes which dye a row or a column has, and the only
    thing but a pull that changes the weave. Mend counts as darning, here and in the other rules.
-   - Proved: the hand has a needle only while Darn is the tool. While it does, all the yarn that's
-     woven in stays exactly where it is, and every crossing stays too. Mend keeps those as well, and
-     does nothing with any other tool.
-   - Only tested: that the needle weaves what it should, and all the rest of "Darning" below. A plain
-     model of those rules is compared with random pulls and darns.
+   - Proved: all of that, by hand and by Mend, and that neither darns unless Darn is the tool.
+   - Only tested: that the needle weaves what it should, and all of "Darning" below. A plain model of
+     those rules is compared with random pulls and darns.
 7. **A second press of Mend, straight after the first, changes nothing in the blanket.**
-   - Proved: Mend lets go, and leaves no place where a needle could make a crossing. If there's no such
-     place, it leaves the blanket exactly as it was.
-   - Only tested: which places those are, which dyes Mend gives, how the yarn lies, what the panel says
-     and all the rest of "Mending" below. The same plain model covers the places, dyes and messages.
+   - Proved: Mend lets go, and stops only when it finds no place left to darn. If it finds none to begin
+     with, the press leaves the blanket exactly as it was.
+   - Only tested: that Mend finishes, that it finds every place that it should, and so that the checks
+     come back. The same goes for the dyes that it gives, and all the rest of "Mending" below.
 
-It's also proved that pushing threads apart never makes two of them change places along a third,
-before any folds are laid over that, and that no thread in a new blanket passes over or under more
-than two in a row.
-
-The proofs are about calls that return, so they don't rule out a panic. Indexes, and a blanket's
-least size, are checked at run time, and the tests play at random to look for one.
-
-How the puckers, the loose yarn, the fraying and the ball move is only tested, as are which thread a
-pinch takes and all of the controls.
+It's also proved that no thread in a fresh blanket passes over or under more than two in a row, and that
+parting and fraying keep the crossings along each thread in order. Puckers and folds are added after
+that, and can still make two of them overlap on the screen.
 
 ### Darning
 
