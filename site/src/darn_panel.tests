@@ -432,6 +432,30 @@ fn shows_loop(tab: BrowserTab) -> Bool {
   [18, 19, 20, 23, 24, 25].any(row => dyes_along_row(tab, row)[22..33].has("cream"))
 }
 
+// A pucker can carry the loop some way to the left. The nearest cream warp is in column 36.
+fn loop_points_up(tab: BrowserTab) -> Bool {
+  [18, 25].map(
+    row => List
+      .filled_by(18, i => { dye_at(tab, at(21, row).toward(at(30, row), F64(i) / 18.0)) })
+      .has("cream")
+  ) == [true, false]
+}
+
+test "the loop is seen to keep pointing up while row 11 is pulled out and darned" {
+  set_time_limit(240s)
+  tab = open_window(1280, 800)
+  take_hold(tab, at(0, 11))
+  for x in reverse 0..20 {
+    point(tab, Vector { ..at(0, 11), x: 5.0 + 10.0 * F64(x) }, time: 100ms)
+  }
+
+  expect not becomes_true(4s, () => not loop_points_up(tab)) and pulled_count(tab) == 1
+  tab.pointer_up()
+  choose(tab, "Darn")
+  take_hold(tab, at(10, 11))
+  expect not becomes_true(3s, () => not loop_points_up(tab)) and pulled_count(tab) == 0
+}
+
 fn smooth_all(tab: BrowserTab) {
   for row in 1..=41 by 10 { smooth_row(tab, row) }
 }
