@@ -1,8 +1,10 @@
 // How loops lie while nobody holds them. Rows and columns count from 1 here.
+import random
 import ./camera { Camera, Screen }
 import ./picnic { Picnic }
-import ./scenes { stroke }
+import ./scenes { Step, give_input, press_mend, stroke }
 import ./thread { Stretch }
+import ./tool { Tool }
 import ./vector { Vector }
 
 // A loop's beads, from one root to the other, measured from halfway between those.
@@ -86,4 +88,90 @@ test "a loop that has been drawn out and let go keeps pointing the way that it w
   picnic.lift()
   watch(edit picnic, id, held)
   pull_and_darn(edit picnic, laptop, 72 + 10, watched: id)
+}
+
+// A loop as it lay when it was let go, or as it lies now if it's in the fingers.
+data Sighting { outline: List<Vector>, is_held: Bool }
+
+// The loops go by their thread, and the gap that they come out of.
+type Watcher { seen: Map<(Size, Size), Sighting> = Map(), outcomes: Set<Text> = Set() }
+
+// Expects each loop that nobody holds to lie as it was left.
+fn Watcher.look(edit self, picnic: Picnic) {
+  earlier = replace(edit @seen, Map())
+  for id, thread in picnic.blanket.weave.threads {
+    for yarn in loops_of(picnic, id) {
+      gap = thread.gap_after(yarn.from)
+      is_held = picnic.pinch() is some(pinch) and pinch.id == id and pinch.gap(thread) == gap
+      var sighting = Sighting { outline: outline_of(picnic, id, yarn), is_held }
+      if not is_held and earlier.get((id, gap)) is some(was) {
+        @outcomes.add(compare(sighting.outline, was))
+        if not was.is_held { sighting = was }
+      }
+
+      @seen[(id, gap)] = sighting
+    }
+  }
+}
+
+// Returns what has become of the loop.
+fn compare(outline: [Vector], was: Sighting) -> Text {
+  // One that's lying flat between its roots doesn't point anywhere.
+  if min(middle_of(outline).length(), middle_of(was.outline).length()) > 0.4 {
+    expect is_within_quarter_turn(outline, was.outline)
+  }
+
+  if was.is_held { return "let go" }
+  if outline.size < was.outline.size { return "drawn in" }
+
+  // No bead moves round the loop by more than its roots have been pushed apart or together.
+  spread = outline[0].distance_to(was.outline[0])
+  for bead, at in outline { expect at.distance_to(was.outline[bead]) <= spread + 0.01 }
+  if spread > 1.0 { "parted" } else { "left alone" }
+}
+
+type Move = play(Step) | mend
+
+fn watch_loops(moves: [Move]) -> Set<Text> {
+  var picnic = Picnic(:hamper, 12, 8, :pinch), watcher = Watcher {}
+  watcher.look(picnic)
+  for move in moves {
+    if move is :play(step) { give_input(edit picnic, step) } else { press_mend(edit picnic) }
+    for _ in 0..8 {
+      watcher.look(picnic)
+      _ = picnic.tick()
+    }
+
+    watcher.look(picnic)
+  }
+
+  watcher.outcomes
+}
+
+test "whatever the hand does, a loop that it isn't holding keeps its shape and its heading" (
+  moves: List<Move>,
+) {
+  set_time_limit(120s)
+  _ = watch_loops(moves)
+}
+
+test "that's so in long sessions too, where loops are let go, parted and drawn in by their own thread" {
+  set_time_limit(120s)
+  var rng = random.new(3), outcomes = List<Text>()
+  for _ in 0..60 {
+    var moves = List<Move>()
+    for _ in 0..20 {
+      (x, y) = (rng.below(56), rng.below(48))
+      tool = if rng.chance(0.6) { Tool.pinch } else { Tool.all[rng.below(5)] }
+      moves.push(:play(:press(tool, u8(x), u8(y))))
+      moves.push(:play(:move(i8(x - 52 + rng.below(81)), i8(y - 52 + rng.below(81)))))
+      if rng.chance(0.1) { moves.push(:mend) }
+    }
+
+    outcomes.append(watch_loops(moves).keys())
+  }
+
+  for kind in ["left alone", "let go", "parted", "drawn in"] {
+    expect outcomes.count(outcome => outcome == kind) >= 10
+  }
 }
