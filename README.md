@@ -134,6 +134,16 @@ says what happened.
   woven in as far as it reaches, and the rest of its run stays. So does any part of a lost edge that
   this leaves with nothing to cross. Pull the thread out, and press Mend again.
 
+### Loops
+
+These are only tested.
+
+- **A loop that nobody holds never swings round by itself.** It shifts with the cloth, and otherwise lies
+  as it was left. While other threads are pulled, darned or mended, or the cloth is parted or smoothed,
+  it keeps its rough shape and stays within a quarter turn of where it pointed.
+- **A loop in the fingers follows them.** When it's let go it springs back to its own length, and points
+  the way that it was drawn. If its thread is pulled somewhere else, it shrinks toward its root.
+
 ### The window
 
 These are only tested.

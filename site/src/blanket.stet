@@ -145,10 +145,12 @@ fn Blanket.slide(edit self, edit pinch: Pinch) -> Bool {
   legs = pinch.legs(@weave.threads[id], @strands[id])
   pinch.force = force_of(legs)
   tighter = legs.max_by(leg => leg.stretch.ordered_bits()) else return false
+  feeder = pinch.next_loop(@weave.threads[id], tighter.side)
   if not @weave.pull(id, pinch.gap(@weave.threads[id]), tighter.side, pinch.force) { return false }
 
   proof stays_in_hand(pinch, @weave.threads[id], was, tighter.side)
   pinch.slip_force = pinch.force
+  if feeder is some(yarn) { @strands[id].draw_in(yarn, tighter.side) }
   @strands[id].seat(@weave.threads[id], @surface)
   @weave.loosen_all_ends()
   pinch.drop_free_side(@weave.threads[id])
@@ -157,6 +159,10 @@ fn Blanket.slide(edit self, edit pinch: Pinch) -> Bool {
 
 pub fn Blanket.let_go(edit self, pinch: Pinch) {
   slacken(edit @drape, @surface, @weave.threads[pinch.id])
+  if pinch.held_loop(@weave.threads[pinch.id]) is some(yarn) {
+    @strands[pinch.id].spring_back(yarn)
+  }
+
   @strands[pinch.id].disturb()
   @ball.wait_again(pinch.id)
 }
@@ -285,27 +291,30 @@ fn pressure(point: Vector, center: Vector, radius: F64) -> F64 {
   ease((radius + 1.0 - point.distance_to(center)) / 3.0)
 }
 
-// Lets a tick pass, and returns whether anything moved. A held thread is left to `tug`. A loop can
-// swing right round when its thread is so much as nudged, unless `keeps_loops` stops that.
-pub fn Blanket.settle(edit self, held: Size? = none, keeps_loops: Bool = false) -> Bool {
+// Lets a tick pass, and returns whether anything moved. A held thread is left to `tug`.
+pub fn Blanket.settle(edit self, held: Pinch? = none) -> Bool {
   var has_moved = not @drape.is_still
   if has_moved {
     @drape.tick()
     @surface.follow(@drape, @spacings, is_creasing: held is not none)
-    for id, thread in @weave.threads { @strands[id].ride(thread, @surface) }
+    for id, thread in @weave.threads {
+      @strands[id].ride(
+        thread,
+        @surface,
+        held_bead: if held?.id == id { held?.head_bead } else { none },
+      )
+    }
   }
 
   for id, thread in @weave.threads {
     edit strand = @strands[id]
-    if thread.is_free() and held != id {
+    if thread.is_free() and held?.id != id {
       if @ball.reel_in(id, thread, edit strand) { has_moved = true }
     } else if not strand.is_settled() {
-      var stretches = thread.loose_stretches()
-      if keeps_loops {
-        stretches.retain(stretch => not (stretch.is_from_fixed and stretch.is_to_fixed))
+      if held?.id != id {
+        strand.follow(thread.loose_stretches().filter(yarn => not yarn.is_loop()))
       }
 
-      if held != id { strand.follow(stretches) }
       has_moved = true
     }
   }

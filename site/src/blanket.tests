@@ -15,7 +15,7 @@ fn hold(edit blanket: Blanket, edit pinch: Pinch, at: Vector, ticks: Int) -> Int
   var slid = 0
   for _ in 0..ticks {
     slid += blanket.tug(edit pinch)
-    _ = blanket.settle(held: pinch.id)
+    _ = blanket.settle(held: pinch)
   }
 
   slid

@@ -426,12 +426,6 @@ fn three_threads(tab: BrowserTab) -> List<Text> {
   dyes_along_row(tab, 11) + row_16[..26] + row_16[28..] + dyes_down_column(tab, 20)
 }
 
-// Smoothing can swing the loop any way round its root. No other yarn near there is cream, but for
-// rows 21 and 22.
-fn shows_loop(tab: BrowserTab) -> Bool {
-  [18, 19, 20, 23, 24, 25].any(row => dyes_along_row(tab, row)[22..33].has("cream"))
-}
-
 // A pucker can carry the loop some way to the left. The nearest cream warp is in column 36.
 fn loop_points_up(tab: BrowserTab) -> Bool {
   [18, 25].map(
@@ -477,7 +471,7 @@ test "Mend brings the checks back, whichever dye is chosen, and leaves the loop"
   expect gauge_at(tab, 4, 16) == "Scarlet weft|Grip 216 g, from 72 crossings"
   expect gauge_at(tab, 20, 11) == "Pine warp|Grip 126 g, from 42 crossings"
   expect three_threads(tab) == fresh
-  expect shows_loop(tab)
+  expect loop_points_up(tab)
 }
 
 test "M rebuilds a lost corner, but only while Darn is the tool" {

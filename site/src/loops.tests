@@ -22,13 +22,8 @@ fn is_within_quarter_turn(a: [Vector], b: [Vector]) -> Bool {
   middle_of(a).x * middle_of(b).x + middle_of(a).y * middle_of(b).y > 0.0
 }
 
-fn loops_of(picnic: Picnic, id: Size) -> List<Stretch> {
-  picnic.blanket.weave.threads[id].loose_stretches()
-    .filter(yarn => yarn.is_from_fixed and yarn.is_to_fixed)
-}
-
 fn only_outline(picnic: Picnic, id: Size) -> List<Vector> {
-  [yarn] = loops_of(picnic, id) else panic("thread {id} has one loop")
+  [yarn] = picnic.blanket.weave.threads[id].loops() else panic("thread {id} has one loop")
   outline_of(picnic, id, yarn)
 }
 
@@ -90,6 +85,41 @@ test "a loop that has been drawn out and let go keeps pointing the way that it w
   pull_and_darn(edit picnic, laptop, 72 + 10, watched: id)
 }
 
+// How long the links between an outline's beads are, on average. Yarn at rest has links of 1.
+fn mean_link(outline: [Vector]) -> F64 {
+  List.filled_by(outline.size - 1, i => outline[i].distance_to(outline[i + 1])).sum()
+    / F64(outline.size - 1)
+}
+
+test "a loop goes right round with the fingers, and springs back to its length when it's let go" {
+  var picnic = Picnic(:hamper, 72, 42, :pinch)
+  tip = picnic.invitation else panic("a fresh blanket has a loop")
+  stroke(edit picnic, :pinch, tip, tip, ticks: 0)
+  for tick in 0..120 {
+    at = Vector { x: 26.5, y: 20.0 } + Vector.from_angle(F64(tick) / 20.0 - 1.6) * 10.0
+    picnic.move_hand(at)
+    _ = picnic.tick()
+    expect picnic.blanket.strands[92].beads.any(bead => bead.distance_to(at) < 0.01)
+  }
+
+  expect mean_link(only_outline(picnic, 92)) > 1.3
+  picnic.lift()
+  expect 0.85 < mean_link(only_outline(picnic, 92)) < 1.05
+}
+
+test "a loop shrinks toward its root as its own thread is pulled, on either side of it" {
+  var picnic = Picnic(:hamper, 40, 12, :pinch)
+  was = only_outline(picnic, 45)
+  (from, to) = each((1.0, -3.0), (38.0, 42.0))
+  stroke(edit picnic, :pinch, Vector { x: from, y: 5.0 }, Vector { x: to, y: 10.0 })
+  thread = picnic.blanket.weave.threads[45]
+  yarn = thread.loops().first_where(yarn => thread.gap_after(yarn.from) == 15)
+    else panic("the fresh loop is still there")
+  outline = outline_of(picnic, 45, yarn)
+  expect outline.size < was.size and 0.85 < mean_link(outline) < 1.05
+  expect middle_of(outline).unit().distance_to(middle_of(was).unit()) < 0.2
+}
+
 // A loop as it lay when it was let go, or as it lies now if it's in the fingers.
 data Sighting { outline: List<Vector>, is_held: Bool }
 
@@ -100,7 +130,7 @@ type Watcher { seen: Map<(Size, Size), Sighting> = Map(), outcomes: Set<Text> = 
 fn Watcher.look(edit self, picnic: Picnic) {
   earlier = replace(edit @seen, Map())
   for id, thread in picnic.blanket.weave.threads {
-    for yarn in loops_of(picnic, id) {
+    for yarn in thread.loops() {
       gap = thread.gap_after(yarn.from)
       is_held = picnic.pinch() is some(pinch) and pinch.id == id and pinch.gap(thread) == gap
       var sighting = Sighting { outline: outline_of(picnic, id, yarn), is_held }

@@ -161,7 +161,7 @@ test "Mend leaves puckers, gaps, loops and frayed ends as they are" {
   }
 }
 
-// The cloth shifts a little as it's tied together again, which is enough to set a loop swinging.
+// The cloth shifts a little as it's tied together again, and the loop goes with it.
 test "a loop doesn't swing round when its thread's end is woven in" {
   set_time_limit(120s)
   var picnic = Picnic(:hamper, 72, 42, :pinch)
@@ -173,9 +173,12 @@ test "a loop doesn't swing round when its thread's end is woven in" {
     rest(edit picnic)
   }
 
-  loop_beads = copy picnic.blanket.strands[72 + 20].beads[27..37]
+  was = copy picnic.blanket.strands[72 + 20].beads
   press_mend(edit picnic)
   rest(edit picnic)
   expect picnic.blanket.weave.free_count() == 0
-  expect picnic.blanket.strands[72 + 20].beads[27..37] == loop_beads
+  now = picnic.blanket.strands[72 + 20].beads
+  for bead in 27..37 {
+    expect (now[bead] - now[26]).distance_to(was[bead] - was[26]) < 0.01
+  }
 }

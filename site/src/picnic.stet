@@ -37,8 +37,6 @@ pub type Picnic {
   // The tip of the loop that a fresh blanket has, until the blanket is first touched.
   pub readonly invitation: Vector?,
   slip_ticks_left: Int = 0,
-  // From Mend until the next press, the cloth settles with its loops left where they were.
-  has_just_mended: Bool = false,
   // The dye that was picked to darn with, until it runs out.
   picked_dye: Dye? = none,
   // Why the last press with Darn did nothing, or what Mend fell short of.
@@ -123,7 +121,6 @@ pub fn Picnic.press(edit self) {
 
   at = @hand else return
   @lift()
-  @has_just_mended = false
   @gesture = match @tool {
     :pinch => if pinch_at(@blanket, at) is some(pinch) { :pinching(pinch) } else { :resting }
     :fray => :fraying(at)
@@ -158,7 +155,6 @@ pub fn Picnic.mend(edit self) {
   if @tool != :darn { return }
   @lift()
   @refusal = mending.mend(edit @blanket)
-  @has_just_mended = true
   @forget_spent_dye()
 }
 
@@ -199,7 +195,7 @@ pub fn Picnic.tick(edit self) -> Bool {
   }
 
   if @hand is some(at) { @work(at) }
-  @blanket.settle(held: @pinch()?.id, keeps_loops: @has_just_mended)
+  @blanket.settle(held: @pinch())
 }
 
 fn Picnic.work(edit self, at: Vector) {

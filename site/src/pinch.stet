@@ -191,9 +191,24 @@ pub fn Pinch.drop_free_side(edit self, thread: Thread) {
   }
 }
 
-// Brings the held beads to the fingers, unless they're still woven in, and lets the rest follow.
+// The loop that's in the fingers, if they have one.
+pub fn Pinch.held_loop(self, thread: Thread) -> Stretch? {
+  thread.loops().first_where(yarn => yarn.has_yarn_after(@head_bead))
+}
+
+// The nearest other loop on one side, which gives up its yarn when that side slides.
+pub fn Pinch.next_loop(self, thread: Thread, side: Side) -> Stretch? {
+  match side {
+    :head => thread.loops().last_where(yarn => yarn.to <= @head_bead)
+    :tail => thread.loops().first_where(yarn => yarn.from >= @tail_bead)
+  }
+}
+
+// Brings the held beads to the fingers, unless they're still woven in. The thread's ends follow,
+// and so does the loop that's held.
 pub fn Pinch.drag(self, thread: Thread, edit strand: Strand) {
   var stretches = thread.loose_stretches()
+  stretches.retain(yarn => not yarn.is_loop() or yarn.has_yarn_after(@head_bead))
   for bead in [@head_bead, @tail_bead] {
     if thread.is_woven(bead) { continue }
     strand.move(bead, @at)

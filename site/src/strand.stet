@@ -13,6 +13,9 @@ const least_move = 0.004
 const carried_beads = 30
 const short_end = 10
 
+// A loop that lies open bows out to each side by up to this share of its length.
+const teardrop_width = 0.16
+
 // Yarn that's waiting to be darned in lies about this far from its run, so that the run can be
 // seen.
 const waiting_distance = 2.6
@@ -52,7 +55,11 @@ pub fn Strand.lay_loop(edit self, from: Int, to: Int) -> Vector {
   for bead in from + 1..to {
     share = F64(bead - from) / size
     rise = (share * pi).sin()
-    outline = Vector { x: -0.16 * rise * (share * tau).sin() + 0.1 * rise, y: -0.42 * rise }
+    outline = Vector {
+      x: -teardrop_width * rise * (share * tau).sin() + 0.1 * rise,
+      y: -0.42 * rise,
+    }
+
     @beads[bead] = start.toward(finish, share) + outline * size
   }
 
@@ -93,7 +100,8 @@ pub fn Strand.seat(edit self, thread: Thread, surface: Surface) {
 }
 
 // Moves with the cloth. The fringe is stiff enough to be carried along, where a long end is not.
-pub fn Strand.ride(edit self, thread: Thread, surface: Surface) {
+// A loop goes with its roots, unless the fingers have it by `held_bead`.
+pub fn Strand.ride(edit self, thread: Thread, surface: Surface, held_bead: Int? = none) {
   for end in thread.ends() {
     shift = surface.point(thread, end.slot) - @beads[end.root]
     if shift.length() < least_move { continue }
@@ -102,7 +110,67 @@ pub fn Strand.ride(edit self, thread: Thread, surface: Surface) {
     }
   }
 
+  loops = thread.loops().filter(yarn => not (held_bead is some(bead) and yarn.has_yarn_after(bead)))
+  roots = loops.map(yarn => (@beads[yarn.from], @beads[yarn.to]))
   @seat(thread, surface)
+  for i, yarn in loops {
+    (first, last) = (@beads[yarn.from] - roots[i].0, @beads[yarn.to] - roots[i].1)
+    for bead in yarn.from + 1..yarn.to { @beads[bead] += first.toward(last, share_of(yarn, bead)) }
+  }
+}
+
+// How far along a stretch one of its beads is, from 0 to 1.
+fn share_of(yarn: Stretch, bead: Int) -> F64 { F64(bead - yarn.from) / F64(yarn.to - yarn.from) }
+
+// A loop that was stretched in the fingers bows open as it springs back.
+pub fn Strand.spring_back(edit self, yarn: Stretch) {
+  (start, finish, size) = (@beads[yarn.from], @beads[yarn.to], F64(yarn.to - yarn.from))
+  bow = (length_of(@beads[yarn.from..yarn.to + 1]) - size).clamp(0.0, teardrop_width * size)
+  var aside = (@beads[(yarn.from + yarn.to) / 2] - start.toward(finish, 0.5)).unit().sideways()
+  if (start + aside).distance_to(finish) < (start - aside).distance_to(finish) { aside = -aside }
+  for bead in yarn.from + 1..yarn.to {
+    share = share_of(yarn, bead)
+    @beads[bead] += aside * (bow * (share * pi).sin() * (share * tau).sin())
+  }
+
+  @refit(yarn, yarn)
+}
+
+// A loop gives up one bead, to yarn that's sliding out of the cloth from this `side` of the
+// fingers.
+pub fn Strand.draw_in(edit self, yarn: Stretch, side: Side) {
+  @refit(yarn, match side {
+    :head => Stretch { ..yarn, to: yarn.to - 1 }
+    :tail => Stretch { ..yarn, from: yarn.from + 1 }
+  })
+}
+
+// Spreads a loop's beads evenly round the outline that it had, and shrinks that if they can't fill
+// it. So it keeps its shape, and points the same way.
+fn Strand.refit(edit self, was: Stretch, yarn: Stretch) {
+  outline: List<Vector> = @beads[was.from..was.to + 1]
+  length = length_of(outline)
+  scale = min(F64(yarn.to - yarn.from) / length, 1.0)
+  for bead in yarn.from + 1..yarn.to {
+    share = share_of(yarn, bead)
+    base = outline[0].toward(outline[outline.size - 1], share)
+    @beads[bead] = base.toward(point_along(outline, share * length), scale)
+  }
+}
+
+fn length_of(path: [Vector]) -> F64 {
+  List.filled_by(path.size - 1, i => path[i].distance_to(path[i + 1])).sum()
+}
+
+fn point_along(path: [Vector], distance: F64) -> Vector {
+  var left = distance
+  for i in 1..path.size {
+    link = path[i - 1].distance_to(path[i])
+    if left < link { return path[i - 1].toward(path[i], left / link) }
+    left -= link
+  }
+
+  path[path.size - 1]
 }
 
 // Lines each loose end up with its thread, where a palm is on it.
@@ -149,7 +217,9 @@ pub fn Strand.follow(edit self, stretches: [Stretch]) {
   }
 }
 
-// Yarn that's held at both ends is straight if it's taut. Otherwise each end drags it in turn.
+// Yarn that's held at both ends is straight if it's taut. Otherwise each end drags it in turn. Its
+// curl keeps that from ever settling, and would spin a loop, so this is only for yarn in the
+// fingers.
 fn Strand.hang(edit self, from: Int, to: Int) {
   (start, finish) = (@beads[from], @beads[to])
   if start.distance_to(finish) >= F64(to - from) {

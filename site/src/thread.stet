@@ -13,6 +13,11 @@ pub type Side = head | tail
 // The beads `from..=to`. An end is fixed if its bead is held, and the beads between are all loose.
 pub data Stretch { from: Int, to: Int, is_from_fixed: Bool, is_to_fixed: Bool }
 
+pub fn Stretch.is_loop(self) -> Bool { @is_from_fixed and @is_to_fixed }
+
+// Whether the yarn just after this bead is part of it.
+pub fn Stretch.has_yarn_after(self, bead: Int) -> Bool { @from <= bead < @to }
+
 pub type Thread {
   pub readonly axis: Axis,
   // Its column if it's a warp, or its row if it's a weft.
@@ -248,6 +253,10 @@ pub fn Thread.loose_stretches(self) -> List<Stretch> {
   }
 
   stretches
+}
+
+pub fn Thread.loops(self) -> List<Stretch> {
+  @loose_stretches().filter(stretch => stretch.is_loop())
 }
 
 // The `length` loose beads that hang out past the outermost `slot` on one side. They start next to
