@@ -33,7 +33,7 @@ class QuietHandler(http.server.SimpleHTTPRequestHandler):
 class Tab:
     """A tab of 1280x800, which is driven through the DevTools pipes."""
 
-    def __init__(self, commands, replies, address):
+    def __init__(self, commands, replies):
         self.commands, self.replies = commands, replies
         self.unread, self.sent, self.session = b"", 0, {}
         target = self.call("Target.createTarget", url="about:blank")
@@ -42,6 +42,8 @@ class Tab:
         self.call("Emulation.setDeviceMetricsOverride", **screen)
         self.call("Page.enable")
         self.call("Page.addScriptToEvaluateOnNewDocument", source=SPY)
+
+    def visit(self, address):
         self.call("Page.navigate", url=address)
         self.wait_for_text("0 of 114 threads")
 
@@ -79,8 +81,9 @@ class Tab:
         self.call("Input.dispatchMouseEvent", type=kind, x=x, y=y, button=button, buttons=buttons)
         self.ask("frames(3)")
 
-    def shown(self):
+    def shown(self, after_frames=0):
         """Every canvas's pixels, the page's words, and the tool."""
+        self.ask(f"frames({after_frames})")
         return self.ask("""({
           ...Object.fromEntries(canvases().map(canvas => [canvas.id, checksum(canvas)])),
           words: document.body.innerText,
@@ -103,8 +106,7 @@ def pull_out(tab, fringe, name, count):
 
 def expect_as_before(tab, before, situation):
     # Counting frames holds the page to well under a second, however busy this machine is.
-    tab.ask("frames(3)")
-    changed = [part for part, seen in tab.shown().items() if seen != before[part]]
+    changed = [part for part, seen in tab.shown(after_frames=3).items() if seen != before[part]]
     assert not changed, f"{situation}, these aren't as they were: {changed}"
 
 
@@ -115,6 +117,36 @@ def test_restart_of_graphics(tab):
     tab.wait_for("restored == canvases().length")
     expect_as_before(tab, before, "After the graphics restarted")
     pull_out(tab, ROW_16, "Scarlet weft", 2)
+
+
+def lose_each_canvas(tab, situation):
+    """A browser may restore its canvases one by one, and each comes back blank, with a new pen."""
+    before = tab.shown()
+    for name in tab.ask("canvases().map(canvas => canvas.id)"):
+        tab.ask(f"""{{
+          const canvas = document.getElementById("{name}")
+          canvas.dispatchEvent(new Event("contextlost"))
+          canvas.getContext("2d").reset()
+          canvas.dispatchEvent(new Event("contextrestored"))
+        }}""")
+        expect_as_before(tab, before, f"After #{name} was lost {situation}")
+
+
+def test_every_canvas_by_itself(tab):
+    lose_each_canvas(tab, "on a fresh blanket")
+    pull_out(tab, ROW_11, "Gold weft", 1)
+    tab.mouse("mouseMoved", *ROW_16)
+    for tool in "23451":
+        tab.call("Input.dispatchKeyEvent", type="keyDown", key=tool, text=tool)
+        tab.call("Input.dispatchKeyEvent", type="keyUp", key=tool)
+        tab.rest()
+        lose_each_canvas(tab, f"while tool {tool} was pointing")
+
+    tab.mouse("mousePressed", *ROW_16, buttons=1)
+    tab.wait_for_text("Slack")
+    while tab.shown() != tab.shown(after_frames=30):
+        pass
+    lose_each_canvas(tab, "while a thread was held")
 
 
 def main():
@@ -138,9 +170,10 @@ def main():
         command = ["sh", "-c", 'exec "$@" 3<&0 4>&1 >/dev/null 2>&1', "sh", chromium, *flags]
         browser = subprocess.Popen(command, stdin=subprocess.PIPE, stdout=subprocess.PIPE)
         try:
-            address = f"http://127.0.0.1:{server.server_port}/"
-            tab = Tab(browser.stdin.fileno(), browser.stdout.fileno(), address)
-            test_restart_of_graphics(tab)
+            tab = Tab(browser.stdin.fileno(), browser.stdout.fileno())
+            for test in [test_every_canvas_by_itself, test_restart_of_graphics]:
+                tab.visit(f"http://127.0.0.1:{server.server_port}/")
+                test(tab)
         finally:
             browser.terminate()
             browser.wait()
