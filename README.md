@@ -9,7 +9,7 @@ It's a web page on a 2D canvas, written in Stet. Stet's pages are experimental, 
 tried only in Chromium.
 
     stet run --watch    # serves it at http://127.0.0.1:8080
-    stet test           # needs Node 22.15 or later, and Chromium
+    stet test           # needs Node 22.15 or later, and Chromium. With --scripts, Python 3.10 too
     stet prove
     stet release        # writes the site to site/dist
 
@@ -161,6 +161,9 @@ These are only tested.
 - **The blanket turns with a phone.** It's shown a quarter turn clockwise whenever that makes its
   threads at least a quarter wider, along with its ball and the things under it. It's never mirrored,
   and the arrows keep to the screen's directions. A fresh blanket is never turned.
+- **The picture outlasts a restart of the browser's graphics.** Within a second of a lost canvas coming
+  back, the whole picture is back, with no input. The blanket, the ball, the tool and the hand stay as
+  they were.
 
 ### Where the brief was silent
 
@@ -190,7 +193,8 @@ These are only tested.
 
 `scenes.tests` has blankets that have been played with, for tests that need no page, and
 `helpers.tests` has what the page tests share. `edge.tests`, `layout.tests` and `turning.tests` try
-the window's three rules on the page. `darn_panel.tests` darns and mends on the page, and
+the window's first three rules on the page, and the script `test/lost_canvases.py` tries the fourth.
+`loops.tests` watches loops in every tick. `darn_panel.tests` darns and mends on the page, and
 `darning_model.tests` has the model.
 
 The page uses Stet's look, icons, tooltips and shortcuts. It leaves extra/gestures, which pans and

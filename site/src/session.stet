@@ -1,5 +1,7 @@
 // The page's state, and the loop that runs the simulation. The loop owns the picnic, which is too
 // large to be a var, so handlers send it their input and it publishes what the views need.
+import browser
+import ./camera { Screen }
 import ./needle { Refusal }
 import ./picnic { Picnic, Skein, ticks_per_second }
 import ./plaid { Dye, Plaid }
@@ -25,6 +27,7 @@ pub type Input =
   | mend
   | spread(Plaid)
   | resize
+  | repaint
 
 // After a longer wait for a frame than this, the simulation doesn't try to catch up.
 const most_ticks_per_frame = 6
@@ -48,6 +51,12 @@ pub fn send(input: Input) { @inputs.push(input) }
 pub fn choose_tool(chosen: Tool) {
   @tool = chosen
   send(:choose(chosen))
+}
+
+// A canvas that the browser has lost comes back blank, with a new pen. They usually all come back
+// together, and painting them once is enough.
+fn ask_to_repaint() {
+  if not @inputs.has(:repaint) { send(:repaint) }
 }
 
 type Session { picnic: Picnic, stage: Stage, needs_paint: Bool = true }
@@ -86,10 +95,15 @@ fn Session.take_input(edit self, input: Input) {
     :spread(plaid) => self = Session(plaid, @picnic.tool)
     :resize => {
       @picnic.withdraw_hand()
-      @stage = Stage(measure_screen(), @picnic.blanket)
-      @needs_paint = true
+      @set_stage(measure_screen())
     }
+    :repaint => @set_stage(copy @stage.camera.screen)
   }
+}
+
+fn Session.set_stage(edit self, screen: Screen) {
+  @stage = Stage(screen, @picnic.blanket)
+  @needs_paint = true
 }
 
 fn Session.move_hand(edit self, pixel: Vector) {
@@ -137,6 +151,8 @@ fn show(session: Session, has_moved: Bool) {
 }
 
 pub fn run() {
+  // This event doesn't bubble, so it's heard on its way down to any canvas.
+  document.on_contextrestored(_ => ask_to_repaint(), capture: true)
   var session = Session(:hamper, @tool)
   loop {
     await run_until_still(edit session)
