@@ -563,6 +563,32 @@ test "Mend goes by the fresh blanket's dyes, and says so when one has been darne
   expect gauge_at(tab, 4, 16) == "{dyes[1]} weft|Grip 216 g, from 72 crossings"
 }
 
+// Pulls the fresh loop up by ten widths, which leaves row 21 too short.
+fn tug_loop(tab: BrowserTab) {
+  tip = at(28, 17).toward(at(29, 16), 0.5)
+  take_hold(tab, tip)
+  point(tab, tip + (at(28, 7) - at(28, 17)), time: 1s)
+  expect text_of(tab, "#thread") == "Cream weft" and 0 < grams(tab, "#grip") < 216
+  tab.pointer_up()
+  wait(500ms)
+}
+
+test "Mend tells of another dye standing in, whether or not a thread is too short as well" {
+  set_time_limit(240s)
+  (tab, is_tugged) = (open_window(1280, 800), each(true, false))
+  if is_tugged { tug_loop(tab) }
+  for row in [11, 16] { pull_out_row(tab, row) }
+  choose(tab, "Darn")
+  pick(tab, "Scarlet")
+  hold(tab, at(50, 11))
+  choose(tab, "Mend")
+  expect pulled_count(tab) == 0
+  expect text_of(tab, "#hint").contains("another stands in")
+  expect text_of(tab, "#hint").contains("too short") == is_tugged
+  smooth_row(tab, 16)
+  expect gauge_at(tab, 4, 16) == "Gold weft|Grip 216 g, from 72 crossings"
+}
+
 test "in a small window, Mend has room beside six dyes, and a finger can press it" {
   set_time_limit(240s)
   (tab, wide) = (open_window(568, 320), fresh_blanket(568, 320).1)
