@@ -190,21 +190,25 @@ fn check_mend(edit picnic: Picnic) -> Text {
     }
   }
 
-  (refusal, outcome): (Refusal?, Text) = if runs_of(before).is_empty() {
-    (:no_run_to_mend, "nothing to mend")
-  } else if not runs_of(lanes).is_empty() {
-    (:too_short_to_mend, "left short")
-  } else if lanes != expected {
-    (:dye_in_use, "other dye")
-  } else {
-    (none, "mended")
-  }
+  // Each thing that can be wrong is judged by itself, against the panel's own words.
+  said = picnic.refusal?.message() else ""
+  had_run = not runs_of(before).is_empty()
+  is_short = had_run and lanes.any(lane => lane.beads.has(none))
+  has_other_dye = filled.any(id => lanes[id].dye != fresh_dye(plaid, id))
+  expect said.contains("no run to mend") == not had_run
+  expect said.contains("too short") == is_short
+  expect said.contains("another stands in") == has_other_dye
+  expect (picnic.refusal is none) == (had_run and not is_short and not has_other_dye)
 
-  expect picnic.refusal == refusal
   mended = copy picnic.blanket
   picnic.mend()
   expect picnic.blanket == mended
-  outcome
+  match (is_short, has_other_dye) {
+    (true, true) => "both"
+    (true, false) => "left short"
+    (false, true) => "other dye"
+    (false, false) => if had_run { "mended" } else { "nothing to mend" }
+  }
 }
 
 fn check(plaid: Plaid, deeds: [Deed]) -> List<Text> {
@@ -273,4 +277,6 @@ test "Mend agrees with the model after all kinds of damage" {
   for kind in ["nothing to mend", "left short", "other dye", "mended"] {
     expect outcomes.count(outcome => outcome == kind) >= 30
   }
+
+  expect outcomes.has("both")
 }

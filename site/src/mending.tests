@@ -87,6 +87,16 @@ test "a thread that's too short goes as far as it reaches, and the rest is mende
   expect is_as_fresh(picnic)
 }
 
+test "a corner that neither thread reaches isn't a run, but Mend still says that it fell short" {
+  var picnic = without([24 + 2])
+  draw_by(edit picnic, 24 + 11, 6)
+  draw_by(edit picnic, 23, 6)
+  press_mend(edit picnic)
+  weave = picnic.blanket.weave
+  expect weave.grip(24 + 2) == 72 and not weave.crosses(23, 11) and all_runs(weave) == []
+  expect (picnic.refusal?.message() else "").contains("too short")
+}
+
 test "with no run, nothing changes, and a fresh blanket keeps its invitation" {
   var picnic = without(each<List<Int>>([], List.filled_by(12, row => 24 + row)))
   picnic.choose_tool(:darn)
