@@ -125,7 +125,8 @@ Mend is in Darn's panel, even with no ball, and M does the same. With any other 
 - **If there's no run anywhere, nothing changes,** and the panel says "There's no run to mend."
 
 In two cases the checks can't all come back without breaking a rule above. The rule wins, and the panel
-says what happened.
+tells of every way in which that press fell short, so it may tell of both. That can be read in full in
+the smallest windows, beside any dyes that are left.
 
 - **The dye has been darned in somewhere else.** Mend can't dye yarn (rule 5) or take a darn out
   (rule 6). So once a dye has run out, its rows or columns get yarn that no other empty one is waiting

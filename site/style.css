@@ -270,6 +270,8 @@ header {
   }
   .panel { width: min(364px, 100vw - 284px); height: 52px; font-size: 12px }
   .gauge { gap: 1px }
+  /* This leaves room under the dyes for two lines from Mend. */
+  .darn-panel:has(.refusal) { row-gap: 0 }
   .skeins + p { font-size: 11px }
   .tools { gap: 0 }
   .tools button { flex: none; width: auto; min-width: 44px; height: 48px; padding-inline: 9px }

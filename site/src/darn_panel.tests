@@ -1,5 +1,5 @@
 // Darning on the page. Rows and columns count from 1 here, as a person would count them.
-import test_tabs { BrowserTab, becomes_true, css, wait }
+import test_tabs { BoundingBox, BrowserTab, becomes_true, css, wait }
 import ./camera { Camera, Screen }
 import ./helpers {
   dye_at, fresh_blanket, grams, is_inside, open_window, point, pulled_count, take_hold, text_of,
@@ -587,6 +587,82 @@ test "Mend tells of another dye standing in, whether or not a thread is too shor
   expect text_of(tab, "#hint").contains("too short") == is_tugged
   smooth_row(tab, 16)
   expect gauge_at(tab, 4, 16) == "Gold weft|Grip 216 g, from 72 crossings"
+}
+
+// Draws a thread toward the window's edge, and lets go once its grip has fallen this low.
+fn draw_until(tab: BrowserTab, from: Vector, to: Vector, grip: Int) {
+  take_hold(tab, from)
+  point(tab, to, time: 0s)
+  expect becomes_true(10s, () => grams(tab, "#grip") <= grip)
+  expect grams(tab, "#grip") > 0
+  tab.pointer_up()
+  wait(500ms)
+}
+
+// Both of Mend's complaints are in view, and the labels keep clear of a blanket of this size.
+fn check_both_are_told(tab: BrowserTab, width: Int, height: Int, columns: Int, rows: Int) {
+  tab.resize(width, height)
+  wait(200ms)
+  expect ["too short", "another stands in"].all(words => text_of(tab, "#hint").contains(words))
+  (hint, dock) = (tab.bounding_box(css("#hint")), tab.bounding_box(css("footer")))
+  expect is_inside(hint, tab.bounding_box(css(".panel"))) and is_mend_clear(tab)
+  expect is_inside(dock, BoundingBox { x: 0.0, y: 0.0, width: F64(width), height: F64(height) })
+  expect not tab.bounding_boxes(css("button")).any(box => box.overlaps(hint))
+  expect not tab.overflows_horizontally(css(".label, .panel, #hint"))
+  camera = Camera(Screen { width: F64(width), height: F64(height) }, columns, rows)
+  (right, bottom) = (F64(columns) + 4.5, F64(rows) + 4.5)
+  for (x, y) in [(0.0, bottom), (F64(columns), bottom), (right, 0.0), (right, F64(rows))] {
+    expect camera.to_screen(Vector { x, y }).y < dock.y
+  }
+}
+
+// At 320x568 there are 24 warps and 24 wefts. The loop is in row 12, row 2 is gold and row 4 navy.
+test "in the smallest windows, both of Mend's complaints can be read, and every control pressed" {
+  set_time_limit(240s)
+  (tab, camera) = (open_window(320, 568), fresh_blanket(320, 568).1)
+  tip = camera.to_screen(Vector { x: 9.5, y: 6.5 })
+  draw_until(tab, tip, tip - Vector { y: 5.0 * camera.scale }, 69)
+  for y in [1.0, 3.0] {
+    from = camera.to_screen(Vector { x: -1.0, y })
+    pull_out(tab, from, Vector { ..from, x: 5.0 })
+  }
+
+  choose(tab, "Darn")
+  pick(tab, "Navy")
+  hold(tab, camera.to_screen(Vector { x: 5.0, y: 1.0 }))
+  choose(tab, "Mend")
+  for (width, height) in [(320, 568), (568, 320)] {
+    check_both_are_told(tab, width, height, 24, 24)
+  }
+
+  for control in ["Mend", "Sound", "Pinch", "Fray", "Part", "Smooth", "Darn"] {
+    choose(tab, control)
+  }
+}
+
+// Yarn stays on the ball only if a whole edge is out of reach, so every weft is drawn from the
+// right. The dye that has run out can't be there too, which leaves five. They take the same row as
+// six.
+test "they can be read beside the dyes that Mend couldn't use, too" {
+  set_time_limit(240s)
+  (tab, wide) = (open_window(568, 320), fresh_blanket(568, 320).1)
+  choose(tab, "Fresh Heather blanket")
+  for x in [26.0, 30.0] { pull_out_warp(tab, wide, x) }
+  choose(tab, "Darn")
+  pick(tab, "Gold")
+  hold(tab, wide.to_screen(Vector { x: 30.0, y: 6.0 }), time: 1s)
+  for row in 0..16 {
+    along = List.filled_by(12, i => wide.to_screen(Vector { x: 52.0 - F64(i), y: F64(row) }))
+    from = find_thread(tab, along, "weft")
+    draw_until(tab, from, Vector { ..from, x: 563.0 }, 111)
+  }
+
+  choose(tab, "Darn")
+  choose(tab, "Mend")
+  expect offered(tab).size == 5
+  for (width, height) in [(568, 320), (320, 568)] {
+    check_both_are_told(tab, width, height, 52, 16)
+  }
 }
 
 test "in a small window, Mend has room beside six dyes, and a finger can press it" {

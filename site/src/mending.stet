@@ -6,6 +6,16 @@ import ./runs { Run, all_runs }
 import ./thread { Side }
 import ./weave { Weave }
 
+// The ways in which one press has failed to bring the checks back.
+pub data Shortfall { is_short: Bool, has_swapped_dye: Bool }
+
+pub fn Shortfall.message(self) -> Text {
+  var sentences = List<Text>()
+  if @is_short { sentences.push("A thread is too short and has to be pulled out first.") }
+  if @has_swapped_dye { sentences.push("A dye is in use elsewhere, so another stands in.") }
+  sentences.join(" ")
+}
+
 // Returns what it fell short of, if anything.
 pub fn mend(edit blanket: Blanket) -> Refusal? {
   claim blanket.weave.is_mended()
@@ -27,8 +37,9 @@ pub fn mend(edit blanket: Blanket) -> Refusal? {
     while not needle.is_done() { needle.sew(edit blanket) }
   }
 
-  if not all_runs(blanket.weave).is_empty() { return :too_short_to_mend }
-  if has_swapped_dye { :dye_in_use } else { none }
+  // Short threads needn't leave a run, since a place that none of them reaches has nothing to cross.
+  is_short = blanket.weave.threads.any(thread => thread.end - thread.first < thread.seats.size)
+  if is_short or has_swapped_dye { :fell_short(Shortfall { is_short, has_swapped_dye }) } else { none }
 }
 
 // A needle lays its own end out afresh, but an end that it only crosses keeps its shape. So

@@ -1,5 +1,6 @@
 // The needle, which weaves along one run for as long as the hand stays down.
 import ./blanket { Blanket }
+import ./mending { Shortfall }
 import ./plaid { Axis, Dye }
 import ./runs { Run, run_at }
 import ./thread { Side }
@@ -15,8 +16,7 @@ pub type Refusal =
   | no_yarn(Dye, Axis)
   | too_short
   | no_run_to_mend
-  | too_short_to_mend
-  | dye_in_use
+  | fell_short(Shortfall)
 
 pub fn Refusal.message(self) -> Text {
   match self {
@@ -24,8 +24,7 @@ pub fn Refusal.message(self) -> Text {
     :no_yarn(dye, axis) => "No {dye.name} {axis.name} on the ball"
     :too_short => "This thread is too short and has to be pulled out first."
     :no_run_to_mend => "There's no run to mend."
-    :too_short_to_mend => "A thread is too short and has to be pulled out first."
-    :dye_in_use => "A dye is in use elsewhere, so another stands in."
+    :fell_short(shortfall) => shortfall.message()
   }
 }
 
