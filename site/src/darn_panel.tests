@@ -573,6 +573,57 @@ fn tug_loop(tab: BrowserTab) {
   wait(500ms)
 }
 
+// The stretches of a line in which something is painted over the cloth, as the numbers of the
+// places at their middles. The line goes through `count` places, from the first to the last.
+fn marks_across(tab: BrowserTab, first: Vector, last: Vector, count: Int) -> List<Int> {
+  var marks = List<List<Int>>()
+  for quarter in -4..=4 * count {
+    pixel = first.toward(last, F64(quarter) / F64(4 * (count - 1)))
+    if tab.color_at(css("#hand"), pixel.x, pixel.y).a < 100 { continue }
+    if not (marks.last() is some(mark) and quarter - mark[0] <= 9) { marks.push([]) }
+    marks[marks.size - 1].push(quarter)
+  }
+
+  marks.map(mark => (mark[0] + mark[mark.size - 1] + 4) / 8 + 1)
+}
+
+// The rows that are marked where they cross a column, and then the columns that are marked.
+fn marks_on(tab: BrowserTab, column: Int = 60) -> (List<Int>, List<Int>) {
+  tab.hover("Sound")
+  wait(200ms)
+  (
+    marks_across(tab, at(column, 1), at(column, 42), 42),
+    marks_across(tab, at(1, 38), at(72, 38), 72),
+  )
+}
+
+test "Mend marks the thread that's too short, until it's pinched" {
+  set_time_limit(240s)
+  tab = open_window(1280, 800)
+  tug_loop(tab)
+  smooth_row(tab, 21)
+  choose(tab, "Darn")
+  expect marks_on(tab) == ([], [])
+  for column in [5, 68] {
+    choose(tab, "Mend")
+    expect marks_on(tab, column: column) == ([21], [])
+    expect text_of(tab, "#hint") == "The marked thread is too short. Pull it out."
+  }
+
+  // The thread itself shows through the mark.
+  expect tab.color_at(css("#hand"), at(47, 21).x, at(47, 21).y).a == 0
+  expect gauge_at(tab, 47, 21).starts_with("Cream weft") and marks_on(tab) == ([21], [])
+  hold(tab, at(47, 21), time: 200ms)
+  expect marks_on(tab) == ([], [])
+
+  pull_out(tab, at(47, 21), Vector { ..at(47, 21), y: 5.0 })
+  choose(tab, "Darn")
+  choose(tab, "Mend")
+  smooth_row(tab, 21)
+  expect gauge_at(tab, 47, 21) == "Cream weft|Grip 216 g, from 72 crossings"
+  expect marks_on(tab) == ([], [])
+}
+
 test "Mend tells of another dye standing in, whether or not a thread is too short as well" {
   set_time_limit(240s)
   (tab, is_tugged) = (open_window(1280, 800), each(true, false))
