@@ -198,6 +198,9 @@ fn check_mend(edit picnic: Picnic) -> Text {
   expect said.contains("no run to mend") == not had_run
   expect said.contains("too short") == is_short
   expect said.contains("another stands in") == has_other_dye
+  expect picnic.marked == Set.of(runs_of(lanes).map(run => run.id)).keys()
+  expect said.contains("marked thread ") == (picnic.marked.size == 1)
+  expect said.contains("marked threads") == (picnic.marked.size > 1)
   expect (picnic.refusal is none) == (had_run and not is_short and not has_other_dye)
 
   mended = copy picnic.blanket
@@ -221,6 +224,9 @@ fn check(plaid: Plaid, deeds: [Deed]) -> List<Text> {
     } else {
       carry_out(edit picnic, deed)
     }
+
+    // A mark left on an empty row would pass to the next thread that's darned in there.
+    expect picnic.marked.all(id => lanes_of(picnic)[id].dye is not none)
   }
 
   outcomes

@@ -41,6 +41,9 @@ pub type Picnic {
   picked_dye: Dye? = none,
   // Why the last press with Darn did nothing, or what Mend fell short of.
   pub readonly refusal: Refusal? = none,
+  // The threads that the last Mend left with a run, but for those that have been pinched since, or
+  // have come free.
+  pub readonly marked: List<Int> = [],
 }
   // A pinch holds one of this blanket's threads, and pulls from where the hand is.
   claim if @gesture is :pinching(pinch) {
@@ -60,12 +63,18 @@ pub type Picnic {
     }
   }
   claim every method except [tick, work, mend] { identical(@blanket.weave, old @blanket.weave) }
+  // Only Mend makes a mark, and changing tools, pointing, letting go or resizing loses none.
+  claim every method except [mend] {
+    every id in @marked { (old @marked).has(id) }
+  }
+  claim every method except [press, tick, work, mend] { @marked == old @marked }
 
 pub fn Picnic.new(plaid: Plaid, columns: u8, rows: u8, tool: Tool) -> Picnic {
   require columns >= 3, rows >= 2
   claim result.blanket.weave.is_whole() and result.blanket.weave.plaid == plaid
   claim result.blanket.weave.has_plaid_dyes()
   claim result.blanket.weave.columns == columns and result.blanket.weave.rows == rows
+  claim result.marked.is_empty()
 
   var blanket = Blanket(plaid, columns, rows)
   invitation = blanket.tease_out_loop()
@@ -118,6 +127,9 @@ pub fn Picnic.move_hand(edit self, to: Vector, is_at_edge: Bool = false) {
 
 pub fn Picnic.press(edit self) {
   claim @is_not_pulling()
+  claim if old @hand is not none {
+    every id in old @marked { @marked.has(id) == (@pinch()?.id != id) }
+  }
 
   at = @hand else return
   @lift()
@@ -147,6 +159,9 @@ pub fn Picnic.mend(edit self) {
   claim @blanket.weave.has_only_gained_on(old @blanket.weave)
   claim if old @tool != :darn { identical(self, old self) }
   claim if old @tool == :darn { @tool == :darn and @gesture == :resting }
+  claim if old @tool == :darn {
+    every id in 0..@blanket.weave.threads.size { @marked.has(id) == @blanket.weave.has_run(id) }
+  }
 
   // So a second press, straight after the first, changes nothing in the blanket.
   claim if old @tool == :darn { @blanket.weave.is_mended() }
@@ -188,6 +203,9 @@ spec fn Picnic.is_not_pulling(self) -> Bool {
 // Lets a tick pass, and returns whether anything moved.
 pub fn Picnic.tick(edit self) -> Bool {
   claim @follows_the_pull(old self)
+  claim every id, thread in @blanket.weave.threads {
+    if (old @marked).has(id) and not thread.is_free() { @marked.has(id) }
+  }
 
   // Taking hold of a thread never slides it, however long it's held and however the cloth lies.
   claim if (old self).is_not_pulling() and old @gesture is not :darning(_) {

@@ -251,6 +251,13 @@ pub fn Weave.can_darn(self, id: Size, slot: Size) -> Bool {
   (@threads[id].is_free() or @threads[id].reaches(slot)) and @can_cross(id, slot)
 }
 
+// Some place in this thread's row or column is empty, and has something to cross.
+pub spec fn Weave.has_run(self, id: Size) -> Bool {
+  require id < @threads.size
+
+  any slot in 0..@threads[id].seats.size { not @threads[id].covers(slot) and @can_cross(id, slot) }
+}
+
 // There's no place left where a needle could make a crossing.
 pub spec fn Weave.is_mended(self) -> Bool {
   every id, thread in @threads {
