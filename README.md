@@ -135,6 +135,13 @@ the smallest windows, beside any dyes that are left.
   woven in as far as it reaches, and the rest of its run stays. So does any part of a lost edge that
   this leaves with nothing to cross. Pull the thread out, and press Mend again.
 
+**Mend marks exactly the threads that it leaves with a run,** and the message refers to the mark. That's a
+bright blue outline along the whole thread, which leaves its dye showing. It moves with the cloth, and
+lasts through changes of tool and window until that thread is next pinched, or comes free. Each Mend
+marks afresh, and a fresh blanket has no marks. An empty place with nothing to cross isn't a run, so if
+only such places are left, nothing is marked, and the panel says that some threads are too short to
+rebuild the edge.
+
 ### Loops
 
 These are only tested.

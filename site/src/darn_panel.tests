@@ -207,7 +207,7 @@ test "a thread that has been drawn partway out is too short to darn" {
 
   choose(tab, "Darn")
   choose(tab, "Mend")
-  expect text_of(tab, "#hint") == "A thread is too short and has to be pulled out first."
+  expect text_of(tab, "#hint") == "The marked thread is too short. Pull it out."
   expect pulled_count(tab) == 0 and gauge_at(tab, 30, 6) == before
 }
 
@@ -624,6 +624,20 @@ test "Mend marks the thread that's too short, until it's pinched" {
   expect marks_on(tab) == ([], [])
 }
 
+test "a mark moves with the cloth, and a fresh blanket has none" {
+  set_time_limit(240s)
+  tab = open_window(1280, 800)
+  tug_loop(tab)
+  smooth_row(tab, 21)
+  choose(tab, "Darn")
+  choose(tab, "Mend")
+  choose(tab, "Part")
+  hold(tab, at(60, 21).toward(at(61, 22), 0.5), time: 1s)
+  expect marks_on(tab) == ([18], []) and marks_on(tab, column: 10) == ([21], [])
+  choose(tab, "Fresh Hamper blanket")
+  expect marks_on(tab) == ([], [])
+}
+
 test "Mend tells of another dye standing in, whether or not a thread is too short as well" {
   set_time_limit(240s)
   (tab, is_tugged) = (open_window(1280, 800), each(true, false))
@@ -637,6 +651,7 @@ test "Mend tells of another dye standing in, whether or not a thread is too shor
   expect text_of(tab, "#hint").contains("another stands in")
   expect text_of(tab, "#hint").contains("too short") == is_tugged
   smooth_row(tab, 16)
+  expect marks_on(tab) == (if is_tugged { [21] } else { [] }, [])
   expect gauge_at(tab, 4, 16) == "Gold weft|Grip 216 g, from 72 crossings"
 }
 
@@ -684,6 +699,9 @@ test "in the smallest windows, both of Mend's complaints can be read, and every 
   choose(tab, "Mend")
   for (width, height) in [(320, 568), (568, 320)] {
     check_both_are_told(tab, width, height, 24, 24)
+    shown = Camera(Screen { width: F64(width), height: F64(height) }, 24, 24)
+    (top, bottom) = (shown.to_screen(Vector { x: 19.0 }), shown.to_screen(Vector { x: 19.0, y: 23.0 }))
+    expect marks_across(tab, top, bottom, 24) == [12]
   }
 
   for control in ["Mend", "Sound", "Pinch", "Fray", "Part", "Smooth", "Darn"] {

@@ -2,16 +2,24 @@
 import ./blanket { Blanket }
 import ./needle { Needle, Refusal }
 import ./plaid { Axis, Dye }
-import ./runs { Run, all_runs }
+import ./runs { Run, all_runs, threads_with_runs }
 import ./thread { Side }
 import ./weave { Weave }
 
-// The ways in which one press has failed to bring the checks back.
-pub data Shortfall { is_short: Bool, has_swapped_dye: Bool }
+// The ways in which one press has failed to bring the checks back. Of the threads that are too
+// short, those that still have a run are `marked`.
+pub data Shortfall { is_short: Bool, marked: Size, has_swapped_dye: Bool }
+
+// Each of these has to fit on one line of the smallest panel.
+table too_short(marked: Size) -> Str {
+  0    => "Some threads are too short to rebuild the edge."
+  1    => "The marked thread is too short. Pull it out."
+  else => "The marked threads are too short. Pull them out."
+}
 
 pub fn Shortfall.message(self) -> Text {
   var sentences = List<Text>()
-  if @is_short { sentences.push("A thread is too short and has to be pulled out first.") }
+  if @is_short { sentences.push(too_short(@marked)) }
   if @has_swapped_dye { sentences.push("A dye is in use elsewhere, so another stands in.") }
   sentences.join(" ")
 }
@@ -39,7 +47,8 @@ pub fn mend(edit blanket: Blanket) -> Refusal? {
 
   // Short threads needn't leave a run, since a place that none of them reaches has nothing to cross.
   is_short = blanket.weave.threads.any(thread => thread.end - thread.first < thread.seats.size)
-  if is_short or has_swapped_dye { :fell_short(Shortfall { is_short, has_swapped_dye }) } else { none }
+  if not (is_short or has_swapped_dye) { return none }
+  :fell_short(Shortfall { is_short, marked: threads_with_runs(blanket.weave).size, has_swapped_dye })
 }
 
 // A needle lays its own end out afresh, but an end that it only crosses keeps its shape. So

@@ -65,7 +65,7 @@ test "a column whose dye was darned in elsewhere gets one that no other is waiti
   darn(edit picnic, 3.0, 2.0, dye: :cream)
   press_mend(edit picnic)
   expect dyes_of(picnic, [3, 7, 11, 16]) == [:cream, :scarlet, :navy, :scarlet]
-  expect picnic.refusal == :fell_short(Shortfall { is_short: false, has_swapped_dye: true })
+  expect picnic.refusal == :fell_short(Shortfall { is_short: false, marked: 0, has_swapped_dye: true })
   expect picnic.blanket.weave.free_count() == 0
 
   for id in [3, 11] { pull_out(edit picnic, id) }
@@ -80,13 +80,28 @@ test "a thread that's too short goes as far as it reaches, and the rest is mende
   for _ in 0..2 {
     press_mend(edit picnic)
     expect [26, 30, 22].map(id => picnic.blanket.weave.grip(id)) == [63, 72, 33]
-    expect picnic.refusal == :fell_short(Shortfall { is_short: true, has_swapped_dye: false })
+    expect picnic.refusal == :fell_short(Shortfall { is_short: true, marked: 1, has_swapped_dye: false })
     expect picnic.blanket.weave.free_count() == 0
   }
 
   pull_out(edit picnic, 26)
   press_mend(edit picnic)
   expect is_as_fresh(picnic)
+}
+
+test "a mark outlasts a pull of any other thread, unless that sets its own thread free" {
+  var picnic = without([])
+  for id in [3, 7] { draw_by(edit picnic, id, 8) }
+  press_mend(edit picnic)
+  expect picnic.marked == [3, 7]
+  _ = take_thread(edit picnic, 7)
+  expect picnic.marked == [3]
+  for row in 0..12 {
+    if not picnic.blanket.weave.threads[3].is_free() { expect picnic.marked == [3] }
+    pull_out(edit picnic, 24 + row)
+  }
+
+  expect picnic.marked == []
 }
 
 test "a corner that neither thread reaches isn't a run, but Mend still says that it fell short" {

@@ -1,4 +1,4 @@
-// Paints what shows where the hand is and what it would take.
+// Paints what shows where the hand is and what it would take, and the marks that Mend has left.
 import browser
 import math { tau }
 import ./brush { Brush }
@@ -10,8 +10,9 @@ const needle_length = 5.0
 
 pub fn paint_hand(brush: Brush, picnic: Picnic, chosen: Size?) {
   brush.clear()
-  at = picnic.hand else return
   brush.start_at()
+  paint_marks(brush.pen, picnic)
+  at = picnic.hand else return
   if picnic.gesture == :resting and chosen is some(id) {
     paint_glow(brush.pen, picnic.blanket.strands[id].beads)
   }
@@ -25,6 +26,23 @@ pub fn paint_hand(brush: Brush, picnic: Picnic, chosen: Size?) {
   }
 
   paint_ring(brush.pen, at, picnic.tool.radius, is_pressed: picnic.gesture != :resting)
+}
+
+// A mark outlines its thread, in a color that no dye has and with a dark edge. The middle is wiped
+// out, so that the yarn shows through, and so this has to be painted first.
+fn paint_marks(pen: CanvasRenderingContext2D, picnic: Picnic) {
+  pen.begin_path()
+  for id in picnic.marked {
+    beads = picnic.blanket.strands[id].beads
+    pen.move_to(beads[0].x, beads[0].y)
+    for bead in beads { pen.line_to(bead.x, bead.y) }
+  }
+
+  stroke(pen, "#10141c", 1.9)
+  stroke(pen, "#2ff3ff", 1.5)
+  pen.global_composite_operation = :destination_out
+  stroke(pen, "black", 0.85)
+  pen.global_composite_operation = :source_over
 }
 
 fn paint_glow(pen: CanvasRenderingContext2D, beads: [Vector]) {

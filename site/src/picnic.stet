@@ -8,7 +8,7 @@ import ./picking { pinch_at }
 import ./pinch { Pinch }
 import ./plaid { Dye, Plaid }
 import ./readout { Readout }
-import ./runs { Run, run_at }
+import ./runs { Run, run_at, threads_with_runs }
 import ./tool { Tool }
 import ./vector { Vector }
 
@@ -142,6 +142,7 @@ pub fn Picnic.press(edit self) {
   }
 
   if @gesture != :resting { @invitation = none }
+  if @pinch() is some(pinch) { @marked.retain(id => id != pinch.id) }
 }
 
 fn Picnic.thread_needle(edit self, at: Vector) -> Gesture {
@@ -170,6 +171,7 @@ pub fn Picnic.mend(edit self) {
   if @tool != :darn { return }
   @lift()
   @refusal = mending.mend(edit @blanket)
+  @marked = threads_with_runs(@blanket.weave)
   @forget_spent_dye()
 }
 
@@ -224,6 +226,7 @@ fn Picnic.work(edit self, at: Vector) {
     :pinching(pinch) => {
       slid = @blanket.tug(edit pinch)
       @slip_ticks_left = if slid > 0 { slip_ticks } else { max(@slip_ticks_left - 1, 0) }
+      @marked.retain(id => not @blanket.weave.threads[id].is_free())
     }
     :fraying(last_at) => {
       @blanket.fray(Nail { at, stroke: at - last_at, radius: @tool.radius })

@@ -37,11 +37,18 @@ pub fn all_runs(weave: Weave) -> List<Run> {
   runs
 }
 
+pub fn threads_with_runs(weave: Weave) -> List<Int> {
+  claim every id in 0..weave.threads.size { result.has(id) == weave.has_run(id) }
+
+  List.filled_by(weave.threads.size, id => id).filter(id => not runs_in(weave, id).is_empty())
+}
+
 // A thread that's partly in may have one on each side.
 fn runs_in(weave: Weave, id: Size) -> List<Run> {
   require id < weave.threads.size
   claim every run in result { run.fits(weave) }
   claim are_all_for(result, weave, id)
+  claim result.is_empty() == not weave.has_run(id)
 
   thread = weave.threads[id]
   slots = thread.seats.size
