@@ -108,6 +108,22 @@ test "just taking hold of a fringe at the edge does nothing" {
   expect text_of(tab, "#strain, #grip") == "Slack|Grip 96 g, from 32 crossings"
 }
 
+test "on a phone, a slip along the edge leaves a thread in, but a move outward or a long one doesn't" {
+  set_time_limit(240s)
+  (x, y, is_pulled) =
+    each((17.0, 198.0, false), (17.0, 218.0, false), (7.0, 208.0, true), (17.0, 158.0, true))
+  tab = open_window(390, 800)
+  tab.finger_down(css("#hand"), 17.0, 208.0)
+  wait(200ms)
+  expect text_of(tab, "#thread") == "Gold weft"
+  tab.finger_move(css("#hand"), x, y)
+  expect comes_out(tab) == is_pulled
+  if not is_pulled {
+    expect text_of(tab, "header p, #grip")
+      == "0 of 84 threads pulled out|Grip 96 g, from 32 crossings"
+  }
+}
+
 test "away from the edge, a pucker can still be held" {
   set_time_limit(120s)
   start = way_out(1280, 800, :left).0
