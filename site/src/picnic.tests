@@ -250,6 +250,32 @@ test "the edge pulls only on a thread that has been drawn out by a width" {
   expect comes_free(edit picnic) == is_pulled
 }
 
+test "whichever way the hand moves, the edge pulls only once that's half a width farther out too" (
+  choice: u8,
+  is_head: Bool,
+  depth: u8,
+  x: i8,
+  y: i8,
+) {
+  set_time_limit(240s)
+  var picnic = Picnic(:hamper, 24, 24, :pinch)
+  end = picnic.blanket.weave.threads[choice % 48].ends()[if is_head { 0 } else { 1 }]
+  picnic.move_hand(
+    picnic.blanket.strands[choice % 48].beads[end.root] + end.outward * F64(1 + depth % 5)
+  )
+  picnic.press()
+  pinch = picnic.pinch() else panic("there's a fringe there")
+  entry = picnic.blanket.weave.threads[pinch.id].end_on(end.side).root
+  root = copy picnic.blanket.strands[pinch.id].beads[entry]
+  to = pinch.start + Vector { x: F64(x), y: F64(y) } / 61.0
+  farther = to.distance_to(root) - pinch.start.distance_to(root)
+
+  // The cloth gives a little under a light pull, so this can't tell a move that's just too short.
+  if 0.45 < farther < 0.5 { return }
+  picnic.move_hand(to, is_at_edge: true)
+  expect comes_free(edit picnic) == (to.distance_to(pinch.start) >= 1.0 and farther >= 0.5)
+}
+
 test "at the edge the pull climbs and the cloth gathers, and coming back gives that pull up" {
   set_time_limit(120s)
   var (picnic, start) = holding_at_edge()
