@@ -156,12 +156,14 @@ These are only tested.
 
 These are only tested.
 
-- **At the edge, a pull goes on.** Once a hand has drawn a thread out by a width, it keeps pulling while
-  it's within 20 pixels of the window's edge or beyond it. The gauge climbs, the cloth gathers, and the
-  thread is out within ten seconds. Leaving those 20 pixels stops it, and so does letting go, or going
-  back to where the hand took hold. Pushing a fringe in toward the cloth isn't drawing it out. An arrow
-  key's last step is cut short, so that it reaches the edge. Fingers that are far from the cloth still
-  wind wherever they are, as below.
+- **At the edge, a pull goes on.** Once a hand has drawn a thread out, it keeps pulling while it's within
+  20 pixels of the window's edge or beyond it. The gauge climbs, the cloth gathers, and the thread is out
+  within ten seconds. Leaving those 20 pixels stops it, and so does letting go, or going back to where
+  the hand took hold. A thread counts as drawn out once the hand has moved a width, and is also at least
+  half a width farther from where the thread enters the cloth than the place where it took hold is. So a
+  small slip sideways isn't drawing it out, and nor is pushing a fringe in. An arrow key's last step is
+  cut short, so that it reaches the edge. Fingers that are far from the cloth still wind wherever they
+  are, as below.
 - **Small windows have room.** From 320x568 or 568x320 up, a fresh blanket's threads are at least
   7 pixels wide, and no label covers its fringe or the invitation. Every control, the count and the
   gauge stay in view, and Mend has room beside six dyes. The keyboard's instructions show in the

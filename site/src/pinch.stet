@@ -15,8 +15,10 @@ const beads_wound_per_tick = 0.3
 const least_draw = 2.0
 
 // At the window's edge the hand has no room to go on, so the fingers haul on the yarn instead. They
-// have to have drawn it out by a width first, which one arrow key does but for rounding.
+// have to have moved a width first, which one arrow key does but for rounding, and to have ended up
+// half a width farther from where the yarn enters the cloth.
 const least_draw_to_haul = 1.0 - 1e-9
+const least_gain_to_haul = 0.5 - 1e-9
 
 // Until the thread first slips they haul slowly, so that the cloth can be seen to gather.
 const widths_gathered_per_tick = 0.1
@@ -117,10 +119,12 @@ pub fn force_of(legs: [Leg]) -> Int {
   legs.sum(leg => (leg.stretch * stiffness).to_int_clamped(0, 1_000_000))
 }
 
-// Pushing the yarn back toward the cloth doesn't count.
+// Pushing the yarn back toward the cloth doesn't count, and nor does a slip to one side.
 fn Pinch.is_drawing_out(self, thread: Thread, strand: Strand, legs: [Leg]) -> Bool {
   @has_left_start()
-    and legs.any(leg => leg.distance > strand.beads[thread.seats[leg.slot]].distance_to(@start))
+    and legs.any(leg => {
+      leg.distance - strand.beads[thread.seats[leg.slot]].distance_to(@start) >= least_gain_to_haul
+    })
 }
 
 // At the edge, this stretches each leg a little more, and takes in the yarn that has gone slack.
