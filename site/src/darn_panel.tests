@@ -700,7 +700,8 @@ test "in the smallest windows, both of Mend's complaints can be read, and every 
   for (width, height) in [(320, 568), (568, 320)] {
     check_both_are_told(tab, width, height, 24, 24)
     shown = Camera(Screen { width: F64(width), height: F64(height) }, 24, 24)
-    (top, bottom) = (shown.to_screen(Vector { x: 19.0 }), shown.to_screen(Vector { x: 19.0, y: 23.0 }))
+    (top, bottom) =
+      (shown.to_screen(Vector { x: 19.0 }), shown.to_screen(Vector { x: 19.0, y: 23.0 }))
     expect marks_across(tab, top, bottom, 24) == [12]
   }
 

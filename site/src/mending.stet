@@ -20,7 +20,10 @@ table too_short(marked: Size) -> Str {
 pub fn Shortfall.message(self) -> Text {
   var sentences = List<Text>()
   if @is_short { sentences.push(too_short(@marked)) }
-  if @has_swapped_dye { sentences.push("A dye is in use elsewhere, so another stands in.") }
+  if @has_swapped_dye {
+    sentences.push("A dye is in use elsewhere, so another stands in.")
+  }
+
   sentences.join(" ")
 }
 
@@ -45,10 +48,15 @@ pub fn mend(edit blanket: Blanket) -> Refusal? {
     while not needle.is_done() { needle.sew(edit blanket) }
   }
 
-  // Short threads needn't leave a run, since a place that none of them reaches has nothing to cross.
+  // Short threads needn't leave a run, since a place that none of them reaches has nothing to
+  // cross.
   is_short = blanket.weave.threads.any(thread => thread.end - thread.first < thread.seats.size)
   if not (is_short or has_swapped_dye) { return none }
-  :fell_short(Shortfall { is_short, marked: threads_with_runs(blanket.weave).size, has_swapped_dye })
+  :fell_short(Shortfall {
+    is_short,
+    marked: threads_with_runs(blanket.weave).size,
+    has_swapped_dye,
+  })
 }
 
 // A needle lays its own end out afresh, but an end that it only crosses keeps its shape. So

@@ -65,7 +65,8 @@ test "a column whose dye was darned in elsewhere gets one that no other is waiti
   darn(edit picnic, 3.0, 2.0, dye: :cream)
   press_mend(edit picnic)
   expect dyes_of(picnic, [3, 7, 11, 16]) == [:cream, :scarlet, :navy, :scarlet]
-  expect picnic.refusal == :fell_short(Shortfall { is_short: false, marked: 0, has_swapped_dye: true })
+  expect picnic.refusal
+    == :fell_short(Shortfall { is_short: false, marked: 0, has_swapped_dye: true })
   expect picnic.blanket.weave.free_count() == 0
 
   for id in [3, 11] { pull_out(edit picnic, id) }
@@ -80,7 +81,8 @@ test "a thread that's too short goes as far as it reaches, and the rest is mende
   for _ in 0..2 {
     press_mend(edit picnic)
     expect [26, 30, 22].map(id => picnic.blanket.weave.grip(id)) == [63, 72, 33]
-    expect picnic.refusal == :fell_short(Shortfall { is_short: true, marked: 1, has_swapped_dye: false })
+    expect picnic.refusal
+      == :fell_short(Shortfall { is_short: true, marked: 1, has_swapped_dye: false })
     expect picnic.blanket.weave.free_count() == 0
   }
 

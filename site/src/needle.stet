@@ -11,12 +11,7 @@ import ./weave { Weave }
 const ticks_per_place = 2
 
 // Why a press can do nothing, or why Mend hasn't brought all the checks back.
-pub type Refusal =
-  | no_run
-  | no_yarn(Dye, Axis)
-  | too_short
-  | no_run_to_mend
-  | fell_short(Shortfall)
+pub type Refusal = no_run | no_yarn(Dye, Axis) | too_short | no_run_to_mend | fell_short(Shortfall)
 
 pub fn Refusal.message(self) -> Text {
   match self {

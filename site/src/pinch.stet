@@ -121,10 +121,9 @@ pub fn force_of(legs: [Leg]) -> Int {
 
 // Pushing the yarn back toward the cloth doesn't count, and nor does a slip to one side.
 fn Pinch.is_drawing_out(self, thread: Thread, strand: Strand, legs: [Leg]) -> Bool {
-  @has_left_start()
-    and legs.any(leg => {
-      leg.distance - strand.beads[thread.seats[leg.slot]].distance_to(@start) >= least_gain_to_haul
-    })
+  @has_left_start() and legs.any(leg => {
+    leg.distance - strand.beads[thread.seats[leg.slot]].distance_to(@start) >= least_gain_to_haul
+  })
 }
 
 // At the edge, this stretches each leg a little more, and takes in the yarn that has gone slack.
