@@ -81,6 +81,12 @@ hand. They hold for the life of one blanket, and these gaps are common to all of
      with, the press leaves the blanket exactly as it was.
    - Only tested: that Mend finishes, that it finds every place that it should, and so that the checks
      come back. The same goes for the dyes that it gives, and all the rest of "Mending" below.
+8. **After Mend, the panel has told of every way in which that press fell short, and exactly the threads
+   that still have a run are marked.**
+   - Proved: Mend leaves a mark on just those threads, a fresh blanket has none, and nothing else adds
+     one. Until the next Mend, a thread loses its mark exactly when it's pinched or comes free.
+   - Only tested: what the panel says, and that marks are painted in the right place. The proof shares
+     Mend's idea of what there is to cross, and the plain model checks that.
 
 It's also proved that no thread in a fresh blanket passes over or under more than two in a row, and that
 parting and fraying keep the crossings along each thread in order. Puckers and folds are added after

@@ -63,6 +63,10 @@ pub type Picnic {
     }
   }
   claim every method except [tick, work, mend] { identical(@blanket.weave, old @blanket.weave) }
+  // No mark is left on an empty row or column, where the next thread would inherit it.
+  claim every id in @marked {
+    0 <= id < @blanket.weave.threads.size and not @blanket.weave.threads[id].is_free()
+  }
   // Only Mend makes a mark, and changing tools, pointing, letting go or resizing loses none.
   claim every method except [mend] {
     every id in @marked { (old @marked).has(id) }
@@ -127,9 +131,7 @@ pub fn Picnic.move_hand(edit self, to: Vector, is_at_edge: Bool = false) {
 
 pub fn Picnic.press(edit self) {
   claim @is_not_pulling()
-  claim if old @hand is not none {
-    every id in old @marked { @marked.has(id) == (@pinch()?.id != id) }
-  }
+  claim every id in old @marked { @marked.has(id) == (@pinch()?.id != id) }
 
   at = @hand else return
   @lift()

@@ -38,6 +38,7 @@ pub fn all_runs(weave: Weave) -> List<Run> {
 }
 
 pub fn threads_with_runs(weave: Weave) -> List<Int> {
+  claim every id in result { 0 <= id < weave.threads.size }
   claim every id in 0..weave.threads.size { result.has(id) == weave.has_run(id) }
 
   List.filled_by(weave.threads.size, id => id).filter(id => not runs_in(weave, id).is_empty())
