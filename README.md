@@ -24,8 +24,8 @@ tried only in Chromium.
 | Darn | 5 | Weaves yarn from the ball into a run, for as long as you hold. Pick its dye in the panel, or press Mend (M) there to darn every run at once. |
 
 A mouse, a pen or one finger works the hand. With the keyboard, Tab to the blanket, move with the
-arrows, and press or let go with Space. While Space has the hand down, the mouse takes it over only
-by pressing. Darn's dyes and Mend are buttons, which Tab reaches too. The swatches spread out a fresh
+arrows, and press or let go with Space or Enter. Escape lets go too. While a key has the hand down, the
+mouse takes it over only by pressing. Darn's dyes and Mend are buttons, which Tab reaches too. The swatches spread out a fresh
 blanket that's woven to fit the window. There's no undo, and nothing is saved.
 
 ## The rules that it keeps
@@ -196,6 +196,15 @@ These are only tested.
 - Smoothing doesn't put back a thread, a loop or the twist in a frayed end.
 - Crossings and loose yarn are simulated, but a fold's height is worked out from how much the cloth is
   squeezed there. Loose yarn doesn't tangle.
+
+## Limits
+
+- The page needs WebAssembly, and is empty without it.
+- In high contrast, the gauge's bar of pull and the dyes that aren't chosen are blank.
+- Letting go of the left mouse button doesn't let go while the right one is down.
+- A phone that's zoomed in on the panel is hard to zoom out again.
+- A swatch discards the blanket without asking.
+- A screen reader isn't told which threads are marked.
 
 ## Finding your way round `site/src`
 
