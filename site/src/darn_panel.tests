@@ -1,18 +1,12 @@
-// Darning on the page. Rows and columns count from 1 here, as a person would count them.
+// Darning on the page.
 import test_tabs { BoundingBox, BrowserTab, becomes_true, css, wait }
-import ./camera { Camera, Screen }
+import ./grid { Grid, laptop, lowest, narrowest, phone }
 import ./helpers {
-  dye_at, fresh_blanket, grams, is_inside, open_window, point, pulled_count, take_hold, text_of,
+  dye_at, grams, is_inside, open_window, point, pulled_count, resize_to, take_hold, text_of,
 }
 import ./vector { Vector }
 
 with test_tabs
-
-// The blanket at 1280x800 has 72 warps and 42 wefts.
-fn at(column: Int, row: Int) -> Vector {
-  Camera(Screen { width: 1280.0, height: 800.0 }, 72, 42)
-    .to_screen(Vector { x: F64(column - 1), y: F64(row - 1) })
-}
 
 fn pull_out(tab: BrowserTab, from: Vector, to: Vector) {
   point(tab, from, time: 0s)
@@ -25,11 +19,11 @@ fn pull_out(tab: BrowserTab, from: Vector, to: Vector) {
 }
 
 fn pull_out_row(tab: BrowserTab, row: Int) {
-  pull_out(tab, at(0, row), Vector { ..at(0, row), x: 5.0 })
+  pull_out(tab, laptop.at(0, row), Vector { ..laptop.at(0, row), x: 5.0 })
 }
 
 fn pull_out_column(tab: BrowserTab, column: Int) {
-  pull_out(tab, at(column, 0), Vector { ..at(column, 0), y: 5.0 })
+  pull_out(tab, laptop.at(column, 0), Vector { ..laptop.at(column, 0), y: 5.0 })
 }
 
 fn choose(tab: BrowserTab, control: Str) {
@@ -61,21 +55,21 @@ fn offered(tab: BrowserTab) -> List<Text> {
 
 fn smooth_row(tab: BrowserTab, row: Int) {
   choose(tab, "Smooth")
-  take_hold(tab, at(1, row))
-  for column in 1..=73 by 6 { point(tab, at(column, row), time: 300ms) }
+  take_hold(tab, laptop.at(1, row))
+  for column in 1..=73 by 6 { point(tab, laptop.at(column, row), time: 300ms) }
   tab.pointer_up()
   wait(500ms)
 }
 
 fn gauge_at(tab: BrowserTab, column: Int, row: Int) -> Text {
   choose(tab, "Pinch")
-  point(tab, at(column, row))
+  point(tab, laptop.at(column, row))
   text_of(tab, "#thread, #grip")
 }
 
 // The dyes that are seen within a width of the ball's middle.
 fn ball_dyes(tab: BrowserTab) -> List<Text> {
-  middle = at(75, 45).toward(at(76, 46), 0.4)
+  middle = laptop.between(75.4, 45.4)
   seen = List.filled_by(
     9,
     i => dye_at(tab, middle + Vector { x: F64(i % 3 - 1), y: F64(i / 3 - 1) } * 7.0),
@@ -85,33 +79,33 @@ fn ball_dyes(tab: BrowserTab) -> List<Text> {
 
 // A run's threads are washed out, so that even their dullest channel is bright.
 fn is_pale(tab: BrowserTab, column: Int, row: Int) -> Bool {
-  color = tab.color_at(css("#cloth"), at(column, row).x, at(column, row).y)
+  color = tab.color_at(css("#cloth"), laptop.at(column, row).x, laptop.at(column, row).y)
   min(color.r, min(color.g, color.b)) > 110
 }
 
 test "a gold weft is darned into a scarlet one's row, and can be puckered and pulled out again" {
   set_time_limit(240s)
-  tab = open_window(1280, 800)
+  tab = open_window(laptop)
   for row in [11, 16] { pull_out_row(tab, row) }
   choose(tab, "Darn")
   expect offered(tab) == ["Scarlet 1 0", "Gold 1 0"]
   expect text_of(tab, "#hint") == "Hold on a run to darn it with scarlet."
   pick(tab, "Gold")
   expect tab.attribute("Gold, 1 weft and 0 warps", "aria-pressed") == "true"
-  hold(tab, at(30, 16))
+  hold(tab, laptop.at(30, 16))
   expect text_of(tab, "header p") == "1 of 114 threads pulled out" and ball_dyes(tab) == ["scarlet"]
   smooth_row(tab, 16)
-  expect List.filled_by(9, i => dye_at(tab, at(i + 1, 16))).join(" ")
+  expect List.filled_by(9, i => dye_at(tab, laptop.at(i + 1, 16))).join(" ")
     == "gold scarlet scarlet gold gold cream cream gold gold"
   expect is_pale(tab, 2, 11) and not is_pale(tab, 2, 16)
   expect gauge_at(tab, 4, 16) == "Gold weft|Grip 216 g, from 72 crossings"
   expect gauge_at(tab, 2, 16) == "Scarlet warp|Grip 123 g, from 41 crossings"
 
-  take_hold(tab, at(-2, 16))
-  point(tab, at(-7, 16), time: 10s)
+  take_hold(tab, laptop.at(-2, 16))
+  point(tab, laptop.at(-7, 16), time: 10s)
   expect text_of(tab, "#thread, #strain, #grip")
     == "Gold weft|Gathering|Grip 216 g, from 72 crossings"
-  point(tab, Vector { ..at(-7, 16), x: 5.0 })
+  point(tab, Vector { ..laptop.at(-7, 16), x: 5.0 })
   expect becomes_true(10s, () => pulled_count(tab) == 2)
   tab.pointer_up()
   choose(tab, "Darn")
@@ -120,44 +114,44 @@ test "a gold weft is darned into a scarlet one's row, and can be puckered and pu
 
 test "a warp won't go in a row, and a darned warp and weft cross in the loom's order" {
   set_time_limit(240s)
-  tab = open_window(1280, 800)
+  tab = open_window(laptop)
   pull_out_row(tab, 11)
   pull_out_column(tab, 20)
   choose(tab, "Darn")
   pick(tab, "Pine")
-  hold(tab, at(50, 11))
+  hold(tab, laptop.at(50, 11))
   expect text_of(tab, "#hint") == "No pine weft on the ball"
   expect offered(tab) == ["Pine 0 1", "Gold 1 0"] and pulled_count(tab) == 2
   pick(tab, "Gold")
-  hold(tab, at(50, 11))
+  hold(tab, laptop.at(50, 11))
   smooth_row(tab, 11)
   expect gauge_at(tab, 49, 11) == "Gold weft|Grip 213 g, from 71 crossings"
   choose(tab, "Darn")
-  hold(tab, at(20, 30))
+  hold(tab, laptop.at(20, 30))
   expect pulled_count(tab) == 0 and offered(tab) == [] and ball_dyes(tab) == ["grass"]
   smooth_row(tab, 11)
   expect gauge_at(tab, 20, 11) == "Pine warp|Grip 126 g, from 42 crossings"
   expect gauge_at(tab, 49, 11) == "Gold weft|Grip 216 g, from 72 crossings"
-  expect dye_at(tab, at(20, 11)) == "pine"
+  expect dye_at(tab, laptop.at(20, 11)) == "pine"
 }
 
 test "letting go leaves the rest hanging, and the needle carries on with it" {
   set_time_limit(240s)
-  tab = open_window(1280, 800)
+  tab = open_window(laptop)
   pull_out_row(tab, 11)
   smooth_row(tab, 11)
   choose(tab, "Darn")
-  hold(tab, at(10, 11), time: 1s)
+  hold(tab, laptop.at(10, 11), time: 1s)
   expect pulled_count(tab) == 0 and ball_dyes(tab) == ["grass"]
 
   // The page counts time in frames, so it's 30 crossings to within one. needle.tests is exact.
   expect gauge_at(tab, 1, 11).starts_with("Gold weft") and 87 <= grams(tab, "#grip") <= 93
   expect is_pale(tab, 35, 11)
   choose(tab, "Darn")
-  hold(tab, at(60, 11))
+  hold(tab, laptop.at(60, 11))
   expect gauge_at(tab, 1, 11) == "Gold weft|Grip 216 g, from 72 crossings"
   for column in [-3, 76] {
-    point(tab, at(column, 11))
+    point(tab, laptop.at(column, 11))
     expect text_of(tab, "#thread") == "Gold weft"
   }
 }
@@ -165,19 +159,19 @@ test "letting go leaves the rest hanging, and the needle carries on with it" {
 // The columns at which something is painted over a row, out of every tenth.
 fn marked_columns(tab: BrowserTab, row: Int) -> List<Int> {
   List.filled_by(7, i => 10 * i + 3).filter(column => {
-    tab.color_at(css("#hand"), at(column, row).x, at(column, row).y).a > 100
+    tab.color_at(css("#hand"), laptop.at(column, row).x, laptop.at(column, row).y).a > 100
   })
 }
 
 test "pointing highlights a run, and a needle goes along it while the mouse is elsewhere" {
   set_time_limit(240s)
-  tab = open_window(1280, 800)
+  tab = open_window(laptop)
   pull_out_row(tab, 11)
   smooth_row(tab, 11)
   choose(tab, "Darn")
-  point(tab, at(8, 13))
+  point(tab, laptop.at(8, 13))
   expect marked_columns(tab, 11) == []
-  point(tab, at(8, 12))
+  point(tab, laptop.at(8, 12))
   expect marked_columns(tab, 11).size == 7
   tab.pointer_down()
   point(tab, Vector { x: 640.0, y: 750.0 }, time: 1s)
@@ -190,17 +184,17 @@ test "pointing highlights a run, and a needle goes along it while the mouse is e
 
 test "a thread that has been drawn partway out is too short to darn" {
   set_time_limit(240s)
-  tab = open_window(1280, 800)
+  tab = open_window(laptop)
   pull_out_row(tab, 11)
-  take_hold(tab, at(0, 6))
-  point(tab, Vector { ..at(0, 6), x: 5.0 })
+  take_hold(tab, laptop.at(0, 6))
+  point(tab, Vector { ..laptop.at(0, 6), x: 5.0 })
   expect becomes_true(10s, () => grams(tab, "#grip") <= 216 - 30)
   tab.pointer_up()
   wait(500ms)
   smooth_row(tab, 6)
   before = gauge_at(tab, 30, 6)
   choose(tab, "Darn")
-  hold(tab, at(70, 6))
+  hold(tab, laptop.at(70, 6))
   expect text_of(tab, "#hint") == "This thread is too short and has to be pulled out first."
   expect offered(tab) == ["Gold 1 0"] and pulled_count(tab) == 1
   expect before.contains("weft") and gauge_at(tab, 30, 6) == before
@@ -213,20 +207,20 @@ test "a thread that has been drawn partway out is too short to darn" {
 
 test "a lost edge is rebuilt a row at a time" {
   set_time_limit(240s)
-  tab = open_window(1280, 800)
+  tab = open_window(laptop)
   for row in [1, 2] { pull_out_row(tab, row) }
   expect gauge_at(tab, 41, 29) == "Scarlet warp|Grip 120 g, from 40 crossings"
   for (row, dye, grip) in [(2, "Navy", 123), (1, "Gold", 126)] {
     choose(tab, "Darn")
     pick(tab, dye)
-    hold(tab, at(30, row))
+    hold(tab, laptop.at(30, row))
     expect gauge_at(tab, 41, 29) == "Scarlet warp|Grip {grip} g, from {grip / 3} crossings"
   }
 
   smooth_row(tab, 1)
   expect gauge_at(tab, 31, 1) == "Gold weft|Grip 216 g, from 72 crossings"
   expect gauge_at(tab, 31, 2) == "Navy weft|Grip 216 g, from 72 crossings"
-  expect dye_at(tab, at(34, -3)) == "scarlet" and dye_at(tab, at(34, -6)) == "grass"
+  expect dye_at(tab, laptop.at(34, -3)) == "scarlet" and dye_at(tab, laptop.at(34, -6)) == "grass"
 }
 
 // Feels along a row or a column for a pixel at which a pinch takes its thread, as a person would.
@@ -240,23 +234,19 @@ fn find_thread(tab: BrowserTab, pixels: [Vector], name: Str) -> Vector {
   panic("there's no {name} there")
 }
 
-fn pull_out_every_weft(tab: BrowserTab, camera: Camera, rows: Int) {
-  for row in 0..rows {
-    along = List.filled_by(20, x => camera.to_screen(Vector { x: F64(x + 1), y: F64(row) }))
-    from = find_thread(tab, along, "weft")
-    pull_out(tab, from, Vector {
-      ..from,
-      y: if row < rows / 2 { camera.screen.height - 5.0 } else { 5.0 },
-    })
-
+fn pull_out_every_weft(tab: BrowserTab, grid: Grid) {
+  for row in 1..=grid.rows {
+    from = find_thread(tab, grid.along_row(row, 21)[1..], "weft")
+    far_edge = if row <= grid.rows / 2 { F64(grid.height) - 5.0 } else { 5.0 }
+    pull_out(tab, from, Vector { ..from, y: far_edge })
     wait(200ms)
   }
 }
 
 test "there's no run in a whole blanket, or in one that has all been pulled out" {
   set_time_limit(240s)
-  (tab, camera) = (open_window(320, 568), fresh_blanket(320, 568).1)
-  pixels = [0.0, 11.0, 23.0].map(x => camera.to_screen(Vector { x, y: x }))
+  tab = open_window(narrowest)
+  pixels = [1, 12, 24].map(place => narrowest.at(place, place))
   choose(tab, "Darn")
   expect text_of(tab, "#hint").starts_with("Hold on a run")
   hold(tab, pixels[1], time: 500ms)
@@ -265,7 +255,7 @@ test "there's no run in a whole blanket, or in one that has all been pulled out"
   expect text_of(tab, "#hint") == "There's no run to mend." and pulled_count(tab) == 0
   choose(tab, "Pinch")
   expect tab.is_visible("Go on, pull it")
-  pull_out_every_weft(tab, camera, 24)
+  pull_out_every_weft(tab, narrowest)
   choose(tab, "Darn")
   yarn: List<Text> = ["Scarlet 12 12", "Navy 6 6", "Pine 2 2", "Gold 2 2", "Cream 2 2"]
   expect text_of(tab, "header p") == "48 of 48 threads pulled out" and offered(tab) == yarn
@@ -280,12 +270,11 @@ test "there's no run in a whole blanket, or in one that has all been pulled out"
   expect pulled_count(tab) == 48 and offered(tab) == yarn
 }
 
-// On a Heather blanket of 52 warps, these are gold, plum, rose, cream, sky and navy. Like the
-// ground, they count from 0.
-const heather_warps = [26.0, 30.0, 33.0, 35.0, 37.0, 39.0]
+// On a Heather blanket of 52 columns, these are gold, plum, rose, cream, sky and navy.
+const heather_warps = [27, 31, 34, 36, 38, 40]
 
-fn pull_out_warp(tab: BrowserTab, camera: Camera, x: F64, name: Str = "warp") {
-  from = find_thread(tab, List.filled_by(8, y => camera.to_screen(Vector { x, y: F64(y) })), name)
+fn pull_out_warp(tab: BrowserTab, column: Int, name: Str = "warp") {
+  from = find_thread(tab, lowest.down_column(column, 8), name)
   pull_out(tab, from, Vector { ..from, y: 5.0 })
   wait(3s)
 }
@@ -295,16 +284,14 @@ fn is_mend_clear(tab: BrowserTab) -> Bool {
   not tab.bounding_boxes(css(".tools button, .skeins button, #hint")).any(box => box.overlaps(mend))
 }
 
-fn press_every_control(tab: BrowserTab, camera: Camera) {
+fn press_every_control(tab: BrowserTab, grid: Grid) {
   controls = tab.bounding_boxes(css("footer button"))
   dock = tab.bounding_box(css("footer"))
   expect controls.size == 12 and controls.all(box => box.width >= 30.0 and box.height >= 30.0)
   expect tab.bounding_boxes(css("footer button, #hint")).all(box => is_inside(box, dock))
-  expect dock.x >= 0.0 and dock.x + dock.width <= camera.screen.width and is_mend_clear(tab)
+  expect dock.x >= 0.0 and dock.x + dock.width <= F64(grid.width) and is_mend_clear(tab)
   expect not tab.overflows_horizontally(css(".label, .panel, .skeins button"))
-  for tip in [Vector { y: 20.5 }, Vector { x: 51.0, y: 20.5 }] {
-    expect camera.to_screen(tip).y < dock.y
-  }
+  for tip in [grid.between(1.0, 21.5), grid.between(52.0, 21.5)] { expect tip.y < dock.y }
 
   for tool in ["Pinch", "Fray", "Part", "Smooth", "Darn"] {
     choose(tab, tool)
@@ -320,7 +307,7 @@ fn press_every_control(tab: BrowserTab, camera: Camera) {
 
 test "in a low window, Smooth's name stands clear of the Darn button" {
   set_time_limit(120s)
-  tab = open_window(each(568, 780), 320)
+  tab = open_window(Grid(each(568, 780), 320))
   choose(tab, "Darn")
   (smooth, darn) = (tab.bounding_box(css(".tool-name", text: "Smooth")), tab.bounding_box("Darn"))
   expect darn.x - (smooth.x + smooth.width) >= 8.0
@@ -328,14 +315,13 @@ test "in a low window, Smooth's name stands clear of the Darn button" {
 
 test "in a small window, six dyes with counts of two digits still fit beside Mend" {
   set_time_limit(240s)
-  (tab, wide) = (open_window(568, 320), fresh_blanket(568, 320).1)
+  tab = open_window(lowest)
   choose(tab, "Fresh Heather blanket")
-  pull_out_every_weft(tab, wide, 16)
+  pull_out_every_weft(tab, lowest)
   choose(tab, "Darn")
   expect offered(tab).size == 6 and offered(tab).has("Plum 10 18")
-  for (width, height) in [(568, 320), (320, 568)] {
-    tab.resize(width, height)
-    wait(200ms)
+  for grid in [lowest, lowest.resized(320, 568)] {
+    resize_to(tab, grid)
     expect not tab.overflows_horizontally(css(".label, .panel, .skeins button"))
     expect is_mend_clear(tab)
   }
@@ -351,9 +337,9 @@ fn tab_to(tab: BrowserTab, control: Str, key: Str) {
 
 test "in a small window, six dyes fit the panel, and the keyboard or a finger can darn" {
   set_time_limit(240s)
-  (tab, wide) = (open_window(568, 320), fresh_blanket(568, 320).1)
+  tab = open_window(lowest)
   choose(tab, "Fresh Heather blanket")
-  for x in heather_warps { pull_out_warp(tab, wide, x) }
+  for column in heather_warps { pull_out_warp(tab, column) }
   tab.press("5")
   wait(200ms)
   tab_to(tab, "Gold, 0 wefts and 1 warp", "tab")
@@ -366,44 +352,38 @@ test "in a small window, six dyes fit the panel, and the keyboard or a finger ca
   tab.press("space")
   wait(200ms)
   expect pulled_count(tab) == 5 and offered(tab).size == 5
-  pull_out_warp(tab, wide, 30.0, name: "Gold warp")
+  pull_out_warp(tab, 31, name: "Gold warp")
   choose(tab, "Darn")
-  press_every_control(tab, wide)
+  press_every_control(tab, lowest)
 
-  tab.resize(320, 568)
-  tall = Camera(Screen { width: 320.0, height: 568.0 }, 52, 16)
-  wait(200ms)
+  tall = lowest.resized(320, 568)
+  resize_to(tab, tall)
   press_every_control(tab, tall)
   tab.tap("Gold, 0 wefts and 1 warp")
-  run = tall.to_screen(Vector { x: 30.0, y: 6.0 })
+  run = tall.at(31, 7)
   tab.finger_down(css("#hand"), run.x, run.y)
   wait(1s)
   tab.finger_up()
   wait(200ms)
   expect pulled_count(tab) == 5 and not offered(tab).has("Gold 0 1")
-  _ = find_thread(
-    tab,
-    List.filled_by(8, y => tall.to_screen(Vector { x: 30.0, y: F64(y) })),
-    "Gold warp",
-  )
+  _ = find_thread(tab, tall.down_column(31, 8), "Gold warp")
   expect text_of(tab, "#grip") == "Grip 48 g, from 16 crossings"
 }
 
 test "on a turned blanket, a finger darns the run that it pressed, even from over the controls" {
   set_time_limit(240s)
-  (tab, upright) = (open_window(390, 800), fresh_blanket(390, 800).1)
-  from = upright.to_screen(Vector { x: -1.0, y: 5.0 })
+  tab = open_window(phone)
+  from = phone.at(0, 6)
   pull_out(tab, from, Vector { ..from, x: 5.0 })
   tab.resize(800, 390)
   choose(tab, "Darn")
-  turned = Camera(Screen { width: 800.0, height: 390.0 }, 32, 52)
-  run = turned.to_screen(Vector { x: 25.0, y: 5.0 })
+  turned = phone.resized(800, 390)
+  run = turned.at(26, 6)
   tab.finger_down(css("#hand"), run.x, run.y)
   tab.finger_move(css("#hand"), 400.0, 360.0)
   wait(1500ms)
   tab.finger_up()
-  along = List.filled_by(8, x => turned.to_screen(Vector { x: F64(x), y: 5.0 }))
-  _ = find_thread(tab, along, "Navy weft")
+  _ = find_thread(tab, turned.along_row(6, 8), "Navy weft")
   expect pulled_count(tab) == 0 and text_of(tab, "#grip") == "Grip 96 g, from 32 crossings"
 }
 
@@ -413,11 +393,11 @@ fn press_key(tab: BrowserTab, key: Str) {
 }
 
 fn dyes_along_row(tab: BrowserTab, row: Int) -> List<Text> {
-  List.filled_by(72, i => dye_at(tab, at(i + 1, row)))
+  laptop.along_row(row, 72).map(pixel => dye_at(tab, pixel))
 }
 
 fn dyes_down_column(tab: BrowserTab, column: Int) -> List<Text> {
-  List.filled_by(42, i => dye_at(tab, at(column, i + 1)))
+  laptop.down_column(column, 42).map(pixel => dye_at(tab, pixel))
 }
 
 // Rows 11 and 16 and column 20, but for the two crossings that the loop's rim can lean over.
@@ -430,23 +410,25 @@ fn three_threads(tab: BrowserTab) -> List<Text> {
 fn loop_points_up(tab: BrowserTab) -> Bool {
   [18, 25].map(
     row => List
-      .filled_by(18, i => { dye_at(tab, at(21, row).toward(at(30, row), F64(i) / 18.0)) })
+      .filled_by(18, i => {
+        dye_at(tab, laptop.at(21, row).toward(laptop.at(30, row), F64(i) / 18.0))
+      })
       .has("cream")
   ) == [true, false]
 }
 
 test "the loop is seen to keep pointing up while row 11 is pulled out and darned" {
   set_time_limit(240s)
-  tab = open_window(1280, 800)
-  take_hold(tab, at(0, 11))
+  tab = open_window(laptop)
+  take_hold(tab, laptop.at(0, 11))
   for x in reverse 0..20 {
-    point(tab, Vector { ..at(0, 11), x: 5.0 + 10.0 * F64(x) }, time: 100ms)
+    point(tab, Vector { ..laptop.at(0, 11), x: 5.0 + 10.0 * F64(x) }, time: 100ms)
   }
 
   expect not becomes_true(4s, () => not loop_points_up(tab)) and pulled_count(tab) == 1
   tab.pointer_up()
   choose(tab, "Darn")
-  take_hold(tab, at(10, 11))
+  take_hold(tab, laptop.at(10, 11))
   expect not becomes_true(3s, () => not loop_points_up(tab)) and pulled_count(tab) == 0
 }
 
@@ -456,7 +438,7 @@ fn smooth_all(tab: BrowserTab) {
 
 test "Mend brings the checks back, whichever dye is chosen, and leaves the loop" {
   set_time_limit(240s)
-  tab = open_window(1280, 800)
+  tab = open_window(laptop)
   fresh = three_threads(tab)
   for row in [11, 16] { pull_out_row(tab, row) }
   pull_out_column(tab, 20)
@@ -476,10 +458,10 @@ test "Mend brings the checks back, whichever dye is chosen, and leaves the loop"
 
 test "M rebuilds a lost corner, but only while Darn is the tool" {
   set_time_limit(240s)
-  tab = open_window(1280, 800)
+  tab = open_window(laptop)
   for row in [1, 2, 3] { pull_out_row(tab, row) }
   for column in [1, 2] {
-    pull_out(tab, at(column, 43), Vector { ..at(column, 43), y: 795.0 })
+    pull_out(tab, laptop.at(column, 43), Vector { ..laptop.at(column, 43), y: 795.0 })
   }
 
   press_key(tab, "m")
@@ -497,16 +479,16 @@ test "M rebuilds a lost corner, but only while Darn is the tool" {
     expect gauge_at(tab, column, 29) == "Scarlet warp|Grip 126 g, from 42 crossings"
   }
 
-  expect dye_at(tab, at(34, -3)) == "scarlet" and dye_at(tab, at(34, -6)) == "grass"
+  expect dye_at(tab, laptop.at(34, -3)) == "scarlet" and dye_at(tab, laptop.at(34, -6)) == "grass"
 }
 
 test "Mend finishes a thread that's partly in, and a second press finds no run" {
   set_time_limit(240s)
-  tab = open_window(1280, 800)
+  tab = open_window(laptop)
   pull_out_row(tab, 11)
   smooth_row(tab, 11)
   choose(tab, "Darn")
-  hold(tab, at(10, 11), time: 1s)
+  hold(tab, laptop.at(10, 11), time: 1s)
   expect offered(tab) == [] and is_pale(tab, 35, 11)
   tab_to(tab, "Mend", "tab")
   press_key(tab, "enter")
@@ -518,16 +500,16 @@ test "Mend finishes a thread that's partly in, and a second press finds no run" 
     expect gauge_at(tab, column, 11) == "Gold weft|Grip 216 g, from 72 crossings"
   }
 
-  expect dye_at(tab, at(-6, 11)) == "grass" and dye_at(tab, at(79, 11)) == "grass"
+  expect dye_at(tab, laptop.at(-6, 11)) == "grass" and dye_at(tab, laptop.at(79, 11)) == "grass"
 }
 
 test "M takes over from a needle that's at work, and holding it down is one press" {
   set_time_limit(240s)
-  tab = open_window(1280, 800)
+  tab = open_window(laptop)
   pull_out_row(tab, 11)
   smooth_row(tab, 11)
   choose(tab, "Darn")
-  take_hold(tab, at(8, 12))
+  take_hold(tab, laptop.at(8, 12))
   wait(800ms)
   expect marked_columns(tab, 11) == [33]
   tab.key_down("m")
@@ -542,11 +524,11 @@ test "M takes over from a needle that's at work, and holding it down is one pres
 test "Mend goes by the fresh blanket's dyes, and says so when one has been darned in elsewhere" {
   set_time_limit(240s)
   (is_pulled_again, dyes) = each((true, ["Gold", "Scarlet"]), (false, ["Scarlet", "Gold"]))
-  tab = open_window(1280, 800)
+  tab = open_window(laptop)
   for row in [11, 16] { pull_out_row(tab, row) }
   choose(tab, "Darn")
   pick(tab, "Gold")
-  hold(tab, at(30, 16))
+  hold(tab, laptop.at(30, 16))
   if is_pulled_again {
     choose(tab, "Pinch")
     pull_out_row(tab, 16)
@@ -565,9 +547,9 @@ test "Mend goes by the fresh blanket's dyes, and says so when one has been darne
 
 // Pulls the fresh loop up by ten widths, which leaves row 21 too short.
 fn tug_loop(tab: BrowserTab) {
-  tip = at(28, 17).toward(at(29, 16), 0.5)
+  tip = laptop.between(28.5, 16.5)
   take_hold(tab, tip)
-  point(tab, tip + (at(28, 7) - at(28, 17)), time: 1s)
+  point(tab, laptop.between(28.5, 6.5), time: 1s)
   expect text_of(tab, "#thread") == "Cream weft" and 0 < grams(tab, "#grip") < 216
   tab.pointer_up()
   wait(500ms)
@@ -592,14 +574,14 @@ fn marks_on(tab: BrowserTab, column: Int = 60) -> (List<Int>, List<Int>) {
   tab.hover("Sound")
   wait(200ms)
   (
-    marks_across(tab, at(column, 1), at(column, 42), 42),
-    marks_across(tab, at(1, 38), at(72, 38), 72),
+    marks_across(tab, laptop.at(column, 1), laptop.at(column, 42), 42),
+    marks_across(tab, laptop.at(1, 38), laptop.at(72, 38), 72),
   )
 }
 
 test "Mend marks the thread that's too short, until it's pinched" {
   set_time_limit(240s)
-  tab = open_window(1280, 800)
+  tab = open_window(laptop)
   tug_loop(tab)
   smooth_row(tab, 21)
   choose(tab, "Darn")
@@ -611,12 +593,12 @@ test "Mend marks the thread that's too short, until it's pinched" {
   }
 
   // The thread itself shows through the mark.
-  expect tab.color_at(css("#hand"), at(47, 21).x, at(47, 21).y).a == 0
+  expect tab.color_at(css("#hand"), laptop.at(47, 21).x, laptop.at(47, 21).y).a == 0
   expect gauge_at(tab, 47, 21).starts_with("Cream weft") and marks_on(tab) == ([21], [])
-  hold(tab, at(47, 21), time: 200ms)
+  hold(tab, laptop.at(47, 21), time: 200ms)
   expect marks_on(tab) == ([], [])
 
-  pull_out(tab, at(47, 21), Vector { ..at(47, 21), y: 5.0 })
+  pull_out(tab, laptop.at(47, 21), Vector { ..laptop.at(47, 21), y: 5.0 })
   choose(tab, "Darn")
   choose(tab, "Mend")
   smooth_row(tab, 21)
@@ -626,13 +608,13 @@ test "Mend marks the thread that's too short, until it's pinched" {
 
 test "a mark moves with the cloth, and a fresh blanket has none" {
   set_time_limit(240s)
-  tab = open_window(1280, 800)
+  tab = open_window(laptop)
   tug_loop(tab)
   smooth_row(tab, 21)
   choose(tab, "Darn")
   choose(tab, "Mend")
   choose(tab, "Part")
-  hold(tab, at(60, 21).toward(at(61, 22), 0.5), time: 1s)
+  hold(tab, laptop.between(60.5, 21.5), time: 1s)
   expect marks_on(tab) == ([18], []) and marks_on(tab, column: 10) == ([21], [])
   choose(tab, "Fresh Hamper blanket")
   expect marks_on(tab) == ([], [])
@@ -640,12 +622,12 @@ test "a mark moves with the cloth, and a fresh blanket has none" {
 
 test "Mend tells of another dye standing in, whether or not a thread is too short as well" {
   set_time_limit(240s)
-  (tab, is_tugged) = (open_window(1280, 800), each(true, false))
+  (tab, is_tugged) = (open_window(laptop), each(true, false))
   if is_tugged { tug_loop(tab) }
   for row in [11, 16] { pull_out_row(tab, row) }
   choose(tab, "Darn")
   pick(tab, "Scarlet")
-  hold(tab, at(50, 11))
+  hold(tab, laptop.at(50, 11))
   choose(tab, "Mend")
   expect pulled_count(tab) == 0
   expect text_of(tab, "#hint").contains("another stands in")
@@ -665,44 +647,41 @@ fn draw_until(tab: BrowserTab, from: Vector, to: Vector, grip: Int) {
   wait(500ms)
 }
 
-// Both of Mend's complaints are in view, and the labels keep clear of a blanket of this size.
-fn check_both_are_told(tab: BrowserTab, width: Int, height: Int, columns: Int, rows: Int) {
-  tab.resize(width, height)
-  wait(200ms)
+// Both of Mend's complaints are in view, and the labels keep clear of the blanket.
+fn check_both_are_told(tab: BrowserTab, grid: Grid) {
+  resize_to(tab, grid)
   expect ["too short", "another stands in"].all(words => text_of(tab, "#hint").contains(words))
   (hint, dock) = (tab.bounding_box(css("#hint")), tab.bounding_box(css("footer")))
   expect is_inside(hint, tab.bounding_box(css(".panel"))) and is_mend_clear(tab)
-  expect is_inside(dock, BoundingBox { x: 0.0, y: 0.0, width: F64(width), height: F64(height) })
+  window = BoundingBox { x: 0.0, y: 0.0, width: F64(grid.width), height: F64(grid.height) }
+  expect is_inside(dock, window)
   expect not tab.bounding_boxes(css("button")).any(box => box.overlaps(hint))
   expect not tab.overflows_horizontally(css(".label, .panel, #hint"))
-  camera = Camera(Screen { width: F64(width), height: F64(height) }, columns, rows)
-  (right, bottom) = (F64(columns) + 4.5, F64(rows) + 4.5)
-  for (x, y) in [(0.0, bottom), (F64(columns), bottom), (right, 0.0), (right, F64(rows))] {
-    expect camera.to_screen(Vector { x, y }).y < dock.y
+  (columns, rows) = (F64(grid.columns), F64(grid.rows))
+  (right, bottom) = (columns + 5.5, rows + 5.5)
+  for (column, row) in [(1.0, bottom), (columns + 1.0, bottom), (right, 1.0), (right, rows + 1.0)] {
+    expect grid.between(column, row).y < dock.y
   }
 }
 
 // At 320x568 there are 24 warps and 24 wefts. The loop is in row 12, row 2 is gold and row 4 navy.
 test "in the smallest windows, both of Mend's complaints can be read, and every control pressed" {
   set_time_limit(240s)
-  (tab, camera) = (open_window(320, 568), fresh_blanket(320, 568).1)
-  tip = camera.to_screen(Vector { x: 9.5, y: 6.5 })
-  draw_until(tab, tip, tip - Vector { y: 5.0 * camera.scale }, 69)
-  for y in [1.0, 3.0] {
-    from = camera.to_screen(Vector { x: -1.0, y })
+  tab = open_window(narrowest)
+  tip = narrowest.between(10.5, 7.5)
+  draw_until(tab, tip, tip - Vector { y: 5.0 * narrowest.camera().scale }, 69)
+  for row in [2, 4] {
+    from = narrowest.at(0, row)
     pull_out(tab, from, Vector { ..from, x: 5.0 })
   }
 
   choose(tab, "Darn")
   pick(tab, "Navy")
-  hold(tab, camera.to_screen(Vector { x: 5.0, y: 1.0 }))
+  hold(tab, narrowest.at(6, 2))
   choose(tab, "Mend")
-  for (width, height) in [(320, 568), (568, 320)] {
-    check_both_are_told(tab, width, height, 24, 24)
-    shown = Camera(Screen { width: F64(width), height: F64(height) }, 24, 24)
-    (top, bottom) =
-      (shown.to_screen(Vector { x: 19.0 }), shown.to_screen(Vector { x: 19.0, y: 23.0 }))
-    expect marks_across(tab, top, bottom, 24) == [12]
+  for grid in [narrowest, narrowest.resized(568, 320)] {
+    check_both_are_told(tab, grid)
+    expect marks_across(tab, grid.at(20, 1), grid.at(20, 24), 24) == [12]
   }
 
   for control in ["Mend", "Sound", "Pinch", "Fray", "Part", "Smooth", "Darn"] {
@@ -715,14 +694,14 @@ test "in the smallest windows, both of Mend's complaints can be read, and every 
 // six.
 test "they can be read beside the dyes that Mend couldn't use, too" {
   set_time_limit(240s)
-  (tab, wide) = (open_window(568, 320), fresh_blanket(568, 320).1)
+  tab = open_window(lowest)
   choose(tab, "Fresh Heather blanket")
-  for x in [26.0, 30.0] { pull_out_warp(tab, wide, x) }
+  for column in [27, 31] { pull_out_warp(tab, column) }
   choose(tab, "Darn")
   pick(tab, "Gold")
-  hold(tab, wide.to_screen(Vector { x: 30.0, y: 6.0 }), time: 1s)
-  for row in 0..16 {
-    along = List.filled_by(12, i => wide.to_screen(Vector { x: 52.0 - F64(i), y: F64(row) }))
+  hold(tab, lowest.at(31, 7), time: 1s)
+  for row in 1..=16 {
+    along = List.filled_by(12, i => lowest.at(53 - i, row))
     from = find_thread(tab, along, "weft")
     draw_until(tab, from, Vector { ..from, x: 563.0 }, 111)
   }
@@ -730,29 +709,25 @@ test "they can be read beside the dyes that Mend couldn't use, too" {
   choose(tab, "Darn")
   choose(tab, "Mend")
   expect offered(tab).size == 5
-  for (width, height) in [(568, 320), (320, 568)] {
-    check_both_are_told(tab, width, height, 52, 16)
-  }
+  for grid in [lowest, lowest.resized(320, 568)] { check_both_are_told(tab, grid) }
 }
 
 test "in a small window, Mend has room beside six dyes, and a finger can press it" {
   set_time_limit(240s)
-  (tab, wide) = (open_window(568, 320), fresh_blanket(568, 320).1)
+  tab = open_window(lowest)
   choose(tab, "Fresh Heather blanket")
-  for x in heather_warps { pull_out_warp(tab, wide, x) }
+  for column in heather_warps { pull_out_warp(tab, column) }
   choose(tab, "Darn")
-  press_every_control(tab, wide)
-  tab.resize(320, 568)
-  tall = Camera(Screen { width: 320.0, height: 568.0 }, 52, 16)
-  wait(200ms)
+  press_every_control(tab, lowest)
+  tall = lowest.resized(320, 568)
+  resize_to(tab, tall)
   press_every_control(tab, tall)
   expect pulled_count(tab) == 6
   tab.tap("Mend")
   wait(200ms)
   expect pulled_count(tab) == 0
   for i, dye in ["Gold", "Plum", "Rose", "Cream", "Sky", "Navy"] {
-    along = List.filled_by(8, y => tall.to_screen(Vector { x: heather_warps[i], y: F64(y) }))
-    _ = find_thread(tab, along, "{dye} warp")
+    _ = find_thread(tab, tall.down_column(heather_warps[i], 8), "{dye} warp")
     expect text_of(tab, "#grip") == "Grip 48 g, from 16 crossings"
   }
 }

@@ -1,25 +1,19 @@
 // How the labels and a fresh blanket share the window.
 import random
 import test_tabs { BoundingBox, BrowserTab, css, wait }
-import ./blanket { Blanket }
-import ./camera { Camera }
-import ./helpers { fresh_blanket, is_inside, open_window, point, text_of }
+import ./grid { Grid }
+import ./helpers { is_inside, open_window, point, text_of }
 import ./vector { Vector }
 
 with test_tabs
 
-fn bead_box(camera: Camera, bead: Vector) -> BoundingBox {
-  (pixel, size) = (camera.to_screen(bead), camera.scale)
+fn bead_box(pixel: Vector, size: F64) -> BoundingBox {
   BoundingBox { x: pixel.x - size / 2.0, y: pixel.y - size / 2.0, width: size, height: size }
 }
 
-fn faults_in(
-  tab: BrowserTab,
-  blanket: Blanket,
-  camera: Camera,
-  is_inviting: Bool = true,
-) -> List<Text> {
+fn faults_in(tab: BrowserTab, grid: Grid, is_inviting: Bool = true) -> List<Text> {
   var faults = List<Text>()
+  (camera, yarn) = (grid.camera(), grid.fresh_yarn())
   view = BoundingBox { x: 0.0, y: 0.0, width: camera.screen.width, height: camera.screen.height }
   labels = tab.bounding_boxes(css(".label"))
   invitations = if is_inviting { tab.bounding_boxes(css(".invitation")) } else { [] }
@@ -27,7 +21,7 @@ fn faults_in(
     if not is_inside(label, view) { faults.push("a label is out of view") }
     if labels.count(other => other.overlaps(label)) > 1 { faults.push("two labels overlap") }
     if invitations.any(box => label.overlaps(box)) { faults.push("a label covers the invitation") }
-    if blanket.strands.any(strand => strand.beads.any(at => label.overlaps(bead_box(camera, at)))) {
+    if yarn.any(beads => beads.any(pixel => label.overlaps(bead_box(pixel, camera.scale)))) {
       faults.push("a label covers some yarn")
     }
   }
@@ -43,21 +37,21 @@ fn faults_in(
 
 // Looks at the page as it opens, with the gauge, with the keyboard's instructions and with Mend.
 fn check_window(width: Int, height: Int) {
-  (blanket, camera) = fresh_blanket(width, height)
-  tab = open_window(width, height)
-  expect text_of(tab, "[role=status]") == "0 of {blanket.strands.size} threads pulled out"
-  expect faults_in(tab, blanket, camera) == []
+  grid = Grid(width, height)
+  tab = open_window(grid)
+  expect text_of(tab, "[role=status]") == "0 of {grid.columns + grid.rows} threads pulled out"
+  expect faults_in(tab, grid) == []
   buttons = tab.bounding_boxes(css("button"))
   expect buttons.size == 10 and not tab.overflows_horizontally(css("h1"))
-  point(tab, camera.to_screen(Vector { x: 2.0 }))
-  expect tab.is_visible(css(".gauge")) and faults_in(tab, blanket, camera) == []
+  point(tab, grid.at(3, 1))
+  expect tab.is_visible(css(".gauge")) and faults_in(tab, grid) == []
   tab.press("tab")
   expect tab.bounding_boxes(css("button")) == buttons
   expect tab.is_visible(css("#keys")) and tab.is_visible(css("[role=status]"))
-  expect faults_in(tab, blanket, camera) == []
+  expect faults_in(tab, grid) == []
   tab.press("5")
   wait(200ms)
-  expect tab.is_visible("Mend") and faults_in(tab, blanket, camera, is_inviting: false) == []
+  expect tab.is_visible("Mend") and faults_in(tab, grid, is_inviting: false) == []
 }
 
 test "in a small window, the labels leave a fresh blanket clear" {
@@ -101,7 +95,7 @@ test "the labels leave a fresh blanket clear in windows that are drawn at random
 test "in a small window, every control can be pressed" {
   set_time_limit(120s)
   (width, height) = each((568, 320), (320, 568), (600, 360))
-  tab = open_window(width, height)
+  tab = open_window(Grid(width, height))
   for plaid in ["Hamper", "Gingham", "Heather", "Shortbread"] { tab.click("Fresh {plaid} blanket") }
   for control in ["Sound", "Fray", "Part", "Smooth", "Darn", "Pinch"] {
     tab.click(control)
