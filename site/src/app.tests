@@ -1,15 +1,14 @@
-import test_tabs { BrowserTab, becomes_true, css, wait }
+import test_tabs { BrowserTab, css, wait }
 import ./grid { Grid, tablet }
-import ./helpers {
-  bar_percent, dye_at, grams, open_window, palest_near, point, resize_to, take_hold, text_of,
-}
+import ./helpers { open_window, point, pull_out_weft, resize_to, take_hold }
+import ./readings { bar_percent, dye_at, grams, palest_near, text_of }
 import ./speaker { Note, Speaker }
 import ./vector { Vector }
 
 with test_tabs
 
 // Pulls out the scarlet weft in row 17, by a loop from its middle.
-fn pull_out_weft(tab: BrowserTab) {
+fn pull_out_scarlet_weft(tab: BrowserTab) {
   take_hold(tab, tablet.at(40, 17))
   point(tab, tablet.at(40, -3), time: 3s)
   tab.pointer_up()
@@ -64,7 +63,7 @@ test "a light pull only gathers, and a harder one slides the thread out of its c
 test "a thread that's pulled out is counted, and no longer grips the others" {
   set_time_limit(120s)
   tab = open_window(tablet)
-  pull_out_weft(tab)
+  pull_out_scarlet_weft(tab)
   expect text_of(tab, "header p") == "1 of 100 threads pulled out"
   point(tab, tablet.at(47, 27))
   expect text_of(tab, "#thread, #grip") == "Gold warp|Grip 81 g, from 27 crossings"
@@ -89,7 +88,7 @@ test "a pulled thread leaves a pale run, and ends up on the ball" {
   set_time_limit(120s)
   tab = open_window(tablet)
   expect dye_at(tab, tablet.at(75, 31)) == "grass" and palest_near(tab, tablet, 48.0, 17.0) < 60
-  pull_out_weft(tab)
+  pull_out_scarlet_weft(tab)
   wait(4s)
   expect dye_at(tab, tablet.at(75, 31)) == "scarlet" and palest_near(tab, tablet, 48.0, 17.0) > 110
   expect dye_at(tab, tablet.at(40, -6)) == "grass"
@@ -174,7 +173,7 @@ test "a fresh blanket has a loop to pull, and the invitation goes once it's take
 test "a fresh blanket is whole, in the chosen plaid, and keeps the tool" {
   set_time_limit(120s)
   tab = open_window(tablet)
-  pull_out_weft(tab)
+  pull_out_scarlet_weft(tab)
   tab.click("Smooth")
   tab.click("Fresh Gingham blanket")
   wait(200ms)
@@ -193,7 +192,7 @@ test "a fresh blanket is whole, in the chosen plaid, and keeps the tool" {
 test "the controls fit a phone either way up, and turning it keeps the blanket" {
   set_time_limit(120s)
   tab = open_window(tablet)
-  pull_out_weft(tab)
+  pull_out_scarlet_weft(tab)
   for (width, height) in [(360, 700), (700, 360)] {
     resize_to(tab, tablet.resized(width, height))
     expect text_of(tab, "header p") == "1 of 100 threads pulled out"
@@ -208,7 +207,7 @@ test "the controls fit a phone either way up, and turning it keeps the blanket" 
 test "after a resize the cloth is painted as it was left, and the hand still finds its threads" {
   set_time_limit(120s)
   tab = open_window(tablet)
-  pull_out_weft(tab)
+  pull_out_scarlet_weft(tab)
   wait(8s)
   for (width, height, ratio) in [(1000, 640, 1.0), (600, 700, 3.0), (1100, 480, 1.5)] {
     tab.resize(width, height, pixel_ratio: ratio)
@@ -317,7 +316,7 @@ test "sound is off at first, and a thread can be pulled with it on" {
   expect tab.attribute("Sound", "aria-pressed") == "false"
   tab.click("Sound")
   expect tab.attribute("Sound", "aria-pressed") == "true"
-  pull_out_weft(tab)
+  pull_out_scarlet_weft(tab)
   expect text_of(tab, "header p") == "1 of 100 threads pulled out"
 }
 
@@ -333,7 +332,7 @@ test "no note is played once Sound is turned off again" with Speaker = FakeSpeak
   tab = open_window(tablet)
   tab.click("Sound")
   tab.click("Sound")
-  pull_out_weft(tab)
+  pull_out_scarlet_weft(tab)
   expect text_of(tab, "header p") == "1 of 100 threads pulled out"
   expect Speaker.play.calls.size == 0
   tab.click("Sound")
@@ -344,32 +343,13 @@ test "no note is played once Sound is turned off again" with Speaker = FakeSpeak
   expect Speaker.set_on.calls.map(call => call.args.is_on) == [true, false, true]
 }
 
-// Creases shift the crossings, and the last thread may still be lying about, so this feels along a
-// row as a person would.
-fn point_at_weft(tab: BrowserTab, grid: Grid, row: Int) -> Vector {
-  for column in 2..=15 {
-    pixel = grid.at(column, row)
-    tab.point_at(css("#hand"), pixel.x, pixel.y)
-    wait(100ms)
-    if text_of(tab, "#thread, #strain").ends_with("weft|Pinch and pull") { return pixel }
-  }
-
-  panic("there's no weft in row {row}")
-}
-
 test "the page says so when the whole blanket has been unraveled" {
   set_time_limit(240s)
   grid = Grid(260, 490)
   tab = open_window(grid)
   for row in 1..=16 {
     expect not tab.is_visible("That was a blanket.")
-    pixel = point_at_weft(tab, grid, row)
-    tab.pointer_down()
-    wait(100ms)
-    tab.point_at(css("#hand"), pixel.x, if row <= 8 { 485.0 } else { 5.0 })
-    expect becomes_true(5s, () => text_of(tab, "#strain") == "Free")
-    tab.pointer_up()
-    wait(400ms)
+    pull_out_weft(tab, grid, row, within: 5s)
   }
 
   expect text_of(tab, "header p") == "32 of 32 threads pulled out"

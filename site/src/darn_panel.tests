@@ -2,86 +2,17 @@
 import test_tabs { BoundingBox, BrowserTab, becomes_true, css, wait }
 import ./grid { Grid, laptop, lowest, narrowest, phone }
 import ./helpers {
-  dye_at, grams, is_inside, open_window, point, pulled_count, resize_to, take_hold, text_of,
+  choose, draw_until, find_thread, gauge_at, hold, open_window, pick, point, press_key, pull_out,
+  pull_out_column, pull_out_row, pull_out_weft, resize_to, smooth_all, smooth_row, tab_to,
+  take_hold, tug_loop,
+}
+import ./readings {
+  ball_dyes, dye_at, grams, is_inside, is_pale, loop_points_up, marks_across, offered,
+  overlaid_columns, pulled_count, text_of,
 }
 import ./vector { Vector }
 
 with test_tabs
-
-fn pull_out(tab: BrowserTab, from: Vector, to: Vector) {
-  point(tab, from, time: 0s)
-  tab.pointer_down()
-  wait(100ms)
-  point(tab, to)
-  expect becomes_true(10s, () => text_of(tab, "#strain") == "Free")
-  tab.pointer_up()
-  wait(200ms)
-}
-
-fn pull_out_row(tab: BrowserTab, row: Int) {
-  pull_out(tab, laptop.at(0, row), Vector { ..laptop.at(0, row), x: 5.0 })
-}
-
-fn pull_out_column(tab: BrowserTab, column: Int) {
-  pull_out(tab, laptop.at(column, 0), Vector { ..laptop.at(column, 0), y: 5.0 })
-}
-
-fn choose(tab: BrowserTab, control: Str) {
-  tab.click(control)
-  wait(200ms)
-}
-
-fn pick(tab: BrowserTab, dye: Str) {
-  tab.click(css(".skeins button[aria-label^={dye}]"))
-  wait(200ms)
-}
-
-fn hold(tab: BrowserTab, pixel: Vector, time: Duration = 3s) {
-  point(tab, pixel)
-  tab.pointer_down()
-  wait(time)
-  tab.pointer_up()
-  wait(200ms)
-}
-
-// Each dye's name, and the numbers of wefts and warps that its button shows.
-fn offered(tab: BrowserTab) -> List<Text> {
-  List.filled_by(tab.count(css(".skeins button")), i => {
-    button = ".skeins button:nth-of-type({i + 1})"
-    label = tab.attribute(css(button), "aria-label") else panic("a dye has a name")
-    "{label.cut(',').0} {tab.texts(css("{button} .counts span")).join(" ")}"
-  })
-}
-
-fn smooth_row(tab: BrowserTab, row: Int) {
-  choose(tab, "Smooth")
-  take_hold(tab, laptop.at(1, row))
-  for column in 1..=73 by 6 { point(tab, laptop.at(column, row), time: 300ms) }
-  tab.pointer_up()
-  wait(500ms)
-}
-
-fn gauge_at(tab: BrowserTab, column: Int, row: Int) -> Text {
-  choose(tab, "Pinch")
-  point(tab, laptop.at(column, row))
-  text_of(tab, "#thread, #grip")
-}
-
-// The dyes that are seen within a width of the ball's middle.
-fn ball_dyes(tab: BrowserTab) -> List<Text> {
-  middle = laptop.between(75.4, 45.4)
-  seen = List.filled_by(
-    9,
-    i => dye_at(tab, middle + Vector { x: F64(i % 3 - 1), y: F64(i / 3 - 1) } * 7.0),
-  )
-  Set.of(seen).keys()
-}
-
-// A run's threads are washed out, so that even their dullest channel is bright.
-fn is_pale(tab: BrowserTab, column: Int, row: Int) -> Bool {
-  color = tab.color_at(css("#cloth"), laptop.at(column, row).x, laptop.at(column, row).y)
-  min(color.r, min(color.g, color.b)) > 110
-}
 
 test "a gold weft is darned into a scarlet one's row, and can be puckered and pulled out again" {
   set_time_limit(240s)
@@ -156,13 +87,6 @@ test "letting go leaves the rest hanging, and the needle carries on with it" {
   }
 }
 
-// The columns at which something is painted over a row, out of every tenth.
-fn marked_columns(tab: BrowserTab, row: Int) -> List<Int> {
-  List.filled_by(7, i => 10 * i + 3).filter(column => {
-    tab.color_at(css("#hand"), laptop.at(column, row).x, laptop.at(column, row).y).a > 100
-  })
-}
-
 test "pointing highlights a run, and a needle goes along it while the mouse is elsewhere" {
   set_time_limit(240s)
   tab = open_window(laptop)
@@ -170,16 +94,16 @@ test "pointing highlights a run, and a needle goes along it while the mouse is e
   smooth_row(tab, 11)
   choose(tab, "Darn")
   point(tab, laptop.at(8, 13))
-  expect marked_columns(tab, 11) == []
+  expect overlaid_columns(tab, 11) == []
   point(tab, laptop.at(8, 12))
-  expect marked_columns(tab, 11).size == 7
+  expect overlaid_columns(tab, 11).size == 7
   tab.pointer_down()
   point(tab, Vector { x: 640.0, y: 750.0 }, time: 1s)
-  expect marked_columns(tab, 11) == [33]
+  expect overlaid_columns(tab, 11) == [33]
   wait(1s)
-  expect marked_columns(tab, 11) == [63]
+  expect overlaid_columns(tab, 11) == [63]
   wait(1s)
-  expect marked_columns(tab, 11) == []
+  expect overlaid_columns(tab, 11) == []
 }
 
 test "a thread that has been drawn partway out is too short to darn" {
@@ -223,26 +147,6 @@ test "a lost edge is rebuilt a row at a time" {
   expect dye_at(tab, laptop.at(34, -3)) == "scarlet" and dye_at(tab, laptop.at(34, -6)) == "grass"
 }
 
-// Feels along a row or a column for a pixel at which a pinch takes its thread, as a person would.
-fn find_thread(tab: BrowserTab, pixels: [Vector], name: Str) -> Vector {
-  tab.press("1")
-  for pixel in pixels {
-    point(tab, pixel, time: 100ms)
-    if text_of(tab, "#thread, #strain").ends_with("{name}|Pinch and pull") { return pixel }
-  }
-
-  panic("there's no {name} there")
-}
-
-fn pull_out_every_weft(tab: BrowserTab, grid: Grid) {
-  for row in 1..=grid.rows {
-    from = find_thread(tab, grid.along_row(row, 21)[1..], "weft")
-    far_edge = if row <= grid.rows / 2 { F64(grid.height) - 5.0 } else { 5.0 }
-    pull_out(tab, from, Vector { ..from, y: far_edge })
-    wait(200ms)
-  }
-}
-
 test "there's no run in a whole blanket, or in one that has all been pulled out" {
   set_time_limit(240s)
   tab = open_window(narrowest)
@@ -255,7 +159,7 @@ test "there's no run in a whole blanket, or in one that has all been pulled out"
   expect text_of(tab, "#hint") == "There's no run to mend." and pulled_count(tab) == 0
   choose(tab, "Pinch")
   expect tab.is_visible("Go on, pull it")
-  pull_out_every_weft(tab, narrowest)
+  for row in 1..=24 { pull_out_weft(tab, narrowest, row) }
   choose(tab, "Darn")
   yarn: List<Text> = ["Scarlet 12 12", "Navy 6 6", "Pine 2 2", "Gold 2 2", "Cream 2 2"]
   expect text_of(tab, "header p") == "48 of 48 threads pulled out" and offered(tab) == yarn
@@ -317,7 +221,7 @@ test "in a small window, six dyes with counts of two digits still fit beside Men
   set_time_limit(240s)
   tab = open_window(lowest)
   choose(tab, "Fresh Heather blanket")
-  pull_out_every_weft(tab, lowest)
+  for row in 1..=16 { pull_out_weft(tab, lowest, row) }
   choose(tab, "Darn")
   expect offered(tab).size == 6 and offered(tab).has("Plum 10 18")
   for grid in [lowest, lowest.resized(320, 568)] {
@@ -325,14 +229,6 @@ test "in a small window, six dyes with counts of two digits still fit beside Men
     expect not tab.overflows_horizontally(css(".label, .panel, .skeins button"))
     expect is_mend_clear(tab)
   }
-}
-
-fn tab_to(tab: BrowserTab, control: Str, key: Str) {
-  for _ in 0..20 {
-    if not tab.is_focused(control) { tab.press(key) }
-  }
-
-  expect tab.is_focused(control)
 }
 
 test "in a small window, six dyes fit the panel, and the keyboard or a finger can darn" {
@@ -373,8 +269,7 @@ test "in a small window, six dyes fit the panel, and the keyboard or a finger ca
 test "on a turned blanket, a finger darns the run that it pressed, even from over the controls" {
   set_time_limit(240s)
   tab = open_window(phone)
-  from = phone.at(0, 6)
-  pull_out(tab, from, Vector { ..from, x: 5.0 })
+  pull_out_row(tab, 6, grid: phone)
   tab.resize(800, 390)
   choose(tab, "Darn")
   turned = phone.resized(800, 390)
@@ -385,11 +280,6 @@ test "on a turned blanket, a finger darns the run that it pressed, even from ove
   tab.finger_up()
   _ = find_thread(tab, turned.along_row(6, 8), "Navy weft")
   expect pulled_count(tab) == 0 and text_of(tab, "#grip") == "Grip 96 g, from 32 crossings"
-}
-
-fn press_key(tab: BrowserTab, key: Str) {
-  tab.press(key)
-  wait(200ms)
 }
 
 fn dyes_along_row(tab: BrowserTab, row: Int) -> List<Text> {
@@ -406,17 +296,6 @@ fn three_threads(tab: BrowserTab) -> List<Text> {
   dyes_along_row(tab, 11) + row_16[..26] + row_16[28..] + dyes_down_column(tab, 20)
 }
 
-// A pucker can carry the loop some way to the left. The nearest cream warp is in column 36.
-fn loop_points_up(tab: BrowserTab) -> Bool {
-  [18, 25].map(
-    row => List
-      .filled_by(18, i => {
-        dye_at(tab, laptop.at(21, row).toward(laptop.at(30, row), F64(i) / 18.0))
-      })
-      .has("cream")
-  ) == [true, false]
-}
-
 test "the loop is seen to keep pointing up while row 11 is pulled out and darned" {
   set_time_limit(240s)
   tab = open_window(laptop)
@@ -430,10 +309,6 @@ test "the loop is seen to keep pointing up while row 11 is pulled out and darned
   choose(tab, "Darn")
   take_hold(tab, laptop.at(10, 11))
   expect not becomes_true(3s, () => not loop_points_up(tab)) and pulled_count(tab) == 0
-}
-
-fn smooth_all(tab: BrowserTab) {
-  for row in 1..=41 by 10 { smooth_row(tab, row) }
 }
 
 test "Mend brings the checks back, whichever dye is chosen, and leaves the loop" {
@@ -511,12 +386,12 @@ test "M takes over from a needle that's at work, and holding it down is one pres
   choose(tab, "Darn")
   take_hold(tab, laptop.at(8, 12))
   wait(800ms)
-  expect marked_columns(tab, 11) == [33]
+  expect overlaid_columns(tab, 11) == [33]
   tab.key_down("m")
   tab.key_repeat("m")
   tab.key_up("m")
   wait(1s)
-  expect marked_columns(tab, 11) == [] and text_of(tab, "#hint").starts_with("Hold on a run")
+  expect overlaid_columns(tab, 11) == [] and text_of(tab, "#hint").starts_with("Hold on a run")
   tab.pointer_up()
   expect gauge_at(tab, 1, 11) == "Gold weft|Grip 216 g, from 72 crossings"
 }
@@ -543,30 +418,6 @@ test "Mend goes by the fresh blanket's dyes, and says so when one has been darne
   smooth_row(tab, 13)
   expect gauge_at(tab, 49, 11) == "{dyes[0]} weft|Grip 216 g, from 72 crossings"
   expect gauge_at(tab, 4, 16) == "{dyes[1]} weft|Grip 216 g, from 72 crossings"
-}
-
-// Pulls the fresh loop up by ten widths, which leaves row 21 too short.
-fn tug_loop(tab: BrowserTab) {
-  tip = laptop.between(28.5, 16.5)
-  take_hold(tab, tip)
-  point(tab, laptop.between(28.5, 6.5), time: 1s)
-  expect text_of(tab, "#thread") == "Cream weft" and 0 < grams(tab, "#grip") < 216
-  tab.pointer_up()
-  wait(500ms)
-}
-
-// The stretches of a line in which something is painted over the cloth, as the numbers of the
-// places at their middles. The line goes through `count` places, from the first to the last.
-fn marks_across(tab: BrowserTab, first: Vector, last: Vector, count: Int) -> List<Int> {
-  var marks = List<List<Int>>()
-  for quarter in -4..=4 * count {
-    pixel = first.toward(last, F64(quarter) / F64(4 * (count - 1)))
-    if tab.color_at(css("#hand"), pixel.x, pixel.y).a < 100 { continue }
-    if not (marks.last() is some(mark) and quarter - mark[0] <= 9) { marks.push([]) }
-    marks[marks.size - 1].push(quarter)
-  }
-
-  marks.map(mark => (mark[0] + mark[mark.size - 1] + 4) / 8 + 1)
 }
 
 // The rows that are marked where they cross a column, and then the columns that are marked.
@@ -637,16 +488,6 @@ test "Mend tells of another dye standing in, whether or not a thread is too shor
   expect gauge_at(tab, 4, 16) == "Gold weft|Grip 216 g, from 72 crossings"
 }
 
-// Draws a thread toward the window's edge, and lets go once its grip has fallen this low.
-fn draw_until(tab: BrowserTab, from: Vector, to: Vector, grip: Int) {
-  take_hold(tab, from)
-  point(tab, to, time: 0s)
-  expect becomes_true(10s, () => grams(tab, "#grip") <= grip)
-  expect grams(tab, "#grip") > 0
-  tab.pointer_up()
-  wait(500ms)
-}
-
 // Both of Mend's complaints are in view, and the labels keep clear of the blanket.
 fn check_both_are_told(tab: BrowserTab, grid: Grid) {
   resize_to(tab, grid)
@@ -670,11 +511,7 @@ test "in the smallest windows, both of Mend's complaints can be read, and every 
   tab = open_window(narrowest)
   tip = narrowest.between(10.5, 7.5)
   draw_until(tab, tip, tip - Vector { y: 5.0 * narrowest.camera().scale }, 69)
-  for row in [2, 4] {
-    from = narrowest.at(0, row)
-    pull_out(tab, from, Vector { ..from, x: 5.0 })
-  }
-
+  for row in [2, 4] { pull_out_row(tab, row, grid: narrowest) }
   choose(tab, "Darn")
   pick(tab, "Navy")
   hold(tab, narrowest.at(6, 2))

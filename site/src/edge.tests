@@ -1,8 +1,9 @@
 // Pulls that reach the window's edge, on the page.
 import test_tabs { BrowserTab, becomes_true, css, wait }
 import ./grid { Grid, laptop, phone }
-import ./helpers { grams, open_window, point, pulled_count, take_hold, text_of }
+import ./helpers { open_window, point, take_hold }
 import ./plaid { Axis }
+import ./readings { grams, pulled_count, text_of }
 import ./thread { Side }
 import ./vector { Vector }
 

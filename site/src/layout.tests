@@ -2,7 +2,8 @@
 import random
 import test_tabs { BoundingBox, BrowserTab, css, wait }
 import ./grid { Grid }
-import ./helpers { is_inside, open_window, point, text_of }
+import ./helpers { open_window, point }
+import ./readings { is_inside, text_of }
 import ./vector { Vector }
 
 with test_tabs

@@ -1,7 +1,8 @@
 // A blanket that was woven for a phone, once the phone has been turned.
 import test_tabs { BrowserTab, becomes_true, css, wait }
 import ./grid { phone }
-import ./helpers { dye_at, open_window, point, pulled_count, resize_to, take_hold, text_of }
+import ./helpers { open_window, point, resize_to, take_hold }
+import ./readings { dye_at, pulled_count, text_of }
 import ./vector { Vector }
 
 with test_tabs
