@@ -1,7 +1,10 @@
 // How loops lie while nobody holds them. Rows and columns count from 1 here.
 import random
-import ./camera { Camera, Screen }
+import test_tabs { becomes_true }
+import ./grid { Grid, laptop, phone }
+import ./helpers { choose, open_window, point, take_hold }
 import ./picnic { Picnic }
+import ./readings { loop_points_up, pulled_count }
 import ./scenes { Step, give_input, press_mend, stroke }
 import ./thread { Stretch }
 import ./tool { Tool }
@@ -37,15 +40,15 @@ fn watch(edit picnic: Picnic, id: Size, was: [Vector], ticks: Int = 300) {
 
 // Draws a thread's fringe to the window's left or top edge, holds it there until it's out, and
 // darns it by hand.
-fn pull_and_darn(edit picnic: Picnic, screen: Screen, id: Size, watched: Size) {
+fn pull_and_darn(edit picnic: Picnic, grid: Grid, id: Size, watched: Size) {
   (thread, was) = (copy picnic.blanket.weave.threads[id], only_outline(picnic, watched))
-  camera = Camera(screen, picnic.blanket.weave.columns, picnic.blanket.weave.rows)
+  camera = grid.camera()
   var at = copy picnic.blanket.strands[id].beads[2]
   picnic.move_hand(at)
   picnic.press()
   while camera.to_screen(at).x > 5.0 and camera.to_screen(at).y > 5.0 {
     at -= thread.direction() * 0.25
-    picnic.move_hand(at, is_at_edge: screen.is_at_edge(camera.to_screen(at)))
+    picnic.move_hand(at, is_at_edge: camera.screen.is_at_edge(camera.to_screen(at)))
     watch(edit picnic, watched, was, ticks: 1)
   }
 
@@ -59,9 +62,6 @@ fn pull_and_darn(edit picnic: Picnic, screen: Screen, id: Size, watched: Size) {
   expect picnic.blanket.weave.threads[id] == thread
 }
 
-const laptop = Screen { width: 1280.0, height: 800.0 }
-const phone = Screen { width: 390.0, height: 800.0 }
-
 test "the fresh loop doesn't spin while row 11, row 20 or column 27 is pulled out and darned" {
   set_time_limit(120s)
   var picnic = Picnic(:hamper, 72, 42, :pinch)
@@ -72,6 +72,21 @@ test "nor does it on a phone, for row 20" {
   set_time_limit(120s)
   var picnic = Picnic(:hamper, 32, 52, :pinch)
   pull_and_darn(edit picnic, phone, 32 + 19, watched: 32 + 25)
+}
+
+test "the loop is seen to keep pointing up while row 11 is pulled out and darned" with test_tabs {
+  set_time_limit(240s)
+  tab = open_window(laptop)
+  take_hold(tab, laptop.at(0, 11))
+  for x in reverse 0..20 {
+    point(tab, Vector { ..laptop.at(0, 11), x: 5.0 + 10.0 * F64(x) }, time: 100ms)
+  }
+
+  expect not becomes_true(4s, () => not loop_points_up(tab)) and pulled_count(tab) == 1
+  tab.pointer_up()
+  choose(tab, "Darn")
+  take_hold(tab, laptop.at(10, 11))
+  expect not becomes_true(3s, () => not loop_points_up(tab)) and pulled_count(tab) == 0
 }
 
 test "a loop that has been drawn out and let go keeps pointing the way that it was drawn" {

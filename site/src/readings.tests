@@ -1,6 +1,6 @@
 // What the page tests read back from the page. A row or a column is the laptop blanket's, unless a
 // grid is given.
-import test_tabs { BoundingBox, BrowserTab, css }
+import test_tabs { BoundingBox, BrowserTab, css, wait }
 import ./grid { Grid, laptop }
 import ./plaid { Dye }
 import ./vector { Vector }
@@ -113,4 +113,15 @@ pub fn marks_across(tab: BrowserTab, first: Vector, last: Vector, count: Int) ->
   }
 
   marks.map(mark => (mark[0] + mark[mark.size - 1] + 4) / 8 + 1)
+}
+
+// The rows that are marked where they cross a column, and then the columns that are marked. The
+// pointer leaves the blanket first, since its ring would look like a mark.
+pub fn marks_on(tab: BrowserTab, column: Int = 60) -> (List<Int>, List<Int>) {
+  tab.hover("Sound")
+  wait(200ms)
+  (
+    marks_across(tab, laptop.at(column, 1), laptop.at(column, 42), 42),
+    marks_across(tab, laptop.at(1, 38), laptop.at(72, 38), 72),
+  )
 }
