@@ -1,7 +1,9 @@
-import test_tabs { BrowserTab, css, wait }
-import ./grid { Grid, tablet }
-import ./helpers { open_window, point, pull_out_weft, resize_to, take_hold }
-import ./readings { bar_percent, dye_at, grams, palest_near, text_of }
+import test_tabs { BrowserTab, becomes_true, css, wait }
+import ./grid { Grid, laptop, tablet }
+import ./helpers {
+  choose, open_window, point, press_key, pull_out_row, pull_out_weft, resize_to, take_hold,
+}
+import ./readings { ball_dyes, bar_percent, dye_at, grams, palest_near, pulled_count, text_of }
 import ./speaker { Note, Speaker }
 import ./vector { Vector }
 
@@ -94,6 +96,21 @@ test "a pulled thread leaves a pale run, and ends up on the ball" {
   expect dye_at(tab, tablet.at(40, -6)) == "grass"
 }
 
+test "a free thread that's picked up again stays off the ball until it's let go" {
+  set_time_limit(240s)
+  tab = open_window(laptop)
+
+  // This waits 200 ms after it lets go.
+  pull_out_row(tab, 11)
+  wait(100ms)
+  tab.pointer_down()
+  wait(5s)
+  expect text_of(tab, "#thread, #strain") == "Gold weft|Free" and ball_dyes(tab) == ["grass"]
+  tab.pointer_up()
+  expect becomes_true(10s, () => ball_dyes(tab) == ["gold"])
+  expect text_of(tab, "header p") == "1 of 114 threads pulled out"
+}
+
 test "a snag pulls the edge in, and the palm lays it back" {
   set_time_limit(120s)
   tab = open_window(tablet)
@@ -168,6 +185,15 @@ test "a fresh blanket has a loop to pull, and the invitation goes once it's take
   take_hold(tab, tablet.between(28.5, 9.5))
   expect text_of(tab, "#thread, #grip") == "Cream weft|Grip 216 g, from 72 crossings"
   expect not tab.is_visible("Go on, pull it")
+}
+
+test "the right button pinches nothing, and leaves the invitation" {
+  set_time_limit(120s)
+  tab = open_window(laptop)
+  point(tab, laptop.at(36, 21))
+  tab.right_click(css("#hand"))
+  wait(200ms)
+  expect text_of(tab, "#strain") == "Pinch and pull" and tab.is_visible("Go on, pull it")
 }
 
 test "a fresh blanket is whole, in the chosen plaid, and keeps the tool" {
@@ -257,6 +283,27 @@ test "the keyboard can pull the loop out, and choose a tool" {
   expect text_of(tab, "header p") == "1 of 100 threads pulled out"
 }
 
+test "Enter presses and Escape lets go" {
+  set_time_limit(120s)
+  tab = open_window(laptop)
+  for key in ["tab", "enter"] { press_key(tab, key) }
+  expect text_of(tab, "#thread, #strain, #grip") == "Cream weft|Slack|Grip 216 g, from 72 crossings"
+  press_key(tab, "escape")
+  expect text_of(tab, "#strain") == "Pinch and pull"
+  for _ in 0..10 { tab.press("shift+up") }
+  wait(5s)
+  expect pulled_count(tab) == 0
+}
+
+test "an arrow with Ctrl or Alt doesn't move the hand" {
+  set_time_limit(120s)
+  (tab, arrow) = (open_window(laptop), each("ctrl+up", "alt+up"))
+  for key in ["tab", "space"] { press_key(tab, key) }
+  for _ in 0..20 { tab.press(arrow) }
+  wait(1s)
+  expect text_of(tab, "#strain, #pull, #grip") == "Slack|Pull 0 g|Grip 216 g, from 72 crossings"
+}
+
 test "bumping the mouse doesn't yank a thread that the keyboard is holding" {
   set_time_limit(120s)
   tab = open_window(tablet)
@@ -341,6 +388,30 @@ test "no note is played once Sound is turned off again" with Speaker = FakeSpeak
   expect text_of(tab, "header p") == "2 of 100 threads pulled out"
   expect Speaker.play.calls.size > 1
   expect Speaker.set_on.calls.map(call => call.args.is_on) == [true, false, true]
+}
+
+test "the notes rise as a thread slips out, and Mend plays none" with Speaker = FakeSpeaker {} {
+  set_time_limit(240s)
+  tab = open_window(laptop)
+  choose(tab, "Sound")
+  take_hold(tab, laptop.at(0, 11))
+  point(tab, Vector { ..laptop.at(0, 11), x: 5.0 })
+  expect becomes_true(10s, () => {
+    is_free = text_of(tab, "#strain") == "Free"
+    expect Speaker.play.calls.any(call => call.args.note.to > call.args.note.from) == is_free
+    is_free
+  })
+
+  tab.pointer_up()
+  notes = Speaker.play.calls.map(call => call.args.note)
+  (slips, last) = (notes[..notes.size - 1], notes[notes.size - 1])
+  starts = slips.map(note => note.from)
+  for i in 1..starts.size { expect starts[i] >= starts[i - 1] }
+  expect starts[0] < starts[starts.size - 1]
+  expect slips.all(note => note.to < note.from) and last.to > last.from
+  choose(tab, "Darn")
+  choose(tab, "Mend")
+  expect pulled_count(tab) == 0 and Speaker.play.calls.size == notes.size
 }
 
 test "the page says so when the whole blanket has been unraveled" {

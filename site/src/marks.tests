@@ -1,8 +1,8 @@
 // The marks that Mend leaves, on the page.
 import test_tabs { css }
 import ./grid { laptop }
-import ./helpers { choose, gauge_at, hold, open_window, pull_out, smooth_row, tug_loop }
-import ./readings { marks_on, text_of }
+import ./helpers { choose, draw_until, gauge_at, hold, open_window, pull_out, smooth_row, tug_loop }
+import ./readings { marks_on, pulled_count, text_of }
 import ./vector { Vector }
 
 with test_tabs
@@ -46,4 +46,25 @@ test "a mark moves with the cloth, and a fresh blanket has none" {
   expect marks_on(tab) == ([18], []) and marks_on(tab, column: 10) == ([21], [])
   choose(tab, "Fresh Hamper blanket")
   expect marks_on(tab) == ([], [])
+}
+
+test "a row and a column are both marked, and their marks outlast the message" {
+  set_time_limit(240s)
+  tab = open_window(laptop)
+  draw_until(tab, laptop.at(20, 0), Vector { ..laptop.at(20, 0), y: 5.0 }, 111)
+  draw_until(tab, laptop.at(0, 11), Vector { ..laptop.at(0, 11), x: 5.0 }, 201)
+  choose(tab, "Darn")
+  usual_hint = text_of(tab, "#hint")
+  choose(tab, "Mend")
+  expect text_of(tab, "#hint") == "The marked threads are too short. Pull them out."
+
+  // Drawing row 11 has gathered the cloth, so column 20 lies a place to the left until it's
+  // smoothed.
+  expect pulled_count(tab) == 0 and marks_on(tab, column: 50, row: 16) == ([11], [19])
+  choose(tab, "Smooth")
+  choose(tab, "Darn")
+  expect text_of(tab, "#hint") == usual_hint and usual_hint.starts_with("Hold on a run")
+  expect marks_on(tab, column: 50, row: 16) == ([11], [19])
+  smooth_row(tab, 13)
+  expect marks_on(tab, column: 50, row: 16) == ([11], [20])
 }

@@ -2,7 +2,7 @@ import ./ball_yarn { ball_yarn }
 import ./camera { Camera, Screen }
 import ./loose_yarn { loose_yarn }
 import ./plaid { Dye }
-import ./scenes { Deeds, Step, carry_out, could_be, give_input, stroke, take_step }
+import ./scenes { Deeds, Step, carry_out, could_be, give_input, smooth_flat, stroke, take_step }
 import ./stitches { stitches }
 import ./yarn { Piece }
 
@@ -99,6 +99,20 @@ test "the ball shows the dyes of the threads that went onto it, with the last on
   }
 
   expect picnic.blanket.ball.layers == [:navy, :gold, :scarlet]
+}
+
+test "smoothing puts a frayed edge back, but not the twist in its ends, or a loop" {
+  set_time_limit(120s)
+  var picnic = Picnic(:hamper, 72, 42, :pinch)
+  (warp, looped) = (14, 72 + 20)
+  loops = picnic.blanket.weave.threads[looped].loops()
+  stroke(edit picnic, :fray, Vector { x: 8.0, y: -3.0 }, Vector { x: 20.0, y: -3.0 })
+  untwisted = picnic.blanket.strands[warp].fray_of(:head)
+  expect untwisted > 0.5 and picnic.blanket.surface.spots[warp].at.y < -0.5
+  smooth_flat(edit picnic)
+  expect picnic.blanket.surface.spots[warp].at.distance_to(Vector { x: 14.0 }) < 0.1
+  expect picnic.blanket.strands[warp].fray_of(:head) == untwisted
+  expect loops.size == 1 and picnic.blanket.weave.threads[looped].loops() == loops
 }
 
 test "the gauge never says that a thread is sliding under a pull that's within its grip" {

@@ -115,13 +115,13 @@ pub fn marks_across(tab: BrowserTab, first: Vector, last: Vector, count: Int) ->
   marks.map(mark => (mark[0] + mark[mark.size - 1] + 4) / 8 + 1)
 }
 
-// The rows that are marked where they cross a column, and then the columns that are marked. The
+// The rows that are marked where they cross `column`, and the columns where they cross `row`. The
 // pointer leaves the blanket first, since its ring would look like a mark.
-pub fn marks_on(tab: BrowserTab, column: Int = 60) -> (List<Int>, List<Int>) {
+pub fn marks_on(tab: BrowserTab, column: Int = 60, row: Int = 38) -> (List<Int>, List<Int>) {
   tab.hover("Sound")
   wait(200ms)
   (
     marks_across(tab, laptop.at(column, 1), laptop.at(column, 42), 42),
-    marks_across(tab, laptop.at(1, 38), laptop.at(72, 38), 72),
+    marks_across(tab, laptop.at(1, row), laptop.at(72, row), 72),
   )
 }
