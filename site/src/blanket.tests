@@ -1,4 +1,6 @@
 import ./picking { pinch_at }
+import ./picnic { Picnic }
+import ./scenes { expect_stillness, pull_out, stroke, without }
 
 // Row 3 is thread 23. Its 20 crossings grip with 60 g, which is three threads' widths of stretch.
 fn sample() -> Blanket { Blanket(:hamper, 20, 8) }
@@ -32,7 +34,7 @@ test "a pinch in a run takes the thread that's left there" {
   var pinch = take_hold(blanket, Vector { x: 7.0, y: 3.0 })
   _ = hold(edit blanket, edit pinch, Vector { x: 8.5, y: 40.0 }, 60)
   blanket.let_go(pinch)
-  rest(edit blanket)
+  settle_fully(edit blanket)
   for warp in 0..20 {
     at = blanket.surface.point(blanket.weave.threads[warp], 3)
     held = take_hold(blanket, at)
@@ -106,13 +108,7 @@ fn darkest(blanket: Blanket) -> F64 {
   blanket.surface.spots.map(spot => spot.light).min() else panic("there are spots")
 }
 
-fn rest(edit blanket: Blanket) {
-  for _ in 0..300 {
-    if not blanket.settle() { return }
-  }
-
-  panic("the blanket never came to rest")
-}
+fn settle_fully(edit blanket: Blanket) { expect_stillness(300, () => blanket.settle()) }
 
 test "a held thread gathers the cloth along itself into folds, and some of that stays" {
   var blanket = sample()
@@ -126,7 +122,7 @@ test "a held thread gathers the cloth along itself into folds, and some of that 
   gathered = span_of_row(blanket, 3)
   expect gathered < 18.2 and gathered < span_of_row(blanket, 7) and darkest(blanket) < 0.75
   blanket.let_go(pinch)
-  rest(edit blanket)
+  settle_fully(edit blanket)
   expect gathered < span_of_row(blanket, 3) < 18.8
 }
 
@@ -135,7 +131,7 @@ test "the cloth spreads out again once the thread is out" {
   var pinch = take_hold(blanket, Vector { x: 8.0, y: 3.0 })
   _ = hold(edit blanket, edit pinch, Vector { x: 8.5, y: 40.0 }, 60)
   blanket.let_go(pinch)
-  rest(edit blanket)
+  settle_fully(edit blanket)
   expect span_of_row(blanket, 2).is_near(19.0, 0.5)
 }
 
@@ -145,7 +141,7 @@ test "a free thread stays in the hand, and is wound onto the ball once it's put 
   _ = hold(edit blanket, edit pinch, Vector { x: 8.5, y: 40.0 }, 200)
   expect blanket.weave.threads[weft].is_free() and blanket.ball.layers.is_empty()
   blanket.let_go(pinch)
-  rest(edit blanket)
+  settle_fully(edit blanket)
   expect blanket.ball.wound(weft) == 30 and blanket.ball.layers == [:cream]
   expect pinch_at(blanket, blanket.ball.center) is none
 }
@@ -155,7 +151,7 @@ test "a palm flattens the puckers and straightens the fringe, but moves no threa
   var pinch = take_hold(blanket, blanket.strands[weft].beads[1])
   _ = hold(edit blanket, edit pinch, Vector { x: -16.0, y: 9.0 }, 30)
   blanket.let_go(pinch)
-  rest(edit blanket)
+  settle_fully(edit blanket)
   expect darkest(blanket) < 0.8
   pulled = copy blanket.weave
 
@@ -165,7 +161,7 @@ test "a palm flattens the puckers and straightens the fringe, but moves no threa
     _ = blanket.settle()
   }
 
-  rest(edit blanket)
+  settle_fully(edit blanket)
   expect darkest(blanket) > 0.9 and span_of_row(blanket, 3).is_near(19.0, 0.05)
   expect blanket.strands[weft].beads[0].y.is_near(3.0, 1.0) and blanket.weave == pulled
 }
@@ -188,34 +184,28 @@ test "the next weft can still be pinched when taking out the first has lengthene
   var pinch = take_hold(blanket, Vector { x: 10.0 })
   _ = hold(edit blanket, edit pinch, Vector { x: 10.0, y: -40.0 }, 60)
   blanket.let_go(pinch)
-  rest(edit blanket)
+  settle_fully(edit blanket)
   expect take_hold(blanket, blanket.surface.point(blanket.weave.threads[21], 9)).id == 21
 }
 
 test "the bare yarn across a parted gap can be pinched" {
   var blanket = Blanket(:hamper, 24, 20)
   for _ in 0..20 { blanket.part(Vector { x: 11.5, y: 9.5 }) }
-  rest(edit blanket)
+  settle_fully(edit blanket)
 
   // These are the threads along the gap's top, and down its right side.
   expect pinch_at(blanket, Vector { x: 11.5, y: 6.3 })?.id == 24 + 9
   expect pinch_at(blanket, Vector { x: 14.7, y: 9.5 })?.id == 12
 }
 
-fn pull_out(edit blanket: Blanket, id: Size) {
-  var pinch = take_hold(blanket, blanket.strands[id].beads[0])
-  away = pinch.at - blanket.weave.threads[id].direction() * 60.0
-  _ = hold(edit blanket, edit pinch, away, 60)
-  blanket.let_go(pinch)
-  expect blanket.weave.threads[id].is_free()
-}
-
 test "winding up gives the same ball as waiting does, however far a thread had got" {
-  var blanket = Blanket(:hamper, 40, 8)
-  pull_out(edit blanket, 43)
+  var picnic = Picnic(:hamper, 40, 8, :pinch)
+  pull_out(edit picnic, 43, distance: 60.0)
+  var blanket = copy picnic.blanket
   var waited = copy blanket
-  rest(edit waited)
-  for _ in 0..each(0, 100, 130, 300) { _ = blanket.settle() }
+  settle_fully(edit waited)
+  wound = each(0, 10, 40, 50)
+  while blanket.ball.wound(43) < wound { _ = blanket.settle() }
   blanket.wind_up()
   expect blanket.ball.layers == [:cream, :cream] and blanket.spares(:weft, :cream) == [43]
   expect blanket.ball.radius() == waited.ball.radius() and blanket.spares(:warp, :cream) == []
@@ -223,8 +213,7 @@ test "winding up gives the same ball as waiting does, however far a thread had g
 
 // Rows 1 and 3 are scarlet and cream.
 test "darning takes a thread off the ball, which shrinks and loses its dye" {
-  var blanket = sample()
-  for id in [21, weft] { pull_out(edit blanket, id) }
+  var blanket = copy without([21, weft], columns: 20, rows: 8).blanket
   blanket.wind_up()
   radius = blanket.ball.radius()
   blanket.darn(21, 0, :tail, :cream)
@@ -235,8 +224,7 @@ test "darning takes a thread off the ball, which shrinks and loses its dye" {
 }
 
 test "darning ties the cloth together just as tying all of it afresh would" {
-  var blanket = sample()
-  for id in [20, 4, 5] { pull_out(edit blanket, id) }
+  var blanket = copy without([20, 4, 5], columns: 20, rows: 8).blanket
   blanket.wind_up()
   for (id, slot) in [(20, 2), (20, 3), (20, 6), (4, 7), (4, 6), (5, 0), (5, 1)] {
     blanket.darn(id, slot, :tail, blanket.weave.fresh_dye(id))
@@ -247,11 +235,13 @@ test "darning ties the cloth together just as tying all of it afresh would" {
 }
 
 test "a darned thread is unfrayed, and once it's finished it lies as the loom's did" {
-  var blanket = sample()
-  nail = Nail { at: Vector { x: -3.0, y: 3.0 }, stroke: Vector { x: -1.0 }, radius: 3.0 }
-  for _ in 0..5 { blanket.fray(nail) }
-  expect blanket.strands[weft].fray_of(:head) > 0.5
-  pull_out(edit blanket, weft)
+  // The loop has taken the fringe of `weft`, so this frays the other cream one.
+  var picnic = Picnic(:hamper, 20, 8, :pinch)
+  (fresh, id) = (copy picnic.blanket, weft + 1)
+  stroke(edit picnic, :fray, Vector { x: -2.0, y: 4.0 }, Vector { x: -4.0, y: 4.0 })
+  expect picnic.blanket.strands[id].fray_of(:head) > 0.5
+  pull_out(edit picnic, id)
+  var blanket = copy picnic.blanket
   blanket.wind_up()
   for _ in 0..100 {
     blanket.smooth(Vector { x: 10.0, y: 4.0 }, 20.0)
@@ -260,14 +250,14 @@ test "a darned thread is unfrayed, and once it's finished it lies as the loom's 
 
   side = each(Side.all)
   for count in 0..20 {
-    blanket.darn(weft, if side == :tail { count } else { 19 - count }, side, :cream)
+    blanket.darn(id, if side == :tail { count } else { 19 - count }, side, :cream)
     for _ in 0..2 { _ = blanket.settle() }
   }
 
-  blanket.finish_darn(weft, side)
-  rest(edit blanket)
-  expect blanket.weave == sample().weave and blanket.strands[weft].fray_of(:head) == 0.0
-  for bead, at in sample().strands[weft].beads {
-    expect blanket.strands[weft].beads[bead].distance_to(at) < 0.05
+  blanket.finish_darn(id, side)
+  settle_fully(edit blanket)
+  expect blanket.weave == fresh.weave and blanket.strands[id].fray_of(:head) == 0.0
+  for bead, at in fresh.strands[id].beads {
+    expect blanket.strands[id].beads[bead].distance_to(at) < 0.05
   }
 }

@@ -3,7 +3,7 @@ import ./picking { pinch_at }
 import ./picnic { Picnic }
 import ./plaid { Dye, Plaid }
 import ./raster { Raster, render }
-import ./scenes { Scene, could_be, darn, pull_out, scene_of, stroke }
+import ./scenes { Scene, could_be, darn, distance_to_link, pull_out, scene_of, stroke }
 
 fn sample() -> Blanket { Blanket(:hamper, 20, 8) }
 
@@ -48,12 +48,6 @@ test "a rubbed end is drawn as thin fibers, and the far end stays whole" {
 
 fn middle_of(piece: Piece) -> Vector { piece.from.toward(piece.to, 0.5) }
 
-fn distance_from(link: Piece, point: Vector) -> F64 {
-  (way, offset) = (link.to - link.from, point - link.from)
-  share = (offset.x * way.x + offset.y * way.y) / max(way.length().powi(2), 1e-9)
-  link.from.toward(link.to, share.clamp(0.0, 1.0)).distance_to(point)
-}
-
 // Each loose link that isn't on the ball, as a piece of no width, with its thread's id.
 fn loose_links(blanket: Blanket) -> List<(Int, Piece)> {
   var links = List<(Int, Piece)>()
@@ -85,7 +79,7 @@ fn missing_and_stray(picnic: Picnic) -> (List<(Int, Piece)>, List<Piece>) {
   stray = pieces.filter(piece => {
     reach = if piece.width < 0.35 { fiber_spread } else { 0.5 }
     not links.any(((id, link)) => {
-      distance_from(link, middle_of(piece)) < reach
+      distance_to_link(link.from, link.to, middle_of(piece)) < reach
         and could_be(piece.color, threads[id].dye, washes: (0, 25))
     })
   })

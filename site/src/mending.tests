@@ -1,14 +1,11 @@
 import ./picnic { Picnic }
-import ./scenes { darn, draw_by, press_mend, pull_out, smooth_flat, stroke, take_thread }
+import ./scenes {
+  darn, draw_by, press_mend, pull_out, rest, smooth_flat, stroke, take_thread, without,
+}
 import ./vector { Vector }
 
-// A blanket of 24 warps and 12 wefts, without some of its threads. Rows 5 and 6 and column 11 are
-// cream, the other rows and columns 7 and 16 are scarlet, and column 3 is navy.
-fn without(ids: [Int]) -> Picnic {
-  var picnic = Picnic(:hamper, 24, 12, :pinch)
-  for id in ids { pull_out(edit picnic, id) }
-  picnic
-}
+// These blankets have 24 warps and 12 wefts. Rows 5 and 6 and column 11 are cream, the other rows
+// and columns 7 and 16 are scarlet, and column 3 is navy.
 
 fn is_as_fresh(picnic: Picnic) -> Bool { picnic.blanket.weave == without([]).blanket.weave }
 
@@ -123,11 +120,6 @@ test "with no run, nothing changes, and a fresh blanket keeps its invitation" {
   picnic.mend()
   expect picnic.blanket == before.blanket and picnic.invitation == before.invitation
   expect picnic.refusal == :no_run_to_mend
-}
-
-fn rest(edit picnic: Picnic) {
-  picnic.lift()
-  while picnic.tick() {}
 }
 
 // The most by which any bead of a thread lies differently in two blankets.

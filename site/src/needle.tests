@@ -1,14 +1,9 @@
 import ./picnic { Picnic, Skein }
 import ./plaid { Plaid }
-import ./scenes { darn, draw_by, pull_out, smooth_flat, stroke, take_thread }
+import ./scenes { darn, draw_by, pull_out, rest, smooth_flat, stroke, take_thread, without }
 
-// A blanket of 24 warps and 12 wefts, without some of its threads. Its rows are navy at the top and
-// the bottom, and row 6 is cream. The others that these tests use are scarlet.
-fn without(ids: [Int]) -> Picnic {
-  var picnic = Picnic(:hamper, 24, 12, :pinch)
-  for id in ids { pull_out(edit picnic, id) }
-  picnic
-}
+// These blankets have 24 warps and 12 wefts. Their rows are navy at the top and the bottom, and
+// row 6 is cream. The others that these tests use are scarlet.
 
 fn span(picnic: Picnic, id: Size) -> (Int, Int) {
   thread = picnic.blanket.weave.threads[id]
@@ -118,8 +113,7 @@ test "an end that's woven in at a lost edge keeps its shape, even if it was lean
   smooth_flat(edit picnic)
   tip = take_thread(edit picnic, 20)
   stroke(edit picnic, :pinch, tip, Vector { x: 24.5, y: -3.0 })
-  picnic.lift()
-  while picnic.tick() {}
+  rest(edit picnic)
   beads = copy picnic.blanket.strands[20].beads
   darn(edit picnic, 2.0, 0.0)
   now = picnic.blanket.strands[20].beads

@@ -1,16 +1,6 @@
 import ./picnic { Picnic }
 import ./plaid { Plaid }
-import ./scenes { Scene, Step, scene_of, take_step }
-
-fn distance_from_yarn(beads: [Vector], point: Vector) -> F64 {
-  distances = List.filled_by(beads.size - 1, i => {
-    (way, offset) = (beads[i + 1] - beads[i], point - beads[i])
-    share = (offset.x * way.x + offset.y * way.y) / max(way.length().powi(2), 1e-9)
-    beads[i].toward(beads[i + 1], share.clamp(0.0, 1.0)).distance_to(point)
-  })
-
-  distances.min() else panic("a thread has links")
-}
+import ./scenes { Scene, Step, distance_to_link, scene_of, take_step }
 
 // Whether a pinch takes a thread that passes within `leeway`, or loose yarn that's lying nearby.
 fn takes_yarn_at(blanket: Blanket, point: Vector, leeway: F64) -> Bool {
@@ -21,7 +11,8 @@ fn takes_yarn_at(blanket: Blanket, point: Vector, leeway: F64) -> Bool {
     if is_nearby and not blanket.weave.threads[id].is_woven(bead) { return true }
   }
 
-  distance_from_yarn(beads, point) < leeway
+  distances = List.filled_by(beads.size - 1, i => distance_to_link(beads[i], beads[i + 1], point))
+  distances.any(distance => distance < leeway)
 }
 
 // The points along each thread at which a pinch misses. Close to a crossing it may take whichever

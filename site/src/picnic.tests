@@ -2,18 +2,11 @@ import ./ball_yarn { ball_yarn }
 import ./camera { Camera, Screen }
 import ./loose_yarn { loose_yarn }
 import ./plaid { Dye }
-import ./scenes { Deeds, Step, carry_out, could_be, give_input, smooth_flat, stroke, take_step }
+import ./scenes {
+  Deeds, Step, carry_out, could_be, give_input, rest, smooth_flat, stroke, take_step,
+}
 import ./stitches { stitches }
 import ./yarn { Piece }
-
-fn comes_to_rest(edit picnic: Picnic) -> Bool {
-  picnic.lift()
-  for _ in 0..600 {
-    if not picnic.tick() { return true }
-  }
-
-  false
-}
 
 test "whatever the hand does, only a pinch or a needle changes the weave, and it all comes to rest" (
   steps: List<Step>,
@@ -28,7 +21,7 @@ test "whatever the hand does, only a pinch or a needle changes the weave, and it
     expect pieces.all(piece => piece.from.length() < 100.0 and piece.to.length() < 100.0)
   }
 
-  expect comes_to_rest(edit picnic)
+  rest(edit picnic)
 }
 
 test "pulling out every weft frees the warps too, and leaves only the ball" {
@@ -40,7 +33,7 @@ test "pulling out every weft frees the warps too, and leaves only the ball" {
     expect picnic.pinch()?.id == weft
     picnic.move_hand(Vector { x: -40.0 })
     for _ in 0..30 { _ = picnic.tick() }
-    expect comes_to_rest(edit picnic)
+    rest(edit picnic)
   }
 
   expect picnic.blanket.weave.free_count() == 14 and picnic.blanket.ball.layers.size == 14
@@ -84,7 +77,7 @@ test "whatever is pulled out and darned, choosing Darn is painted, and it all co
   painted = picture_of(picnic)
   picnic.choose_tool(:darn)
   expect picture_of(picnic) == painted or picnic.tick()
-  expect comes_to_rest(edit picnic)
+  rest(edit picnic)
   expect picture_of(picnic).all(piece => piece.from.length() < 300.0 and piece.to.length() < 300.0)
 }
 
@@ -93,7 +86,7 @@ test "the ball shows the dyes of the threads that went onto it, with the last on
   for (id, dye) in [(4, Dye.navy), (1, Dye.gold), (7, Dye.scarlet)] {
     tip = copy picnic.blanket.strands[id].beads[0]
     stroke(edit picnic, :pinch, tip, tip - Vector { y: 50.0 })
-    expect comes_to_rest(edit picnic)
+    rest(edit picnic)
     top = ball_yarn(picnic.blanket.ball).last() else panic("there's yarn on the ball")
     expect could_be(top.color, dye, washes: (0, 12))
   }
@@ -176,7 +169,7 @@ test "picking up a long end doesn't wind its thread out, until it's pulled" {
   var picnic = Picnic(:hamper, 40, 16, :pinch)
   tip = copy picnic.blanket.strands[45].beads[0]
   stroke(edit picnic, :pinch, tip, tip - Vector { x: 20.0 }, ticks: 0)
-  expect comes_to_rest(edit picnic)
+  rest(edit picnic)
   grip = picnic.blanket.weave.grip(45)
   at = copy picnic.blanket.strands[45].beads[0]
   expect grip > 0 and at.x < -16.0

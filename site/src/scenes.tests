@@ -1,4 +1,5 @@
-// Blankets that have been played with, and a way to recognize a dye, for tests without a page.
+// What the tests without a page share: things to do to a blanket, blankets that have been played
+// with, and ways to judge what's drawn. Like the code, these tests count rows and columns from 0.
 import ./picnic { Picnic }
 import ./plaid { Dye, Plaid }
 import ./tool { Tool }
@@ -50,12 +51,34 @@ pub fn take_thread(edit picnic: Picnic, id: Size) -> Vector {
   panic("thread {id} can't be pinched")
 }
 
-// Draws a thread right out, and lets go of it.
-pub fn pull_out(edit picnic: Picnic, id: Size) {
+// Draws a thread right out, and lets go of it this far away.
+pub fn pull_out(edit picnic: Picnic, id: Size, distance: F64 = 200.0) {
   at = take_thread(edit picnic, id)
-  picnic.move_hand(at - picnic.blanket.weave.threads[id].direction() * 200.0)
+  picnic.move_hand(at - picnic.blanket.weave.threads[id].direction() * distance)
   while not picnic.blanket.weave.threads[id].is_free() { _ = picnic.tick() }
   picnic.lift()
+}
+
+// A Hamper blanket, once some of its threads have been pulled out.
+pub fn without(ids: [Int], columns: u8 = 24, rows: u8 = 12) -> Picnic {
+  var picnic = Picnic(:hamper, columns, rows, :pinch)
+  for id in ids { pull_out(edit picnic, id) }
+  picnic
+}
+
+// Lets go, and waits for everything to stop moving.
+pub fn rest(edit picnic: Picnic) {
+  picnic.lift()
+  expect_stillness(600, () => picnic.tick())
+}
+
+// `tick` lets a tick pass, and says whether anything moved.
+pub fn expect_stillness(ticks: Int, tick: fn() -> Bool) {
+  for _ in 0..ticks {
+    if not tick() { return }
+  }
+
+  panic("the blanket never came to rest")
 }
 
 // Draws a thread slowly out by its head, until the far end has come in by at least this many beads.
@@ -201,4 +224,12 @@ pub fn could_be(color: Color, dye: Dye, washes: (Int, Int) = (0, 72)) -> Bool {
   }
 
   false
+}
+
+// How far a point is from the straight link between two beads. It's worked out here, and not by
+// the code that finds yarn, so that the two can be compared.
+pub fn distance_to_link(from: Vector, to: Vector, point: Vector) -> F64 {
+  (way, offset) = (to - from, point - from)
+  share = (offset.x * way.x + offset.y * way.y) / max(way.length().powi(2), 1e-9)
+  from.toward(to, share.clamp(0.0, 1.0)).distance_to(point)
 }

@@ -1,8 +1,9 @@
-import ./picking { pinch_at }
 import ./picnic { Picnic }
 import ./plaid { Axis, Dye, Plaid }
 import ./raster { Raster, render }
-import ./scenes { Deeds, Scene, Step, carry_out, could_be, scene_of, stroke, take_step }
+import ./scenes {
+  Deeds, Scene, Step, carry_out, could_be, scene_of, smooth_flat, stroke, take_step, without,
+}
 import ./yarn { Color }
 
 // What's stamped last at each crossing: "|" for a warp, "-" for a weft, and "." for nothing. A
@@ -29,20 +30,15 @@ fn mark_at(pieces: [Piece], at: Vector) -> Text {
   }
 }
 
-fn pull_out(edit blanket: Blanket, id: Size) {
-  var pinch = pinch_at(blanket, blanket.strands[id].beads[0]) else panic("the fringe is there")
-  expect pinch.id == id
-  pinch.at = pinch.at * 20.0
-  for _ in 0..20 { _ = blanket.tug(edit pinch) }
-}
-
 test "the stitches show the twill, and then just the threads that are left" {
-  var blanket = Blanket(:hamper, 6, 4)
-  expect picture(blanket) == "||--|| |--||- --||-- -||--|"
-  pull_out(edit blanket, 7)
-  expect picture(blanket) == "||--|| :::::: --||-- -||--|"
-  pull_out(edit blanket, 2)
-  expect picture(blanket) == "||~-|| ::.::: --~|-- -|~--|"
+  (ids, expected) = each<(List<Int>, Str)>(
+    ([], "||--|| |--||- --||-- -||--|"),
+    ([7], "||--|| :::::: --||-- -||--|"),
+    ([7, 2], "||~-|| ::.::: --~|-- -|~--|"),
+  )
+  var picnic = without(ids, columns: 6, rows: 4)
+  smooth_flat(edit picnic)
+  expect picture(picnic.blanket) == expected
 }
 
 // The rest reads the pieces back wherever the cloth has got to. It goes by a thread's id and its
