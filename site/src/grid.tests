@@ -43,7 +43,20 @@ pub fn Grid.down_column(self, column: Int, count: Int) -> List<Vector> {
   List.filled_by(count, i => @at(column, i + 1))
 }
 
-// The pixels of each thread's beads on a fresh blanket, the warps first. A fringe lies untidily, so
+// The ids of the threads in a column and in a row.
+pub fn Grid.warp(self, column: Size) -> Size {
+  require 1 <= column <= @columns
+
+  column - 1
+}
+
+pub fn Grid.weft(self, row: Size) -> Size {
+  require 1 <= row <= @rows
+
+  @columns + row - 1
+}
+
+// The pixels of each thread's beads on a fresh blanket, by its id. A fringe lies untidily, so
 // only this can say just where it is.
 pub fn Grid.fresh_yarn(self) -> List<List<Vector>> {
   (blanket, camera) = (Picnic(:hamper, @columns, @rows, :pinch).blanket, @camera())

@@ -1,11 +1,11 @@
-// How loops lie while nobody holds them. Rows and columns count from 1 here.
+// How loops lie while nobody holds them.
 import random
 import test_tabs { becomes_true }
 import ./grid { Grid, laptop, phone }
 import ./helpers { choose, open_window, point, take_hold }
 import ./picnic { Picnic }
 import ./readings { loop_points_up, pulled_count }
-import ./scenes { Step, give_input, press_mend, stroke }
+import ./scenes { Deed, Deeds, Step, carry_out, give_input, stroke }
 import ./thread { Stretch }
 import ./tool { Tool }
 import ./vector { Vector }
@@ -65,13 +65,14 @@ fn pull_and_darn(edit picnic: Picnic, grid: Grid, id: Size, watched: Size) {
 test "the fresh loop doesn't spin while row 11, row 20 or column 27 is pulled out and darned" {
   set_time_limit(120s)
   var picnic = Picnic(:hamper, 72, 42, :pinch)
-  pull_and_darn(edit picnic, laptop, each(72 + 10, 72 + 19, 26), watched: 72 + 20)
+  id = each(laptop.weft(11), laptop.weft(20), laptop.warp(27))
+  pull_and_darn(edit picnic, laptop, id, watched: laptop.weft(21))
 }
 
 test "nor does it on a phone, for row 20" {
   set_time_limit(120s)
   var picnic = Picnic(:hamper, 32, 52, :pinch)
-  pull_and_darn(edit picnic, phone, 32 + 19, watched: 32 + 25)
+  pull_and_darn(edit picnic, phone, phone.weft(20), watched: phone.weft(26))
 }
 
 test "the loop is seen to keep pointing up while row 11 is pulled out and darned" with test_tabs {
@@ -97,7 +98,7 @@ test "a loop that has been drawn out and let go keeps pointing the way that it w
   held = only_outline(picnic, id)
   picnic.lift()
   watch(edit picnic, id, held)
-  pull_and_darn(edit picnic, laptop, 72 + 10, watched: id)
+  pull_and_darn(edit picnic, laptop, laptop.weft(11), watched: id)
 }
 
 // How long the links between an outline's beads are, on average. Yarn at rest has links of 1.
@@ -175,13 +176,14 @@ fn compare(outline: [Vector], was: Sighting) -> Text {
   if spread > 1.0 { "parted" } else { "left alone" }
 }
 
-type Move = play(Step) | mend
-
-fn watch_loops(moves: [Move]) -> Set<Text> {
+fn watch_loops(deeds: [Deed]) -> Set<Text> {
   var picnic = Picnic(:hamper, 12, 8, :pinch), watcher = Watcher {}
   watcher.look(picnic)
-  for move in moves {
-    if move is :play(step) { give_input(edit picnic, step) } else { press_mend(edit picnic) }
+  for deed in deeds {
+    if deed is :play(step) { give_input(edit picnic, step) } else { carry_out(edit picnic, deed) }
+
+    // These feel along a thread, so they may have picked up any loop while nobody was watching.
+    if deed is :pull(_) | :draw(_, _) { watcher.seen.clear() }
     for _ in 0..8 {
       watcher.look(picnic)
       _ = picnic.tick()
@@ -194,26 +196,28 @@ fn watch_loops(moves: [Move]) -> Set<Text> {
 }
 
 test "whatever the hand does, a loop that it isn't holding keeps its shape and its heading" (
-  moves: List<Move>,
+  deeds: Deeds,
+  steps: List<Step>,
 ) {
   set_time_limit(120s)
-  _ = watch_loops(moves)
+  _ = watch_loops(deeds)
+  _ = watch_loops(steps.map(step => Deed.play(step)))
 }
 
 test "that's so in long sessions too, where loops are let go, parted and drawn in by their own thread" {
   set_time_limit(120s)
   var rng = random.new(3), outcomes = List<Text>()
   for _ in 0..60 {
-    var moves = List<Move>()
+    var deeds = List<Deed>()
     for _ in 0..20 {
       (x, y) = (rng.below(56), rng.below(48))
       tool = if rng.chance(0.6) { Tool.pinch } else { Tool.all[rng.below(5)] }
-      moves.push(:play(:press(tool, u8(x), u8(y))))
-      moves.push(:play(:move(i8(x - 52 + rng.below(81)), i8(y - 52 + rng.below(81)))))
-      if rng.chance(0.1) { moves.push(:mend) }
+      deeds.push(:play(:press(tool, u8(x), u8(y))))
+      deeds.push(:play(:move(i8(x - 52 + rng.below(81)), i8(y - 52 + rng.below(81)))))
+      if rng.chance(0.1) { deeds.push(:mend) }
     }
 
-    outcomes.append(watch_loops(moves).keys())
+    outcomes.append(watch_loops(deeds).keys())
   }
 
   for kind in ["left alone", "let go", "parted", "drawn in"] {
