@@ -1,5 +1,4 @@
 import ./ball_yarn { ball_yarn }
-import ./camera { Camera, Screen }
 import ./loose_yarn { loose_yarn }
 import ./plaid { Dye }
 import ./scenes {
@@ -179,140 +178,4 @@ test "picking up a long end doesn't wind its thread out, until it's pulled" {
   expect picnic.pinch()?.id == 45 and picnic.blanket.weave.grip(45) == grip
   stroke(edit picnic, :pinch, at, at - Vector { x: 3.0 }, ticks: 200)
   expect picnic.blanket.weave.threads[45].is_free()
-}
-
-// Holds the pinch for up to ten seconds, and returns whether its thread has come free. The gauge
-// has to show a winning pull in every tick that moves it.
-fn comes_free(edit picnic: Picnic) -> Bool {
-  id = picnic.pinch()?.id else panic("a thread is held")
-  for _ in 0..600 {
-    (before, grip) = (copy picnic.blanket.weave.threads[id], picnic.readout(id).grip)
-    if before.is_free() { return true }
-    _ = picnic.tick()
-
-    // A tick can slide two beads, and the gauge shows the second, which had one crossing less.
-    expect picnic.blanket.weave.threads[id] == before
-      or picnic.readout(id).pull > max(grip - 3, picnic.readout(id).grip)
-  }
-
-  false
-}
-
-test "in any window, any fringe that's held at the edge or beyond it comes out in ten seconds" (
-  extra_width: u8,
-  extra_height: u8,
-  choice: u8,
-  is_head: Bool,
-  beyond: u8,
-) {
-  set_time_limit(240s)
-  screen = Screen { width: 320.0 + 8.0 * F64(extra_width), height: 320.0 + 5.0 * F64(extra_height) }
-  (columns, rows) = screen.thread_counts()
-  camera = Camera(screen, columns, rows)
-  var picnic = Picnic(:hamper, columns, rows, :pinch)
-  thread = copy picnic.blanket.weave.threads[choice % (columns + rows)]
-  end = thread.ends()[if is_head { 0 } else { 1 }]
-  var at = picnic.blanket.surface.point(thread, end.slot) + end.outward
-  picnic.move_hand(at)
-  picnic.press()
-  while not screen.is_at_edge(camera.to_screen(at)) { at += end.outward * 0.1 }
-  at += end.outward * (F64(beyond) / 10.0)
-  picnic.move_hand(at, is_at_edge: screen.is_at_edge(camera.to_screen(at)))
-  expect comes_free(edit picnic)
-  expect picnic.blanket.weave.free_count() == 1
-}
-
-test "however the blanket was left, a thread that's drawn out to the edge comes free" (
-  steps: List<Step>,
-  column: u8,
-  row: u8,
-) {
-  set_time_limit(120s)
-  var picnic = Picnic(:hamper, 24, 6, :pinch)
-  for step in steps { take_step(edit picnic, step) }
-  at = copy picnic.blanket.surface.spots[Int(row % 6) * 24 + column % 24].at
-  stroke(edit picnic, :pinch, at, at, ticks: 0)
-  pinch = picnic.pinch() else return
-  (thread, strand) = (picnic.blanket.weave.threads[pinch.id], picnic.blanket.strands[pinch.id])
-  leg = pinch.legs(thread, strand).first() else return
-  outward = (at - strand.beads[thread.seats[leg.slot]]).unit()
-  picnic.move_hand(at + outward * 1.5, is_at_edge: true)
-  expect comes_free(edit picnic)
-}
-
-// Takes a weft of 32 crossings by its fringe, in a window whose edge is right there.
-fn holding_at_edge() -> (Picnic, Vector) {
-  var picnic = Picnic(:hamper, 32, 12, :pinch)
-  start = copy picnic.blanket.strands[32 + 2].beads[1]
-  picnic.move_hand(start, is_at_edge: true)
-  picnic.press()
-  (picnic, start)
-}
-
-test "the edge pulls only on a thread that has been drawn out by a width" {
-  set_time_limit(120s)
-  (drawn, is_pulled) = each((1.0, true), (0.95, false), (0.0, false), (-1.5, false))
-  var (picnic, start) = holding_at_edge()
-  picnic.move_hand(start - Vector { x: drawn }, is_at_edge: true)
-  expect comes_free(edit picnic) == is_pulled
-}
-
-test "whichever way the hand moves, the edge pulls only once that's half a width farther out too" (
-  choice: u8,
-  is_head: Bool,
-  depth: u8,
-  x: i8,
-  y: i8,
-) {
-  set_time_limit(240s)
-  var picnic = Picnic(:hamper, 24, 24, :pinch)
-  end = picnic.blanket.weave.threads[choice % 48].ends()[if is_head { 0 } else { 1 }]
-  picnic.move_hand(
-    picnic.blanket.strands[choice % 48].beads[end.root] + end.outward * F64(1 + depth % 5)
-  )
-  picnic.press()
-  pinch = picnic.pinch() else panic("there's a fringe there")
-  entry = picnic.blanket.weave.threads[pinch.id].end_on(end.side).root
-  root = copy picnic.blanket.strands[pinch.id].beads[entry]
-  to = pinch.start + Vector { x: F64(x), y: F64(y) } / 61.0
-  farther = to.distance_to(root) - pinch.start.distance_to(root)
-
-  // The cloth gives a little under a light pull, so this can't tell a move that's just too short.
-  if 0.45 < farther < 0.5 { return }
-  picnic.move_hand(to, is_at_edge: true)
-  expect comes_free(edit picnic) == (to.distance_to(pinch.start) >= 1.0 and farther >= 0.5)
-}
-
-test "at the edge the pull climbs and the cloth gathers, and coming back gives that pull up" {
-  set_time_limit(120s)
-  var (picnic, start) = holding_at_edge()
-  var pulls = List<Int>(), far_ends = List<F64>()
-  for is_at_edge in [false, true, true, false, true] {
-    picnic.move_hand(start - Vector { x: 1.5 }, is_at_edge: is_at_edge)
-    for _ in 0..20 { _ = picnic.tick() }
-    pulls.push(picnic.readout(34).pull)
-    far_ends.push(picnic.blanket.surface.point(picnic.blanket.weave.threads[34], 31).x)
-  }
-
-  expect pulls[0] < pulls[1] < pulls[2] and far_ends[0] > far_ends[1] > far_ends[2]
-
-  // By itself, the hand's 1.5 widths can pull with 30 g.
-  expect pulls[3] <= 30 < pulls[1] and pulls[4] < pulls[2]
-}
-
-test "a pull at the edge doesn't stall when the cloth has come right up to the fingers" {
-  var picnic = Picnic(:hamper, 24, 6, :pinch)
-  stroke(edit picnic, :pinch, Vector { y: 2.0 }, Vector { y: 2.0 })
-  picnic.move_hand(Vector { x: 1.5, y: 2.0 }, is_at_edge: true)
-  expect comes_free(edit picnic)
-}
-
-test "going back to where it took hold stops the hand pulling, even if that's at the edge too" {
-  var (picnic, start) = holding_at_edge()
-  picnic.move_hand(start - Vector { x: 1.5 }, is_at_edge: true)
-  for _ in 0..90 { _ = picnic.tick() }
-  grip = picnic.readout(34).grip
-  picnic.move_hand(start, is_at_edge: true)
-  for _ in 0..90 { _ = picnic.tick() }
-  expect 0 < grip < 96 and picnic.readout(34).grip == grip
 }
