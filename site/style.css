@@ -202,7 +202,7 @@ header {
 }
 .mend:hover { background: #ebe0c8 }
 .skeins ~ .mend { height: 30px }
-.refusal { color: var(--scarlet) }
+.darn-notice { color: var(--scarlet) }
 .skeins + p { grid-column: 1 / -1; font-size: 12px; line-height: 1 }
 .skeins { display: flex; gap: 2px; font-variant-numeric: tabular-nums }
 .counts { display: grid; align-content: center; font-size: 12px; line-height: 12px }
@@ -271,7 +271,7 @@ header {
   .panel { width: min(364px, 100vw - 284px); height: 52px; font-size: 12px }
   .gauge { gap: 1px }
   /* This leaves room under the dyes for two lines from Mend. */
-  .darn-panel:has(.refusal) { row-gap: 0 }
+  .darn-panel:has(.darn-notice) { row-gap: 0 }
   .skeins + p { font-size: 11px }
   .tools { gap: 0 }
   .tools button { flex: none; width: auto; min-width: 44px; height: 48px; padding-inline: 9px }

@@ -1,15 +1,11 @@
-// What the panel shows for Darn: the yarn that's on the ball, Mend, and why a press did nothing.
+// What the panel shows for Darn: the yarn that's on the ball, Mend, and a hint or a notice.
 import ./keyboard
+import ./notice { usual_hint }
 import ./picnic { Skein }
 import ./session
-import ./tool { Tool }
 
 pub view DarnPanel() {
-  live note: Text = match (session.refusal, session.chosen_dye) {
-    (some(refusal), _) => refusal.message()
-    (none, some(dye)) => "Hold on a run to darn it with {dye.name}."
-    (none, none) => Tool.darn.hint
-  }
+  live words = session.notice?.message() else usual_hint(session.chosen_dye)
 
   <div class="darn-panel">
     if not session.skeins.is_empty() {
@@ -18,7 +14,7 @@ pub view DarnPanel() {
         for skein in session.skeins { <SkeinButton skein={skein}/> }
       </div>
     }
-    <p id="hint" class.refusal={session.refusal is not none} aria-live="polite">{@note}</p>
+    <p id="hint" class.darn-notice={session.notice is not none} aria-live="polite">{@words}</p>
     <button
       class="plain mend"
       data-tip="Darn every run"

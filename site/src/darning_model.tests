@@ -1,6 +1,7 @@
 // Compares darning and mending with a plain model of README.md's rules.
 import random
 import ./needle { Refusal }
+import ./notice { Notice }
 import ./picnic { Picnic, Skein }
 import ./plaid { Axis, Dye, Plaid }
 import ./runs { Run }
@@ -140,7 +141,7 @@ fn check_darn(edit picnic: Picnic, hold: Hold) -> Text {
 
   picnic.press()
   for _ in 0..hold.ticks % 20 { _ = picnic.tick() }
-  expect picnic.refusal == refusal and lanes_of(picnic) == expected
+  expect picnic.notice == refusal.map(why => Notice.refusal(why)) and lanes_of(picnic) == expected
   check_ball(picnic)
   outcome
 }
@@ -191,7 +192,7 @@ fn check_mend(edit picnic: Picnic) -> Text {
   }
 
   // Each thing that can be wrong is judged by itself, against the panel's own words.
-  said = picnic.refusal?.message() else ""
+  said = picnic.notice?.message() else ""
   had_run = not runs_of(before).is_empty()
   is_short = had_run and lanes.any(lane => lane.beads.has(none))
   has_other_dye = filled.any(id => lanes[id].dye != fresh_dye(plaid, id))
@@ -201,7 +202,7 @@ fn check_mend(edit picnic: Picnic) -> Text {
   expect picnic.marked == Set.of(runs_of(lanes).map(run => run.id)).keys()
   expect said.contains("marked thread ") == (picnic.marked.size == 1)
   expect said.contains("marked threads") == (picnic.marked.size > 1)
-  expect (picnic.refusal is none) == (had_run and not is_short and not has_other_dye)
+  expect (picnic.notice is none) == (had_run and not is_short and not has_other_dye)
 
   mended = copy picnic.blanket
   picnic.mend()

@@ -1,41 +1,45 @@
 // Mend, which sends a needle along every run, just as a hand would but all in one go.
 import ./blanket { Blanket }
-import ./needle { Needle, Refusal }
+import ./needle { Needle }
 import ./plaid { Axis, Dye }
 import ./runs { Run, all_runs, threads_with_runs }
 import ./thread { Side }
 import ./weave { Weave }
 
-// The ways in which one press has failed to bring the checks back. Of the threads that are too
-// short, those that still have a run are `marked`.
-pub data Shortfall { is_short: Bool, marked: Size, has_swapped_dye: Bool }
+// What a press has to report, unless it has brought all the checks back.
+pub type Report = nothing_to_mend | fell_short(Shortfall)
 
-// Each of these has to fit on one line of the smallest panel.
-table too_short(marked: Size) -> Str {
-  0    => "Some threads are too short to rebuild the edge."
-  1    => "The marked thread is too short. Pull it out."
-  else => "The marked threads are too short. Pull them out."
-}
+// One press can fall short in both ways.
+pub data Shortfall { shortage: Shortage?, has_swapped_dye: Bool }
 
-pub fn Shortfall.message(self) -> Text {
-  var sentences = List<Text>()
-  if @is_short { sentences.push(too_short(@marked)) }
-  if @has_swapped_dye {
-    sentences.push("A dye is in use elsewhere, so another stands in.")
+// What has been left empty, since some threads are too short.
+pub type Shortage =
+  // The ids of the threads that still have a run.
+  | runs_left_in(List<Int>)
+  // Only places that no thread reaches, which have nothing to cross and so aren't runs.
+  | edge_out_of_reach
+
+// The ids of the threads that the press has left with a run.
+pub fn threads_to_mark(report: Report?) -> List<Int> {
+  if report is some(:fell_short(shortfall)) and shortfall.shortage is some(:runs_left_in(ids)) {
+    return ids
   }
 
-  sentences.join(" ")
+  []
 }
 
-// Returns what it fell short of, if anything.
-pub fn mend(edit blanket: Blanket) -> Refusal? {
+pub fn mend(edit blanket: Blanket) -> Report? {
   claim blanket.weave.is_mended()
   claim if (old blanket).weave.is_mended() { identical(blanket, old blanket) }
   claim blanket.weave.has_only_gained_on(old blanket.weave)
   claim blanket.weave.has_same_yarn_as(old blanket.weave)
   claim if (old blanket).is_wound_up() { blanket.is_wound_up() }
+  claim every id in threads_to_mark(result) { 0 <= id < blanket.weave.threads.size }
+  claim every id in 0..blanket.weave.threads.size {
+    threads_to_mark(result).has(id) == blanket.weave.has_run(id)
+  }
 
-  if all_runs(blanket.weave).is_empty() { return :no_run_to_mend }
+  if threads_with_runs(blanket.weave).is_empty() { return :nothing_to_mend }
 
   // A row that's darned in at a lost edge makes a run of the next one.
   var has_swapped_dye = false
@@ -48,15 +52,16 @@ pub fn mend(edit blanket: Blanket) -> Refusal? {
     while not needle.is_done() { needle.sew(edit blanket) }
   }
 
-  // Short threads needn't leave a run, since a place that none of them reaches has nothing to
-  // cross.
-  is_short = blanket.weave.threads.any(thread => thread.end - thread.first < thread.seats.size)
-  if not (is_short or has_swapped_dye) { return none }
-  :fell_short(Shortfall {
-    is_short,
-    marked: threads_with_runs(blanket.weave).size,
-    has_swapped_dye,
-  })
+  shortage = shortage_in(blanket.weave)
+  if shortage is none and not has_swapped_dye { return none }
+  :fell_short(Shortfall { shortage, has_swapped_dye })
+}
+
+fn shortage_in(weave: Weave) -> Shortage? {
+  ids = threads_with_runs(weave)
+  if not ids.is_empty() { return :runs_left_in(ids) }
+  has_empty_place = weave.threads.any(thread => thread.end - thread.first < thread.seats.size)
+  if has_empty_place { :edge_out_of_reach } else { none }
 }
 
 // A needle lays its own end out afresh, but an end that it only crosses keeps its shape. So

@@ -20,7 +20,7 @@ test "every empty row and column gets its fresh dye, and can be pulled out and m
     picnic.choose_tool(:darn)
     picnic.pick_dye(:cream)
     picnic.mend()
-    expect is_as_fresh(picnic) and picnic.refusal is none
+    expect is_as_fresh(picnic) and picnic.notice is none
     expect picnic.blanket.ball.layers == [] and picnic.chosen_dye() is none
   }
 }
@@ -62,13 +62,12 @@ test "a column whose dye was darned in elsewhere gets one that no other is waiti
   darn(edit picnic, 3.0, 2.0, dye: :cream)
   press_mend(edit picnic)
   expect dyes_of(picnic, [3, 7, 11, 16]) == [:cream, :scarlet, :navy, :scarlet]
-  expect picnic.refusal
-    == :fell_short(Shortfall { is_short: false, marked: 0, has_swapped_dye: true })
+  expect picnic.notice == :report(:fell_short(Shortfall { shortage: none, has_swapped_dye: true }))
   expect picnic.blanket.weave.free_count() == 0
 
   for id in [3, 11] { pull_out(edit picnic, id) }
   press_mend(edit picnic)
-  expect is_as_fresh(picnic) and picnic.refusal is none
+  expect is_as_fresh(picnic) and picnic.notice is none
 }
 
 test "a thread that's too short goes as far as it reaches, and the rest is mended round it" {
@@ -78,8 +77,8 @@ test "a thread that's too short goes as far as it reaches, and the rest is mende
   for _ in 0..2 {
     press_mend(edit picnic)
     expect [26, 30, 22].map(id => picnic.blanket.weave.grip(id)) == [63, 72, 33]
-    expect picnic.refusal
-      == :fell_short(Shortfall { is_short: true, marked: 1, has_swapped_dye: false })
+    expect picnic.notice
+      == :report(:fell_short(Shortfall { shortage: :runs_left_in([26]), has_swapped_dye: false }))
     expect picnic.blanket.weave.free_count() == 0
   }
 
@@ -110,7 +109,7 @@ test "a corner that neither thread reaches isn't a run, but Mend still says that
   press_mend(edit picnic)
   weave = picnic.blanket.weave
   expect weave.grip(24 + 2) == 72 and not weave.crosses(23, 11) and all_runs(weave) == []
-  expect (picnic.refusal?.message() else "").contains("too short")
+  expect picnic.notice?.message() == "Some threads are too short to rebuild the edge."
 }
 
 test "with no run, nothing changes, and a fresh blanket keeps its invitation" {
@@ -119,7 +118,7 @@ test "with no run, nothing changes, and a fresh blanket keeps its invitation" {
   before = copy picnic
   picnic.mend()
   expect picnic.blanket == before.blanket and picnic.invitation == before.invitation
-  expect picnic.refusal == :no_run_to_mend
+  expect picnic.notice == :report(:nothing_to_mend)
 }
 
 // The most by which any bead of a thread lies differently in two blankets.

@@ -1,6 +1,5 @@
 // The needle, which weaves along one run for as long as the hand stays down.
 import ./blanket { Blanket }
-import ./mending { Shortfall }
 import ./plaid { Axis, Dye }
 import ./runs { Run, run_at }
 import ./thread { Side }
@@ -10,18 +9,8 @@ import ./weave { Weave }
 // That's 30 places a second.
 const ticks_per_place = 2
 
-// Why a press can do nothing, or why Mend hasn't brought all the checks back.
-pub type Refusal = no_run | no_yarn(Dye, Axis) | too_short | no_run_to_mend | fell_short(Shortfall)
-
-pub fn Refusal.message(self) -> Text {
-  match self {
-    :no_run => "There's no run here."
-    :no_yarn(dye, axis) => "No {dye.name} {axis.name} on the ball"
-    :too_short => "This thread is too short and has to be pulled out first."
-    :no_run_to_mend => "There's no run to mend."
-    :fell_short(shortfall) => shortfall.message()
-  }
-}
+// Why a press can do nothing.
+pub type Refusal = no_run | no_yarn(Dye, Axis) | too_short
 
 pub type Needle {
   pub readonly id: Size,

@@ -77,7 +77,7 @@ test "a short end is woven in by the threads that cross it, as far as it reaches
 
   expect span(picnic, 26) == (0, 22)
   darn(edit picnic, 23.0, 2.0, dye: :cream)
-  expect picnic.refusal == :too_short and picnic.blanket.spares(:weft, :cream).size == 1
+  expect picnic.notice == :refusal(:too_short) and picnic.blanket.spares(:weft, :cream).size == 1
 }
 
 test "a thread's own end is woven in as far as it reaches, whichever dye is chosen" {
@@ -98,14 +98,14 @@ test "a refusal stays until the next press or choice, or until another run is po
   picnic.move_hand(Vector { x: 4.0, y: 2.5 })
   picnic.move_hand(Vector { x: 4.0, y: 9.0 })
   picnic.withdraw_hand()
-  expect picnic.refusal == :no_yarn(:cream, :weft)
+  expect picnic.notice == :refusal(:no_yarn(:cream, :weft))
   match each(0..3) {
     0 => picnic.pick_dye(:scarlet)
     1 => picnic.choose_tool(:darn)
     else => picnic.move_hand(Vector { x: 11.0, y: 9.0 })
   }
 
-  expect picnic.refusal is none
+  expect picnic.notice is none
 }
 
 test "an end that's woven in at a lost edge keeps its shape, even if it was leaning" {

@@ -3,12 +3,13 @@
 import ./blanket { Blanket }
 import ./fraying { Nail }
 import ./mending
-import ./needle { Needle, Refusal }
+import ./needle { Needle }
+import ./notice { Notice }
 import ./picking { pinch_at }
 import ./pinch { Pinch }
 import ./plaid { Dye, Plaid }
 import ./readout { Readout }
-import ./runs { Run, run_at, threads_with_runs }
+import ./runs { Run, run_at }
 import ./tool { Tool }
 import ./vector { Vector }
 
@@ -39,8 +40,8 @@ pub type Picnic {
   slip_ticks_left: Int = 0,
   // The dye that was picked to darn with, until it runs out.
   picked_dye: Dye? = none,
-  // Why the last press with Darn did nothing, or what Mend fell short of.
-  pub readonly refusal: Refusal? = none,
+  // Why the last press with Darn did nothing, or what Mend has to report.
+  pub readonly notice: Notice? = none,
   // The threads that the last Mend left with a run, but for those that have been pinched since, or
   // have come free.
   pub readonly marked: List<Int> = [],
@@ -89,12 +90,12 @@ pub fn Picnic.choose_tool(edit self, tool: Tool) {
   @lift()
   if tool == :darn { @blanket.wind_up() }
   @tool = tool
-  @refusal = none
+  @notice = none
 }
 
 pub fn Picnic.pick_dye(edit self, dye: Dye) {
   @picked_dye = dye
-  @refusal = none
+  @notice = none
   @forget_spent_dye()
 }
 
@@ -120,9 +121,9 @@ pub fn Picnic.chosen_dye(self) -> Dye? { @picked_dye else (try @skeins().first()
 
 // A hand that's at the window's edge goes on pulling a thread that it has drawn out.
 pub fn Picnic.move_hand(edit self, to: Vector, is_at_edge: Bool = false) {
-  // A refusal doesn't hold for another run.
-  if @refusal is not none and run_at(@blanket, to) is some(run) and @chosen_run() != run {
-    @refusal = none
+  // A notice doesn't hold for another run.
+  if @notice is not none and run_at(@blanket, to) is some(run) and @chosen_run() != run {
+    @notice = none
   }
 
   @hand = to
@@ -148,9 +149,9 @@ pub fn Picnic.press(edit self) {
 }
 
 fn Picnic.thread_needle(edit self, at: Vector) -> Gesture {
-  @refusal = none
+  @notice = none
   needle = Needle(@blanket, at, @chosen_dye()) catch refusal {
-    @refusal = refusal
+    @notice = :refusal(refusal)
     return :resting
   }
 
@@ -172,8 +173,9 @@ pub fn Picnic.mend(edit self) {
 
   if @tool != :darn { return }
   @lift()
-  @refusal = mending.mend(edit @blanket)
-  @marked = threads_with_runs(@blanket.weave)
+  report = mending.mend(edit @blanket)
+  @marked = mending.threads_to_mark(report)
+  @notice = report.map(told => Notice.report(told))
   @forget_spent_dye()
 }
 

@@ -2,7 +2,7 @@
 // large to be a var, so handlers send it their input and it publishes what the views need.
 import browser
 import ./camera { Screen }
-import ./needle { Refusal }
+import ./notice { Notice }
 import ./picnic { Picnic, Skein, ticks_per_second }
 import ./plaid { Dye, Plaid }
 import ./readout { Readout }
@@ -38,7 +38,7 @@ pub var tool = Tool.pinch
 pub var readout: Readout? = none
 pub var skeins: List<Skein> = []
 pub var chosen_dye: Dye? = none
-pub var refusal: Refusal? = none
+pub var notice: Notice? = none
 
 // Where on the screen to invite a first pull.
 pub var invitation: Vector? = none
@@ -144,7 +144,7 @@ fn show(session: Session, has_moved: Bool) {
   @readout = chosen.map(id => picnic.readout(id))
   @skeins = if picnic.tool == :darn { picnic.skeins() } else { [] }
   @chosen_dye = if picnic.tool == :darn { picnic.chosen_dye() } else { none }
-  @refusal = picnic.refusal
+  @notice = picnic.notice
   @invitation = picnic.invitation.map(tip => session.stage.camera.to_screen(tip))
   @thread_count = picnic.blanket.weave.threads.size
   @free_count = picnic.blanket.weave.free_count()
