@@ -291,33 +291,36 @@ fn pressure(point: Vector, center: Vector, radius: F64) -> F64 {
   ease((radius + 1.0 - point.distance_to(center)) / 3.0)
 }
 
-// Lets a tick pass, and returns whether anything moved. A held thread is left to `tug`.
+// Lets a tick pass, and returns whether anything moved.
 pub fn Blanket.settle(edit self, held: Pinch? = none) -> Bool {
-  var has_moved = not @drape.is_still
-  if has_moved {
+  has_cloth_moved = not @drape.is_still
+  if has_cloth_moved {
     @drape.tick()
     @surface.follow(@drape, @spacings, is_creasing: held is not none)
-    for id, thread in @weave.threads {
-      @strands[id].ride(
-        thread,
-        @surface,
-        held_bead: if held?.id == id { held?.head_bead } else { none },
-      )
-    }
   }
 
+  var has_yarn_moved = false
   for id, thread in @weave.threads {
     edit strand = @strands[id]
-    if thread.is_free() and held?.id != id {
-      if @ball.reel_in(id, thread, edit strand) { has_moved = true }
-    } else if not strand.is_settled() {
-      if held?.id != id {
-        strand.follow(thread.loose_stretches().filter(yarn => not yarn.is_loop()))
+
+    // The loose yarn of a thread that's held is left to `tug`.
+    if held is some(pinch) and pinch.id == id {
+      if has_cloth_moved {
+        strand.ride(thread, @surface, held_loop: pinch.held_loop(thread))
       }
 
-      has_moved = true
+      if not strand.is_settled() { has_yarn_moved = true }
+      continue
+    }
+
+    if has_cloth_moved { strand.ride(thread, @surface) }
+    if thread.is_free() {
+      if @ball.reel_in(id, thread, edit strand) { has_yarn_moved = true }
+    } else if not strand.is_settled() {
+      strand.follow(thread.loose_stretches())
+      has_yarn_moved = true
     }
   }
 
-  has_moved
+  has_cloth_moved or has_yarn_moved
 }

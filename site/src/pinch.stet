@@ -194,7 +194,7 @@ pub fn Pinch.drop_free_side(edit self, thread: Thread) {
   }
 }
 
-// The loop that's in the fingers, if they have one.
+// The loop that's in the fingers, if they have one. Nothing else decides that.
 pub fn Pinch.held_loop(self, thread: Thread) -> Stretch? {
   thread.loops().first_where(yarn => yarn.has_yarn_after(@head_bead))
 }
@@ -207,24 +207,7 @@ pub fn Pinch.next_loop(self, thread: Thread, side: Side) -> Stretch? {
   }
 }
 
-// Brings the held beads to the fingers, unless they're still woven in. The thread's ends follow,
-// and so does the loop that's held.
+// Takes the loose yarn along with the fingers.
 pub fn Pinch.drag(self, thread: Thread, edit strand: Strand) {
-  var stretches = thread.loose_stretches()
-  stretches.retain(yarn => not yarn.is_loop() or yarn.has_yarn_after(@head_bead))
-  for bead in [@head_bead, @tail_bead] {
-    if thread.is_woven(bead) { continue }
-    strand.move(bead, @at)
-    stretches = stretches.flat_map(stretch => split(stretch, bead))
-  }
-
-  strand.follow(stretches)
-}
-
-fn split(stretch: Stretch, bead: Int) -> List<Stretch> {
-  if not (stretch.from <= bead <= stretch.to) { return [stretch] }
-  [
-    Stretch { ..stretch, to: bead, is_to_fixed: true },
-    Stretch { ..stretch, from: bead, is_from_fixed: true },
-  ]
+  strand.drag(thread, [@head_bead, @tail_bead], @held_loop(thread), @at)
 }

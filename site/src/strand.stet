@@ -1,6 +1,7 @@
 // Where each bead of a thread is. The woven ones go with the cloth, and the loose ones are dragged
-// along after them, like a chain on a rough floor.
-import math { pi, tau }
+// along after them, like a chain on a rough floor. A loop is only dragged by the fingers, and
+// otherwise keeps the shape that `loops` gives it.
+import ./loops
 import ./noise { drift, ease, speckle }
 import ./surface { Surface }
 import ./thread { End, Side, Stretch, Thread }
@@ -12,9 +13,6 @@ const least_move = 0.004
 
 const carried_beads = 30
 const short_end = 10
-
-// A loop that lies open bows out to each side by up to this share of its length.
-const teardrop_width = 0.16
 
 // Yarn that's waiting to be darned in lies about this far from its run, so that the run can be
 // seen.
@@ -47,24 +45,6 @@ pub fn Strand.new(thread: Thread, surface: Surface, seed: Int) -> Strand {
   var strand = Strand { beads, seed }
   strand.seat(thread, surface)
   strand
-}
-
-// Lays the beads between two woven ones in a teardrop, and returns where its tip is.
-pub fn Strand.lay_loop(edit self, from: Int, to: Int) -> Vector {
-  (start, finish, size) = (@beads[from], @beads[to], F64(to - from))
-  for bead in from + 1..to {
-    share = F64(bead - from) / size
-    rise = (share * pi).sin()
-    outline = Vector {
-      x: -teardrop_width * rise * (share * tau).sin() + 0.1 * rise,
-      y: -0.42 * rise,
-    }
-
-    @beads[bead] = start.toward(finish, share) + outline * size
-  }
-
-  @unsettled_ticks = 0
-  @beads[(from + to) / 2]
 }
 
 // Brings an end halfway to lying in loose waves, ahead of its root and over to one side. Left to
@@ -100,8 +80,8 @@ pub fn Strand.seat(edit self, thread: Thread, surface: Surface) {
 }
 
 // Moves with the cloth. The fringe is stiff enough to be carried along, where a long end is not.
-// A loop goes with its roots, unless the fingers have it by `held_bead`.
-pub fn Strand.ride(edit self, thread: Thread, surface: Surface, held_bead: Int? = none) {
+// Each loop but the one that's held goes with its roots.
+pub fn Strand.ride(edit self, thread: Thread, surface: Surface, held_loop: Stretch? = none) {
   for end in thread.ends() {
     shift = surface.point(thread, end.slot) - @beads[end.root]
     if shift.length() < least_move { continue }
@@ -110,67 +90,26 @@ pub fn Strand.ride(edit self, thread: Thread, surface: Surface, held_bead: Int? 
     }
   }
 
-  loops = thread.loops().filter(yarn => not (held_bead is some(bead) and yarn.has_yarn_after(bead)))
-  roots = loops.map(yarn => (@beads[yarn.from], @beads[yarn.to]))
+  carried = thread.loops().filter(yarn => yarn != held_loop)
+  roots = carried.map(yarn => (@beads[yarn.from], @beads[yarn.to]))
   @seat(thread, surface)
-  for i, yarn in loops {
+  for i, yarn in carried {
     (first, last) = (@beads[yarn.from] - roots[i].0, @beads[yarn.to] - roots[i].1)
-    for bead in yarn.from + 1..yarn.to { @beads[bead] += first.toward(last, share_of(yarn, bead)) }
+    loops.carry(edit @beads, yarn, first, last)
   }
 }
 
-// How far along a stretch one of its beads is, from 0 to 1.
-fn share_of(yarn: Stretch, bead: Int) -> F64 { F64(bead - yarn.from) / F64(yarn.to - yarn.from) }
-
-// A loop that was stretched in the fingers bows open as it springs back.
-pub fn Strand.spring_back(edit self, yarn: Stretch) {
-  (start, finish, size) = (@beads[yarn.from], @beads[yarn.to], F64(yarn.to - yarn.from))
-  bow = (length_of(@beads[yarn.from..yarn.to + 1]) - size).clamp(0.0, teardrop_width * size)
-  var aside = (@beads[(yarn.from + yarn.to) / 2] - start.toward(finish, 0.5)).unit().sideways()
-  if (start + aside).distance_to(finish) < (start - aside).distance_to(finish) { aside = -aside }
-  for bead in yarn.from + 1..yarn.to {
-    share = share_of(yarn, bead)
-    @beads[bead] += aside * (bow * (share * pi).sin() * (share * tau).sin())
-  }
-
-  @refit(yarn, yarn)
+// Lays a loop between two woven beads, and returns where its tip is.
+pub fn Strand.lay_loop(edit self, from: Int, to: Int) -> Vector {
+  loops.lay_teardrop(edit @beads, from, to)
+  @unsettled_ticks = 0
+  @beads[(from + to) / 2]
 }
 
-// A loop gives up one bead, to yarn that's sliding out of the cloth from this `side` of the
-// fingers.
+pub fn Strand.spring_back(edit self, yarn: Stretch) { loops.spring_back(edit @beads, yarn) }
+
 pub fn Strand.draw_in(edit self, yarn: Stretch, side: Side) {
-  @refit(yarn, match side {
-    :head => Stretch { ..yarn, to: yarn.to - 1 }
-    :tail => Stretch { ..yarn, from: yarn.from + 1 }
-  })
-}
-
-// Spreads a loop's beads evenly round the outline that it had, and shrinks that if they can't fill
-// it. So it keeps its shape, and points the same way.
-fn Strand.refit(edit self, was: Stretch, yarn: Stretch) {
-  outline: List<Vector> = @beads[was.from..was.to + 1]
-  length = length_of(outline)
-  scale = min(F64(yarn.to - yarn.from) / length, 1.0)
-  for bead in yarn.from + 1..yarn.to {
-    share = share_of(yarn, bead)
-    base = outline[0].toward(outline[outline.size - 1], share)
-    @beads[bead] = base.toward(point_along(outline, share * length), scale)
-  }
-}
-
-fn length_of(path: [Vector]) -> F64 {
-  List.filled_by(path.size - 1, i => path[i].distance_to(path[i + 1])).sum()
-}
-
-fn point_along(path: [Vector], distance: F64) -> Vector {
-  var left = distance
-  for i in 1..path.size {
-    link = path[i - 1].distance_to(path[i])
-    if left < link { return path[i - 1].toward(path[i], left / link) }
-    left -= link
-  }
-
-  path[path.size - 1]
+  loops.draw_in(edit @beads, yarn, side)
 }
 
 // Lines each loose end up with its thread, where a palm is on it.
@@ -203,23 +142,39 @@ pub fn Strand.move(edit self, bead: Int, to: Vector) {
 
 pub fn Strand.disturb(edit self) { @unsettled_ticks = settling_ticks }
 
-// Lets the loose yarn follow whatever holds it.
+// Lets each end among these stretches trail after whatever holds it. Loops are left as they lie.
 pub fn Strand.follow(edit self, stretches: [Stretch]) {
   if @is_settled() { return }
   @unsettled_ticks -= 1
   for stretch in stretches {
     match (stretch.is_from_fixed, stretch.is_to_fixed) {
-      (true, true) => @hang(stretch.from, stretch.to)
       (true, false) => @trail(stretch.from, stretch.to)
       (false, true) => @trail(stretch.to, stretch.from)
-      (false, false) => continue
+      else => continue
     }
   }
 }
 
+// Brings the held beads to the fingers, unless they're still woven in. The thread's ends follow,
+// and so does the loop that's held.
+pub fn Strand.drag(edit self, thread: Thread, held_beads: [Int], held_loop: Stretch?, to: Vector) {
+  var stretches = thread.loose_stretches().filter(yarn => not yarn.is_loop() or yarn == held_loop)
+  for bead in held_beads {
+    if thread.is_woven(bead) { continue }
+    @move(bead, to)
+    stretches = stretches.flat_map(stretch => stretch.held_at(bead))
+  }
+
+  if @is_settled() { return }
+  for stretch in stretches {
+    if stretch.is_loop() { @hang(stretch.from, stretch.to) }
+  }
+
+  @follow(stretches)
+}
+
 // Yarn that's held at both ends is straight if it's taut. Otherwise each end drags it in turn. Its
-// curl keeps that from ever settling, and would spin a loop, so this is only for yarn in the
-// fingers.
+// curl keeps that from ever settling, and would spin a loop, so only `drag` uses this.
 fn Strand.hang(edit self, from: Int, to: Int) {
   (start, finish) = (@beads[from], @beads[to])
   if start.distance_to(finish) >= F64(to - from) {

@@ -29,8 +29,22 @@ test "dragged yarn keeps its length, and then settles" (path: List<(i8, i8)>) {
 }
 
 test "yarn that's pulled taut between two points is straight" {
-  var strand = fringed().1
-  strand.move(0, Vector { y: 11.0 })
-  strand.follow([Stretch { from: 0, to: 5, is_from_fixed: true, is_to_fixed: true }])
+  var (thread, strand) = fringed()
+  strand.drag(thread, [0], none, Vector { y: 11.0 })
   expect strand.beads[2].distance_to(Vector { y: 7.0 }) < 1e-9
+}
+
+test "following leaves a loop as it lies, however much its strand is disturbed" {
+  var (thread, strand) = fringed()
+  for side in Side.all {
+    for _ in 0..5 { thread.slide(4, side) }
+  }
+
+  [yarn] = thread.loops() else panic("both fringes have gone into one loop")
+  strand.seat(thread, Surface(8, 3))
+  _ = strand.lay_loop(yarn.from, yarn.to)
+  laid = copy strand.beads
+  strand.disturb()
+  strand.follow([yarn])
+  expect strand.beads == laid
 }

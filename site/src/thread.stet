@@ -18,6 +18,15 @@ pub fn Stretch.is_loop(self) -> Bool { @is_from_fixed and @is_to_fixed }
 // Whether the yarn just after this bead is part of it.
 pub fn Stretch.has_yarn_after(self, bead: Int) -> Bool { @from <= bead < @to }
 
+// What it becomes once a bead is held, which is two stretches if that's one of its own.
+pub fn Stretch.held_at(self, bead: Int) -> List<Stretch> {
+  if not (@from <= bead <= @to) { return [self] }
+  [
+    Stretch { ..self, to: bead, is_to_fixed: true },
+    Stretch { ..self, from: bead, is_from_fixed: true },
+  ]
+}
+
 pub type Thread {
   pub readonly axis: Axis,
   // Its column if it's a warp, or its row if it's a weft.
