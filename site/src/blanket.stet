@@ -3,9 +3,10 @@ import ./ball { Ball }
 import ./drape { Drape }
 import ./fraying { Nail, fray }
 import ./gather { gather, slacken }
+import ./leg { force_of }
 import ./noise { ease }
 import ./parting { part }
-import ./pinch { Pinch, force_of, stays_in_hand }
+import ./pinch { Pinch, stays_in_hand }
 import ./plaid { Axis, Dye, Plaid }
 import ./spacing { Spacing }
 import ./strand { Strand }
@@ -116,8 +117,8 @@ pub fn Blanket.tug(edit self, edit pinch: Pinch) -> Int {
 
   legs = pinch.legs(@weave.threads[id], @strands[id])
   gather(edit @drape, @surface, @weave.threads[id], legs, pinch.at)
-  pinch.haul(@weave.threads[id], @strands[id], legs)
-  if slid == 0 { pinch.wind_in(@weave.threads[id], legs) } else { @drape.retie(@weave) }
+  pinch.take_in(@weave.threads[id], legs, is_sliding: slid > 0)
+  if slid > 0 { @drape.retie(@weave) }
   pinch.drag(@weave.threads[id], edit @strands[id])
   slid
 }

@@ -1,7 +1,7 @@
 // A thread that's pulled, but held, takes up its stretch by bunching the cloth along itself.
 import ./drape { Drape }
+import ./leg { Leg }
 import ./noise { ease }
-import ./pinch { Leg }
 import ./surface { Surface }
 import ./thread { Thread }
 import ./vector { Vector }

@@ -265,6 +265,6 @@ pub fn Picnic.chosen_run(self) -> Run? {
 
 pub fn Picnic.readout(self, id: Size) -> Readout {
   is_sliding = @slip_ticks_left > 0
-  pull = @pinch().map(pinch => if is_sliding { pinch.slip_force } else { pinch.force })
+  pull = if is_sliding { @pinch()?.slip_force } else { @pinch()?.force }
   Readout(@blanket.weave, id, pull, is_sliding)
 }
