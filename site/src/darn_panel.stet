@@ -37,7 +37,7 @@ view SkeinButton(skein: Skein) {
     aria-pressed={session.chosen_dye == dye}
     on.click={session.send(:pick(dye))}
   >
-    <span class="dye" style.background-color="rgb({dye.red} {dye.green} {dye.blue})"></span>
+    <span class="dye" style.background-color="{dye.css_color()}"></span>
     <span class="counts"><span>"{skein.wefts}"</span><span>"{skein.warps}"</span></span>
     <span class="dye-name">{dye.label}</span>
   </button>

@@ -35,7 +35,7 @@ pub fn fray(thread: Thread, edit strand: Strand, edit spacing: Spacing, nail: Na
 fn ruffle(edit strand: Strand, end: End, nail: Nail) -> F64 {
   var closest = 0.0
   for count in max(end.length - frayed_beads, 0) + 1..=end.length {
-    bead = end.root + count * end.step
+    bead = end.bead(count)
     closeness = 1.0 - strand.beads[bead].distance_to(nail.at) / nail.radius
     if closeness <= 0.0 { continue }
     nudge = nail.stroke.unit() * min(nail.stroke.length(), 1.0) * 0.16 + end.outward * 0.08

@@ -11,7 +11,7 @@ pub view Gauge(readout: Readout) {
 
   <div class="gauge gauge-{readout.strain.name}">
     <p class="gauge-title">
-      <span class="dye" style.background-color="rgb({dye.red} {dye.green} {dye.blue})"></span>
+      <span class="dye" style.background-color="{dye.css_color()}"></span>
       <strong id="thread">"{dye.label} {readout.axis.name}"</strong>
       <span id="strain">{readout.strain.label}</span>
     </p>

@@ -72,7 +72,7 @@ fn is_fringe(blanket: Blanket, id: Size, stretch: Stretch) -> Bool {
 
   // A fold can bring the first bead of any fringe over the edge of the cloth.
   for count in min(2, end.length)..=end.length {
-    if blanket.has_cloth_at(beads[end.root + count * end.step]) { return false }
+    if blanket.has_cloth_at(beads[end.bead(count)]) { return false }
   }
 
   true

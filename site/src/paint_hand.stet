@@ -68,7 +68,7 @@ fn paint_needle(pen: CanvasRenderingContext2D, eye: Vector, heading: Vector, dye
   pen.fill_style = "#e6edf3"
   pen.fill()
   trace_line(pen, [eye - heading * 0.3, eye + heading * 0.5])
-  stroke(pen, "rgb({dye.red} {dye.green} {dye.blue})", 0.34)
+  stroke(pen, "{dye.css_color()}", 0.34)
 }
 
 fn trace_line(pen: CanvasRenderingContext2D, points: [Vector]) {

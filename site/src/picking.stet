@@ -34,7 +34,8 @@ pub fn pinch_at(blanket: Blanket, at: Vector) -> Pinch? {
     }
 
     for bead in 0..strand.beads.size - 1 {
-      bare = nearest_bare_point(strand.beads[bead], strand.beads[bead + 1], at) else continue
+      bare = at.nearest_between(strand.beads[bead], strand.beads[bead + 1], margin: bead_radius)
+        else continue
       if bare.distance_to(at) < best_distance {
         best_distance = bare.distance_to(at)
         best = Pinch { id, head_bead: bead, tail_bead: bead + 1, at, start: at }
@@ -43,14 +44,6 @@ pub fn pinch_at(blanket: Blanket, at: Vector) -> Pinch? {
   }
 
   best
-}
-
-// This is none if the two beads are too close together to leave any bare yarn between them.
-fn nearest_bare_point(from: Vector, to: Vector, at: Vector) -> Vector? {
-  length = from.distance_to(to)
-  if length <= 2.0 * bead_radius { return none }
-  along = ((at.x - from.x) * (to.x - from.x) + (at.y - from.y) * (to.y - from.y)) / length
-  from.toward(to, along.clamp(bead_radius, length - bead_radius) / length)
 }
 
 // This is none for a bead that's hidden under another thread.

@@ -1,5 +1,6 @@
 // The patterns that a blanket can be woven in: which dye each thread has, and which thread is on
 // top where two cross.
+import colors
 
 // Warps run down the blanket, and wefts run across it.
 pub type Axis = warp | weft
@@ -16,6 +17,8 @@ pub table Dye | label: Str | red: Int | green: Int | blue: Int {
   camel       | "Camel"    | 204      | 158        | 104
   soot        | "Soot"     | 52       | 46         | 48
 }
+
+pub fn Dye.css_color(self) -> colors.Color { colors.rgb(u8(@red), u8(@green), u8(@blue)) }
 
 pub type Binding = plain | twill | herringbone
 

@@ -110,10 +110,8 @@ pub fn run_at(blanket: Blanket, at: Vector) -> Run? {
 fn distance_from(path: [Vector], at: Vector) -> F64 {
   var least = path[0].distance_to(at)
   for i in 1..path.size {
-    (from, length) = (path[i - 1], path[i - 1].distance_to(path[i]))
-    way = (path[i] - from).unit()
-    along = (at.x - from.x) * way.x + (at.y - from.y) * way.y
-    least = min(least, (from + way * along.clamp(0.0, length)).distance_to(at))
+    nearest = at.nearest_between(path[i - 1], path[i]) else continue
+    least = min(least, nearest.distance_to(at))
   }
 
   least

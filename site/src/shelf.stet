@@ -27,22 +27,12 @@ view Swatch(plaid: Plaid) {
     shape-rendering="crispEdges"
   >
     for place in 0..swatch_threads {
-      dye = plaid.dye_at(place, swatch_threads)
-      <rect
-        x={place}
-        width="1"
-        height={swatch_threads}
-        fill="rgb({dye.red} {dye.green} {dye.blue})"
-      />
+      color = plaid.dye_at(place, swatch_threads).css_color()
+      <rect x={place} width="1" height={swatch_threads} fill="{color}"/>
     }
     for place in 0..swatch_threads {
-      dye = plaid.dye_at(place, swatch_threads)
-      <rect
-        y={place}
-        width={swatch_threads}
-        height="1"
-        fill="rgb({dye.red} {dye.green} {dye.blue} / 0.5)"
-      />
+      color = plaid.dye_at(place, swatch_threads).css_color()
+      <rect y={place} width={swatch_threads} height="1" fill="{color}" fill-opacity="0.5"/>
     }
   </svg>
 }

@@ -38,7 +38,7 @@ pub fn Strand.new(thread: Thread, surface: Surface, seed: Int) -> Strand {
     for count in 1..=end.length {
       heading = heading.turned(Vector.from_angle(sway))
       at += heading
-      beads[end.root + count * end.step] = at
+      beads[end.bead(count)] = at
     }
   }
 
@@ -52,7 +52,7 @@ pub fn Strand.new(thread: Thread, surface: Surface, seed: Int) -> Strand {
 pub fn Strand.sweep_aside(edit self, end: End, aside: Vector) {
   root = copy @beads[end.root]
   for count in 1..=end.length {
-    bead = end.root + count * end.step
+    bead = end.bead(count)
     distance = waiting_distance * ease(F64(count) / 6.0) * (1.0 + 0.3 * (F64(bead) / 2.2).sin())
     @move(bead, @beads[bead].toward(root + end.outward * F64(count) + aside * distance, 0.5))
   }
@@ -61,7 +61,7 @@ pub fn Strand.sweep_aside(edit self, end: End, aside: Vector) {
 // Lays one end where the same beads of another strand are.
 pub fn Strand.lay_like(edit self, other: Strand, end: End) {
   for count in 1..=end.length {
-    bead = end.root + count * end.step
+    bead = end.bead(count)
     @move(bead, other.beads[bead])
   }
 }
@@ -86,7 +86,7 @@ pub fn Strand.ride(edit self, thread: Thread, surface: Surface, held_loop: Stret
     shift = surface.point(thread, end.slot) - @beads[end.root]
     if shift.length() < least_move { continue }
     for count in 1..=min(end.length, carried_beads) {
-      @beads[end.root + count * end.step] += shift * (1.0 - F64(count) / F64(carried_beads))
+      @beads[end.bead(count)] += shift * (1.0 - F64(count) / F64(carried_beads))
     }
   }
 
@@ -117,7 +117,7 @@ pub fn Strand.straighten(edit self, thread: Thread, center: Vector, radius: F64)
   for end in thread.ends() {
     var heading = end.outward, before = @beads[end.root], is_pressed = false
     for count in 1..=end.length {
-      bead = end.root + count * end.step
+      bead = end.bead(count)
       (was, leader) = (@beads[bead], @beads[bead - end.step])
 
       // A short end turns all the way to its tip, or it would be left with a kink.

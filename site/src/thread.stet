@@ -272,6 +272,9 @@ pub fn Thread.loops(self) -> List<Stretch> {
 // the bead `root`, which is in that slot, and their numbers go up or down by `step`.
 pub data End { side: Side, slot: Int, root: Int, step: Int, length: Int, outward: Vector }
 
+// The bead that's `count` out from the root.
+pub fn End.bead(self, count: Int) -> Int { @root + count * @step }
+
 pub fn Thread.end_on(self, side: Side) -> End {
   require not @is_free()
 

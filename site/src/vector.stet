@@ -28,3 +28,12 @@ pub fn Vector.turned(self, heading: Vector) -> Vector {
 pub fn Vector.toward(self, other: Vector, share: F64) -> Vector {
   Vector { x: @x + (other.x - @x) * share, y: @y + (other.y - @y) * share }
 }
+
+// The nearest point on the line between two others, leaving out `margin` at each end. It's none if
+// that leaves no line.
+pub fn Vector.nearest_between(self, from: Vector, to: Vector, margin: F64 = 0.0) -> Vector? {
+  length = from.distance_to(to)
+  if length <= 2.0 * margin { return none }
+  along = ((@x - from.x) * (to.x - from.x) + (@y - from.y) * (to.y - from.y)) / length
+  from.toward(to, along.clamp(margin, length - margin) / length)
+}
