@@ -25,8 +25,9 @@ http://127.0.0.1:8080 in a browser.
   crossing is a **loose end**, and yarn that has been drawn up between two crossings is a **loop**.
 - A **run** is an empty stretch of a row or a column, with something in it to cross. It looks pale. To
   **darn** is to weave yarn back into a run.
-- The **panel** is beside the tools, at the bottom. It shows the **gauge** while you point at a thread
-  or hold one. The **count** of threads that are out is by the title.
+- The **panel** is beside the tools, at the bottom. While you point at a thread or hold one, it shows
+  the **gauge**, which sets your pull against that thread's grip. The **count** of threads that are out
+  is by the title.
 
 ## A first pull
 
